@@ -1,0 +1,164 @@
+// How stitches hold one another up, and what falls when a stripe is pulled out.
+part knitting_proofs
+
+// A place under a clothesline. Row 0 touches the line, and the rows count downward.
+pub data Cell { line: Int, column: Int, row: Int }
+
+pub data Stitch { cell: Cell, stripe: Int, is_pinned: Bool = false }
+
+pub type Fate = hanging | unraveled | fallen
+
+// Stitches are joined if they share a side, even when they belong to different garments.
+pub fn are_joined(a: Cell, b: Cell) -> Bool {
+  a.line == b.line
+    and ((a.row == b.row and are_next(a.column, b.column))
+      or (a.column == b.column and are_next(a.row, b.row)))
+}
+
+fn are_next(a: Int, b: Int) -> Bool {
+  claim result == (a - b == 1 or b - a == 1)
+
+  (a < b and a + 1 == b) or (b < a and b + 1 == a)
+}
+
+// All the stitches of a level. A stitch is known by its position in `stitches`.
+pub type Knitting { pub readonly stitches: List<Stitch>, neighbors: List<List<Int>> }
+  claim @neighbors.size == @stitches.size
+  claim every i in 0..@stitches.size { are_neighbors_of(@stitches, i, @neighbors[i]) }
+
+spec fn are_neighbors_of(stitches: [Stitch], i: Int, neighbors: [Int]) -> Bool {
+  require 0 <= i < stitches.size
+
+  (every j in neighbors { 0 <= j < stitches.size }) and every j in 0..stitches.size {
+    neighbors.has(j) == are_joined(stitches[i].cell, stitches[j].cell)
+  }
+}
+
+pub fn Knitting.new(take stitches: List<Stitch>) -> Knitting {
+  var neighbors = List<List<Int>>()
+  for i in 0..stitches.size { neighbors.push(neighbors_of(stitches, i)) }
+
+  Knitting { stitches, neighbors }
+}
+
+fn neighbors_of(stitches: [Stitch], i: Int) -> List<Int> {
+  require 0 <= i < stitches.size
+  claim are_neighbors_of(stitches, i, result)
+
+  var found = List<Int>()
+  for j, other in stitches {
+    if are_joined(stitches[i].cell, other.cell) { found.push(j) }
+  }
+
+  found
+}
+
+// The number of joins in a chain. It's a record so that the number has no limit.
+pub spec data Joins { count: Int }
+
+// Whether a chain with this many joins leads from stitch i to a clothespin. It may use only the
+// stitches that are left.
+pub spec fn has_chain(stitches: [Stitch], is_left: [Bool], i: Int, joins: Joins) -> Bool {
+  decreases joins.count
+
+  if not (0 <= i < stitches.size and i < is_left.size and is_left[i]) { return false }
+  if joins.count <= 0 { return stitches[i].is_pinned }
+  any j in 0..stitches.size {
+    are_joined(stitches[j].cell, stitches[i].cell)
+      and has_chain(stitches, is_left, j, Joins { count: joins.count - 1 })
+  }
+}
+
+pub spec fn is_held(stitches: [Stitch], is_left: [Bool], i: Int) -> Bool {
+  opaque
+
+  any joins: Joins { has_chain(stitches, is_left, i, joins) }
+}
+
+// Finds the stitches that the clothespins hold up, by spreading outward from the pins.
+fn Knitting.find_held(self, is_left: [Bool]) -> List<Bool> {
+  require is_left.size == @stitches.size
+  claim result.size == @stitches.size
+  claim every i in 0..result.size { result[i] == is_held(@stitches, is_left, i) }
+
+  var held = List.filled(@stitches.size, false), to_visit = List<Int>()
+  for at, stitch in @stitches {
+    invariant every i in 0..held.size {
+      held[i] == (i < at and is_left[i] and @stitches[i].is_pinned)
+    }
+
+    invariant every i in 0..held.size {
+      if held[i] { to_visit.has(i) }
+    }
+
+    invariant is_sound(@stitches, is_left, held, to_visit)
+
+    if is_left[at] and stitch.is_pinned {
+      proof pin_holds(@stitches, is_left, at)
+      held[at] = true
+      to_visit.push(at)
+    }
+  }
+
+  loop {
+    invariant is_sound(@stitches, is_left, held, to_visit) and has_pins(@stitches, is_left, held)
+    invariant every i in 0..held.size { to_visit.has(i) or has_spread(@stitches, is_left, held, i) }
+
+    from = to_visit.pop() else break
+    for at, next in @neighbors[from] {
+      invariant is_sound(@stitches, is_left, held, to_visit) and has_pins(@stitches, is_left, held)
+      invariant every i in 0..held.size {
+        i == from or to_visit.has(i) or has_spread(@stitches, is_left, held, i)
+      }
+
+      invariant every i in @neighbors[from][..at] { held[i] or not is_left[i] }
+
+      if is_left[next] and not held[next] {
+        proof join_holds(@stitches, is_left, from, next)
+        held[next] = true
+        to_visit.push(next)
+      }
+    }
+  }
+
+  proof none_is_missed(@stitches, is_left, held)
+  held
+}
+
+// Which stitches are still up at the instant when the stripe has gone, before anything falls.
+pub fn Knitting.left_without(self, fates: [Fate], stripe: Int) -> List<Bool> {
+  require fates.size == @stitches.size
+  claim result.size == fates.size
+  claim every i in 0..fates.size {
+    result[i] == (fates[i] == :hanging and @stitches[i].stripe != stripe)
+  }
+
+  List.filled_by(fates.size, i => fates[i] == :hanging and @stitches[i].stripe != stripe)
+}
+
+// What pulling out a stripe has to do to each stitch.
+pub spec fn Knitting.is_unraveling(self, before: [Fate], stripe: Int, after: [Fate]) -> Bool {
+  before.size == after.size == @stitches.size and every i in 0..after.size {
+    if before[i] != :hanging {
+      after[i] == before[i]
+    } else if @stitches[i].stripe == stripe {
+      after[i] == :unraveled
+    } else if is_held(@stitches, @left_without(before, stripe), i) {
+      after[i] == :hanging
+    } else {
+      after[i] == :fallen
+    }
+  }
+}
+
+pub fn Knitting.unravel(self, fates: [Fate], stripe: Int) -> List<Fate> {
+  require fates.size == @stitches.size
+  claim @is_unraveling(fates, stripe, result)
+
+  held = @find_held(@left_without(fates, stripe))
+  List.filled_by(fates.size, i => {
+    if fates[i] != :hanging { return fates[i] }
+    if @stitches[i].stripe == stripe { return Fate.unraveled }
+    if held[i] { Fate.hanging } else { Fate.fallen }
+  })
+}

@@ -1,0 +1,80 @@
+// Why spreading out from the pins finds exactly the stitches that a chain joins to a pin.
+part of knitting
+
+// Every stitch that's marked really is held, and only those are waiting for a visit.
+spec fn is_sound(stitches: [Stitch], is_left: [Bool], held: [Bool], to_visit: [Int]) -> Bool {
+  held.size == stitches.size
+    and (every i in 0..held.size {
+      if held[i] { is_held(stitches, is_left, i) }
+    })
+    and every i in to_visit { 0 <= i < held.size and held[i] }
+}
+
+spec fn has_pins(stitches: [Stitch], is_left: [Bool], held: [Bool]) -> Bool {
+  require is_left.size == held.size == stitches.size
+
+  every i in 0..held.size {
+    if is_left[i] and stitches[i].is_pinned { held[i] }
+  }
+}
+
+// If stitch i is marked, so is everything that it's joined to.
+spec fn has_spread(stitches: [Stitch], is_left: [Bool], held: [Bool], i: Int) -> Bool {
+  require is_left.size == held.size == stitches.size and 0 <= i < held.size
+
+  every j in 0..held.size {
+    if held[i] and is_left[j] and are_joined(stitches[i].cell, stitches[j].cell) { held[j] }
+  }
+}
+
+proof fn pin_holds(stitches: [Stitch], is_left: [Bool], i: Int) {
+  require is_left.size == stitches.size and 0 <= i < stitches.size
+  require is_left[i] and stitches[i].is_pinned
+  claim is_held(stitches, is_left, i)
+
+  prove has_chain(stitches, is_left, i, Joins { count: 0 })
+}
+
+proof fn join_holds(stitches: [Stitch], is_left: [Bool], from: Int, to: Int) {
+  require is_left.size == stitches.size and 0 <= from < stitches.size and 0 <= to < stitches.size
+  require is_held(stitches, is_left, from)
+  require is_left[to] and are_joined(stitches[from].cell, stitches[to].cell)
+  claim is_held(stitches, is_left, to)
+
+  prove every joins: Joins {
+    if has_chain(stitches, is_left, from, joins) {
+      has_chain(stitches, is_left, to, Joins { count: max(joins.count, 0) + 1 })
+    }
+  }
+}
+
+proof fn none_is_missed(stitches: [Stitch], is_left: [Bool], held: [Bool]) {
+  require is_left.size == held.size == stitches.size and has_pins(stitches, is_left, held)
+  require every i in 0..held.size { has_spread(stitches, is_left, held, i) }
+  claim every i in 0..held.size {
+    if is_held(stitches, is_left, i) { held[i] }
+  }
+
+  prove every i in 0..held.size {
+    every joins: Joins {
+      if has_chain(stitches, is_left, i, joins) { held[i] }
+    }
+  } by {
+    chains_are_marked(stitches, is_left, held, joins)
+  }
+}
+
+// This is an induction on the length of the chain.
+proof fn chains_are_marked(stitches: [Stitch], is_left: [Bool], held: [Bool], joins: Joins) {
+  require is_left.size == held.size == stitches.size and has_pins(stitches, is_left, held)
+  require every i in 0..held.size { has_spread(stitches, is_left, held, i) }
+  claim every i in 0..held.size {
+    if has_chain(stitches, is_left, i, joins) { held[i] }
+  }
+
+  decreases joins.count
+
+  if joins.count > 0 {
+    chains_are_marked(stitches, is_left, held, Joins { count: joins.count - 1 })
+  }
+}
