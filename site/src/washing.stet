@@ -1,0 +1,69 @@
+// Turns a list of garments into stitches and stripes.
+import ./knitting { Cell, Knitting, Stitch }
+import ./patterns { Pattern }
+import ./wool { Wool }
+import ./yard { Stripe }
+
+// `column` is under the garment's middle. One whose `row` is 0 is pinned to its line, and any other
+// has no pins, so it has to touch a garment above it.
+pub data Garment {
+  pattern: Pattern,
+  main: Wool,
+  trim: Wool,
+  column: Int,
+  row: Int = 0,
+  is_mirrored: Bool = false,
+}
+
+// `lines` has the garments of each line.
+pub fn hang_out(lines: [List<Garment>]) -> (List<Stripe>, Knitting) {
+  var stripes = List<Stripe>(), stitches = List<Stitch>()
+  for line, garments in lines {
+    for garment in garments {
+      stitches.append(garment.stitches(line, stripes.size))
+      stripes.append(garment.stripes(line))
+    }
+  }
+
+  (stripes, Knitting(stitches))
+}
+
+fn Garment.is_cardigan(self) -> Bool { @pattern == patterns.cardigan }
+
+fn Garment.name(self) -> Text {
+  if @is_cardigan() { return "Grandmother’s cardigan" }
+  "{@main.title} {@pattern.name}"
+}
+
+// The cell for a place in the chart, whose first row holds only the pins.
+fn Garment.cell(self, line: Int, x: Int, y: Int) -> Cell {
+  offset = x - @pattern.chart[0].size / 2
+  Cell { line, column: @column + if @is_mirrored { -offset } else { offset }, row: @row + y - 1 }
+}
+
+fn Garment.stitches(self, line: Int, first_stripe: Int) -> List<Stitch> {
+  var found = List<Stitch>()
+  for y, marks in @pattern.chart {
+    for x, mark in marks.bytes {
+      if mark is not 'a'..='z' { continue }
+      is_pinned = @row == 0 and y == 1 and @pattern.chart[0][x] == '^'
+      found.push(Stitch { cell: @cell(line, x, y), stripe: first_stripe + (mark - 'a'), is_pinned })
+    }
+  }
+
+  found
+}
+
+// The two colors take turns down the garment, or across it if its stripes stand upright.
+fn Garment.stripes(self, line: Int) -> List<Stripe> {
+  List.filled_by(@pattern.parts.size, i => {
+    (_, top) = @pattern.find(u8('a' + i)) else panic("a part isn't in its chart")
+    Stripe {
+      garment: @name(),
+      part: @pattern.parts[i],
+      wool: if top % 2 == 1 { @main } else { @trim },
+      is_cardigan: @is_cardigan(),
+      thread: @pattern.find(u8('A' + i)).map(((x, y)) => @cell(line, x, y)),
+    }
+  })
+}
