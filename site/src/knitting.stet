@@ -151,14 +151,42 @@ pub spec fn Knitting.is_unraveling(self, before: [Fate], stripe: Int, after: [Fa
   }
 }
 
+// How many of the stripe's stitches are still up.
+pub fn Knitting.count_hanging(self, fates: [Fate], stripe: Int) -> Int {
+  require fates.size == @stitches.size
+  claim result == @hanging_among(fates, stripe, fates.size)
+
+  var count = 0
+  for i, stitch in @stitches {
+    invariant count == @hanging_among(fates, stripe, i)
+
+    if stitch.stripe == stripe and fates[i] == :hanging { count += 1 }
+  }
+
+  count
+}
+
+pub spec fn Knitting.hanging_among(self, fates: [Fate], stripe: Int, first: Int) -> Int {
+  require first <= fates.size == @stitches.size
+
+  range_list(0, first).count(i => @stitches[i].stripe == stripe and fates[i] == :hanging)
+}
+
 pub fn Knitting.unravel(self, fates: [Fate], stripe: Int) -> List<Fate> {
   require fates.size == @stitches.size
   claim @is_unraveling(fates, stripe, result)
+  claim count_unraveled(result)
+    == count_unraveled(fates) + @hanging_among(fates, stripe, fates.size)
 
   held = @find_held(@left_without(fates, stripe))
-  List.filled_by(fates.size, i => {
+  after = List.filled_by(fates.size, i => {
     if fates[i] != :hanging { return fates[i] }
     if @stitches[i].stripe == stripe { return Fate.unraveled }
     if held[i] { Fate.hanging } else { Fate.fallen }
   })
+
+  proof only_the_stripe_is_counted(self, fates, stripe, after, fates.size)
+  after
 }
+
+pub spec fn count_unraveled(fates: [Fate]) -> Int { fates.count(fate => fate == :unraveled) }

@@ -78,3 +78,27 @@ proof fn chains_are_marked(stitches: [Stitch], is_left: [Bool], held: [Bool], jo
     chains_are_marked(stitches, is_left, held, Joins { count: joins.count - 1 })
   }
 }
+
+// This is an induction on how many of the stitches have been counted.
+proof fn only_the_stripe_is_counted(
+  knitting: Knitting,
+  before: [Fate],
+  stripe: Int,
+  after: [Fate],
+  first: Int,
+) {
+  require 0 <= first <= before.size and before.size == after.size == knitting.stitches.size
+  require every i in 0..after.size {
+    (after[i] == :unraveled)
+      == (before[i] == :unraveled
+        or (before[i] == :hanging and knitting.stitches[i].stripe == stripe))
+  }
+
+  claim count_unraveled(after[..first])
+    == count_unraveled(before[..first]) + knitting.hanging_among(before, stripe, first)
+  decreases first
+
+  if first > 0 {
+    only_the_stripe_is_counted(knitting, before, stripe, after, first - 1)
+  }
+}

@@ -1,6 +1,6 @@
 // A yard full of washing, and where everything in it hangs as the lines are lightened.
 import ./geometry { Point }
-import ./knitting { Cell, Fate, Knitting }
+import ./knitting { Cell, Fate, Knitting, Stitch }
 import ./wool { Wool }
 
 pub const stitch_size = 18
@@ -28,6 +28,10 @@ pub data Yard {
 }
 
 pub fn Stripe.name(self) -> Text { "{@garment}, {@part}" }
+
+pub fn Yard.is_in_cardigan(self, stitch: Stitch) -> Bool {
+  @stripes.get(stitch.stripe) is some(stripe) and stripe.is_cardigan
+}
 
 pub fn Line.sag(self, load: Size) -> Int { load * @give / 10 }
 

@@ -1,0 +1,137 @@
+// One attempt at a yard. Only this file can change a Game, so the page can't break its rules.
+import ./geometry { Point, is_within }
+import ./knitting { Fate }
+import ./yard { Yard }
+
+pub type Access = in_reach | too_far | blocked
+pub type Outcome = playing | won | spoiled
+
+// `fates` has an entry for each stitch, `reach` is the string's length, and `thefts` lists the
+// stripes that have been pulled, in order.
+pub type Game {
+  pub readonly yard: Frozen<Yard>,
+  pub readonly fates: List<Fate>,
+  pub readonly sags: List<Int>,
+  pub readonly reach: Int,
+  pub readonly thefts: List<Int>,
+}
+  claim @fates.size == @yard.knitting.stitches.size
+  // Every length that the string has gained was once a stitch, and fallen wool adds nothing.
+  claim @reach == @yard.string + @fates.count(fate => fate == :unraveled)
+  claim @sags == @yard.sags(@fates)
+
+pub fn Game.new(take yard: Yard) -> Game {
+  claim result.reach == yard.string and result.thefts.is_empty()
+
+  fates = List.filled(yard.knitting.stitches.size, Fate.hanging)
+  Game { sags: yard.sags(fates), reach: yard.string, thefts: [], fates, yard: Frozen.of(yard) }
+}
+
+pub fn Game.stitches_hanging(self, stripe: Int) -> Int {
+  @yard.knitting.count_hanging(@fates, stripe)
+}
+
+// Where the stripe's loose thread is now. It's none if the stripe has gone, or never had one.
+pub fn Game.thread(self, stripe: Int) -> Point? {
+  cell = try @yard.stripes.get(stripe)?.thread
+  if @stitches_hanging(stripe) == 0 { return none }
+  @yard.place(cell, @sags)
+}
+
+// The string runs straight from the hand, and can't pass through knitting.
+pub fn Game.is_blocked(self, target: Point) -> Bool {
+  for i in 0..@fates.size {
+    if @is_in_the_way(i, target) { return true }
+  }
+
+  false
+}
+
+pub fn Game.is_in_the_way(self, stitch: Int, target: Point) -> Bool {
+  @fates[stitch] == :hanging
+    and geometry.touches_square(@yard.hand, target, @place(stitch), yard.stitch_size / 2)
+}
+
+pub fn Game.place(self, stitch: Int) -> Point {
+  @yard.place(@yard.knitting.stitches[stitch].cell, @sags)
+}
+
+pub fn Game.access(self, target: Point) -> Access {
+  claim (result == :too_far) == not is_within(@yard.hand, target, @reach)
+
+  if not is_within(@yard.hand, target, @reach) { return :too_far }
+  if @is_blocked(target) { :blocked } else { :in_reach }
+}
+
+pub fn Game.is_cardigan_whole(self) -> Bool {
+  claim result == every i, stitch in @yard.knitting.stitches {
+    if @yard.is_in_cardigan(stitch) { @fates[i] == :hanging }
+  }
+
+  for i, stitch in @yard.knitting.stitches {
+    if @fates[i] != :hanging and @yard.is_in_cardigan(stitch) { return false }
+  }
+
+  true
+}
+
+pub fn Game.outcome(self) -> Outcome {
+  claim (result == :spoiled) == not @is_cardigan_whole()
+  claim if @is_cardigan_whole() { (result == :won) == (@access(@yard.cloud) == :in_reach) }
+
+  // Nobody wins with a string that's too short, or at the cost of a single stitch of the cardigan.
+  claim if result == :won { is_within(@yard.hand, @yard.cloud, @reach) }
+  claim every i, stitch in @yard.knitting.stitches {
+    if result == :won and @yard.is_in_cardigan(stitch) { @fates[i] == :hanging }
+  }
+
+  if not @is_cardigan_whole() { return :spoiled }
+  if @access(@yard.cloud) == :in_reach { :won } else { :playing }
+}
+
+pub fn Game.can_pull(self, stripe: Int) -> Bool {
+  thread = @thread(stripe) else return false
+  @access(thread) == :in_reach and @outcome() == :playing
+}
+
+// The game after the kite has flown to the stripe's thread and pulled it, or none if it can't.
+pub fn Game.after_pulling(self, stripe: Int) -> Game? {
+  claim (result is none) == not @can_pull(stripe)
+
+  // The kite never visits a thread beyond the reach that it had before the move.
+  claim if result is not none {
+    @thread(stripe) is some(thread) and is_within(@yard.hand, thread, @reach)
+  }
+
+  // The stripe is unraveled, and another stitch falls just if no chain joins it to a clothespin.
+  claim if result is some(next) { @yard.knitting.is_unraveling(@fates, stripe, next.fates) }
+
+  // The string gains exactly as many lengths as the stitches removed.
+  claim if result is some(next) { next.reach == @reach + @stitches_hanging(stripe) }
+
+  // No move is ever spent for nothing, or goes uncounted.
+  claim if result is some(next) { next.reach > @reach and next.thefts == @thefts + [stripe] }
+  claim if result is some(next) { identical(next.yard, @yard) }
+
+  if not @can_pull(stripe) { return none }
+  fates = @yard.knitting.unravel(@fates, stripe)
+  Game {
+    yard: @yard,
+    sags: @yard.sags(fates),
+    reach: @reach + @stitches_hanging(stripe),
+    thefts: @thefts + [stripe],
+    fates,
+  }
+}
+
+// The stripes that can be pulled now.
+pub fn Game.moves(self) -> List<Int> {
+  var moves = List<Int>()
+  for stripe in 0..@yard.stripes.size {
+    if @can_pull(stripe) { moves.push(stripe) }
+  }
+
+  moves
+}
+
+pub fn Game.stitches_fallen(self) -> Int { @fates.count(fate => fate == :fallen) }
