@@ -21,7 +21,7 @@ pub fn Search.step(edit self) -> Answer? {
   game = @waiting.pop_front() else return :hopeless
   if game.outcome() == :won { return :win(game) }
   for stripe in game.moves() {
-    thefts = (game.thefts + [stripe]).sorted()
+    thefts = (copy game.thefts + [stripe]).sorted()
     if @seen.has(thefts) { continue }
     @seen.add(thefts)
     @waiting.push_back(game.after_pulling(stripe) else panic("a listed move was refused"))

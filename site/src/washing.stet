@@ -15,6 +15,17 @@ pub data Garment {
   is_mirrored: Bool = false,
 }
 
+pub fn Garment.new(
+  pattern: Pattern,
+  main: Wool,
+  trim: Wool,
+  column: Int,
+  row: Int = 0,
+  is_mirrored: Bool = false,
+) -> Garment {
+  Garment { pattern, main, trim, column, row, is_mirrored }
+}
+
 // `lines` has the garments of each line.
 pub fn hang_out(lines: [List<Garment>]) -> (List<Stripe>, Knitting) {
   var stripes = List<Stripe>(), stitches = List<Stitch>()
