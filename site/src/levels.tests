@@ -1,5 +1,5 @@
 import ./game { Game }
-import ./knitting { Fate }
+import ./knitting { Fate, are_joined }
 import ./search
 
 test "par is the fewest thefts that win" {
@@ -26,3 +26,14 @@ test "no two stripes in a yard share a name" {
 }
 
 expect Set.of(all.map(level => level.id)).size == all.size
+
+test "stripes that touch can be told apart by their color" {
+  Yard { stripes, knitting, .. } = all[each(0..all.size)].yard()
+  for a in knitting.stitches {
+    for b in knitting.stitches {
+      if a.stripe != b.stripe and are_joined(a.cell, b.cell) {
+        expect stripes[a.stripe].wool != stripes[b.stripe].wool
+      }
+    }
+  }
+}

@@ -1,8 +1,9 @@
 // The knitting charts. In each one, a small letter is a stitch of that letter's stripe, its capital
 // is where the stripe's loose thread dangles, and a ^ in the first row is a clothespin.
 
-// `parts` names the stripes a, b, c and so on. The middle of a chart is the garment's middle.
-pub data Pattern { name: Text, parts: List<Text>, chart: List<Text> }
+// `parts` names the stripes a, b, c and so on, and `trimmed` lists those in the second color. The
+// middle of a chart is the garment's middle.
+pub data Pattern { name: Text, trimmed: Text, parts: List<Text>, chart: List<Text> }
 
 // The x and y at which a mark first appears in the chart.
 pub fn Pattern.find(self, mark: u8) -> (Int, Int)? {
@@ -12,6 +13,7 @@ pub fn Pattern.find(self, mark: u8) -> (Int, Int)? {
 
 pub const sweater = Pattern {
   name: "sweater",
+  trimmed: "cefgi",
   parts: [
     "shoulder", "other shoulder", "yoke", "chest", "sleeve", "ribs", "other sleeve", "waist", "hem",
   ],
@@ -28,6 +30,7 @@ pub const sweater = Pattern {
 
 pub const pullover = Pattern {
   name: "pullover",
+  trimmed: "ceg",
   parts: ["sleeve", "other sleeve", "yoke", "chest", "ribs", "waist", "hem"],
   chart: [
     ".^...^...^...^.",
@@ -42,6 +45,7 @@ pub const pullover = Pattern {
 
 pub const jersey = Pattern {
   name: "jersey",
+  trimmed: "cg",
   parts: ["shoulder", "other shoulder", "yoke", "sleeve", "chest", "other sleeve", "hem"],
   chart: [
     "...^...^...",
@@ -56,6 +60,7 @@ pub const jersey = Pattern {
 // Its stripes run up and down, and only the outer two are pinned.
 pub const vest = Pattern {
   name: "vest",
+  trimmed: "bd",
   parts: ["strap", "panel", "middle", "other panel", "other strap"],
   chart: [
     "..^...^..",
@@ -70,6 +75,7 @@ pub const vest = Pattern {
 
 pub const scarf = Pattern {
   name: "scarf",
+  trimmed: "bd",
   parts: ["top", "upper band", "lower band", "end"],
   chart: [
     "..^..",
@@ -85,6 +91,7 @@ pub const scarf = Pattern {
 
 pub const shawl = Pattern {
   name: "shawl",
+  trimmed: "bd",
   parts: ["edge", "upper band", "middle", "lower band", "tip"],
   chart: [
     ".^....^....^.",
@@ -99,6 +106,7 @@ pub const shawl = Pattern {
 
 pub const sock = Pattern {
   name: "sock",
+  trimmed: "b",
   parts: ["cuff", "leg", "foot"],
   chart: [
     "...^...",
@@ -112,6 +120,7 @@ pub const sock = Pattern {
 
 pub const mitten = Pattern {
   name: "mitten",
+  trimmed: "a",
   parts: ["cuff", "hand"],
   chart: [
     "...^...",
@@ -125,6 +134,7 @@ pub const mitten = Pattern {
 // It hangs by its bobble.
 pub const hat = Pattern {
   name: "hat",
+  trimmed: "bd",
   parts: ["bobble", "crown", "band", "brim"],
   chart: [
     "....^....",
@@ -137,6 +147,7 @@ pub const hat = Pattern {
 
 pub const cardigan = Pattern {
   name: "cardigan",
+  trimmed: "cefgi",
   parts: [
     "shoulder", "other shoulder", "yoke", "chest", "sleeve", "ribs", "other sleeve", "waist",
     "pockets", "hem",

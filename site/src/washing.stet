@@ -65,14 +65,12 @@ fn Garment.stitches(self, line: Int, first_stripe: Int) -> List<Stitch> {
   found
 }
 
-// The two colors take turns down the garment, or across it if its stripes stand upright.
 fn Garment.stripes(self, line: Int) -> List<Stripe> {
   List.filled_by(@pattern.parts.size, i => {
-    (_, top) = @pattern.find(u8('a' + i)) else panic("a part isn't in its chart")
     Stripe {
       garment: @name(),
       part: @pattern.parts[i],
-      wool: if top % 2 == 1 { @main } else { @trim },
+      wool: if @pattern.trimmed.has(u8('a' + i)) { @trim } else { @main },
       is_cardigan: @is_cardigan(),
       thread: @pattern.find(u8('A' + i)).map(((x, y)) => @cell(line, x, y)),
     }

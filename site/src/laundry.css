@@ -1,0 +1,9 @@
+.rope { fill: none; stroke: var(--rope); stroke-width: 2.5 }
+.hook { fill: #e9dfcf; stroke: #54433a; stroke-width: 2.5 }
+
+.backing { fill: color-mix(in srgb, currentColor 76%, #2a1420) }
+.yarn { fill: currentColor; stroke: color-mix(in srgb, currentColor 80%, white); stroke-width: 0.8 }
+.fastener { fill: #ffe28a; stroke: #8a5a14; stroke-width: 1.5 }
+
+.pin { fill: #efc98a; stroke: #7d5527; stroke-width: 1.2; stroke-linejoin: round }
+.spring { stroke: #5d6670; stroke-width: 2.5 }

@@ -1,0 +1,63 @@
+// What the player is told about each loose thread, and about the cloud.
+import ./game { Game }
+import ./geometry { Point }
+import ./wool { Wool }
+
+// What a theft would do. `gain` and `falling` count stitches.
+pub data Haul { gain: Int, falling: Int, harms_cardigan: Bool }
+
+pub type Obstacle = too_far(lengths: Int) | behind(garment: Text)
+pub type Prospect = ready(Haul) | barred(Obstacle)
+
+pub data Thread { key stripe: Int, at: Point, name: Text, wool: Wool, prospect: Prospect }
+
+// All the loose threads, in reach or not. There are none once the game is over.
+pub fn survey(game: Game) -> List<Thread> {
+  var threads = List<Thread>()
+  if game.outcome() != :playing { return threads }
+  for stripe, details in game.yard.stripes {
+    at = game.thread(stripe) else continue
+    prospect = prospect_of(game, stripe, at)
+    threads.push(Thread { stripe, at, name: details.name(), wool: details.wool, prospect })
+  }
+
+  threads
+}
+
+// The forecast comes from really making the move, so the two can't disagree.
+fn prospect_of(game: Game, stripe: Int, thread: Point) -> Prospect {
+  if obstacle_to(game, thread) is some(obstacle) { return :barred(obstacle) }
+  next = game.after_pulling(stripe) else panic("a thread in reach was refused")
+  :ready(haul_between(game, next))
+}
+
+pub fn haul_between(before: Game, after: Game) -> Haul {
+  Haul {
+    gain: after.reach - before.reach,
+    falling: after.stitches_fallen() - before.stitches_fallen(),
+    harms_cardigan: not after.is_cardigan_whole(),
+  }
+}
+
+pub fn obstacle_to(game: Game, target: Point) -> Obstacle? {
+  match game.access(target) {
+    :in_reach => none
+    :too_far => :too_far(geometry.lengths_between(game.yard.hand, target) - game.reach)
+    :blocked => :behind(first_in_the_way(game, target))
+  }
+}
+
+fn first_in_the_way(game: Game, target: Point) -> Text {
+  blockers = List.filled_by(game.fates.size, i => i).filter(i => game.is_in_the_way(i, target))
+  nearest = blockers.min_by(i => geometry.lengths_between(game.yard.hand, game.place(i)))
+    else panic("nothing is in the way")
+  game.yard.stripes[game.yard.knitting.stitches[nearest].stripe].garment
+}
+
+pub fn Obstacle.words(self) -> Text {
+  match self {
+    :too_far(lengths) => "{lengths.with_noun("length", "lengths")} out of reach"
+    :behind(garment) if garment.starts_with("Grandmother") => "behind {garment}"
+    :behind(garment) => "behind the {garment.lower_ascii()}"
+  }
+}
