@@ -4,7 +4,11 @@
 
 :root {
   --font-heading: "Iowan Old Style", "Palatino Linotype", Palatino, Georgia, "Liberation Serif", serif;
+  --background: #fcf7ec;
   --radius: 10px;
 }
 
-body { background: light-dark(#faf3e6, #201b22) }
+
+@media (prefers-color-scheme: dark) {
+  :root { --background: #1c181e }
+}

@@ -1,4 +1,5 @@
 import test_tabs { css, open_tab }
+import ./steps { figures, first_route, steal }
 
 with test_tabs
 
@@ -9,4 +10,53 @@ test "the first yard has a cardigan, a pullover and a sweater on one line" {
 
   // Those 176 stitches pull the middle of the line down by 52.
   expect tab.attribute(css(".rope"), "d") == "M108 385Q540 491 972 390"
+}
+
+test "the threads in reach glow, and are listed with what they would do" {
+  tab = open_tab("/")
+  expect figures(tab) == "40 69 0 3"
+  expect tab.count(css(".thread")) == 12 and tab.count(css(".thread.ready")) == 6
+  expect tab.texts(css(".choice")) == [
+    "Grandmother’s cardigan, hem ruins the cardigan +7",
+    "Red pullover, yoke 28 fall +13",
+    "Red pullover, ribs 14 fall +7",
+    "Red pullover, hem +7",
+    "Teal sweater, chest 25 fall +11",
+    "Teal sweater, sleeve +5",
+  ]
+}
+
+test "a theft lengthens the string, drops what hung below, and lifts the line" {
+  tab = open_tab("/")
+  steal(tab, ["Red pullover, yoke"])
+  expect figures(tab) == "53 69 1 3" and tab.is_visible("The cloud is 16 lengths out of reach.")
+  expect tab.attribute(css(".limit"), "r") == "{53 * 8}"
+  expect tab.attribute(css(".string + .string"), "stroke-dasharray") == "0 40 13 53"
+  expect tab.count(css(".is-fallen")) == 28 and tab.count(css(".is-hanging")) == 135
+  expect tab.attribute(css(".rope"), "d") == "M108 385Q540 467 972 390"
+}
+
+test "Undo takes back one theft, and Restart takes back all of them" {
+  tab = open_tab("/")
+  expect tab.is_disabled("Undo") and tab.is_disabled("Restart")
+  steal(tab, ["Red pullover, hem", "Teal sweater, sleeve", "Red pullover, yoke"])
+  tab.click("Undo")
+  expect figures(tab) == "52 69 2 3" and tab.count(css(".is-fallen")) == 0
+  tab.click("Restart")
+  expect figures(tab) == "40 69 0 3" and tab.count(css(".is-hanging")) == 176
+}
+
+test "with enough string, the kite flies to the cloud" {
+  tab = open_tab("/")
+  steal(tab, first_route)
+  expect tab.is_visible("The kite has its cloud!") and tab.count(css(".choice")) == 0
+  expect tab.attribute(css(".kite"), "transform") == "translate(640 170)"
+}
+
+test "stealing from the cardigan stops the game until it's knitted back" {
+  tab = open_tab("/")
+  steal(tab, ["Grandmother’s cardigan, hem"])
+  expect tab.is_visible("Oh, the cardigan!") and tab.count(css(".choice")) == 0
+  tab.click("Knit it back")
+  expect figures(tab) == "40 69 0 3" and tab.count(css(".choice")) == 6
 }

@@ -27,6 +27,14 @@ pub fn Game.new(take yard: Yard) -> Game {
   Game { sags: yard.sags(fates), reach: yard.string, thefts: [], fates, yard: Frozen.of(yard) }
 }
 
+// Makes these thefts in a new game, and stops at the first that the rules refuse.
+pub fn Game.replay(take yard: Yard, thefts: [Int]) -> Game {
+  var game = Game(yard)
+  for stripe in thefts { game = game.after_pulling(stripe) else break }
+
+  game
+}
+
 pub fn Game.stitches_hanging(self, stripe: Int) -> Int {
   @yard.knitting.count_hanging(@fates, stripe)
 }
@@ -119,7 +127,7 @@ pub fn Game.after_pulling(self, stripe: Int) -> Game? {
     yard: @yard,
     sags: @yard.sags(fates),
     reach: @reach + @stitches_hanging(stripe),
-    thefts: @thefts + [stripe],
+    thefts: copy @thefts + [stripe],
     fates,
   }
 }

@@ -1,7 +1,9 @@
 // The clotheslines, and the knitting that hangs from them.
 import ./game { Game }
+import ./motion
 import ./wool { Wool }
 import ./yard { Line, Yard, left_wall, right_wall }
+import ./geometry { Point }
 
 // The cardigan's buttons run down its middle.
 fn cardigan_middle(yard: Yard) -> Int? {
@@ -14,14 +16,21 @@ pub view Laundry(game: Game) {
 
   for i, line in game.yard.lines key i { <Clothesline line={line} sag={game.sags[i]}/> }
   for i, stitch in game.yard.knitting.stitches key i {
-    at = game.place(i)
-    <g class="stitch" transform="translate({at.x} {at.y})">
+    fate = game.fates[i]
+    if fate == :unraveled { continue }
+    at = if fate == :fallen { motion.landing(stitch.cell) } else { game.place(i) }
+    <g
+      class="stitch is-{fate.name}"
+      transform="translate({at.x} {at.y}) scale(1 {if fate == :fallen { 0.3 } else { 1.0 }})"
+    >
       <Loop wool={game.yard.stripes[stitch.stripe].wool}/>
       if game.yard.is_in_cardigan(stitch) and @button_column == stitch.cell.column {
         <circle class="fastener" r="5"/>
       }
-      if stitch.is_pinned { <Clothespin/> }
     </g>
+  }
+  for i, stitch in game.yard.knitting.stitches key i {
+    if stitch.is_pinned { <Clothespin at={game.place(i)}/> }
   }
 }
 
@@ -42,7 +51,9 @@ view Loop(wool: Wool) {
   </g>
 }
 
-view Clothespin() {
-  <path class="pin" d="M-5-26h3.5L0-17l1.5-9H5L3.5-13 4 1H-4l.5-14Z"/>
-  <path class="spring" d="M-4-12H4"/>
+view Clothespin(at: Point) {
+  <g transform="translate({at.x} {at.y})">
+    <path class="pin" d="M-5-26h3.5L0-17l1.5-9H5L3.5-13 4 1H-4l.5-14Z"/>
+    <path class="spring" d="M-4-12H4"/>
+  </g>
 }

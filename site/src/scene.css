@@ -1,6 +1,7 @@
 /* Each sky sets the colors that the drawings share. The shade is mixed into the scenery. */
 .scene {
   --sun: #fff6cf;
+  --light: 0.36;
   --haze: #5c9a8e;
   --shade: #1b1c45 0%;
   --window: #8fb8d4;
@@ -32,5 +33,6 @@
   --haze: #10163a;
   --shade: #1b1c45 58%;
   --window: #ffd16e;
+  --light: 0.16;
   --rope: #b9b3c9;
 }

@@ -1,4 +1,4 @@
-// What the player is told about each loose thread, and about the cloud.
+// What the player is told about each loose thread, the cloud and the string.
 import ./game { Game }
 import ./geometry { Point }
 import ./wool { Wool }
@@ -60,4 +60,19 @@ pub fn Obstacle.words(self) -> Text {
     :behind(garment) if garment.starts_with("Grandmother") => "behind {garment}"
     :behind(garment) => "behind the {garment.lower_ascii()}"
   }
+}
+
+// One stretch of the string, which begins `start` lengths from the hand.
+pub data Piece { start: Int, lengths: Int, wool: Wool }
+
+pub fn pieces(game: Game) -> List<Piece> {
+  var found: List<Piece> = [Piece { start: 0, lengths: game.yard.string, wool: :cream }]
+  var start: Int = game.yard.string
+  for stripe in game.thefts {
+    lengths = game.yard.knitting.stitches.count(stitch => stitch.stripe == stripe)
+    found.push(Piece { start, lengths, wool: game.yard.stripes[stripe].wool })
+    start += lengths
+  }
+
+  found
 }

@@ -1,0 +1,29 @@
+.page { display: grid; gap: 0.75rem; margin-inline: auto; padding: 0.75rem }
+
+header { display: flex; flex-wrap: wrap; align-items: center; gap: 0.5rem 1rem }
+h1 { flex: 1; margin: 0; font: 700 clamp(1.35rem, 2.4vw, 1.9rem)/1.2 var(--font-heading); white-space: nowrap }
+h1 em { color: var(--primary-text); text-decoration: underline wavy 1.5px; text-underline-offset: 0.2em }
+
+main { display: grid; grid-template-columns: minmax(0, 1fr); gap: 0.8rem 1.25rem }
+h2 { margin: 0; font: 700 1.4rem/1.2 var(--font-heading) }
+hgroup p { margin: 0.2rem 0 0; font-size: 0.9rem; line-height: 1.4 }
+
+.picture { align-self: start; overflow: hidden; margin-inline: -0.75rem }
+
+/* With room for the panel beside it, the picture is as large as the window's height allows. */
+@media (min-width: 44rem) and (min-aspect-ratio: 5 / 4) {
+  .page {
+    --panel: clamp(17rem, 27vw, 21rem);
+    --room: max(100dvh - 5.75rem, 19rem);
+
+    max-width: calc(var(--room) * 1.35 + var(--panel) + 3.75rem);
+    padding-inline: 1.25rem;
+  }
+
+  main {
+    grid-template: auto auto auto minmax(0, 1fr) / minmax(0, 1fr) var(--panel);
+    max-height: max(var(--room), 32rem);
+  }
+
+  .picture { grid-area: 1 / 1 / 5; margin: 0; border-radius: 16px; box-shadow: 0 6px 24px #2a142030 }
+}

@@ -1,0 +1,61 @@
+// Where things are drawn. The rules decide what happens, and this only shows it.
+import math
+import ./game { Game }
+import ./geometry { Point, is_within }
+import ./knitting { Cell }
+import ./yard
+
+// A waiting kite keeps this many lengths clear of the washing, so as not to hide it.
+const clearance = 6
+
+// Between thefts, the kite waits as near to the cloud as its string and the washing allow.
+pub fn perch(game: Game) -> Point {
+  claim is_within(game.yard.hand, result, game.reach)
+
+  cloud = game.yard.cloud
+  if game.outcome() == :won { return cloud }
+  for spot in spots_around(game)
+      .sorted_by(it => (it.x - cloud.x).pow(2) + (it.y - cloud.y).pow(2)) {
+    if game.access(spot) == :in_reach and has_room(game, spot) { return spot }
+  }
+
+  game.yard.hand
+}
+
+// Points on a fan of half circles above the hand.
+fn spots_around(game: Game) -> List<Point> {
+  hand = game.yard.hand
+  var spots = List<Point>()
+  for eighths in 1..=8 {
+    radius = game.reach * geometry.length * eighths / 8 - 1
+    for step in 0..=100 {
+      angle = F64(step) * math.pi / 100.0
+      spots.push(Point {
+        x: hand.x + mix(0, radius, angle.cos()),
+        y: hand.y - mix(0, radius, angle.sin()),
+      })
+    }
+  }
+
+  spots
+}
+
+fn has_room(game: Game, spot: Point) -> Bool {
+  for i, fate in game.fates {
+    if fate == :hanging and is_within(spot, game.place(i), clearance) { return false }
+  }
+
+  yard.left_wall < spot.x < yard.right_wall and spot.y > clearance * geometry.length
+}
+
+// Fallen knitting lies flat on the lawn, so its rows look close together and askew.
+pub fn landing(cell: Cell) -> Point {
+  Point {
+    x: yard.left_wall + cell.column * yard.stitch_size + 30 - cell.row * 4,
+    y: yard.ground + 8 + cell.row * 4 + cell.line * 9,
+  }
+}
+
+fn mix(from: Int, to: Int, share: F64) -> Int {
+  from + ((F64(to - from) * share).round().to_int() else panic("a share isn't a number"))
+}

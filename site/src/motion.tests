@@ -1,0 +1,7 @@
+import ./levels
+
+test "a waiting kite is out in the open, and well away from the child" {
+  game = Game(levels.all[each(0..levels.all.size)].yard())
+  spot = perch(game)
+  expect not game.is_blocked(spot) and not is_within(game.yard.hand, spot, 8)
+}

@@ -1,0 +1,61 @@
+h3, p, dl, dd { margin: 0 }
+
+.gauge { display: grid; gap: 0.4rem }
+.gauge dl { display: grid; grid-template-columns: repeat(4, 1fr); gap: 0 }
+.gauge dd { font: 700 1.7rem/1.1 var(--font-heading); font-variant-numeric: lining-nums tabular-nums }
+.gauge p { font-size: 0.85rem; color: var(--muted-foreground) }
+
+dt, .caption {
+  font: 600 0.7rem/1.6 var(--font-sans);
+  letter-spacing: 0.08em;
+  text-transform: uppercase;
+  color: var(--muted-foreground);
+}
+
+.bar { display: flex; height: 14px; border-radius: 7px; overflow: hidden; background: light-dark(#a9d0ea, #34456b) }
+
+/* The slanting lines are the twist in the wool. */
+.bar span, .swatch {
+  background-image: repeating-linear-gradient(115deg, transparent 0 4px, #2a142038 4px 6px);
+}
+
+.controls { display: grid; grid-auto-flow: column; grid-auto-columns: 1fr; gap: 0.5rem }
+
+.choices { display: grid; align-content: start; gap: 0.25rem; outline: none; overflow-y: auto; padding: 3px; margin: -3px }
+
+.choice {
+  display: flex;
+  align-items: center;
+  gap: 0.5rem;
+  min-height: 2.1rem;
+  padding: 0.2rem 0.6rem;
+  border: 1px solid var(--border);
+  border-radius: 8px;
+  background: var(--card);
+  font-size: 0.85rem;
+  line-height: 1.15;
+  text-align: start;
+}
+
+.swatch { flex: none; width: 18px; height: 18px; border-radius: 50% }
+.name { flex: 1 }
+.choice small { max-width: 4.5rem; font-size: 0.75rem; line-height: 1.05; text-align: end }
+.choice b { min-width: 1.7rem; text-align: end }
+
+.ending {
+  display: grid;
+  justify-items: center;
+  gap: 0.6rem;
+  padding: 1.5rem 1.25rem;
+  border-radius: 14px;
+  outline: 2px dashed var(--primary);
+  outline-offset: -8px;
+  background: var(--card);
+  text-align: center;
+}
+
+.ending h3 { font: 700 1.35rem/1.2 var(--font-heading) }
+
+@media (pointer: coarse) {
+  .choice { min-height: 2.75rem }
+}

@@ -1,0 +1,92 @@
+// The figures and controls beside the picture.
+import icons { Icon }
+import ./geometry
+import ./play
+import ./threads { Haul, Thread }
+
+// The bar is as long as the way to the cloud, unless the string has outgrown that.
+pub view Gauge() {
+  live distance = geometry.lengths_between(play.level.hand, play.level.cloud)
+  live obstacle = threads.obstacle_to(play.game, play.level.cloud)
+
+  <div class="gauge">
+    <dl>
+      <div><dt>"String"</dt><dd id="reach">"{play.game.reach}"</dd></div>
+      <div><dt>"Cloud"</dt><dd id="distance">"{@distance}"</dd></div>
+      <div><dt>"Thefts"</dt><dd id="thefts">"{play.game.thefts.size}"</dd></div>
+      <div><dt>"Par"</dt><dd id="par">"{play.level.par}"</dd></div>
+    </dl>
+    <div class="bar" aria-hidden="true">
+      for piece in threads.pieces(play.game) key piece.start {
+        <span
+          style.width="{F64(piece.lengths) * 100.0 / F64(max(@distance, play.game.reach))}%"
+          style.background-color={piece.wool.color}
+        ></span>
+      }
+    </div>
+    <p id="cloud-status">"The cloud is {@obstacle?.words() else "in reach"}."</p>
+  </div>
+}
+
+pub view Controls() {
+  <div class="controls">
+    <button disabled={play.game.thefts.is_empty()} on.click={play.undo()}>
+      <Icon name={icons.undo_2}/>"Undo"
+    </button>
+    <button disabled={play.game.thefts.is_empty()} on.click={play.start_over()}>
+      <Icon name={icons.rotate_ccw}/>"Restart"
+    </button>
+  </div>
+}
+
+// The threads to choose from, or else how the game has ended.
+pub view Choices() {
+  <section class="choices" aria-label="Threads in reach" tabindex="-1">
+    match play.game.outcome() {
+      :won => <Victory/>
+      :spoiled => <Setback
+        title="Oh, the cardigan!"
+        detail="Grandmother saw that. Put it back, quickly."
+      />
+      :playing if play.game.moves().is_empty() => <Setback
+        title="Out of wool"
+        detail="There’s no loose thread left in reach."
+      />
+      :playing => <ThreadList/>
+    }
+  </section>
+}
+
+view ThreadList() {
+  <h3 class="caption">"Threads in reach"</h3>
+  for thread in play.loose_threads {
+    if thread.prospect is :ready(haul) { <ThreadButton thread={thread} haul={haul}/> }
+  }
+}
+
+view ThreadButton(thread: Thread, haul: Haul) {
+  <button class="plain choice" on.click={play.pull(thread.stripe)}>
+    <span class="swatch" style.background-color={thread.wool.color}></span>
+    <span class="name">{thread.name}</span>
+    if haul.harms_cardigan {
+      <small class="danger">" ruins the cardigan"</small>
+    } else if haul.falling > 0 {
+      <small>" {haul.falling} fall"</small>
+    }
+    <b>" +{haul.gain}"</b>
+  </button>
+}
+
+view Setback(title: Str, detail: Str) {
+  <div class="ending" role="alert">
+    <h3>{title}</h3>
+    <p>{detail}</p>
+    <button class="primary" on.click={play.undo()}>"Knit it back"</button>
+  </div>
+}
+
+view Victory() {
+  <div class="ending" role="alert">
+    <h3>"The kite has its cloud!"</h3>
+  </div>
+}
