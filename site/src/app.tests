@@ -1,4 +1,4 @@
-import test_tabs { css, open_tab }
+import test_tabs { css, open_tab, wait }
 import ./steps { figures, first_route, steal }
 
 with test_tabs
@@ -59,4 +59,31 @@ test "stealing from the cardigan stops the game until it's knitted back" {
   expect tab.is_visible("Oh, the cardigan!") and tab.count(css(".choice")) == 0
   tab.click("Knit it back")
   expect figures(tab) == "40 69 0 3" and tab.count(css(".choice")) == 6
+}
+
+test "the string grows only once the kite has got to the thread" {
+  tab = open_tab("/")
+  tab.click("Red pullover, yoke 28 fall +13")
+  wait(300ms)
+  expect figures(tab) == "40 69 1 3" and tab.count(css(".crimp")) == 0
+  wait(500ms)
+  expect tab.count(css(".crimp")) == 1 and tab.count(css(".is-fallen")) == 0
+  wait(500ms)
+  expect figures(tab) == "53 69 1 3" and tab.count(css(".is-fallen")) == 28
+}
+
+test "Undo in mid-flight calls the theft off" {
+  tab = open_tab("/")
+  tab.click("Red pullover, yoke 28 fall +13")
+  wait(800ms)
+  tab.click("Undo")
+  wait(3s)
+  expect figures(tab) == "40 69 0 3" and tab.count(css(".is-hanging")) == 176
+}
+
+test "a theft is over at once for someone who asks for less motion" {
+  tab = open_tab("/")
+  tab.set_reduced_motion(true)
+  tab.click("Red pullover, hem +7")
+  expect figures(tab) == "47 69 1 3"
 }

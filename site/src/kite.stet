@@ -1,10 +1,13 @@
 // The kite, and the cloud that it longs for.
+import math
 import ./geometry { Point }
 import ./threads { Piece }
+import ./wool { Wool }
 
-pub view Cloud(at: Point) {
+pub view Cloud(at: Point, is_reached: Bool) {
   <g transform="translate({at.x} {at.y})">
-    <g class="cloud">
+    if is_reached { <Rainbow/> }
+    <g class="cloud" class.reached={is_reached}>
       <path
         class="puff"
         d="M-62 30a24 24 0 0 1-4-47a30 30 0 0 1 42-16a36 32 0 0 1 64 10a24 22 0 0 1 26 12a21 21 0 0 1-2 41Z"
@@ -13,6 +16,33 @@ pub view Cloud(at: Point) {
       <path class="face" d="M-23 0q6 6 12 0M11 0q6 6 12 0M-4 13q4 3 8 0"/>
     </g>
   </g>
+}
+
+const rainbow: List<Wool> = [:red, :orange, :mustard, :green, :blue, :plum]
+
+view Rainbow() {
+  for i, wool in rainbow key i {
+    <circle
+      class="rainbow"
+      r={132 - i * 9}
+      pathLength="1"
+      stroke={wool.color}
+      style.animation-delay="{i * 70}ms"
+    />
+  }
+}
+
+// Wool that has just been pulled out keeps the kinks that it was knitted in.
+pub view Crimp(from: Point, to: Point, wool: Wool) {
+  kinks = geometry.lengths_between(from, to)
+  angle = F64(to.y - from.y).atan2(F64(to.x - from.x)) * 180.0 / math.pi
+
+  <path
+    class="crimp"
+    transform="translate({from.x} {from.y}) rotate({angle})"
+    d="M-8 0q4 9 8 0{"t{geometry.length} 0".repeat(kinks)}"
+    stroke={wool.color}
+  />
 }
 
 // The string shows each stolen stripe's share of it, in order from the hand.

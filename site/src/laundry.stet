@@ -1,6 +1,5 @@
 // The clotheslines, and the knitting that hangs from them.
-import ./game { Game }
-import ./motion
+import ./motion { Pose }
 import ./wool { Wool }
 import ./yard { Line, Yard, left_wall, right_wall }
 import ./geometry { Point }
@@ -11,26 +10,20 @@ fn cardigan_middle(yard: Yard) -> Int? {
   (try columns.min() + try columns.max()) / 2
 }
 
-pub view Laundry(game: Game) {
-  live button_column = cardigan_middle(game.yard)
+pub view Laundry(yard: Yard, sags: [Int], poses: [Pose]) {
+  live button_column = cardigan_middle(yard)
 
-  for i, line in game.yard.lines key i { <Clothesline line={line} sag={game.sags[i]}/> }
-  for i, stitch in game.yard.knitting.stitches key i {
-    fate = game.fates[i]
-    if fate == :unraveled { continue }
-    at = if fate == :fallen { motion.landing(stitch.cell) } else { game.place(i) }
-    <g
-      class="stitch is-{fate.name}"
-      transform="translate({at.x} {at.y}) scale(1 {if fate == :fallen { 0.3 } else { 1.0 }})"
-    >
-      <Loop wool={game.yard.stripes[stitch.stripe].wool}/>
-      if game.yard.is_in_cardigan(stitch) and @button_column == stitch.cell.column {
-        <circle class="fastener" r="5"/>
-      }
-    </g>
+  for i, line in yard.lines key i { <Clothesline line={line} sag={sags[i]}/> }
+  for i, stitch in yard.knitting.stitches key i {
+    if poses[i].fate == :unraveled { continue }
+    <Loop
+      pose={poses[i]}
+      wool={yard.stripes[stitch.stripe].wool}
+      has_button={yard.is_in_cardigan(stitch) and @button_column == stitch.cell.column}
+    />
   }
-  for i, stitch in game.yard.knitting.stitches key i {
-    if stitch.is_pinned { <Clothespin at={game.place(i)}/> }
+  for i, stitch in yard.knitting.stitches key i {
+    if stitch.is_pinned { <Clothespin at={yard.place(stitch.cell, sags)}/> }
   }
 }
 
@@ -44,10 +37,15 @@ view Clothesline(line: Line, sag: Int) {
 }
 
 // One stitch is a V of wool on a darker ground.
-view Loop(wool: Wool) {
-  <g style.color={wool.color}>
+view Loop(pose: Pose, wool: Wool, has_button: Bool) {
+  <g
+    class="stitch is-{pose.fate.name}"
+    transform="translate({pose.at.x} {pose.at.y}) scale(1 {1.0 - 0.65 * pose.flatness})"
+    style.color={wool.color}
+  >
     <rect class="backing" x="-9.3" y="-9.3" width="18.6" height="18.6" rx="4"/>
     <path class="yarn" d="M-7.5-10Q1-6 0 9.5Q-10.5 4-7.5-10Z M7.5-10Q-1-6 0 9.5Q10.5 4 7.5-10Z"/>
+    if has_button { <circle class="fastener" r="5"/> }
   </g>
 }
 

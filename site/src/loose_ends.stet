@@ -1,19 +1,22 @@
 // The loose threads, and the patch of sky that the kite can get to.
 import ./game { Game }
 import ./geometry { Point }
-import ./knitting
+import ./knitting { Cell }
 import ./scenery
 import ./threads { Thread }
 import ./yard { Yard }
 
-pub view LooseEnd(thread: Thread, yard: Yard) {
+pub view LooseEnd(thread: Thread, yard: Yard, sags: [Int]) {
+  cell = yard.stripes[thread.stripe].thread else return
+  at = yard.place(cell, sags)
+
   <g
     class="thread"
     class.ready={thread.prospect is :ready(_)}
-    transform="translate({thread.at.x} {thread.at.y})"
+    transform="translate({at.x} {at.y})"
     style.color={thread.wool.color}
   >
-    <g transform="rotate({direction(yard, thread.stripe)})">
+    <g transform="rotate({direction(yard, thread.stripe, cell)})">
       <circle class="halo" cx="2" r="12"/>
       <path class="outline" d={curl}/>
       <path class="curl" d={curl}/>
@@ -24,8 +27,7 @@ pub view LooseEnd(thread: Thread, yard: Yard) {
 const curl = "M-11 0C-4 6 6 3 4-3S-5-4-1 2Q2 7 8 6"
 
 // The angle at which a thread leaves its stripe, in degrees clockwise from the right.
-fn direction(yard: Yard, stripe: Int) -> Int {
-  end = yard.stripes[stripe].thread else panic("the stripe has no thread")
+fn direction(yard: Yard, stripe: Int, end: Cell) -> Int {
   root = yard.knitting.stitches.first_where(
     it => it.stripe == stripe and knitting.are_joined(it.cell, end)
   ) else panic("a thread doesn't touch its stripe")
@@ -33,11 +35,11 @@ fn direction(yard: Yard, stripe: Int) -> Int {
 }
 
 // A disc as wide as the string is long, less the shadows that the knitting casts from the hand.
-pub view Reach(game: Game) {
+pub view Reach(game: Game, lengths: Int) {
   live shadows = shadow_outline(game)
 
   hand = game.yard.hand
-  radius = game.reach * geometry.length
+  radius = lengths * geometry.length
 
   <mask id="unblocked">
     <rect

@@ -2,7 +2,7 @@
 import math
 import ./game { Game }
 import ./geometry { Point, is_within }
-import ./knitting { Cell }
+import ./knitting { Cell, Fate }
 import ./yard
 
 // A waiting kite keeps this many lengths clear of the washing, so as not to hide it.
@@ -56,6 +56,34 @@ pub fn landing(cell: Cell) -> Point {
   }
 }
 
-fn mix(from: Int, to: Int, share: F64) -> Int {
+// How a stitch is drawn. `flatness` goes from 0 while it's upright to 1 when it lies on the lawn.
+pub data Pose { fate: Fate, at: Point, flatness: F64 = 0.0 }
+
+pub fn poses(game: Game, sags: [Int]) -> List<Pose> {
+  List.filled_by(game.fates.size, i => {
+    (fate, cell) = (game.fates[i], game.yard.knitting.stitches[i].cell)
+    if fate == :fallen { return Pose { fate, at: landing(cell), flatness: 1.0 } }
+    Pose { fate, at: game.yard.place(cell, sags) }
+  })
+}
+
+// Rounding can put a point just beyond the end of the string, so this reels it in.
+pub fn tethered(hand: Point, wish: Point, reach: Size) -> Point {
+  claim is_within(hand, result, reach)
+
+  var at = wish
+  while not is_within(hand, at, reach) {
+    at.x += (hand.x - at.x).clamp(-1, 1)
+    at.y += (hand.y - at.y).clamp(-1, 1)
+  }
+
+  at
+}
+
+pub fn between(from: Point, to: Point, share: F64) -> Point {
+  Point { x: mix(from.x, to.x, share), y: mix(from.y, to.y, share) }
+}
+
+pub fn mix(from: Int, to: Int, share: F64) -> Int {
   from + ((F64(to - from) * share).round().to_int() else panic("a share isn't a number"))
 }

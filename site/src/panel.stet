@@ -2,24 +2,25 @@
 import icons { Icon }
 import ./geometry
 import ./play
+import ./stage
 import ./threads { Haul, Thread }
 
 // The bar is as long as the way to the cloud, unless the string has outgrown that.
 pub view Gauge() {
   live distance = geometry.lengths_between(play.level.hand, play.level.cloud)
-  live obstacle = threads.obstacle_to(play.game, play.level.cloud)
+  live obstacle = threads.obstacle_to(stage.game, play.level.cloud)
 
   <div class="gauge">
     <dl>
-      <div><dt>"String"</dt><dd id="reach">"{play.game.reach}"</dd></div>
+      <div><dt>"String"</dt><dd id="reach">"{stage.reach}"</dd></div>
       <div><dt>"Cloud"</dt><dd id="distance">"{@distance}"</dd></div>
       <div><dt>"Thefts"</dt><dd id="thefts">"{play.game.thefts.size}"</dd></div>
       <div><dt>"Par"</dt><dd id="par">"{play.level.par}"</dd></div>
     </dl>
     <div class="bar" aria-hidden="true">
-      for piece in threads.pieces(play.game) key piece.start {
+      for piece in stage.pieces key piece.start {
         <span
-          style.width="{F64(piece.lengths) * 100.0 / F64(max(@distance, play.game.reach))}%"
+          style.width="{F64(piece.lengths) * 100.0 / F64(max(@distance, stage.reach))}%"
           style.background-color={piece.wool.color}
         ></span>
       }
@@ -42,13 +43,13 @@ pub view Controls() {
 // The threads to choose from, or else how the game has ended.
 pub view Choices() {
   <section class="choices" aria-label="Threads in reach" tabindex="-1">
-    match play.game.outcome() {
+    match stage.game.outcome() {
       :won => <Victory/>
       :spoiled => <Setback
         title="Oh, the cardigan!"
         detail="Grandmother saw that. Put it back, quickly."
       />
-      :playing if play.game.moves().is_empty() => <Setback
+      :playing if stage.game.moves().is_empty() => <Setback
         title="Out of wool"
         detail="There’s no loose thread left in reach."
       />
@@ -59,13 +60,13 @@ pub view Choices() {
 
 view ThreadList() {
   <h3 class="caption">"Threads in reach"</h3>
-  for thread in play.loose_threads {
+  for thread in stage.loose_threads {
     if thread.prospect is :ready(haul) { <ThreadButton thread={thread} haul={haul}/> }
   }
 }
 
 view ThreadButton(thread: Thread, haul: Haul) {
-  <button class="plain choice" on.click={play.pull(thread.stripe)}>
+  <button class="plain choice" aria-disabled={stage.is_busy} on.click={play.pull(thread.stripe)}>
     <span class="swatch" style.background-color={thread.wool.color}></span>
     <span class="name">{thread.name}</span>
     if haul.harms_cardigan {

@@ -17,6 +17,9 @@ path { stroke-linecap: round; stroke-linejoin: round }
 .gray-hair { fill: #f1eff2; stroke: #b9b3bf }
 .spectacles { fill: #ffffffb0; stroke: #43291f; stroke-width: 1.2 }
 
+.remark path { fill: #fffdf2; stroke: #a2479a; stroke-width: 2.5 }
+.remark text { fill: #6d2467; font: italic 700 23px var(--font-heading); text-anchor: middle }
+
 @media (prefers-reduced-motion: no-preference) {
   .rocker { animation: rock 1.8s ease-in-out infinite alternate }
 }

@@ -1,4 +1,5 @@
 // The child who holds the string, and Grandmother, who is watching.
+import ./game { Outcome }
 import ./geometry { Point }
 import ./yard
 
@@ -26,7 +27,12 @@ pub view Child(hand: Point, cloud: Point) {
   </g>
 }
 
-pub view Grandmother() {
+pub view Grandmother(outcome: Outcome) {
+  match outcome {
+    :playing => {}
+    :won => <Remark words="Lovely, dear."/>
+    :spoiled => <Remark words="My cardigan!"/>
+  }
   <g transform="translate(1010 776) scale(1.15)">
     <g class="rocker">
       <path class="chair" d="M-32-6Q0 8 36-8M-16-1V-28H20M18-2L30-80"/>
@@ -41,5 +47,12 @@ pub view Grandmother() {
       <path class="spectacles" d="M-8-80a4 4 0 1 0 0-.1M1-80a4 4 0 1 0 0-.1"/>
       <path class="features" d="M-2-72q3 3 6 0"/>
     </g>
+  </g>
+}
+
+view Remark(words: Str) {
+  <g class="remark" transform="translate(1000 660)">
+    <path d="M0 0l-16-16h-86a20 20 0 0 1 0-44h150a20 20 0 0 1 0 44H2Z"/>
+    <text x="-27" y="-31">{words}</text>
   </g>
 }

@@ -1,18 +1,25 @@
 // The game that's being played.
 import ./game { Game }
 import ./levels
-import ./threads
+import ./stage
+import ./theft { Theft }
 
 pub live level = levels.all[0]
 pub var game = Game(levels.all[0].yard())
 
-pub live loose_threads = threads.survey(@game)
-
-pub fn pull(stripe: Int) { @game = @game.after_pulling(stripe) else return }
-
-pub fn undo() {
-  if @game.thefts.is_empty() { return }
-  @game = Game.replay(@level.yard(), @game.thefts[..@game.thefts.size - 1])
+// A press while the kite is busy does nothing, so a double click is just one theft.
+pub fn pull(stripe: Int) {
+  if stage.is_busy { return }
+  theft = Theft.of(@game, stripe) else return
+  @game = theft.after
+  stage.perform(theft)
 }
 
-pub fn start_over() { @game = Game(@level.yard()) }
+pub fn undo() { rewind(max(@game.thefts.size - 1, 0)) }
+
+pub fn start_over() { rewind(0) }
+
+fn rewind(thefts: Int) {
+  stage.interrupt()
+  @game = Game.replay(@game.yard, @game.thefts[..thefts])
+}

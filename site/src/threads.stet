@@ -65,12 +65,18 @@ pub fn Obstacle.words(self) -> Text {
 // One stretch of the string, which begins `start` lengths from the hand.
 pub data Piece { start: Int, lengths: Int, wool: Wool }
 
-pub fn pieces(game: Game) -> List<Piece> {
+// The first `reach` lengths of the string, which is less than all of it while wool is running out.
+pub fn pieces(game: Game, reach: Int) -> List<Piece> {
   var found: List<Piece> = [Piece { start: 0, lengths: game.yard.string, wool: :cream }]
   var start: Int = game.yard.string
   for stripe in game.thefts {
     lengths = game.yard.knitting.stitches.count(stitch => stitch.stripe == stripe)
-    found.push(Piece { start, lengths, wool: game.yard.stripes[stripe].wool })
+    found.push(Piece {
+      start,
+      lengths: min(lengths, reach - start),
+      wool: game.yard.stripes[stripe].wool,
+    })
+
     start += lengths
   }
 

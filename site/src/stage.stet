@@ -1,0 +1,46 @@
+// What's on show at this moment. A move takes effect at once, and the picture then catches up.
+import ./game { Game }
+import ./motion
+import ./play
+import ./theft { Theft, settled, unraveled }
+import ./threads
+
+var current: Theft? = none
+var time = 0.0
+
+// The kite is busy until it has drawn out the whole stripe.
+pub live is_busy = @current is not none and @time < unraveled
+
+pub live game: Game = if @is_busy and @current is some(it) { it.before } else { play.game }
+pub live loose_threads = threads.survey(@game)
+
+pub live stolen_stripe = @current?.stripe
+pub live reach = @current?.reach(@time) else play.game.reach
+pub live kite = @current?.kite(@time) else motion.perch(play.game)
+pub live running_stitch = @current?.running_stitch(@time)
+pub live sags = @current?.sags(@time) else play.game.sags
+pub live poses = @current?.poses(@time) else motion.poses(play.game, play.game.sags)
+pub live pieces = threads.pieces(play.game, @reach)
+
+pub action perform(theft: Theft) {
+  restart if running
+
+  if Window.matches_media("(prefers-reduced-motion: reduce)") {
+    @current = none
+    return
+  }
+
+  (@current, @time) = (theft, 0.0)
+  start = await Window.next_frame()
+  while @time < settled {
+    now = await Window.next_frame()
+    @time = (now - start) / 1000.0
+  }
+
+  @current = none
+}
+
+pub fn interrupt() {
+  perform.stop()
+  @current = none
+}
