@@ -4,11 +4,7 @@
 
 :root {
   --font-heading: "Iowan Old Style", "Palatino Linotype", Palatino, Georgia, "Liberation Serif", serif;
-  --background: #fcf7ec;
+  --background: light-dark(#fcf7ec, #1c181e);
   --radius: 10px;
 }
 
-
-@media (prefers-color-scheme: dark) {
-  :root { --background: #1c181e }
-}

@@ -8,7 +8,7 @@ main { display: grid; grid-template-columns: minmax(0, 1fr); gap: 0.8rem 1.25rem
 h2 { margin: 0; font: 700 1.4rem/1.2 var(--font-heading) }
 hgroup p { margin: 0.2rem 0 0; font-size: 0.9rem; line-height: 1.4 }
 
-.picture { align-self: start; overflow: hidden; margin-inline: -0.75rem }
+.picture { position: relative; align-self: start; overflow: hidden; margin-inline: -0.75rem }
 
 /* With room for the panel beside it, the picture is as large as the window's height allows. */
 @media (min-width: 44rem) and (min-aspect-ratio: 5 / 4) {

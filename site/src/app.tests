@@ -18,9 +18,9 @@ test "the threads in reach glow, and are listed with what they would do" {
   expect tab.count(css(".thread")) == 12 and tab.count(css(".thread.ready")) == 6
   expect tab.texts(css(".choice")) == [
     "Grandmother’s cardigan, hem ruins the cardigan +7",
-    "Red pullover, yoke 28 fall +13",
-    "Red pullover, ribs 14 fall +7",
-    "Red pullover, hem +7",
+    "Navy pullover, yoke 28 fall +13",
+    "Navy pullover, ribs 14 fall +7",
+    "Navy pullover, hem +7",
     "Teal sweater, chest 25 fall +11",
     "Teal sweater, sleeve +5",
   ]
@@ -28,7 +28,7 @@ test "the threads in reach glow, and are listed with what they would do" {
 
 test "a theft lengthens the string, drops what hung below, and lifts the line" {
   tab = open_tab("/")
-  steal(tab, ["Red pullover, yoke"])
+  steal(tab, ["Navy pullover, yoke"])
   expect figures(tab) == "53 69 1 3" and tab.is_visible("The cloud is 16 lengths out of reach.")
   expect tab.attribute(css(".limit"), "r") == "{53 * 8}"
   expect tab.attribute(css(".string + .string"), "stroke-dasharray") == "0 40 13 53"
@@ -39,7 +39,7 @@ test "a theft lengthens the string, drops what hung below, and lifts the line" {
 test "Undo takes back one theft, and Restart takes back all of them" {
   tab = open_tab("/")
   expect tab.is_disabled("Undo") and tab.is_disabled("Restart")
-  steal(tab, ["Red pullover, hem", "Teal sweater, sleeve", "Red pullover, yoke"])
+  steal(tab, ["Navy pullover, hem", "Teal sweater, sleeve", "Navy pullover, yoke"])
   tab.click("Undo")
   expect figures(tab) == "52 69 2 3" and tab.count(css(".is-fallen")) == 0
   tab.click("Restart")
@@ -50,7 +50,7 @@ test "with enough string, the kite flies to the cloud" {
   tab = open_tab("/")
   steal(tab, first_route)
   expect tab.is_visible("The kite has its cloud!") and tab.count(css(".choice")) == 0
-  expect tab.attribute(css(".kite"), "transform") == "translate(640 170)"
+  expect tab.attribute(css(".kite"), "transform") == "translate(380 155)"
 }
 
 test "stealing from the cardigan stops the game until it's knitted back" {
@@ -63,7 +63,7 @@ test "stealing from the cardigan stops the game until it's knitted back" {
 
 test "the string grows only once the kite has got to the thread" {
   tab = open_tab("/")
-  tab.click("Red pullover, yoke 28 fall +13")
+  tab.click("Navy pullover, yoke 28 fall +13")
   wait(300ms)
   expect figures(tab) == "40 69 1 3" and tab.count(css(".crimp")) == 0
   wait(500ms)
@@ -74,7 +74,7 @@ test "the string grows only once the kite has got to the thread" {
 
 test "Undo in mid-flight calls the theft off" {
   tab = open_tab("/")
-  tab.click("Red pullover, yoke 28 fall +13")
+  tab.click("Navy pullover, yoke 28 fall +13")
   wait(800ms)
   tab.click("Undo")
   wait(3s)
@@ -84,6 +84,6 @@ test "Undo in mid-flight calls the theft off" {
 test "a theft is over at once for someone who asks for less motion" {
   tab = open_tab("/")
   tab.set_reduced_motion(true)
-  tab.click("Red pullover, hem +7")
+  tab.click("Navy pullover, hem +7")
   expect figures(tab) == "47 69 1 3"
 }

@@ -7,3 +7,9 @@
 
 .pin { fill: #efc98a; stroke: #7d5527; stroke-width: 1.2; stroke-linejoin: round }
 .spring { stroke: #5d6670; stroke-width: 2.5 }
+
+.mark-chosen .backing { fill: #fff; stroke: #fff; stroke-width: 4 }
+.mark-chosen .yarn { stroke: color-mix(in srgb, currentColor 60%, #2a1420) }
+.mark-falling { opacity: 0.4 }
+.mark-blocking .backing { fill: #2a1420; stroke: #2a1420; stroke-width: 4 }
+.mark-blocking .yarn { fill: #ff5a4f }

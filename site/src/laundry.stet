@@ -1,5 +1,6 @@
 // The clotheslines, and the knitting that hangs from them.
 import ./motion { Pose }
+import ./threads { Mark }
 import ./wool { Wool }
 import ./yard { Line, Yard, left_wall, right_wall }
 import ./geometry { Point }
@@ -10,7 +11,7 @@ fn cardigan_middle(yard: Yard) -> Int? {
   (try columns.min() + try columns.max()) / 2
 }
 
-pub view Laundry(yard: Yard, sags: [Int], poses: [Pose]) {
+pub view Laundry(yard: Yard, sags: [Int], poses: [Pose], marks: [Mark]) {
   live button_column = cardigan_middle(yard)
 
   for i, line in yard.lines key i { <Clothesline line={line} sag={sags[i]}/> }
@@ -18,6 +19,7 @@ pub view Laundry(yard: Yard, sags: [Int], poses: [Pose]) {
     if poses[i].fate == :unraveled { continue }
     <Loop
       pose={poses[i]}
+      mark={marks[i]}
       wool={yard.stripes[stitch.stripe].wool}
       has_button={yard.is_in_cardigan(stitch) and @button_column == stitch.cell.column}
     />
@@ -37,9 +39,9 @@ view Clothesline(line: Line, sag: Int) {
 }
 
 // One stitch is a V of wool on a darker ground.
-view Loop(pose: Pose, wool: Wool, has_button: Bool) {
+view Loop(pose: Pose, mark: Mark, wool: Wool, has_button: Bool) {
   <g
-    class="stitch is-{pose.fate.name}"
+    class="stitch is-{pose.fate.name} mark-{mark.name}"
     transform="translate({pose.at.x} {pose.at.y}) scale(1 {1.0 - 0.65 * pose.flatness})"
     style.color={wool.color}
   >

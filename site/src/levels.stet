@@ -44,14 +44,14 @@ const first_thread = Level {
   sky: :morning,
   par: 3,
   hand: Point { x: 480, y: 690 },
-  cloud: Point { x: 640, y: 170 },
+  cloud: Point { x: 380, y: 155 },
   string: 40,
   lines: [
     (
       Line { left_y: 385, right_y: 390, give: 3 },
       [
         Garment(cardigan, :plum, :rose, column: 9),
-        Garment(pullover, :red, :cream, column: 25, is_mirrored: true),
+        Garment(pullover, :navy, :red, column: 25, is_mirrored: true),
         Garment(sweater, :teal, :mustard, column: 39),
       ],
     ),

@@ -6,17 +6,14 @@ import ./scenery
 import ./threads { Thread }
 import ./yard { Yard }
 
-pub view LooseEnd(thread: Thread, yard: Yard, sags: [Int]) {
-  cell = yard.stripes[thread.stripe].thread else return
-  at = yard.place(cell, sags)
-
+pub view LooseEnd(thread: Thread, yard: Yard, at: Point) {
   <g
     class="thread"
     class.ready={thread.prospect is :ready(_)}
     transform="translate({at.x} {at.y})"
     style.color={thread.wool.color}
   >
-    <g transform="rotate({direction(yard, thread.stripe, cell)})">
+    <g transform="rotate({direction(yard, thread.stripe, thread.cell)})">
       <circle class="halo" cx="2" r="12"/>
       <path class="outline" d={curl}/>
       <path class="curl" d={curl}/>

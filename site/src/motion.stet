@@ -40,7 +40,10 @@ fn spots_around(game: Game) -> List<Point> {
   spots
 }
 
+// A kite that hasn't won stays off the cloud's drawing too, or a near miss would look like a win.
 fn has_room(game: Game, spot: Point) -> Bool {
+  cloud = game.yard.cloud
+  if (spot.x - cloud.x).abs() < 115 and (spot.y - cloud.y).abs() < 68 { return false }
   for i, fate in game.fates {
     if fate == :hanging and is_within(spot, game.place(i), clearance) { return false }
   }

@@ -37,6 +37,7 @@ dt, .caption {
   text-align: start;
 }
 
+.choice.considered { border-color: var(--primary); box-shadow: 0 0 0 1px var(--primary) }
 .swatch { flex: none; width: 18px; height: 18px; border-radius: 50% }
 .name { flex: 1 }
 .choice small { max-width: 4.5rem; font-size: 0.75rem; line-height: 1.05; text-align: end }

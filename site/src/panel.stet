@@ -1,5 +1,6 @@
 // The figures and controls beside the picture.
 import icons { Icon }
+import ./aim
 import ./geometry
 import ./play
 import ./stage
@@ -66,7 +67,16 @@ view ThreadList() {
 }
 
 view ThreadButton(thread: Thread, haul: Haul) {
-  <button class="plain choice" aria-disabled={stage.is_busy} on.click={play.pull(thread.stripe)}>
+  <button
+    class="plain choice"
+    class.considered={aim.thread?.stripe == thread.stripe}
+    aria-disabled={stage.is_busy}
+    on.pointermove={aim.consider(thread.stripe)}
+    on.pointerleave={aim.consider(none)}
+    on.focus={aim.consider(thread.stripe)}
+    on.blur={aim.consider(none)}
+    on.click={play.pull(thread.stripe)}
+  >
     <span class="swatch" style.background-color={thread.wool.color}></span>
     <span class="name">{thread.name}</span>
     if haul.harms_cardigan {

@@ -27,8 +27,9 @@ pub view Child(hand: Point, cloud: Point) {
   </g>
 }
 
-pub view Grandmother(outcome: Outcome) {
+pub view Grandmother(outcome: Outcome, is_worried: Bool) {
   match outcome {
+    :playing if is_worried => <Remark words="Don’t you dare."/>
     :playing => {}
     :won => <Remark words="Lovely, dear."/>
     :spoiled => <Remark words="My cardigan!"/>

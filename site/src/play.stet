@@ -1,4 +1,5 @@
 // The game that's being played.
+import ./aim
 import ./game { Game }
 import ./levels
 import ./stage
@@ -12,6 +13,7 @@ pub fn pull(stripe: Int) {
   if stage.is_busy { return }
   theft = Theft.of(@game, stripe) else return
   @game = theft.after
+  aim.consider(none)
   stage.perform(theft)
 }
 
@@ -21,5 +23,6 @@ pub fn start_over() { rewind(0) }
 
 fn rewind(thefts: Int) {
   stage.interrupt()
+  aim.consider(none)
   @game = Game.replay(@game.yard, @game.thefts[..thefts])
 }

@@ -10,7 +10,11 @@
   display: block;
   width: 100%;
   user-select: none;
+  touch-action: manipulation;
+  -webkit-tap-highlight-color: transparent;
 }
+
+.scene.can-pull { cursor: pointer }
 
 .sky-morning { --sky-top: #5fa6de; --sky-middle: #a3d0e8; --sky-bottom: #f3dcc0 }
 .sky-noon { --sky-top: #4397de; --sky-middle: #86c5ec; --sky-bottom: #b5e0ea }

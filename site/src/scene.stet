@@ -1,4 +1,6 @@
 // The picture of the yard.
+import ./aim
+import ./forecast { Course, Tag }
 import ./kite { Cloud, Crimp, Kite, KiteString }
 import ./laundry { Laundry }
 import ./loose_ends { LooseEnd, Reach }
@@ -9,26 +11,35 @@ import ./stage
 
 pub view Scene() {
   live outcome = stage.game.outcome()
+  live haul = if aim.thread?.prospect is some(:ready(it)) { some(it) } else { none }
 
   <svg
     class="scene sky-{play.level.sky.name}"
     viewBox="0 0 {scenery.width} {scenery.height}"
     role="img"
     aria-label="A kite among the washing, with a cloud above it"
+    class.can-pull={@haul is not none}
+    on.pointermove={aim.hover(event)}
+    on.pointerleave={if not event.touch { aim.consider(none) }}
+    on.click={aim.press(event)}
   >
     <Scenery sky={play.level.sky}/>
     <Reach game={stage.game} lengths={stage.reach}/>
     <Cloud at={play.level.cloud} is_reached={@outcome == :won}/>
-    <Laundry yard={play.game.yard} sags={stage.sags} poses={stage.poses}/>
-    <Grandmother outcome={@outcome}/>
+    <Laundry yard={play.game.yard} sags={stage.sags} poses={stage.poses} marks={aim.marks}/>
+    <Grandmother outcome={@outcome} is_worried={@haul?.harms_cardigan == true}/>
     <KiteString hand={play.level.hand} kite={stage.kite} pieces={stage.pieces}/>
     <RunningWool/>
     <Child hand={play.level.hand} cloud={play.level.cloud}/>
     <Kite at={stage.kite} hand={play.level.hand}/>
     for thread in stage.loose_threads if stage.stolen_stripe != thread.stripe {
-      <LooseEnd thread={thread} yard={play.game.yard} sags={stage.sags}/>
+      <LooseEnd thread={thread} yard={play.game.yard} at={stage.tip_of(thread)}/>
+    }
+    if aim.thread is some(thread) {
+      <Course hand={play.level.hand} tip={stage.tip_of(thread)} is_open={@haul is not none}/>
     }
   </svg>
+  if aim.thread is some(thread) { <Tag thread={thread} is_tapped={aim.is_tapped}/> }
 }
 
 view RunningWool() {

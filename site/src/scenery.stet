@@ -7,10 +7,10 @@ pub const height = 800
 
 // The sun crosses the sky as the day goes on, and at night the moon stands in for it.
 table sun_place(sky: Sky) -> (Int, Int) {
-  :morning   => (230, 190)
-  :noon      => (400, 60)
-  :afternoon => (880, 70)
-  :sunset    => (600, 615)
+  :morning   => (850, 190)
+  :noon      => (780, 60)
+  :afternoon => (300, 60)
+  :sunset    => (420, 625)
   :night     => (500, 55)
 }
 

@@ -1,9 +1,10 @@
 // What's on show at this moment. A move takes effect at once, and the picture then catches up.
 import ./game { Game }
+import ./geometry { Point }
 import ./motion
 import ./play
 import ./theft { Theft, settled, unraveled }
-import ./threads
+import ./threads { Thread }
 
 var current: Theft? = none
 var time = 0.0
@@ -21,6 +22,9 @@ pub live running_stitch = @current?.running_stitch(@time)
 pub live sags = @current?.sags(@time) else play.game.sags
 pub live poses = @current?.poses(@time) else motion.poses(play.game, play.game.sags)
 pub live pieces = threads.pieces(play.game, @reach)
+
+// A thread bounces with its line.
+pub fn tip_of(thread: Thread) -> Point { play.game.yard.place(thread.cell, @sags) }
 
 pub action perform(theft: Theft) {
   restart if running

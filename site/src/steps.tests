@@ -1,11 +1,11 @@
 // Steps and readings that the page tests share.
 import test_tabs { BrowserTab, css, wait }
 
-// The shortest way through the first yard gains 13, 11 and 6 lengths.
+// One shortest way through the first yard gains 13, 11 and 6 lengths.
 pub const first_route: List<Text> = [
-  "Red pullover, yoke",
+  "Navy pullover, yoke",
   "Teal sweater, chest",
-  "Red pullover, sleeve",
+  "Navy pullover, sleeve",
 ]
 
 pub fn steal(tab: BrowserTab, names: [Text]) {

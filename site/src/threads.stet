@@ -1,6 +1,7 @@
 // What the player is told about each loose thread, the cloud and the string.
 import ./game { Game }
 import ./geometry { Point }
+import ./knitting { Cell }
 import ./wool { Wool }
 
 // What a theft would do. `gain` and `falling` count stitches.
@@ -9,16 +10,24 @@ pub data Haul { gain: Int, falling: Int, harms_cardigan: Bool }
 pub type Obstacle = too_far(lengths: Int) | behind(garment: Text)
 pub type Prospect = ready(Haul) | barred(Obstacle)
 
-pub data Thread { key stripe: Int, at: Point, name: Text, wool: Wool, prospect: Prospect }
+pub data Thread {
+  key stripe: Int,
+  cell: Cell,
+  at: Point,
+  name: Text,
+  wool: Wool,
+  prospect: Prospect,
+}
 
 // All the loose threads, in reach or not. There are none once the game is over.
 pub fn survey(game: Game) -> List<Thread> {
   var threads = List<Thread>()
   if game.outcome() != :playing { return threads }
   for stripe, details in game.yard.stripes {
+    cell = details.thread else continue
     at = game.thread(stripe) else continue
     prospect = prospect_of(game, stripe, at)
-    threads.push(Thread { stripe, at, name: details.name(), wool: details.wool, prospect })
+    threads.push(Thread { stripe, cell, at, name: details.name(), wool: details.wool, prospect })
   }
 
   threads
@@ -62,12 +71,31 @@ pub fn Obstacle.words(self) -> Text {
   }
 }
 
+pub type Mark = plain | chosen | falling | blocking
+
+// The part that each stitch would play if the kite went for this thread.
+pub fn marks(game: Game, considered: Thread?) -> List<Mark> {
+  thread = considered else return List.filled(game.fates.size, Mark.plain)
+  fates_after = game.yard.knitting.unravel(game.fates, thread.stripe)
+  List.filled_by(game.fates.size, i => {
+    if thread.prospect is :barred(:behind(_)) and game.is_in_the_way(i, thread.at) {
+      return Mark.blocking
+    }
+
+    match (game.fates[i], fates_after[i]) {
+      (:hanging, :unraveled) => Mark.chosen
+      (:hanging, :fallen) if thread.prospect is :ready(_) => Mark.falling
+      else => Mark.plain
+    }
+  })
+}
+
 // One stretch of the string, which begins `start` lengths from the hand.
 pub data Piece { start: Int, lengths: Int, wool: Wool }
 
 // The first `reach` lengths of the string, which is less than all of it while wool is running out.
 pub fn pieces(game: Game, reach: Int) -> List<Piece> {
-  var found: List<Piece> = [Piece { start: 0, lengths: game.yard.string, wool: :cream }]
+  var found: List<Piece> = [Piece { start: 0, lengths: game.yard.string, wool: :twine }]
   var start: Int = game.yard.string
   for stripe in game.thefts {
     lengths = game.yard.knitting.stitches.count(stitch => stitch.stripe == stripe)

@@ -7,9 +7,9 @@ fn prospect(name: Str) -> Prospect? {
 }
 
 test "a yoke is worth more than a hem, but drops the four rows below it" {
-  expect prospect("Red pullover, hem")
+  expect prospect("Navy pullover, hem")
     == :ready(Haul { gain: 7, falling: 0, harms_cardigan: false })
-  expect prospect("Red pullover, yoke")
+  expect prospect("Navy pullover, yoke")
     == :ready(Haul { gain: 13, falling: 28, harms_cardigan: false })
 }
 
@@ -18,11 +18,11 @@ test "the cardigan's own threads carry a warning" {
     == :ready(Haul { gain: 7, falling: 0, harms_cardigan: true })
 }
 
-// The cloud is 160 across and 520 up, which is just over 68 lengths, and the string has 40.
+// The cloud is 100 across and 535 up, which is just over 68 lengths, and the string has 40.
 test "an obstacle says how far, or behind what" {
   game = start()
   expect obstacle_to(game, game.yard.cloud)?.words() == "29 lengths out of reach"
-  expect obstacle_to(game, Point { x: 540, y: 400 })?.words() == "behind the red pullover"
+  expect obstacle_to(game, Point { x: 540, y: 400 })?.words() == "behind the navy pullover"
   expect obstacle_to(game, Point { x: 330, y: 415 })?.words() == "behind Grandmother’s cardigan"
   expect obstacle_to(game, Point { x: 480, y: 600 }) is none
 }

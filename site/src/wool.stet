@@ -1,4 +1,5 @@
-// The colors that wool comes in. Plum and rose are kept for Grandmother's cardigan.
+// The colors that wool comes in. Plum and rose are kept for Grandmother's cardigan, and twine
+// for the string that the kite starts with.
 pub table Wool | title: Str | color: Literal {
   red          | "Red"      | "#d9483b"
   orange       | "Orange"   | "#ee8434"
@@ -11,4 +12,5 @@ pub table Wool | title: Str | color: Literal {
   cream        | "Cream"    | "#f6ebd0"
   plum         | "Plum"     | "#a2479a"
   rose         | "Rose"     | "#f09ac4"
+  twine        | "Twine"    | "#ddcaa5"
 }
