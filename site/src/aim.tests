@@ -1,5 +1,5 @@
 import test_tabs { BrowserTab, css, open_blank_tab, open_tab, wait }
-import ./steps { figures }
+import ./steps { figures, settle }
 
 with test_tabs
 
@@ -21,7 +21,7 @@ fn click(tab: BrowserTab, at: Point) {
 fn tap(tab: BrowserTab, at: Point) {
   tab.finger_down(css(".scene"), F64(at.x), F64(at.y))
   tab.finger_up()
-  wait(3s)
+  settle(tab)
 }
 
 test "pointing at a thread shows its stripe and what would fall, and a click pulls it" {
@@ -32,7 +32,7 @@ test "pointing at a thread shows its stripe and what would fall, and a click pul
   point(tab, open_sky)
   expect tab.count(css(".tag, .mark-chosen")) == 0
   click(tab, yoke)
-  wait(3s)
+  settle(tab)
   expect figures(tab) == "53 69 1 3"
 }
 
@@ -43,7 +43,7 @@ test "a thread that's too far or hidden says so, and can't be pulled" {
   click(tab, waist)
   expect tab.texts(css(".tag p")) == ["behind the navy pullover"]
   expect tab.count(css(".mark-blocking")) > 0
-  wait(3s)
+  settle(tab)
   expect figures(tab) == "40 69 0 3"
 }
 
@@ -57,7 +57,7 @@ test "clicks do nothing while the kite is busy" {
   tab = open_tab("/")
   for at in [yoke, yoke, cardigan_hem] { click(tab, at) }
 
-  wait(3s)
+  settle(tab)
   expect figures(tab) == "53 69 1 3"
 }
 
@@ -78,7 +78,7 @@ test "the keyboard's focus shows a thread in the picture too" {
   tab.focus("Navy pullover, hem +7")
   expect tab.count(css(".mark-chosen")) == 7
   tab.press("enter")
-  wait(3s)
+  settle(tab)
   expect figures(tab) == "47 69 1 3"
   tab.press("tab")
   expect tab.count(css(".choice:focus")) == 1

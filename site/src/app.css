@@ -1,10 +1,37 @@
-.page { display: grid; gap: 0.75rem; margin-inline: auto; padding: 0.75rem }
+main { display: grid; grid-template-columns: minmax(0, 1fr); gap: 0.75rem; margin-inline: auto; padding: 0.75rem }
 
 header { display: flex; flex-wrap: wrap; align-items: center; gap: 0.5rem 1rem }
 h1 { flex: 1; margin: 0; font: 700 clamp(1.35rem, 2.4vw, 1.9rem)/1.2 var(--font-heading); white-space: nowrap }
 h1 em { color: var(--primary-text); text-decoration: underline wavy 1.5px; text-underline-offset: 0.2em }
 
-main { display: grid; grid-template-columns: minmax(0, 1fr); gap: 0.8rem 1.25rem }
+.yards { display: flex; justify-content: space-between; gap: 0; flex: 0 1 26rem; padding: 0; border: 0; background: none; box-shadow: none; overflow: visible }
+
+.yards :global([role="tab"]) {
+  display: grid;
+  justify-items: center;
+  gap: 2px;
+  height: auto;
+  margin: 0;
+  padding: 0 3px;
+  border: 0;
+  background: none;
+  box-shadow: none;
+  font-size: 0.7rem;
+}
+
+/* Each yard's tab is a ball of wool. */
+.ball {
+  width: 2rem;
+  border-radius: 50%;
+  background: repeating-radial-gradient(circle at -30% 0, transparent 0 4px, #2a14201c 4px 5.5px);
+  background-color: light-dark(#efe2c8, #453c49);
+  color: var(--foreground);
+  font: 700 1rem/2rem var(--font-sans);
+}
+
+:global([aria-selected="true"]) .ball { background-color: #a2479a; color: #fff }
+
+.board { display: grid; grid-template-columns: minmax(0, 1fr); gap: 0.8rem 1.25rem; margin: 0; padding: 0 }
 h2 { margin: 0; font: 700 1.4rem/1.2 var(--font-heading) }
 hgroup p { margin: 0.2rem 0 0; font-size: 0.9rem; line-height: 1.4 }
 
@@ -12,7 +39,7 @@ hgroup p { margin: 0.2rem 0 0; font-size: 0.9rem; line-height: 1.4 }
 
 /* With room for the panel beside it, the picture is as large as the window's height allows. */
 @media (min-width: 44rem) and (min-aspect-ratio: 5 / 4) {
-  .page {
+  main {
     --panel: clamp(17rem, 27vw, 21rem);
     --room: max(100dvh - 5.75rem, 19rem);
 
@@ -20,7 +47,7 @@ hgroup p { margin: 0.2rem 0 0; font-size: 0.9rem; line-height: 1.4 }
     padding-inline: 1.25rem;
   }
 
-  main {
+  .board {
     grid-template: auto auto auto minmax(0, 1fr) / minmax(0, 1fr) var(--panel);
     max-height: max(var(--room), 32rem);
   }

@@ -1,5 +1,5 @@
 import test_tabs { css, open_tab, wait }
-import ./steps { figures, first_route, steal }
+import ./steps { figures, first_route, settle, steal }
 
 with test_tabs
 
@@ -77,7 +77,7 @@ test "Undo in mid-flight calls the theft off" {
   tab.click("Navy pullover, yoke 28 fall +13")
   wait(800ms)
   tab.click("Undo")
-  wait(3s)
+  settle(tab)
   expect figures(tab) == "40 69 0 3" and tab.count(css(".is-hanging")) == 176
 }
 

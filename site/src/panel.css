@@ -43,20 +43,6 @@ dt, .caption {
 .choice small { max-width: 4.5rem; font-size: 0.75rem; line-height: 1.05; text-align: end }
 .choice b { min-width: 1.7rem; text-align: end }
 
-.ending {
-  display: grid;
-  justify-items: center;
-  gap: 0.6rem;
-  padding: 1.5rem 1.25rem;
-  border-radius: 14px;
-  outline: 2px dashed var(--primary);
-  outline-offset: -8px;
-  background: var(--card);
-  text-align: center;
-}
-
-.ending h3 { font: 700 1.35rem/1.2 var(--font-heading) }
-
 @media (pointer: coarse) {
   .choice { min-height: 2.75rem }
 }

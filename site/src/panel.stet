@@ -1,6 +1,7 @@
 // The figures and controls beside the picture.
 import icons { Icon }
 import ./aim
+import ./endings { Setback, Victory }
 import ./geometry
 import ./play
 import ./stage
@@ -86,18 +87,4 @@ view ThreadButton(thread: Thread, haul: Haul) {
     }
     <b>" +{haul.gain}"</b>
   </button>
-}
-
-view Setback(title: Str, detail: Str) {
-  <div class="ending" role="alert">
-    <h3>{title}</h3>
-    <p>{detail}</p>
-    <button class="primary" on.click={play.undo()}>"Knit it back"</button>
-  </div>
-}
-
-view Victory() {
-  <div class="ending" role="alert">
-    <h3>"The kite has its cloud!"</h3>
-  </div>
 }

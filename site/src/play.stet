@@ -1,28 +1,57 @@
-// The game that's being played.
+// The game that's being played, and the player's scores.
+import storage
 import ./aim
 import ./game { Game }
 import ./levels
+import ./progress { Bookmark, Scores }
 import ./stage
 import ./theft { Theft }
 
-pub live level = levels.all[0]
-pub var game = Game(levels.all[0].yard())
+live saved_scores = storage.slot("scores", Scores {})
+live bookmark = storage.slot("bookmark", Bookmark {})
+
+pub var level_index = levels.all.find_where(it => it.id == @bookmark.value.level) else 0
+pub var game = resume(@level_index, @bookmark.value)
+
+pub live level = levels.all[@level_index]
+pub live scores = @saved_scores.value
+
+fn resume(index: Int, saved: Bookmark) -> Game {
+  chosen = levels.all[index]
+  if saved.level == chosen.id {
+    Game.replay(chosen.yard(), saved.thefts)
+  } else {
+    Game(chosen.yard())
+  }
+}
 
 // A press while the kite is busy does nothing, so a double click is just one theft.
 pub fn pull(stripe: Int) {
   if stage.is_busy { return }
   theft = Theft.of(@game, stripe) else return
-  @game = theft.after
-  aim.consider(none)
+  go_to(theft.after)
   stage.perform(theft)
+  if @game.outcome() == :won {
+    (id, thefts) = (@level.id, @game.thefts.size)
+    @saved_scores.change(it => it.record(id, thefts))
+  }
 }
 
 pub fn undo() { rewind(max(@game.thefts.size - 1, 0)) }
 
 pub fn start_over() { rewind(0) }
 
-fn rewind(thefts: Int) {
+fn rewind(thefts: Int) { go_to(Game.replay(@game.yard, @game.thefts[..thefts])) }
+
+pub fn open_level(index: Int) {
+  if index == @level_index { return }
+  @level_index = index
+  go_to(Game(@level.yard()))
+}
+
+fn go_to(next: Game) {
   stage.interrupt()
   aim.consider(none)
-  @game = Game.replay(@game.yard, @game.thefts[..thefts])
+  @game = next
+  @bookmark.set(Bookmark { level: @level.id, thefts: next.thefts })
 }

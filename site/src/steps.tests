@@ -8,12 +8,20 @@ pub const first_route: List<Text> = [
   "Navy pullover, sleeve",
 ]
 
+// Lets a theft play out, in few frames so that the test is quick.
+pub fn settle(tab: BrowserTab) {
+  tab.set_frame_rate(2)
+  wait(4s)
+}
+
 pub fn steal(tab: BrowserTab, names: [Text]) {
   for name in names {
     tab.click(css(".choice .name", text: name))
-    wait(3s)
+    settle(tab)
   }
 }
 
 // The string's length, the cloud's distance, the thefts and the par.
 pub fn figures(tab: BrowserTab) -> Text { tab.texts(css(".gauge dd")).join(" ") }
+
+pub fn go_to_yard(tab: BrowserTab, number: Int) { tab.click(css(".ball", text: "{number}")) }

@@ -1,0 +1,38 @@
+// The cards that say how a game has ended.
+import ./levels
+import ./play
+import ./progress { most_stars }
+
+pub view Setback(title: Str, detail: Str) {
+  <div class="ending" role="alert">
+    <h3>{title}</h3>
+    <p>{detail}</p>
+    <button class="primary" on.click={play.undo()}>"Knit it back"</button>
+  </div>
+}
+
+pub view Victory() {
+  live thefts = play.game.thefts.size
+
+  <div class="ending" role="alert">
+    <div class="prize"><Stars count={progress.stars_for(@thefts, play.level.par)}/></div>
+    <h3>"The kite has its cloud!"</h3>
+    if @thefts == play.level.par {
+      <p>"{@thefts} thefts. It can’t be done in fewer."</p>
+    } else {
+      <p>"{@thefts} thefts. It can be done in {play.level.par}."</p>
+    }
+    if play.level_index + 1 < levels.all.size {
+      <button class="primary" on.click={play.open_level(play.level_index + 1)}>"Next yard"</button>
+    } else {
+      total = levels.all.sum(level => play.scores.stars(level))
+      <p><b>"Washday is over, with {total} of {levels.all.size * most_stars} stars."</b></p>
+    }
+  </div>
+}
+
+pub view Stars(count: Int) {
+  <span class="stars" role="img" aria-label="{count} of {most_stars} stars">
+    for star in 1..=most_stars { <span class.earned={star <= count}>"★"</span> }
+  </span>
+}

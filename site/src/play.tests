@@ -1,0 +1,79 @@
+import test_tabs { BrowserTab, css, open_tab, wait }
+import ./search
+import ./steps { figures, first_route, go_to_yard, settle, steal }
+
+with test_tabs
+
+fn stars(tab: BrowserTab) -> Int { tab.count(css(".yards .earned")) }
+
+const long_way: List<Text> = [
+  "Teal sweater, sleeve",
+  "Navy pullover, hem",
+  "Navy pullover, ribs",
+  "Navy pullover, yoke",
+]
+
+test "a shorter win earns more stars, and a longer one takes none away" {
+  tab = open_tab("/")
+  steal(tab, long_way)
+  expect tab.is_visible("4 thefts. It can be done in 3.") and stars(tab) == 2
+  tab.click("Restart")
+  steal(tab, first_route)
+  expect tab.is_visible("3 thefts. It can’t be done in fewer.") and stars(tab) == 3
+  tab.click("Restart")
+  steal(tab, long_way)
+  tab.reload()
+  expect tab.count(css(".ending .earned")) == 2 and stars(tab) == 3
+}
+
+test "a reload comes back to the same yard and the same thefts" {
+  tab = open_tab("/")
+  go_to_yard(tab, 2)
+  steal(tab, ["Orange shawl, upper band"])
+  go_to_yard(tab, 2)
+  tab.reload()
+  expect tab.is_visible("Hem First") and figures(tab) == "46 74 1 4"
+  tab.click("Undo")
+  expect figures(tab) == "37 74 0 4"
+}
+
+test "a bookmark is followed only as far as the rules allow" {
+  tab = open_tab("/")
+  tab.store(:local, "bookmark", `{"level": "first-thread", "thefts": [16, 16, 12]}`)
+  tab.reload()
+  expect figures(tab) == "47 69 1 3"
+  tab.store(:local, "bookmark", `{"level": "elsewhere", "thefts": [16]}`)
+  tab.reload()
+  expect figures(tab) == "40 69 0 3"
+}
+
+test "changing yards in mid-flight leaves the flight behind" {
+  tab = open_tab("/")
+  tab.click("Navy pullover, yoke 28 fall +13")
+  wait(700ms)
+  go_to_yard(tab, 2)
+  expect figures(tab) == "37 74 0 4"
+  settle(tab)
+  expect figures(tab) == "37 74 0 4" and tab.count(css(".is-fallen")) == 0
+}
+
+test "two tabs play their own games, and share the better score" {
+  (one, other) = (open_tab("/"), open_tab("/"))
+  steal(other, long_way[..2])
+  steal(one, first_route)
+  expect figures(other) == "52 69 2 3"
+  steal(other, long_way[2..])
+  expect stars(one) == 3 and stars(other) == 3
+}
+
+test "the whole washday can be played at par" {
+  set_time_limit(5m)
+  tab = open_tab("/")
+  for index, level in levels.all {
+    if index > 0 { tab.click("Next yard") }
+    :win(end) = search.solve(Game(level.yard())) else panic("there's no way to win")
+    steal(tab, end.thefts.map(stripe => end.yard.stripes[stripe].name()))
+  }
+
+  expect tab.is_visible("Washday is over, with 27 of 27 stars.")
+}
