@@ -12,7 +12,7 @@ h1 em { color: var(--primary-text); text-decoration: underline wavy 1.5px; text-
   gap: 2px;
   height: auto;
   margin: 0;
-  padding: 0 3px;
+  padding: 0;
   border: 0;
   background: none;
   box-shadow: none;
@@ -36,6 +36,11 @@ h2 { margin: 0; font: 700 1.4rem/1.2 var(--font-heading) }
 hgroup p { margin: 0.2rem 0 0; font-size: 0.9rem; line-height: 1.4 }
 
 .picture { position: relative; align-self: start; overflow: hidden; margin-inline: -0.75rem }
+
+/* On a phone, the picture stays in view while the list of threads scrolls. */
+@media (max-aspect-ratio: 2 / 3) {
+  .picture { position: sticky; top: 0; z-index: 1 }
+}
 
 /* With room for the panel beside it, the picture is as large as the window's height allows. */
 @media (min-width: 44rem) and (min-aspect-ratio: 5 / 4) {

@@ -280,7 +280,7 @@ const night_flight = Level {
     (
       Line { left_y: 315, right_y: 320, give: 3 },
       [
-        Garment(pullover, :navy, :cream, column: 10, is_mirrored: true),
+        Garment(pullover, :blue, :cream, column: 10, is_mirrored: true),
         Garment(vest, :orange, :brown, column: 27),
         Garment(shawl, :green, :cream, column: 40, is_mirrored: true),
       ],
@@ -289,7 +289,7 @@ const night_flight = Level {
       Line { left_y: 510, right_y: 510, give: 5 },
       [
         Garment(pullover, :mustard, :red, column: 15, is_mirrored: true),
-        Garment(scarf, :blue, :navy, column: 25, is_mirrored: true),
+        Garment(scarf, :teal, :cream, column: 25, is_mirrored: true),
         Garment(jersey, :brown, :mustard, column: 38, is_mirrored: true),
       ],
     ),

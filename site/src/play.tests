@@ -77,3 +77,9 @@ test "the whole washday can be played at par" {
 
   expect tab.is_visible("Washday is over, with 27 of 27 stars.")
 }
+
+test "the page fits a small phone" {
+  tab = open_tab("/")
+  tab.resize(320, 640)
+  expect not tab.overflows_horizontally(css("html"))
+}

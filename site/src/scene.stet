@@ -9,19 +9,29 @@ import ./play
 import ./scenery { Scenery }
 import ./stage
 
+// The pointer is a shortcut here. The list of threads offers the same moves as buttons.
 pub view Scene() {
+  <div
+    role="presentation"
+    on.pointermove={aim.hover(event)}
+    on.pointerleave={if not event.touch { aim.consider(none) }}
+    on.click={aim.press(event)}
+  >
+    <Picture/>
+  </div>
+  if aim.thread is some(thread) { <Tag thread={thread} is_tapped={aim.is_tapped}/> }
+}
+
+view Picture() {
   live outcome = stage.game.outcome()
   live haul = if aim.thread?.prospect is some(:ready(it)) { some(it) } else { none }
 
   <svg
     class="scene sky-{play.level.sky.name}"
+    class.can-pull={@haul is not none}
     viewBox="0 0 {scenery.width} {scenery.height}"
     role="img"
     aria-label="A kite among the washing, with a cloud above it"
-    class.can-pull={@haul is not none}
-    on.pointermove={aim.hover(event)}
-    on.pointerleave={if not event.touch { aim.consider(none) }}
-    on.click={aim.press(event)}
   >
     <Scenery sky={play.level.sky}/>
     <Reach game={stage.game} lengths={stage.reach}/>
@@ -39,7 +49,6 @@ pub view Scene() {
       <Course hand={play.level.hand} tip={stage.tip_of(thread)} is_open={@haul is not none}/>
     }
   </svg>
-  if aim.thread is some(thread) { <Tag thread={thread} is_tapped={aim.is_tapped}/> }
 }
 
 view RunningWool() {

@@ -10,7 +10,7 @@ table sun_place(sky: Sky) -> (Int, Int) {
   :morning   => (850, 190)
   :noon      => (780, 60)
   :afternoon => (300, 60)
-  :sunset    => (420, 625)
+  :sunset    => (185, 665)
   :night     => (500, 55)
 }
 
@@ -30,8 +30,9 @@ pub view Scenery(sky: Sky) {
   </defs>
   <rect width={width} height={height} fill="url(#sky)"/>
   if sky == :night { <Stars/> }
+  <path class="far-hill" d="M0 640Q170 560 380 625T760 610T1080 600V740H0Z"/>
   <Sun sky={sky}/>
-  <Distance/>
+  <Village/>
   <rect class="lawn" y={ground} width={width} height={height - ground}/>
   <rect y={ground} width={width} height={height - ground} fill="url(#tufts)"/>
   <g class="left-house"><House/></g>
@@ -44,7 +45,11 @@ view Sun(sky: Sky) {
   <g class="sun" transform="translate({x} {y})">
     <circle r="66" opacity="0.12"/>
     <circle r="46" opacity="0.2"/>
-    <circle r="30"/>
+    if sky == :night {
+      <path d="M8-29A30 30 0 1 0 27 13A24 24 0 0 1 8-29Z"/>
+    } else {
+      <circle r="30"/>
+    }
   </g>
 }
 
@@ -54,8 +59,7 @@ view Stars() {
   }
 }
 
-view Distance() {
-  <path class="far-hill" d="M0 640Q170 560 380 625T760 610T1080 600V740H0Z"/>
+view Village() {
   <g class="near-hill">
     <path d="M0 670Q220 690 430 665T820 670T1080 650V740H0Z"/>
     <path d="M250 685v-42l16-15 16 15v8h10v-34l9-34 9 34v30h26l10 14v24z"/>
