@@ -7,11 +7,17 @@
 
 .halo { fill: #fffdf2; stroke: #ffd23f; stroke-width: 3; display: none }
 .ready .halo { display: inline }
+.beacon { fill: none; stroke: #e8459f; stroke-width: 5 }
 
 @media (prefers-reduced-motion: no-preference) {
+  .beacon { animation: beckon 0.7s ease-in-out infinite alternate }
   .halo { animation: pop 0.35s cubic-bezier(0.3, 1.8, 0.6, 1) }
 }
 
 @keyframes pop {
   from { scale: 0 }
+}
+
+@keyframes beckon {
+  to { scale: 1.3 }
 }

@@ -6,13 +6,15 @@ import ./scenery
 import ./threads { Thread }
 import ./yard { Yard }
 
-pub view LooseEnd(thread: Thread, yard: Yard, at: Point) {
+pub view LooseEnd(thread: Thread, yard: Yard, at: Point, is_hinted: Bool) {
   <g
     class="thread"
     class.ready={thread.prospect is :ready(_)}
+    class.hinted={is_hinted}
     transform="translate({at.x} {at.y})"
     style.color={thread.wool.color}
   >
+    if is_hinted { <circle class="beacon" r="22"/> }
     <g transform="rotate({direction(yard, thread.stripe, thread.cell)})">
       <circle class="halo" cx="2" r="12"/>
       <path class="outline" d={curl}/>

@@ -19,7 +19,10 @@ dt, .caption {
   background-image: repeating-linear-gradient(115deg, transparent 0 4px, #2a142038 4px 6px);
 }
 
-.controls { display: grid; grid-auto-flow: column; grid-auto-columns: 1fr; gap: 0.5rem }
+.controls { display: grid; grid-template-columns: repeat(3, 1fr); column-gap: 0.4rem }
+.controls button { padding-inline: 0.4rem }
+.controls [role="status"] { grid-column: 1 / -1 }
+.advice { margin-top: 0.7rem; color: var(--primary-text); font: italic 1.05rem/1.25 var(--font-heading) }
 
 .choices { display: grid; align-content: start; gap: 0.25rem; outline: none; overflow-y: auto; padding: 3px; margin: -3px }
 
@@ -37,6 +40,7 @@ dt, .caption {
   text-align: start;
 }
 
+.choice.hinted { background: color-mix(in srgb, #f09ac4 30%, var(--card)) }
 .choice.considered { border-color: var(--primary); box-shadow: 0 0 0 1px var(--primary) }
 .swatch { flex: none; width: 18px; height: 18px; border-radius: 50% }
 .name { flex: 1 }

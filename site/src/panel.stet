@@ -3,6 +3,7 @@ import icons { Icon }
 import ./aim
 import ./endings { Setback, Victory }
 import ./geometry
+import ./hint { Advice }
 import ./play
 import ./stage
 import ./threads { Haul, Thread }
@@ -39,7 +40,24 @@ pub view Controls() {
     <button disabled={play.game.thefts.is_empty()} on.click={play.start_over()}>
       <Icon name={icons.rotate_ccw}/>"Restart"
     </button>
+    <button disabled={play.game.outcome() != :playing} on.click={hint.ask(play.game)}>
+      <Icon name={icons.glasses}/>"Hint"
+    </button>
+    <div role="status">
+      if hint.advice is some(advice) { <p class="advice">"“{words_for(advice)}”"</p> }
+    </div>
   </div>
+}
+
+fn words_for(advice: Advice) -> Text {
+  match advice {
+    :thinking => "Let me count my stitches…"
+    :hopeless => "You can’t get there from here, dear. Undo a little."
+    :steal(stripe, remaining) => {
+      name = play.game.yard.stripes[stripe].name().lower_ascii()
+      "Try the {name}. The cloud is {remaining.with_noun("theft", "thefts")} away."
+    }
+  }
 }
 
 // The threads to choose from, or else how the game has ended.
@@ -51,9 +69,9 @@ pub view Choices() {
         title="Oh, the cardigan!"
         detail="Grandmother saw that. Put it back, quickly."
       />
-      :playing if stage.game.moves().is_empty() => <Setback
+      :playing if not stage.loose_threads.any(it => it.is_safe()) => <Setback
         title="Out of wool"
-        detail="There’s no loose thread left in reach."
+        detail="Nothing that’s safe to steal is left in reach."
       />
       :playing => <ThreadList/>
     }
@@ -71,6 +89,7 @@ view ThreadButton(thread: Thread, haul: Haul) {
   <button
     class="plain choice"
     class.considered={aim.thread?.stripe == thread.stripe}
+    class.hinted={hint.stripe == thread.stripe}
     aria-disabled={stage.is_busy}
     on.pointermove={aim.consider(thread.stripe)}
     on.pointerleave={aim.consider(none)}

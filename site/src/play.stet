@@ -2,6 +2,7 @@
 import storage
 import ./aim
 import ./game { Game }
+import ./hint
 import ./levels
 import ./progress { Bookmark, Scores }
 import ./stage
@@ -52,6 +53,7 @@ pub fn open_level(index: Int) {
 fn go_to(next: Game) {
   stage.interrupt()
   aim.consider(none)
+  hint.forget()
   @game = next
   @bookmark.set(Bookmark { level: @level.id, thefts: next.thefts })
 }

@@ -8,6 +8,7 @@ import ./people { Child, Grandmother }
 import ./play
 import ./scenery { Scenery }
 import ./stage
+import ./hint
 
 // The pointer is a shortcut here. The list of threads offers the same moves as buttons.
 pub view Scene() {
@@ -43,7 +44,12 @@ view Picture() {
     <Child hand={play.level.hand} cloud={play.level.cloud}/>
     <Kite at={stage.kite} hand={play.level.hand}/>
     for thread in stage.loose_threads if stage.stolen_stripe != thread.stripe {
-      <LooseEnd thread={thread} yard={play.game.yard} at={stage.tip_of(thread)}/>
+      <LooseEnd
+        thread={thread}
+        yard={play.game.yard}
+        at={stage.tip_of(thread)}
+        is_hinted={hint.stripe == thread.stripe}
+      />
     }
     if aim.thread is some(thread) {
       <Course hand={play.level.hand} tip={stage.tip_of(thread)} is_open={@haul is not none}/>

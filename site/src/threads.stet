@@ -19,6 +19,8 @@ pub data Thread {
   prospect: Prospect,
 }
 
+pub fn Thread.is_safe(self) -> Bool { @prospect is :ready(haul) and not haul.harms_cardigan }
+
 // All the loose threads, in reach or not. There are none once the game is over.
 pub fn survey(game: Game) -> List<Thread> {
   var threads = List<Thread>()
