@@ -3,6 +3,7 @@ main { display: grid; grid-template-columns: minmax(0, 1fr); gap: 0.75rem; margi
 header { display: flex; flex-wrap: wrap; align-items: center; gap: 0.5rem 1rem }
 h1 { flex: 1; margin: 0; font: 700 clamp(1.35rem, 2.4vw, 1.9rem)/1.2 var(--font-heading); white-space: nowrap }
 h1 em { color: var(--primary-text); text-decoration: underline wavy 1.5px; text-underline-offset: 0.2em }
+.tools { display: flex }
 
 .yards { display: flex; justify-content: space-between; gap: 0; flex: 0 1 26rem; padding: 0; border: 0; background: none; box-shadow: none; overflow: visible }
 

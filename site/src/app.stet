@@ -1,15 +1,42 @@
+import icons { Icon }
+import widgets/shortcuts
 import widgets/tabs
 import widgets/tooltips
 import ./endings { Stars }
+import ./help { Help, Shortcut }
+import ./hint
 import ./levels
 import ./panel { Choices, Controls, Gauge }
 import ./play
 import ./scene { Scene }
 
+var is_help_open = false
+
+fn run(shortcut: Shortcut) {
+  match shortcut {
+    :undo => play.undo()
+    :restart => play.start_over()
+    :hint => hint.ask(play.game)
+    :help => @is_help_open = true
+  }
+}
+
 view Page() {
-  <main>
+  var listener = shortcuts.Listener()
+
+  <main on.keydown={if @listener.press(event, help.commands) is some(shortcut) { run(shortcut) }}>
     <header>
       <h1>"The Kite That " <em>"Unravels"</em></h1>
+      <div class="tools">
+        <button
+          class="ghost icon"
+          aria-label="How to play"
+          data-tip="How to play"
+          on.click={run(:help)}
+        >
+          <Icon name={icons.circle_help}/>
+        </button>
+      </div>
       <LevelPicker/>
     </header>
     <tabs.Panel id="yards" class="board">
@@ -19,6 +46,7 @@ view Page() {
       <Controls/>
       <Choices/>
     </tabs.Panel>
+    if @is_help_open { <Help on.close={@is_help_open = false}/> }
     <tooltips.Tooltips/>
   </main>
 }

@@ -87,3 +87,19 @@ test "a theft is over at once for someone who asks for less motion" {
   tab.click("Navy pullover, hem +7")
   expect figures(tab) == "47 69 1 3"
 }
+
+test "the keys do what the help says, and rest while it's open" {
+  tab = open_tab("/")
+  steal(tab, ["Navy pullover, hem", "Teal sweater, sleeve", "Navy pullover, yoke"])
+  tab.press("?")
+  expect tab.is_visible("Let’s fly")
+  tab.press("r")
+  tab.press("escape")
+  tab.press("u")
+  expect figures(tab) == "52 69 2 3"
+  tab.press("r")
+  tab.press("u")
+  tab.press("h")
+  settle(tab)
+  expect figures(tab) == "40 69 0 3" and tab.count(css(".choice.hinted")) == 1
+}

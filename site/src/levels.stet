@@ -40,7 +40,7 @@ pub const all: List<Level> = [
 const first_thread = Level {
   id: "first-thread",
   title: "The First Thread",
-  note: "Pick a glowing thread. The kite pulls out its stripe, and each stitch becomes a length of string.",
+  note: "Pull a glowing thread, and each stitch in its stripe becomes string. Reach the cloud, but spare Grandmother’s pink cardigan.",
   sky: :morning,
   par: 3,
   hand: Point { x: 480, y: 690 },
