@@ -9,6 +9,7 @@ import ./levels
 import ./panel { Choices, Controls, Gauge }
 import ./play
 import ./scene { Scene }
+import ./sound
 
 var is_help_open = false
 
@@ -27,16 +28,7 @@ view Page() {
   <main on.keydown={if @listener.press(event, help.commands) is some(shortcut) { run(shortcut) }}>
     <header>
       <h1>"The Kite That " <em>"Unravels"</em></h1>
-      <div class="tools">
-        <button
-          class="ghost icon"
-          aria-label="How to play"
-          data-tip="How to play"
-          on.click={run(:help)}
-        >
-          <Icon name={icons.circle_help}/>
-        </button>
-      </div>
+      <Tools/>
       <LevelPicker/>
     </header>
     <tabs.Panel id="yards" class="board">
@@ -49,6 +41,29 @@ view Page() {
     if @is_help_open { <Help on.close={@is_help_open = false}/> }
     <tooltips.Tooltips/>
   </main>
+}
+
+view Tools() {
+  live sound_label = if sound.is_on { "Turn the sound off" } else { "Turn the sound on" }
+
+  <div class="tools">
+    <button
+      class="ghost icon"
+      aria-label={@sound_label}
+      data-tip={@sound_label}
+      on.click={sound.toggle()}
+    >
+      <Icon name={if sound.is_on { icons.volume_2 } else { icons.volume_x }}/>
+    </button>
+    <button
+      class="ghost icon"
+      aria-label="How to play"
+      data-tip="How to play"
+      on.click={run(:help)}
+    >
+      <Icon name={icons.circle_help}/>
+    </button>
+  </div>
 }
 
 view LevelPicker() {

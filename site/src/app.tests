@@ -103,3 +103,10 @@ test "the keys do what the help says, and rest while it's open" {
   settle(tab)
   expect figures(tab) == "40 69 0 3" and tab.count(css(".choice.hinted")) == 1
 }
+
+test "the sound stays off after a reload" {
+  tab = open_tab("/")
+  tab.click("Turn the sound off")
+  tab.reload()
+  expect tab.is_visible("Turn the sound on")
+}

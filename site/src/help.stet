@@ -14,15 +14,30 @@ pub const commands: List<Command<Shortcut>> = [
 pub view Help(on.close) {
   <dialog.Dialog aria-label="How to play" on.close={on.close()}>
     <h2 tabindex="-1" autofocus>"How to play"</h2>
-    <p>"The kite wants the cloud, but its string is far too short. " "Steal the rest from the washing, in as few thefts as you can."</p>
+    <p>
+      "The kite wants the cloud, but its string is far too short. " "Steal the rest from the washing, in as few thefts as you can."
+    </p>
     <ul>
-      <li><b>"Pull a loose thread"</b>" to unravel its stripe. Each stitch adds one length of string."</li>
-      <li><b>"Stay in the light."</b>" The dashed ring is the end of the string, and knitting blocks whatever is behind it."</li>
-      <li><b>"Knitting falls"</b>" when no chain of stitches joins it to a clothespin. Fallen wool is lost."</li>
+      <li>
+        <b>"Pull a loose thread"</b>" to unravel its stripe. Each stitch adds one length of string."
+      </li>
+      <li>
+        <b>"Stay in the light."</b>
+        " The dashed ring is the end of the string, and knitting blocks whatever is behind it."
+      </li>
+      <li>
+        <b>"Knitting falls"</b>
+        " when no chain of stitches joins it to a clothespin. Fallen wool is lost."
+      </li>
       <li><b>"Lighter lines spring up,"</b>" and carry their threads with them."</li>
-      <li><b>"Spare the pink cardigan."</b>" It’s Grandmother’s favorite, and mustn’t be unraveled or dropped."</li>
+      <li>
+        <b>"Spare the pink cardigan."</b>
+        " It’s Grandmother’s favorite, and mustn’t be unraveled or dropped."
+      </li>
     </ul>
-    <p>"You win when the string can run straight to the middle of the cloud. " "Par is the fewest thefts that can do it, and earns three stars."</p>
+    <p>
+      "You win when the string can run straight to the middle of the cloud. " "Par is the fewest thefts that can do it, and earns three stars."
+    </p>
     <shortcuts.Sheet commands={commands}/>
     <footer><button class="primary" on.click={on.close()}>"Let’s fly"</button></footer>
   </dialog.Dialog>

@@ -3,6 +3,7 @@ import ./game { Game }
 import ./geometry { Point }
 import ./motion
 import ./play
+import ./sound
 import ./theft { Theft, settled, unraveled }
 import ./threads { Thread }
 
@@ -30,18 +31,28 @@ pub action perform(theft: Theft) {
   restart if running
 
   if Window.matches_media("(prefers-reduced-motion: reduce)") {
-    @current = none
+    sound.announce(theft.after.outcome())
     return
   }
 
   (@current, @time) = (theft, 0.0)
   start = await Window.next_frame()
   while @time < settled {
-    now = await Window.next_frame()
-    @time = (now - start) / 1000.0
+    now = (await Window.next_frame() - start) / 1000.0
+    accompany(theft, @time, now)
+    @time = now
   }
 
   @current = none
+}
+
+// Plays whatever falls between two frames.
+fn accompany(theft: Theft, from: F64, to: F64) {
+  if theft.stitches_taken(to) > theft.stitches_taken(from) {
+    sound.pluck(theft.stitches_taken(from))
+  }
+
+  if from < unraveled <= to { sound.announce(theft.after.outcome()) }
 }
 
 pub fn interrupt() {
