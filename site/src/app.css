@@ -1,11 +1,39 @@
-main { display: grid; grid-template-columns: minmax(0, 1fr); gap: 0.75rem; margin-inline: auto; padding: 0.75rem }
+main {
+  display: grid;
+  grid-template-columns: minmax(0, 1fr);
+  gap: 0.75rem;
+  margin-inline: auto;
+  padding: 0.75rem;
+}
 
 header { display: flex; flex-wrap: wrap; align-items: center; gap: 0.5rem 1rem }
-h1 { flex: 1; margin: 0; font: 700 clamp(1.35rem, 2.4vw, 1.9rem)/1.2 var(--font-heading); white-space: nowrap }
-h1 em { color: var(--primary-text); text-decoration: underline wavy 1.5px; text-underline-offset: 0.2em }
+
+h1 {
+  flex: 1;
+  margin: 0;
+  font: 700 clamp(1.35rem, 2.4vw, 1.9rem)/1.2 var(--font-heading);
+  white-space: nowrap;
+}
+
+h1 em {
+  color: var(--primary-text);
+  text-decoration: underline wavy 1.5px;
+  text-underline-offset: 0.2em;
+}
+
 .tools { display: flex }
 
-.yards { display: flex; justify-content: space-between; gap: 0; flex: 0 1 26rem; padding: 0; border: 0; background: none; box-shadow: none; overflow: visible }
+.yards {
+  display: flex;
+  justify-content: space-between;
+  gap: 0;
+  flex: 0 1 26rem;
+  padding: 0;
+  border: 0;
+  background: none;
+  box-shadow: none;
+  overflow: visible;
+}
 
 .yards :global([role="tab"]) {
   display: grid;
@@ -32,7 +60,14 @@ h1 em { color: var(--primary-text); text-decoration: underline wavy 1.5px; text-
 
 :global([aria-selected="true"]) .ball { background-color: #a2479a; color: #fff }
 
-.board { display: grid; grid-template-columns: minmax(0, 1fr); gap: 0.8rem 1.25rem; margin: 0; padding: 0 }
+.board {
+  display: grid;
+  grid-template-columns: minmax(0, 1fr);
+  gap: 0.8rem 1.25rem;
+  margin: 0;
+  padding: 0;
+}
+
 h2 { margin: 0; font: 700 1.4rem/1.2 var(--font-heading) }
 hgroup p { margin: 0.2rem 0 0; font-size: 0.9rem; line-height: 1.4 }
 
@@ -47,7 +82,7 @@ hgroup p { margin: 0.2rem 0 0; font-size: 0.9rem; line-height: 1.4 }
 @media (min-width: 44rem) and (min-aspect-ratio: 5 / 4) {
   main {
     --panel: clamp(17rem, 27vw, 21rem);
-    --room: max(100dvh - 5.75rem, 19rem);
+    --room: max(100dvh - 5.75rem, 23rem);
 
     max-width: calc(var(--room) * 1.35 + var(--panel) + 3.75rem);
     padding-inline: 1.25rem;
@@ -58,5 +93,12 @@ hgroup p { margin: 0.2rem 0 0; font-size: 0.9rem; line-height: 1.4 }
     max-height: max(var(--room), 32rem);
   }
 
-  .picture { grid-area: 1 / 1 / 5; margin: 0; border-radius: 16px; box-shadow: 0 6px 24px #2a142030 }
+  .picture {
+    position: sticky;
+    top: 0.5rem;
+    grid-area: 1 / 1 / 5;
+    margin: 0;
+    border-radius: 16px;
+    box-shadow: 0 6px 24px #2a142030;
+  }
 }

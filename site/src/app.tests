@@ -110,3 +110,17 @@ test "the sound stays off after a reload" {
   tab.reload()
   expect tab.is_visible("Turn the sound on")
 }
+
+test "a double click is one theft, even when the list moves up at once" {
+  tab = open_tab("/")
+  tab.set_reduced_motion(true)
+  tab.double_click("Navy pullover, ribs 14 fall +7")
+  expect figures(tab) == "47 69 1 3"
+}
+
+test "the page survives someone who presses things at random" {
+  set_time_limit(3m)
+  tab = open_tab("/")
+  tab.set_frame_rate(2)
+  tab.run_random_steps(60)
+}

@@ -37,3 +37,43 @@ test "stripes that touch can be told apart by their color" {
     }
   }
 }
+
+test "in the way: no length of string wins until something is moved" {
+  expect Game(Yard { ..in_the_way.yard(), string: 500 }).access(in_the_way.cloud) == :blocked
+}
+
+test "spring cleaning: the way to the cloud takes a thread that has risen into range" {
+  start = Game(spring_cleaning.yard())
+  :win(end) = search.solve(start) else panic("it can't be won")
+  without_rising = List.filled_by(end.thefts.size, turn => {
+    at_first = start.thread(end.thefts[turn]) else panic("it had no thread")
+    Game.replay(start.yard, end.thefts[..turn]).access(at_first)
+  })
+
+  expect without_rising.has(:too_far)
+}
+
+test "two scarves: either one holds the cardigan" {
+  game = Game(two_scarves.yard())
+  ends =
+    List.filled_by(game.yard.stripes.size, i => i).filter(i => game.yard.stripes[i].part == "end")
+  first = each(0, 1)
+  one_gone = game.yard.knitting.unravel(game.fates, ends[first])
+  expect not one_gone.has(:fallen)
+  expect game.yard.knitting.unravel(one_gone, ends[1 - first]).count(it => it == :fallen) == 72
+}
+
+// The drawing of a theft and the colors of the string both rely on this.
+test "however a yard is played, a stripe is never left in part" (level: u8, picks: [u8; 12]) {
+  set_time_limit(2m)
+  var game = Game(all[level % all.size].yard())
+  for pick in picks {
+    moves = game.moves()
+    if moves.is_empty() { break }
+    game = game.after_pulling(moves[pick % moves.size]) else panic("a listed move was refused")
+  }
+
+  stitches = game.yard.knitting.stitches
+  stripe_fates = List.filled_by(stitches.size, i => (stitches[i].stripe, game.fates[i]))
+  expect Set.of(stripe_fates).size == game.yard.stripes.size
+}

@@ -1,5 +1,13 @@
 .light { fill: #fffbe0; opacity: var(--light) }
-.limit { fill: none; stroke: #fff; stroke-width: 2.5; stroke-dasharray: 9 9; stroke-linecap: round; opacity: 0.85 }
+
+.limit {
+  fill: none;
+  stroke: #fff;
+  stroke-width: 2.5;
+  stroke-dasharray: 9 9;
+  stroke-linecap: round;
+  opacity: 0.85;
+}
 
 .outline, .curl { fill: none; stroke-linecap: round }
 .outline { stroke: color-mix(in srgb, currentColor 55%, #2a1420); stroke-width: 4 }

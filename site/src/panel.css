@@ -2,7 +2,12 @@ h3, p, dl, dd { margin: 0 }
 
 .gauge { display: grid; gap: 0.4rem }
 .gauge dl { display: grid; grid-template-columns: repeat(4, 1fr); gap: 0 }
-.gauge dd { font: 700 1.7rem/1.1 var(--font-heading); font-variant-numeric: lining-nums tabular-nums }
+
+.gauge dd {
+  font: 700 1.7rem/1.1 var(--font-heading);
+  font-variant-numeric: lining-nums tabular-nums;
+}
+
 .gauge p { font-size: 0.85rem; color: var(--muted-foreground) }
 
 dt, .caption {
@@ -12,7 +17,13 @@ dt, .caption {
   color: var(--muted-foreground);
 }
 
-.bar { display: flex; height: 14px; border-radius: 7px; overflow: hidden; background: light-dark(#a9d0ea, #34456b) }
+.bar {
+  display: flex;
+  height: 14px;
+  border-radius: 7px;
+  overflow: hidden;
+  background: light-dark(#a9d0ea, #34456b);
+}
 
 /* The slanting lines are the twist in the wool. */
 .bar span, .swatch {
@@ -22,9 +33,22 @@ dt, .caption {
 .controls { display: grid; grid-template-columns: repeat(3, 1fr); column-gap: 0.4rem }
 .controls button { padding-inline: 0.4rem }
 .controls [role="status"] { grid-column: 1 / -1 }
-.advice { margin-top: 0.7rem; color: var(--primary-text); font: italic 1.05rem/1.25 var(--font-heading) }
 
-.choices { display: grid; align-content: start; gap: 0.25rem; outline: none; overflow-y: auto; padding: 3px; margin: -3px }
+.advice {
+  margin-top: 0.7rem;
+  color: var(--primary-text);
+  font: italic 1.05rem/1.25 var(--font-heading);
+}
+
+.choices {
+  display: grid;
+  grid-auto-rows: max-content;
+  gap: 0.25rem;
+  outline: none;
+  overflow-y: auto;
+  padding: 3px;
+  margin: -3px;
+}
 
 .choice {
   display: flex;

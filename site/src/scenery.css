@@ -19,4 +19,9 @@
 .brick { fill: #4a1d0a1a }
 .roof { fill: color-mix(in srgb, #7c4a45, var(--shade)) }
 .window { fill: var(--window); stroke: color-mix(in srgb, #fff8ea, var(--shade)); stroke-width: 4 }
-.flowers { stroke: color-mix(in srgb, #d8404e, var(--shade)); stroke-width: 11; stroke-linecap: round }
+
+.flowers {
+  stroke: color-mix(in srgb, #d8404e, var(--shade));
+  stroke-width: 11;
+  stroke-linecap: round;
+}

@@ -5,10 +5,10 @@ import ./yard { ground, left_wall, right_wall }
 pub const width: Int = right_wall + left_wall
 pub const height = 800
 
-// The sun crosses the sky as the day goes on, and at night the moon stands in for it.
+// Each sky has its sun somewhere else, and at night the moon stands in for it.
 table sun_place(sky: Sky) -> (Int, Int) {
   :morning   => (850, 190)
-  :noon      => (780, 60)
+  :noon      => (860, 68)
   :afternoon => (300, 60)
   :sunset    => (185, 665)
   :night     => (500, 55)
