@@ -124,3 +124,28 @@ test "the page survives someone who presses things at random" {
   tab.set_frame_rate(2)
   tab.run_random_steps(60)
 }
+
+test "a thread is drawn where it hangs, and rises with its line" {
+  tab = open_tab("/")
+  expect tab.count(css(`.thread[transform="translate(351 545)"]`)) == 1
+  steal(tab, ["Navy pullover, yoke"])
+  expect tab.count(css(`.thread[transform="translate(351 535)"]`)) == 1
+}
+
+test "the bar shows each piece of string as its share of the way to the cloud" {
+  tab = open_tab("/")
+  steal(tab, ["Navy pullover, yoke"])
+  one_length = tab.bounding_box(css(".bar")).width / 69.0
+  expect (tab.bounding_box(css(".bar :first-child")).width / one_length).round() == 40.0
+  expect (tab.bounding_box(css(".bar :last-child")).width / one_length).round() == 13.0
+}
+
+test "the keyboard doesn't start a second theft in mid-flight" {
+  tab = open_tab("/")
+  tab.click("Navy pullover, hem +7")
+  wait(800ms)
+  tab.press("tab")
+  tab.press("enter")
+  settle(tab)
+  expect figures(tab) == "47 69 1 3"
+}

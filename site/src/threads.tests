@@ -26,3 +26,8 @@ test "an obstacle says how far, or behind what" {
   expect obstacle_to(game, Point { x: 330, y: 415 })?.words() == "behind Grandmother’s cardigan"
   expect obstacle_to(game, Point { x: 480, y: 600 }) is none
 }
+
+test "the newest piece of string is only as long as the wool that has run out" {
+  game = Game.replay(start().yard, [16, 12])
+  expect pieces(game, 50).map(it => (it.start, it.lengths)) == [(0, 40), (40, 7), (47, 3)]
+}
