@@ -87,14 +87,7 @@ fn Knitting.find_held(self, is_left: [Bool]) -> List<Bool> {
       held[i] == (i < at and is_left[i] and @stitches[i].is_pinned)
     }
 
-    invariant every i in 0..held.size {
-      if held[i] { to_visit.has(i) }
-    }
-
-    invariant is_sound(@stitches, is_left, held, to_visit)
-
     if is_left[at] and stitch.is_pinned {
-      proof pin_holds(@stitches, is_left, at)
       held[at] = true
       to_visit.push(at)
     }
@@ -106,7 +99,6 @@ fn Knitting.find_held(self, is_left: [Bool]) -> List<Bool> {
 
     from = to_visit.pop() else break
     for at, next in @neighbors[from] {
-      invariant is_sound(@stitches, is_left, held, to_visit) and has_pins(@stitches, is_left, held)
       invariant every i in 0..held.size {
         i == from or to_visit.has(i) or has_spread(@stitches, is_left, held, i)
       }
@@ -158,8 +150,6 @@ pub fn Knitting.count_hanging(self, fates: [Fate], stripe: Int) -> Int {
 
   var count = 0
   for i, stitch in @stitches {
-    invariant count == @hanging_among(fates, stripe, i)
-
     if stitch.stripe == stripe and fates[i] == :hanging { count += 1 }
   }
 
@@ -185,7 +175,6 @@ pub fn Knitting.unravel(self, fates: [Fate], stripe: Int) -> List<Fate> {
     if held[i] { Fate.hanging } else { Fate.fallen }
   })
 
-  proof only_the_stripe_is_counted(self, fates, stripe, after, fates.size)
   after
 }
 

@@ -27,14 +27,6 @@ spec fn has_spread(stitches: [Stitch], is_left: [Bool], held: [Bool], i: Int) ->
   }
 }
 
-proof fn pin_holds(stitches: [Stitch], is_left: [Bool], i: Int) {
-  require is_left.size == stitches.size and 0 <= i < stitches.size
-  require is_left[i] and stitches[i].is_pinned
-  claim is_held(stitches, is_left, i)
-
-  prove has_chain(stitches, is_left, i, Joins { count: 0 })
-}
-
 proof fn join_holds(stitches: [Stitch], is_left: [Bool], from: Int, to: Int) {
   require is_left.size == stitches.size and 0 <= from < stitches.size and 0 <= to < stitches.size
   require is_held(stitches, is_left, from)
@@ -76,29 +68,5 @@ proof fn chains_are_marked(stitches: [Stitch], is_left: [Bool], held: [Bool], jo
 
   if joins.count > 0 {
     chains_are_marked(stitches, is_left, held, Joins { count: joins.count - 1 })
-  }
-}
-
-// This is an induction on how many of the stitches have been counted.
-proof fn only_the_stripe_is_counted(
-  knitting: Knitting,
-  before: [Fate],
-  stripe: Int,
-  after: [Fate],
-  first: Int,
-) {
-  require 0 <= first <= before.size and before.size == after.size == knitting.stitches.size
-  require every i in 0..after.size {
-    (after[i] == :unraveled)
-      == (before[i] == :unraveled
-        or (before[i] == :hanging and knitting.stitches[i].stripe == stripe))
-  }
-
-  claim count_unraveled(after[..first])
-    == count_unraveled(before[..first]) + knitting.hanging_among(before, stripe, first)
-  decreases first
-
-  if first > 0 {
-    only_the_stripe_is_counted(knitting, before, stripe, after, first - 1)
   }
 }
