@@ -14,7 +14,8 @@ fn is_shaded(outline: Str, at: Point) -> Bool {
 
 test "a thread is drawn in shadow just when the rules say that it's blocked" {
   set_time_limit(2m)
-  game = Game(levels.all[each(0..levels.all.size)].yard())
+  start = Game(levels.all[each(0..levels.all.size)].yard())
+  game = Game.replay(start.yard, start.moves()[1..each(1, 2, 3)])
   outline = shadow_outline(game)
   for thread in threads.survey(game) {
     expect is_shaded(outline, thread.at) == game.is_blocked(thread.at)
