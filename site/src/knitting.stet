@@ -8,8 +8,15 @@ pub data Stitch { cell: Cell, stripe: Int, is_pinned: Bool = false }
 
 pub type Fate = hanging | unraveled | fallen
 
-// Stitches are joined if they share a side, even when they belong to different garments.
+// Stitches are joined if they share a side, even when they belong to different garments. The claims
+// use this and the game uses are_joined, so that a slip in one can't change the other.
+pub spec fn share_a_side(a: Cell, b: Cell) -> Bool {
+  a.line == b.line and (a.column - b.column).abs() + (a.row - b.row).abs() == 1
+}
+
 pub fn are_joined(a: Cell, b: Cell) -> Bool {
+  claim result == share_a_side(a, b)
+
   a.line == b.line
     and ((a.row == b.row and are_next(a.column, b.column))
       or (a.column == b.column and are_next(a.row, b.row)))
@@ -30,11 +37,13 @@ spec fn are_neighbors_of(stitches: [Stitch], i: Int, neighbors: [Int]) -> Bool {
   require 0 <= i < stitches.size
 
   (every j in neighbors { 0 <= j < stitches.size }) and every j in 0..stitches.size {
-    neighbors.has(j) == are_joined(stitches[i].cell, stitches[j].cell)
+    neighbors.has(j) == share_a_side(stitches[i].cell, stitches[j].cell)
   }
 }
 
 pub fn Knitting.new(take stitches: List<Stitch>) -> Knitting {
+  claim result.stitches == stitches
+
   var neighbors = List<List<Int>>()
   for i in 0..stitches.size { neighbors.push(neighbors_of(stitches, i)) }
 
@@ -64,7 +73,7 @@ pub spec fn has_chain(stitches: [Stitch], is_left: [Bool], i: Int, joins: Joins)
   if not (0 <= i < stitches.size and i < is_left.size and is_left[i]) { return false }
   if joins.count <= 0 { return stitches[i].is_pinned }
   any j in 0..stitches.size {
-    are_joined(stitches[j].cell, stitches[i].cell)
+    share_a_side(stitches[j].cell, stitches[i].cell)
       and has_chain(stitches, is_left, j, Joins { count: joins.count - 1 })
   }
 }

@@ -23,14 +23,14 @@ spec fn has_spread(stitches: [Stitch], is_left: [Bool], held: [Bool], i: Int) ->
   require is_left.size == held.size == stitches.size and 0 <= i < held.size
 
   every j in 0..held.size {
-    if held[i] and is_left[j] and are_joined(stitches[i].cell, stitches[j].cell) { held[j] }
+    if held[i] and is_left[j] and share_a_side(stitches[i].cell, stitches[j].cell) { held[j] }
   }
 }
 
 proof fn join_holds(stitches: [Stitch], is_left: [Bool], from: Int, to: Int) {
   require is_left.size == stitches.size and 0 <= from < stitches.size and 0 <= to < stitches.size
   require is_held(stitches, is_left, from)
-  require is_left[to] and are_joined(stitches[from].cell, stitches[to].cell)
+  require is_left[to] and share_a_side(stitches[from].cell, stitches[to].cell)
   claim is_held(stitches, is_left, to)
 
   prove every joins: Joins {
