@@ -1,6 +1,7 @@
 // One attempt at a yard. Only this file can change a Game, so the page can't break its rules.
-import ./geometry { Point, is_within }
-import ./knitting { Fate }
+import ./geometry { Point, is_within, offset }
+import ./knitting { Cell, Fate }
+import ./rules
 import ./yard { Yard }
 
 pub type Access = in_reach | too_far | blocked
@@ -18,7 +19,8 @@ pub type Game {
   claim @fates.size == @yard.knitting.stitches.size
   // Every length that the string has gained was once a stitch, and fallen wool adds nothing.
   claim @reach == @yard.string + @fates.count(fate => fate == :unraveled)
-  claim @sags == @yard.sags(@fates)
+  claim @sags.size == @yard.lines.size
+  claim every line in 0..@sags.size { @sags[line] == rules.sag(@yard, @fates, line) }
 
 pub fn Game.new(take yard: Yard) -> Game {
   claim result.reach == yard.string and result.thefts.is_empty()
@@ -43,11 +45,19 @@ pub fn Game.stitches_hanging(self, stripe: Int) -> Int {
 pub fn Game.thread(self, stripe: Int) -> Point? {
   cell = try @yard.stripes.get(stripe)?.thread
   if @stitches_hanging(stripe) == 0 { return none }
+  @center_of(cell)
+}
+
+fn Game.center_of(self, cell: Cell) -> Point {
+  claim offset(@yard.hand, result) == rules.way_to(@yard, @fates, cell)
+
   @yard.place(cell, @sags)
 }
 
 // The string runs straight from the hand, and can't pass through knitting.
 pub fn Game.is_blocked(self, target: Point) -> Bool {
+  claim result == rules.is_behind_knitting(@yard, @fates, offset(@yard.hand, target))
+
   for i in 0..@fates.size {
     if @is_in_the_way(i, target) { return true }
   }
@@ -60,12 +70,11 @@ pub fn Game.is_in_the_way(self, stitch: Int, target: Point) -> Bool {
     and geometry.touches_square(@yard.hand, target, @place(stitch), yard.stitch_size / 2)
 }
 
-pub fn Game.place(self, stitch: Int) -> Point {
-  @yard.place(@yard.knitting.stitches[stitch].cell, @sags)
-}
+pub fn Game.place(self, stitch: Int) -> Point { @center_of(@yard.knitting.stitches[stitch].cell) }
 
 pub fn Game.access(self, target: Point) -> Access {
   claim (result == :too_far) == not is_within(@yard.hand, target, @reach)
+  claim (result == :in_reach) == rules.can_fly_to(@yard, @fates, offset(@yard.hand, target))
 
   if not is_within(@yard.hand, target, @reach) { return :too_far }
   if @is_blocked(target) { :blocked } else { :in_reach }
@@ -86,6 +95,8 @@ pub fn Game.is_cardigan_whole(self) -> Bool {
 pub fn Game.outcome(self) -> Outcome {
   claim (result == :spoiled) == not @is_cardigan_whole()
   claim if @is_cardigan_whole() { (result == :won) == (@access(@yard.cloud) == :in_reach) }
+  claim (result == :spoiled) == rules.is_spoiled(@yard, @fates)
+  claim (result == :won) == rules.is_won(@yard, @fates)
 
   // Nobody wins with a string that's too short, or at the cost of a single stitch of the cardigan.
   claim if result == :won { is_within(@yard.hand, @yard.cloud, @reach) }
@@ -98,6 +109,8 @@ pub fn Game.outcome(self) -> Outcome {
 }
 
 pub fn Game.can_pull(self, stripe: Int) -> Bool {
+  claim result == rules.may_pull(@yard, @fates, stripe)
+
   thread = @thread(stripe) else return false
   @access(thread) == :in_reach and @outcome() == :playing
 }
@@ -105,6 +118,9 @@ pub fn Game.can_pull(self, stripe: Int) -> Bool {
 // The game after the kite has flown to the stripe's thread and pulled it, or none if it can't.
 pub fn Game.after_pulling(self, stripe: Int) -> Game? {
   claim (result is none) == not @can_pull(stripe)
+
+  // A thread that's in reach and in the clear is never refused, and any other always is.
+  claim (result is not none) == rules.may_pull(@yard, @fates, stripe)
 
   // The kite never visits a thread beyond the reach that it had before the move.
   claim if result is not none {
@@ -134,6 +150,8 @@ pub fn Game.after_pulling(self, stripe: Int) -> Game? {
 
 // The stripes that can be pulled now.
 pub fn Game.moves(self) -> List<Int> {
+  claim every stripe: Int { result.has(stripe) == rules.may_pull(@yard, @fates, stripe) }
+
   var moves = List<Int>()
   for stripe in 0..@yard.stripes.size {
     if @can_pull(stripe) { moves.push(stripe) }

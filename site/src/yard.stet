@@ -1,6 +1,7 @@
 // A yard full of washing, and where everything in it hangs as the lines are lightened.
 import ./geometry { Point }
 import ./knitting { Cell, Fate, Knitting, Stitch }
+import ./rules
 import ./wool { Wool }
 
 pub const stitch_size = 18
@@ -48,8 +49,13 @@ pub proof fn a_lighter_line_is_never_lower(line: Line, column: Int, less: Size, 
 
 // How far each line sags under the stitches that still hang from it.
 pub fn Yard.sags(self, fates: [Fate]) -> List<Int> {
+  claim result.size == @lines.size
+  claim every line in 0..@lines.size { result[line] == rules.sag(self, fates, line) }
+
   var loads = List.filled(@lines.size, 0)
   for i, stitch in @knitting.stitches {
+    invariant every line in 0..loads.size { loads[line] == rules.load_among(self, fates, line, i) }
+
     if fates[i] == :hanging { loads[stitch.cell.line] += 1 }
   }
 
