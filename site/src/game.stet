@@ -1,6 +1,6 @@
 // One attempt at a yard. Only this file can change a Game, so the page can't break its rules.
 import ./geometry { Point, is_within, offset }
-import ./knitting { Cell, Fate }
+import ./knitting { Cell, Fate, divides_no_stripe }
 import ./rules
 import ./yard { Yard }
 
@@ -19,6 +19,8 @@ pub type Game {
   claim @fates.size == @yard.knitting.stitches.size
   // Every length that the string has gained was once a stitch, and fallen wool adds nothing.
   claim @reach == @yard.string + @fates.count(fate => fate == :unraveled)
+  // A stripe never goes in part. Its stitches all hang, are all unraveled or have all fallen.
+  claim divides_no_stripe(@yard.knitting.stitches, @fates)
   claim @sags.size == @yard.lines.size
   claim every line in 0..@sags.size { @sags[line] == rules.sag(@yard, @fates, line) }
 

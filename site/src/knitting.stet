@@ -30,8 +30,48 @@ fn are_next(a: Int, b: Int) -> Bool {
 
 // All the stitches of a level. A stitch is known by its position in `stitches`.
 pub type Knitting { pub readonly stitches: List<Stitch>, neighbors: List<List<Int>> }
-  claim @neighbors.size == @stitches.size
-  claim every i in 0..@stitches.size { are_neighbors_of(@stitches, i, @neighbors[i]) }
+  claim are_neighbors(@stitches, @neighbors)
+  claim has_whole_stripes(@stitches) and is_all_held(@stitches)
+
+// Each stripe is in one piece, so that it can't be divided without cutting one of its own joins.
+pub spec fn has_whole_stripes(stitches: [Stitch]) -> Bool {
+  opaque
+
+  every side: List<Bool> {
+    if cuts_no_stripe(stitches, side) { divides_no_stripe(stitches, side) }
+  }
+}
+
+// `side` sorts the stitches into two groups.
+pub spec fn cuts_no_stripe(stitches: [Stitch], side: [Bool]) -> Bool {
+  side.size == stitches.size and every i, a in stitches {
+    every j, b in stitches {
+      if a.stripe == b.stripe and share_a_side(a.cell, b.cell) { side[i] == side[j] }
+    }
+  }
+}
+
+// All the stitches of a stripe are in the same group.
+pub spec fn divides_no_stripe<T: Exact>(stitches: [Stitch], groups: [T]) -> Bool {
+  groups.size == stitches.size and every i, a in stitches {
+    every j, b in stitches {
+      if a.stripe == b.stripe { groups[i] == groups[j] }
+    }
+  }
+}
+
+pub spec fn is_all_held(stitches: [Stitch]) -> Bool {
+  every i in 0..stitches.size { is_held(stitches, not_stolen(stitches, []), i) }
+}
+
+pub spec fn not_stolen(stitches: [Stitch], thefts: [Int]) -> [Bool] {
+  stitches.map(stitch => not thefts.has(stitch.stripe))
+}
+
+spec fn are_neighbors(stitches: [Stitch], neighbors: [List<Int>]) -> Bool {
+  neighbors.size == stitches.size
+    and every i in 0..stitches.size { are_neighbors_of(stitches, i, neighbors[i]) }
+}
 
 spec fn are_neighbors_of(stitches: [Stitch], i: Int, neighbors: [Int]) -> Bool {
   require 0 <= i < stitches.size
@@ -41,13 +81,63 @@ spec fn are_neighbors_of(stitches: [Stitch], i: Int, neighbors: [Int]) -> Bool {
   }
 }
 
-pub fn Knitting.new(take stitches: List<Stitch>) -> Knitting {
-  claim result.stitches == stitches
+// It's none if a stripe is in several pieces, or if anything hangs in mid-air. The first could fall
+// in part, and the second would fall at a theft that had nothing to do with it.
+pub fn Knitting.of(take stitches: List<Stitch>) -> Knitting? {
+  claim (result is not none) == (has_whole_stripes(stitches) and is_all_held(stitches))
+  claim if result is some(knitting) { knitting.stitches == stitches }
 
   var neighbors = List<List<Int>>()
   for i in 0..stitches.size { neighbors.push(neighbors_of(stitches, i)) }
 
+  if not are_stripes_whole(stitches, neighbors) { return none }
+  everything = List.filled(stitches.size, true)
+  prove everything == not_stolen(stitches, [])
+  if find_held(stitches, neighbors, everything).has(false) { return none }
   Knitting { stitches, neighbors }
+}
+
+// Spreads through each stripe from its first stitch, and sees whether that reaches them all.
+fn are_stripes_whole(stitches: [Stitch], neighbors: [List<Int>]) -> Bool {
+  proved require are_neighbors(stitches, neighbors)
+  claim result == has_whole_stripes(stitches)
+
+  firsts = List.filled_by(stitches.size, i => first_in_stripe(stitches, i))
+  var reached = List.filled_by(stitches.size, i => firsts[i] == i)
+  loop {
+    invariant every first in firsts { reached[first] }
+    invariant hang_together(stitches, reached)
+
+    var has_grown = false
+    for at in 0..stitches.size {
+      invariant every first in firsts { reached[first] }
+      invariant hang_together(stitches, reached)
+      invariant has_grown or every i in 0..at { reached[i] or not borders(stitches, reached, i) }
+
+      if reached[at] { continue }
+      if neighbors[at].any(j => reached[j] and stitches[j].stripe == stitches[at].stripe) {
+        proof a_bordering_stitch_hangs_on(stitches, reached, at)
+        (reached[at], has_grown) = (true, true)
+      }
+    }
+
+    if not has_grown {
+      prove cuts_no_stripe(stitches, reached)
+      prove if divides_no_stripe(stitches, reached) {
+        every i in 0..stitches.size { reached[i] == reached[firsts[i]] }
+      }
+
+      return not reached.has(false)
+    }
+  }
+}
+
+fn first_in_stripe(stitches: [Stitch], stitch: Int) -> Int {
+  require 0 <= stitch < stitches.size
+  claim 0 <= result <= stitch and stitches[result].stripe == stitches[stitch].stripe
+  claim every i in 0..result { stitches[i].stripe != stitches[stitch].stripe }
+
+  stitches[..stitch].find_where(it => it.stripe == stitches[stitch].stripe) else stitch
 }
 
 fn neighbors_of(stitches: [Stitch], i: Int) -> List<Int> {
@@ -85,15 +175,16 @@ pub spec fn is_held(stitches: [Stitch], is_left: [Bool], i: Int) -> Bool {
 }
 
 // Finds the stitches that the clothespins hold up, by spreading outward from the pins.
-fn Knitting.find_held(self, is_left: [Bool]) -> List<Bool> {
-  require is_left.size == @stitches.size
-  claim result.size == @stitches.size
-  claim every i in 0..result.size { result[i] == is_held(@stitches, is_left, i) }
+fn find_held(stitches: [Stitch], neighbors: [List<Int>], is_left: [Bool]) -> List<Bool> {
+  proved require are_neighbors(stitches, neighbors)
+  require is_left.size == stitches.size
+  claim result.size == stitches.size
+  claim every i in 0..result.size { result[i] == is_held(stitches, is_left, i) }
 
-  var held = List.filled(@stitches.size, false), to_visit = List<Int>()
-  for at, stitch in @stitches {
+  var held = List.filled(stitches.size, false), to_visit = List<Int>()
+  for at, stitch in stitches {
     invariant every i in 0..held.size {
-      held[i] == (i < at and is_left[i] and @stitches[i].is_pinned)
+      held[i] == (i < at and is_left[i] and stitches[i].is_pinned)
     }
 
     if is_left[at] and stitch.is_pinned {
@@ -103,26 +194,26 @@ fn Knitting.find_held(self, is_left: [Bool]) -> List<Bool> {
   }
 
   loop {
-    invariant is_sound(@stitches, is_left, held, to_visit) and has_pins(@stitches, is_left, held)
-    invariant every i in 0..held.size { to_visit.has(i) or has_spread(@stitches, is_left, held, i) }
+    invariant is_sound(stitches, is_left, held, to_visit) and has_pins(stitches, is_left, held)
+    invariant every i in 0..held.size { to_visit.has(i) or has_spread(stitches, is_left, held, i) }
 
     from = to_visit.pop() else break
-    for at, next in @neighbors[from] {
+    for at, next in neighbors[from] {
       invariant every i in 0..held.size {
-        i == from or to_visit.has(i) or has_spread(@stitches, is_left, held, i)
+        i == from or to_visit.has(i) or has_spread(stitches, is_left, held, i)
       }
 
-      invariant every i in @neighbors[from][..at] { held[i] or not is_left[i] }
+      invariant every i in neighbors[from][..at] { held[i] or not is_left[i] }
 
       if is_left[next] and not held[next] {
-        proof join_holds(@stitches, is_left, from, next)
+        proof join_holds(stitches, is_left, from, next)
         held[next] = true
         to_visit.push(next)
       }
     }
   }
 
-  proof none_is_missed(@stitches, is_left, held)
+  proof none_is_missed(stitches, is_left, held)
   held
 }
 
@@ -174,10 +265,12 @@ pub spec fn Knitting.hanging_among(self, fates: [Fate], stripe: Int, first: Int)
 pub fn Knitting.unravel(self, fates: [Fate], stripe: Int) -> List<Fate> {
   require fates.size == @stitches.size
   claim @is_unraveling(fates, stripe, result)
+  claim if divides_no_stripe(@stitches, fates) { divides_no_stripe(@stitches, result) }
   claim count_unraveled(result)
     == count_unraveled(fates) + @hanging_among(fates, stripe, fates.size)
 
-  held = @find_held(@left_without(fates, stripe))
+  held = find_held(@stitches, @neighbors, @left_without(fates, stripe))
+  proof a_stripe_is_held_as_one(@stitches, @left_without(fates, stripe), held)
   after = List.filled_by(fates.size, i => {
     if fates[i] != :hanging { return fates[i] }
     if @stitches[i].stripe == stripe { return Fate.unraveled }

@@ -1,5 +1,5 @@
 // Makes knitting from rows of digits, each of which names a stripe. The top row is pinned.
-fn sample(rows: [Str]) -> Knitting {
+fn knit(rows: [Str]) -> Knitting? {
   var stitches = List<Stitch>()
   for row, text in rows {
     for column, mark in text.bytes {
@@ -8,8 +8,10 @@ fn sample(rows: [Str]) -> Knitting {
     }
   }
 
-  Knitting(stitches)
+  Knitting.of(stitches)
 }
+
+fn sample(rows: [Str]) -> Knitting { knit(rows) else panic("it was refused") }
 
 // Gives the first letter of each stitch's fate, in reading order.
 fn fates_after(knitting: Knitting, stripes: [Int]) -> Text {
@@ -44,3 +46,13 @@ test "stitches on different lines aren't joined" {
 test "wool that has fallen can't be unraveled" {
   expect fates_after(sample(["0", "1"]), [0, 1]) == "uf"
 }
+
+// Stripe 2 would be worth two lengths if it were pulled before stripe 0, and one if after.
+test "a stripe in two pieces is refused" {
+  expect knit(["0.1", "2.2"]) is none
+  expect knit(["01", "10"]) is none
+}
+
+test "a stripe may wind back on itself" { expect knit(["0.0.0", "0.0.0", "00000"]) is not none }
+
+test "knitting that nothing holds up is refused" { expect knit(["0", ".", "1"]) is none }

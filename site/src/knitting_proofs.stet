@@ -1,4 +1,5 @@
-// Why spreading out from the pins finds exactly the stitches that a chain joins to a pin.
+// Why spreading out from the pins finds exactly the stitches that a chain joins to a pin, and why a
+// stripe is held or dropped as one.
 part of knitting
 
 // Every stitch that's marked really is held, and only those are waiting for a visit.
@@ -68,5 +69,57 @@ proof fn chains_are_marked(stitches: [Stitch], is_left: [Bool], held: [Bool], jo
 
   if joins.count > 0 {
     chains_are_marked(stitches, is_left, held, Joins { count: joins.count - 1 })
+  }
+}
+
+// Within each stripe, the stitches that have been reached are all in one piece.
+spec fn hang_together(stitches: [Stitch], reached: [Bool]) -> Bool {
+  opaque
+
+  reached.size == stitches.size and every side: List<Bool> {
+    if cuts_no_stripe(stitches, side) {
+      every i, a in stitches {
+        every j, b in stitches {
+          if a.stripe == b.stripe and reached[i] and reached[j] { side[i] == side[j] }
+        }
+      }
+    }
+  }
+}
+
+// Stitch i is joined to one of its own stripe that has been reached.
+spec fn borders(stitches: [Stitch], reached: [Bool], i: Int) -> Bool {
+  require 0 <= i < stitches.size == reached.size
+
+  any j, other in stitches {
+    reached[j] and other.stripe == stitches[i].stripe and share_a_side(stitches[i].cell, other.cell)
+  }
+}
+
+proof fn a_bordering_stitch_hangs_on(stitches: [Stitch], reached: [Bool], i: Int) {
+  require 0 <= i < stitches.size == reached.size
+  require hang_together(stitches, reached) and borders(stitches, reached, i)
+  claim hang_together(stitches, reached.with_item_at(i, true))
+}
+
+proof fn a_stripe_is_held_as_one(stitches: [Stitch], is_left: [Bool], held: List<Bool>) {
+  require has_whole_stripes(stitches) and is_left.size == held.size == stitches.size
+  require every i in 0..held.size { held[i] == is_held(stitches, is_left, i) }
+  claim if divides_no_stripe(stitches, is_left) { divides_no_stripe(stitches, held) }
+
+  if divides_no_stripe(stitches, is_left) {
+    prove every i in 0..held.size {
+      if held[i] { is_left[i] }
+    }
+
+    prove every i, a in stitches {
+      every j, b in stitches {
+        if held[i] and a.stripe == b.stripe and share_a_side(a.cell, b.cell) { held[j] }
+      }
+    } by {
+      join_holds(stitches, is_left, i, j)
+    }
+
+    prove cuts_no_stripe(stitches, held)
   }
 }

@@ -36,7 +36,9 @@ pub fn hang_out(lines: [List<Garment>]) -> (List<Stripe>, Knitting) {
     }
   }
 
-  (stripes, Knitting(stitches))
+  knitting =
+    Knitting.of(stitches) else panic("a stripe is in pieces, or a garment hangs in mid-air")
+  (stripes, knitting)
 }
 
 fn Garment.is_cardigan(self) -> Bool { @pattern == patterns.cardigan }
