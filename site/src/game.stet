@@ -19,6 +19,7 @@ pub type Game {
   claim @fates.size == @yard.knitting.stitches.size
   // Every length that the string has gained was once a stitch, and fallen wool adds nothing.
   claim @reach == @yard.string + @fates.count(fate => fate == :unraveled)
+  claim @fates == rules.fates_after(@yard, @thefts)
   // A stripe never goes in part. Its stitches all hang, are all unraveled or have all fallen.
   claim divides_no_stripe(@yard.knitting.stitches, @fates)
   claim @sags.size == @yard.lines.size
@@ -141,6 +142,7 @@ pub fn Game.after_pulling(self, stripe: Int) -> Game? {
 
   if not @can_pull(stripe) { return none }
   fates = @yard.knitting.unravel(@fates, stripe)
+  proof knitting.thefts_add_up(@yard.knitting, @thefts, @fates, stripe, fates)
   Game {
     yard: @yard,
     sags: @yard.sags(fates),
@@ -148,6 +150,14 @@ pub fn Game.after_pulling(self, stripe: Int) -> Game? {
     thefts: copy @thefts + [stripe],
     fates,
   }
+}
+
+// The same thefts leave the same yard and string, in whatever order they're made.
+pub proof fn order_does_not_matter(a: Game, b: Game) {
+  require identical(a.yard, b.yard) and is_permutation(a.thefts, b.thefts)
+  claim a.fates == b.fates and a.sags == b.sags and a.reach == b.reach
+
+  rules.order_is_ignored(a.yard, a.thefts, b.thefts)
 }
 
 // The stripes that can be pulled now.

@@ -243,6 +243,41 @@ pub spec fn Knitting.is_unraveling(self, before: [Fate], stripe: Int, after: [Fa
   }
 }
 
+// What some thefts have to leave. It asks only which stripes were stolen, and not in what order.
+pub spec fn is_left_by(stitches: [Stitch], thefts: [Int], fates: [Fate]) -> Bool {
+  fates.size == stitches.size
+    and every i in 0..fates.size { fates[i] == fate_after(stitches, thefts, i) }
+}
+
+pub spec fn fate_after(stitches: [Stitch], thefts: [Int], i: Int) -> Fate {
+  require 0 <= i < stitches.size
+
+  if thefts.has(stitches[i].stripe) { return :unraveled }
+  if is_held(stitches, not_stolen(stitches, thefts), i) { :hanging } else { :fallen }
+}
+
+// Pulling one more stripe leaves just what taking them all at once would.
+pub proof fn thefts_add_up(
+  knitting: Knitting,
+  thefts: [Int],
+  before: [Fate],
+  stripe: Int,
+  after: [Fate],
+) {
+  require is_left_by(knitting.stitches, thefts, before)
+  require every i, stitch in knitting.stitches { stitch.stripe != stripe or before[i] == :hanging }
+  require knitting.is_unraveling(before, stripe, after)
+  claim is_left_by(knitting.stitches, thefts + [stripe], after)
+
+  // No chain ran through what had fallen, so it makes no difference whether that's counted as left.
+  stitches = knitting.stitches
+  (still_up, unstolen) =
+    (knitting.left_without(before, stripe), not_stolen(stitches, thefts + [stripe]))
+  chains_carry_over(stitches, still_up, unstolen)
+  chains_carry_over(stitches, unstolen, not_stolen(stitches, thefts))
+  chains_carry_over(stitches, unstolen, still_up)
+}
+
 // How many of the stripe's stitches are still up.
 pub fn Knitting.count_hanging(self, fates: [Fate], stripe: Int) -> Int {
   require fates.size == @stitches.size

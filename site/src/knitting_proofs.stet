@@ -123,3 +123,60 @@ proof fn a_stripe_is_held_as_one(stitches: [Stitch], is_left: [Bool], held: List
     prove cuts_no_stripe(stitches, held)
   }
 }
+
+// If all that's held among some stitches is among some others too, it's held there as well.
+proof fn chains_carry_over(stitches: [Stitch], from: [Bool], to: [Bool]) {
+  require from.size == to.size == stitches.size
+  require every i in 0..to.size {
+    if from[i] and is_held(stitches, from, i) { to[i] }
+  }
+
+  claim every i in 0..to.size {
+    if is_held(stitches, from, i) { is_held(stitches, to, i) }
+  }
+
+  prove every i in 0..to.size {
+    if is_held(stitches, from, i) { is_held(stitches, to, i) }
+  } by {
+    a_hold_carries_over(stitches, from, to, i)
+  }
+}
+
+// A chain never leaves its line, so the other lines don't matter.
+spec fn keeps_what_is_held(stitches: [Stitch], from: [Bool], to: [Bool], line: Int) -> Bool {
+  from.size == to.size == stitches.size and every i, stitch in stitches {
+    if stitch.cell.line == line and from[i] and is_held(stitches, from, i) { to[i] }
+  }
+}
+
+proof fn a_hold_carries_over(stitches: [Stitch], from: [Bool], to: [Bool], i: Int) {
+  require 0 <= i < stitches.size and keeps_what_is_held(stitches, from, to, stitches[i].cell.line)
+  claim if is_held(stitches, from, i) { is_held(stitches, to, i) }
+
+  prove every joins: Joins {
+    if has_chain(stitches, from, i, joins) { has_chain(stitches, to, i, joins) }
+  } by {
+    a_chain_carries_over(stitches, from, to, stitches[i].cell.line, joins)
+  }
+}
+
+proof fn a_chain_carries_over(
+  stitches: [Stitch],
+  from: [Bool],
+  to: [Bool],
+  line: Int,
+  joins: Joins,
+) {
+  require keeps_what_is_held(stitches, from, to, line)
+  claim every i, stitch in stitches {
+    if stitch.cell.line == line and has_chain(stitches, from, i, joins) {
+      has_chain(stitches, to, i, joins)
+    }
+  }
+
+  decreases joins.count
+
+  if joins.count > 0 {
+    a_chain_carries_over(stitches, from, to, line, Joins { count: joins.count - 1 })
+  }
+}

@@ -1,7 +1,7 @@
 // The rules as the claims state them. None of this runs, and it calls no code that does, so a slip
 // in the game can't change the rule that judges it. A position is a yard and its stitches' fates.
 import ./geometry { Offset, length, meets_square, offset }
-import ./knitting { Cell, Fate, count_unraveled }
+import ./knitting { Cell, Fate, count_unraveled, fate_after, is_left_by, not_stolen }
 import ./yard { Yard, columns, left_wall, stitch_size }
 
 // How many of the first stitches hang from a line.
@@ -83,4 +83,21 @@ pub spec fn may_pull(yard: Yard, fates: [Fate], stripe: Int) -> Bool {
       stitch.stripe == stripe and is_hanging(fates, i)
     })
     and can_fly_to(yard, fates, way_to(yard, fates, thread))
+}
+
+// The position that some thefts leave.
+pub spec fn fates_after(yard: Yard, thefts: [Int]) -> [Fate] {
+  opaque
+
+  claim is_left_by(yard.knitting.stitches, thefts, result)
+
+  stitches = yard.knitting.stitches
+  range_list(0, stitches.size).map(i => fate_after(stitches, thefts, i))
+}
+
+pub proof fn order_is_ignored(yard: Yard, a: [Int], b: [Int]) {
+  require is_permutation(a, b)
+  claim fates_after(yard, a) == fates_after(yard, b)
+
+  prove not_stolen(yard.knitting.stitches, a) == not_stolen(yard.knitting.stitches, b)
 }
