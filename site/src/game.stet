@@ -1,6 +1,6 @@
 // One attempt at a yard. Only this file can change a Game, so the page can't break its rules.
 import ./geometry { Point, is_within, offset }
-import ./knitting { Cell, Fate, divides_no_stripe }
+import ./knitting { Cell, Fate, Stitch, divides_no_stripe }
 import ./rules
 import ./yard { Yard }
 
@@ -150,6 +150,36 @@ pub fn Game.after_pulling(self, stripe: Int) -> Game? {
     thefts: copy @thefts + [stripe],
     fates,
   }
+}
+
+// A theft never lowers any part of any line. A smaller y is higher up.
+pub proof fn no_line_is_lowered(before: Game, stripe: Int, after: Game, line: Int) {
+  require before.after_pulling(stripe) is some(next) and identical(next, after)
+  require 0 <= line < before.yard.lines.size
+  claim after.sags[line] <= before.sags[line]
+  claim every column in 0..yard.columns {
+    rules.line_y(after.yard, after.fates, line, column)
+      <= rules.line_y(before.yard, before.fates, line, column)
+  }
+
+  rules.less_washing_sags_less(before.yard, before.fates, after.fates, line)
+}
+
+// A theft leaves the other lines where they were, with all that hung from them.
+pub proof fn other_lines_stay(before: Game, pulled: Stitch, after: Game, line: Int) {
+  require before.yard.knitting.stitches.has(pulled)
+  require before.after_pulling(pulled.stripe) is some(next) and identical(next, after)
+  require 0 <= line < before.yard.lines.size and line != pulled.cell.line
+  claim after.sags[line] == before.sags[line]
+  claim every i, stitch in before.yard.knitting.stitches {
+    if stitch.cell.line == line { after.fates[i] == before.fates[i] }
+  }
+
+  knitting.a_theft_stays_on_its_line(
+    before.yard.knitting, before.thefts, before.fates, pulled, after.fates,
+  )
+  rules.less_washing_sags_less(before.yard, before.fates, after.fates, line)
+  rules.less_washing_sags_less(before.yard, after.fates, before.fates, line)
 }
 
 // The same thefts leave the same yard and string, in whatever order they're made.

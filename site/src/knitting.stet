@@ -278,6 +278,32 @@ pub proof fn thefts_add_up(
   chains_carry_over(stitches, unstolen, still_up)
 }
 
+// Pulling out the stripe that has the stitch `pulled` does nothing to the other lines.
+pub proof fn a_theft_stays_on_its_line(
+  knitting: Knitting,
+  thefts: [Int],
+  before: [Fate],
+  pulled: Stitch,
+  after: [Fate],
+) {
+  require is_left_by(knitting.stitches, thefts, before) and knitting.stitches.has(pulled)
+  require knitting.is_unraveling(before, pulled.stripe, after)
+  claim every i, stitch in knitting.stitches {
+    stitch.cell.line == pulled.cell.line or after[i] == before[i]
+  }
+
+  stitches = knitting.stitches
+  a_stripe_is_on_one_line(stitches, pulled)
+  still_up = knitting.left_without(before, pulled.stripe)
+  prove every i, stitch in stitches {
+    if stitch.cell.line != pulled.cell.line and before[i] == :hanging {
+      is_held(stitches, still_up, i)
+    }
+  } by {
+    a_hold_carries_over(stitches, not_stolen(stitches, thefts), still_up, i)
+  }
+}
+
 // How many of the stripe's stitches are still up.
 pub fn Knitting.count_hanging(self, fates: [Fate], stripe: Int) -> Int {
   require fates.size == @stitches.size

@@ -180,3 +180,14 @@ proof fn a_chain_carries_over(
     a_chain_carries_over(stitches, from, to, line, Joins { count: joins.count - 1 })
   }
 }
+
+proof fn a_stripe_is_on_one_line(stitches: List<Stitch>, one: Stitch) {
+  require has_whole_stripes(stitches) and stitches.has(one)
+  claim every other in stitches {
+    other.stripe != one.stripe or other.cell.line == one.cell.line
+  }
+
+  is_on_its_line = stitches.map(it => it.cell.line == one.cell.line)
+  prove cuts_no_stripe(stitches, is_on_its_line)
+  prove divides_no_stripe(stitches, is_on_its_line)
+}

@@ -101,3 +101,19 @@ pub proof fn order_is_ignored(yard: Yard, a: [Int], b: [Int]) {
 
   prove not_stolen(yard.knitting.stitches, a) == not_stolen(yard.knitting.stitches, b)
 }
+
+pub proof fn less_washing_sags_less(yard: Yard, more: [Fate], less: [Fate], line: Int) {
+  require 0 <= line < yard.lines.size
+  require every i, stitch in yard.knitting.stitches {
+    if stitch.cell.line == line and is_hanging(less, i) { is_hanging(more, i) }
+  }
+
+  claim sag(yard, less, line) <= sag(yard, more, line)
+  claim every column in 0..columns {
+    line_y(yard, less, line, column) <= line_y(yard, more, line, column)
+  }
+
+  prove every first in 0..=yard.knitting.stitches.size {
+    load_among(yard, less, line, first) <= load_among(yard, more, line, first)
+  }
+}
