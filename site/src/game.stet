@@ -19,6 +19,8 @@ pub type Game {
   claim @fates.size == @yard.knitting.stitches.size
   // Every length that the string has gained was once a stitch, and fallen wool adds nothing.
   claim @reach == @yard.string + @fates.count(fate => fate == :unraveled)
+  // The thefts were all allowed, and they alone decide the position.
+  claim rules.is_legal(@yard, @thefts)
   claim @fates == rules.fates_after(@yard, @thefts)
   // A stripe never goes in part. Its stitches all hang, are all unraveled or have all fallen.
   claim divides_no_stripe(@yard.knitting.stitches, @fates)
@@ -27,6 +29,7 @@ pub type Game {
 
 pub fn Game.new(take yard: Yard) -> Game {
   claim result.reach == yard.string and result.thefts.is_empty()
+  claim identical(result.yard, Frozen.of(yard))
 
   fates = List.filled(yard.knitting.stitches.size, Fate.hanging)
   Game { sags: yard.sags(fates), reach: yard.string, thefts: [], fates, yard: Frozen.of(yard) }
@@ -34,10 +37,27 @@ pub fn Game.new(take yard: Yard) -> Game {
 
 // Makes these thefts in a new game, and stops at the first that the rules refuse.
 pub fn Game.replay(take yard: Yard, thefts: [Int]) -> Game {
+  claim identical(result.yard, Frozen.of(yard)) and thefts.starts_with(result.thefts)
+  claim if rules.is_legal(yard, thefts) { result.thefts == thefts }
+  claim if thefts.get(result.thefts.size) is some(next) {
+    not rules.may_pull(yard, result.fates, next)
+  }
+
   var game = Game(yard)
-  for stripe in thefts { game = game.after_pulling(stripe) else break }
+  for turn, stripe in thefts {
+    invariant identical(game.yard, Frozen.of(old yard)) and game.thefts == thefts[..turn]
+
+    game = game.after_pulling(stripe) else break
+  }
 
   game
+}
+
+// The game as it was before the last theft, if there was one.
+pub fn Game.undone(self) -> Game {
+  claim identical(result.yard, @yard) and result.thefts == @thefts[..max(@thefts.size - 1, 0)]
+
+  Game.replay(@yard, @thefts[..max(@thefts.size - 1, 0)])
 }
 
 pub fn Game.stitches_hanging(self, stripe: Int) -> Int {
@@ -180,6 +200,15 @@ pub proof fn other_lines_stay(before: Game, pulled: Stitch, after: Game, line: I
   )
   rules.less_washing_sags_less(before.yard, before.fates, after.fates, line)
   rules.less_washing_sags_less(before.yard, after.fates, before.fates, line)
+}
+
+// Undo gives back the very position that the player had.
+pub proof fn undo_takes_back_a_theft(before: Game, stripe: Int, after: Game, undone: Game) {
+  require before.after_pulling(stripe) is some(next) and identical(next, after)
+  require identical(after.undone(), undone)
+  claim identical(undone, before)
+
+  order_does_not_matter(undone, before)
 }
 
 // The same thefts leave the same yard and string, in whatever order they're made.

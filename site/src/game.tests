@@ -73,3 +73,8 @@ test "dropping the cardigan spoils the game too" {
   expect pulled(game, brim).stitches_fallen() == 72
   expect pulled(game, brim).outcome() == :spoiled
 }
+
+test "Undo hangs up what fell, and does nothing at the start" {
+  game = start([Garment { ..hat, pattern: patterns.scarf, column: 23 }], 40, give: 5)
+  expect pulled(game, 0).undone() == game and game.undone() == game
+}

@@ -38,11 +38,9 @@ pub fn pull(stripe: Int) {
   }
 }
 
-pub fn undo() { rewind(max(@game.thefts.size - 1, 0)) }
+pub fn undo() { go_to(@game.undone()) }
 
-pub fn start_over() { rewind(0) }
-
-fn rewind(thefts: Int) { go_to(Game.replay(@game.yard, @game.thefts[..thefts])) }
+pub fn start_over() { go_to(Game(@game.yard)) }
 
 pub fn open_level(index: Int) {
   if index == @level_index { return }

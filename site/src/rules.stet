@@ -95,6 +95,11 @@ pub spec fn fates_after(yard: Yard, thefts: [Int]) -> [Fate] {
   range_list(0, stitches.size).map(i => fate_after(stitches, thefts, i))
 }
 
+// Each theft is allowed in the position that the earlier ones left.
+pub spec fn is_legal(yard: Yard, thefts: [Int]) -> Bool {
+  every turn, stripe in thefts { may_pull(yard, fates_after(yard, thefts[..turn]), stripe) }
+}
+
 pub proof fn order_is_ignored(yard: Yard, a: [Int], b: [Int]) {
   require is_permutation(a, b)
   claim fates_after(yard, a) == fates_after(yard, b)
