@@ -11,20 +11,11 @@ import ./theft { Theft }
 live saved_scores = storage.slot("scores", Scores {})
 live bookmark = storage.slot("bookmark", Bookmark {})
 
-pub var level_index = levels.all.find_where(it => it.id == @bookmark.value.level) else 0
-pub var game = resume(@level_index, @bookmark.value)
+pub var level_index = @bookmark.value.level_index()
+pub var game = @bookmark.value.resume(levels.all[@level_index])
 
 pub live level = levels.all[@level_index]
 pub live scores = @saved_scores.value
-
-fn resume(index: Int, saved: Bookmark) -> Game {
-  chosen = levels.all[index]
-  if saved.level == chosen.id {
-    Game.replay(chosen.yard(), saved.thefts)
-  } else {
-    Game(chosen.yard())
-  }
-}
 
 // A press while the kite is busy does nothing, so a double click is just one theft.
 pub fn pull(stripe: Int) {
@@ -53,5 +44,5 @@ fn go_to(next: Game) {
   aim.consider(none)
   hint.forget()
   @game = next
-  @bookmark.set(Bookmark { level: @level.id, thefts: next.thefts })
+  @bookmark.set(Bookmark.of(@level, next))
 }

@@ -37,6 +37,25 @@ test "a reload comes back to the same yard and the same thefts" {
   expect figures(tab) == "37 74 0 4"
 }
 
+// What the page says, and where its line and its kite are.
+fn position(tab: BrowserTab) -> (Text, Text?, Text?) {
+  (tab.screen(), tab.attribute(css(".rope"), "d"), tab.attribute(css(".kite"), "transform"))
+}
+
+test "Undo and a reload each give back the position that the player had" {
+  tab = open_tab("/")
+  steal(tab, ["Teal sweater, chest", "Navy pullover, hem"])
+  earlier = position(tab)
+  steal(tab, ["Grandmother’s cardigan, hem"])
+  spoiled = position(tab)
+  tab.reload()
+  expect position(tab) == spoiled
+  tab.press("u")
+  expect position(tab) == earlier
+  tab.reload()
+  expect position(tab) == earlier and tab.count(css(".is-fallen")) == 25
+}
+
 test "a bookmark is followed only as far as the rules allow" {
   tab = open_tab("/")
   tab.store(:local, "bookmark", `{"level": "first-thread", "thefts": [16, 16, 12]}`)

@@ -1,5 +1,6 @@
 // What's remembered between visits.
 import json { Json }
+import ./game { Game }
 import ./levels { Level }
 
 // `best` has the fewest thefts with which each level has been won, by the level's id.
@@ -9,6 +10,35 @@ Scores is Json
 // The attempt that was under way. It's replayed by the rules, so editing it wins nothing.
 pub data Bookmark { level: Text = "", thefts: List<Int> = [] }
 Bookmark is Json
+
+pub fn Bookmark.of(level: Level, game: Game) -> Bookmark {
+  Bookmark { level: level.id, thefts: game.thefts }
+}
+
+// A bookmark for a level that doesn't exist opens the first.
+pub fn Bookmark.level_index(self) -> Int { levels.all.find_where(it => it.id == @level) else 0 }
+
+pub fn Bookmark.resume(self, level: Level) -> Game {
+  if @level == level.id { Game.replay(level.yard(), @thefts) } else { Game(level.yard()) }
+}
+
+// These three are the steps of a reload, which gives back the very position that the player had.
+pub proof fn a_bookmark_reads_back(saved: Bookmark) {
+  claim json.try_decode<Bookmark>(json.encode(saved)) == some(saved)
+}
+
+pub proof fn a_bookmark_finds_its_level(index: Int, game: Game) {
+  require 0 <= index < levels.all.size
+  claim Bookmark.of(levels.all[index], game).level_index() == index
+}
+
+pub proof fn a_bookmark_restores_its_game(level: Level, left: Game, resumed: Game) {
+  require identical(left.yard, Frozen.of(level.yard()))
+  require identical(Bookmark.of(level, left).resume(level), resumed)
+  claim identical(resumed, left)
+
+  game.order_does_not_matter(resumed, left)
+}
 
 pub fn Scores.record(edit self, level: Str, thefts: Size) {
   claim @best.get(level) == min(thefts, (old @best).get(level) else thefts)
