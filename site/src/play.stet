@@ -9,13 +9,20 @@ import ./stage
 import ./theft { Theft }
 
 live saved_scores = storage.slot("scores", Scores {})
-live bookmark = storage.slot("bookmark", Bookmark {})
 
-pub var level_index = @bookmark.value.level_index()
-pub var game = @bookmark.value.resume(levels.all[@level_index])
+// A tab comes back to its own attempt, and a new tab takes up the one that was played last.
+live latest_bookmark = storage.slot("bookmark", Bookmark {})
+live own_bookmark = storage.slot("own-bookmark", Bookmark {}, area: :session)
+live bookmark = @own_bookmark.found else @latest_bookmark.value
+
+pub var level_index = @bookmark.level_index()
+pub var game = @bookmark.resume(levels.all[@level_index])
 
 pub live level = levels.all[@level_index]
 pub live scores = @saved_scores.value
+
+// This keeps the tab's place even if another tab moves first.
+task keep_place { @own_bookmark.set(Bookmark.of(@level, @game)) }
 
 // A press while the kite is busy does nothing, so a double click is just one theft.
 pub fn pull(stripe: Int) {
@@ -44,5 +51,6 @@ fn go_to(next: Game) {
   aim.consider(none)
   hint.forget()
   @game = next
-  @bookmark.set(Bookmark.of(@level, next))
+  @own_bookmark.set(Bookmark.of(@level, next))
+  @latest_bookmark.set(Bookmark.of(@level, next))
 }

@@ -58,12 +58,15 @@ test "Undo and a reload each give back the position that the player had" {
 
 test "a bookmark is followed only as far as the rules allow" {
   tab = open_tab("/")
-  tab.store(:local, "bookmark", `{"level": "first-thread", "thefts": [16, 16, 12]}`)
+  (saved, expected) = each(
+    (`{"level": "first-thread", "thefts": [16, 16, 12]}`, "47 69 1 3"),
+    (`{"level": "elsewhere", "thefts": [16]}`, "40 69 0 3"),
+  )
+  tab.store(:local, "bookmark", saved)
+  expect figures(open_tab("/")) == expected
+  tab.store(:session, "own-bookmark", saved)
   tab.reload()
-  expect figures(tab) == "47 69 1 3"
-  tab.store(:local, "bookmark", `{"level": "elsewhere", "thefts": [16]}`)
-  tab.reload()
-  expect figures(tab) == "40 69 0 3"
+  expect figures(tab) == expected
 }
 
 test "changing yards in mid-flight leaves the flight behind" {
@@ -83,6 +86,18 @@ test "two tabs play their own games, and share the better score" {
   expect figures(other) == "52 69 2 3"
   steal(other, long_way[2..])
   expect stars(one) == 3 and stars(other) == 3
+}
+
+test "each tab reloads to its own game, and a new tab takes up the latest" {
+  (one, other) = (open_tab("/"), open_tab("/"))
+  steal(one, ["Navy pullover, yoke"])
+  onlooker = open_tab("/")
+  go_to_yard(other, 2)
+  steal(other, ["Orange shawl, upper band"])
+  one.reload()
+  onlooker.reload()
+  expect figures(one) == "53 69 1 3" and figures(onlooker) == "53 69 1 3"
+  expect figures(open_tab("/")) == "46 74 1 4"
 }
 
 test "the whole washday can be played at par" {
