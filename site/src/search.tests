@@ -34,3 +34,8 @@ test "it goes on from the thefts that have been made" {
   expect route(start(18).after_pulling(3) else panic("refused")) == some([3, 2, 1, 0])
   expect route(start(19).after_pulling(2) else panic("refused")) is none
 }
+
+test "a search that has found a win doesn't go on to call the game hopeless" {
+  var search = Search(start(0))
+  for _ in 0..2 { expect search.step() is some(:win(_)) }
+}
