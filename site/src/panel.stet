@@ -1,9 +1,10 @@
 // The figures and controls beside the picture.
 import icons { Icon }
 import ./aim
+import ./counsel { Advice }
 import ./endings { Setback, Victory }
 import ./geometry
-import ./hint { Advice }
+import ./hint
 import ./play
 import ./stage
 import ./threads { Haul, Thread }
