@@ -1,12 +1,12 @@
 import ./game { Game }
 import ./knitting { Fate, are_joined }
+import ./pars
 import ./search
 
 test "par is the fewest thefts that win" {
   set_time_limit(2m)
   level = all[each(0..all.size)]
-  :win(end) = search.solve(Game(level.yard())) else panic("{level.title} can't be won")
-  expect end.thefts.size == level.par
+  expect pars.is_par(level.yard(), level.par)
 }
 
 test "everything is held up at the start, in a place of its own between the walls" {
