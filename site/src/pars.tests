@@ -1,0 +1,144 @@
+// A second, plain version of the game, written from README.md's rules. It shares only the yards
+// with the real one. It has a sight test of its own, and its search never supposes that order is
+// ignored.
+import ./game { Outcome }
+import ./geometry { Point }
+import ./knitting { Cell, Stitch }
+import ./levels
+
+data Model { hanging: List<Stitch>, string: Int }
+
+fn Model.new(yard: Yard) -> Model {
+  Model { hanging: yard.knitting.stitches, string: yard.string }
+}
+
+fn Model.without(self, stripe: Int) -> Model {
+  left = @hanging.filter(it => it.stripe != stripe)
+  var loose = Set.of(left.map(it => it.cell))
+  var to_try = left.filter(it => it.is_pinned).map(it => it.cell)
+  while to_try.pop() is some(cell) {
+    if not loose.has(cell) { continue }
+    loose.swap_remove(cell)
+    for step in [-1, 1] {
+      to_try.push(Cell { ..cell, row: cell.row + step })
+      to_try.push(Cell { ..cell, column: cell.column + step })
+    }
+  }
+
+  Model {
+    string: @string + @hanging.size - left.size,
+    hanging: left.filter(it => not loose.has(it.cell)),
+  }
+}
+
+fn Model.centers(self, yard: Yard, cells: [Cell]) -> List<Point> {
+  loads = List.filled_by(yard.lines.size, line => @hanging.count(it => it.cell.line == line))
+  cells.map(cell => {
+    (line, x) = (yard.lines[cell.line], cell.column * 18 + 9)
+    sag = loads[cell.line] * line.give / 10
+    rope = line.left_y + (line.right_y - line.left_y) * x / 864 + sag * x * (864 - x) / (432 * 432)
+    Point { x: 108 + x, y: rope + cell.row * 18 + 9 }
+  })
+}
+
+// The stretch of a string of `steps` steps that's within a stitch's width, or within its height.
+fn stretch(run: Int, center: Int, steps: Int) -> (Int, Int) {
+  if run == 0 {
+    return if center.abs() <= 9 { (0, steps) } else { (1, 0) }
+  }
+
+  (a, b) = ((center - 9) * steps / run, (center + 9) * steps / run)
+  (max(min(a, b), 0), min(max(a, b), steps))
+}
+
+fn Model.reaches(self, hand: Point, stitches: [Point], target: Point) -> Bool {
+  (dx, dy) = (target.x - hand.x, target.y - hand.y)
+  steps = max(dx.abs(), 1) * max(dy.abs(), 1)
+  dx.pow(2) + dy.pow(2) <= (@string * 8).pow(2) and stitches.all(stitch => {
+    (across, down) = (stretch(dx, stitch.x - hand.x, steps), stretch(dy, stitch.y - hand.y, steps))
+    max(across.0, down.0) > min(across.1, down.1)
+  })
+}
+
+// How the game stands, and the stripes that can be pulled.
+fn Model.judge(self, yard: Yard) -> (Outcome, List<Int>) {
+  if cardigan_size(yard, @hanging) < cardigan_size(yard, yard.knitting.stitches) {
+    return (:spoiled, [])
+  }
+
+  stitches = @centers(yard, @hanging.map(it => it.cell))
+  if @reaches(yard.hand, stitches, yard.cloud) { return (:won, []) }
+  var moves = List<Int>()
+  for stripe, details in yard.stripes {
+    thread = details.thread else continue
+    if not @hanging.any(it => it.stripe == stripe) { continue }
+    if @reaches(yard.hand, stitches, @centers(yard, [thread])[0]) { moves.push(stripe) }
+  }
+
+  (:playing, moves)
+}
+
+fn cardigan_size(yard: Yard, stitches: [Stitch]) -> Int {
+  stitches.count(it => yard.stripes[it.stripe].is_cardigan)
+}
+
+fn Model.fewest_thefts(self, yard: Yard) -> Int? {
+  var positions = Set.of([self]), thefts = 0
+  while not positions.is_empty() {
+    var next = Set<Model>()
+    for position in positions {
+      (outcome, moves) = position.judge(yard)
+      if outcome == :won { return thefts }
+      for stripe in moves { next.add(position.without(stripe)) }
+    }
+
+    positions = next
+    thefts += 1
+  }
+
+  none
+}
+
+test "a plain search finds the same pars" {
+  set_time_limit(5m)
+  level = levels.all[each(0..levels.all.size)]
+  yard = level.yard()
+  expect Model(yard).fewest_thefts(yard) == level.par
+}
+
+test "the game agrees with the plain one after every theft" (level: u8, picks: [u8; 12]) {
+  set_time_limit(2m)
+  yard = levels.all[level % levels.all.size].yard()
+  var game = Game(yard), model = Model(yard)
+  for pick in picks {
+    (outcome, moves) = model.judge(yard)
+    expect game.outcome() == outcome and game.moves() == moves
+    if moves.is_empty() { break }
+    stripe = moves[pick % moves.size]
+    game = game.after_pulling(stripe) else panic("a listed move was refused")
+    model = model.without(stripe)
+    still_up = List.filled_by(game.fates.size, i => i).filter(i => game.fates[i] == :hanging)
+    expect still_up.map(i => yard.knitting.stitches[i]) == model.hanging
+    expect game.reach == model.string
+  }
+}
+
+// The player always drops as much as is safe, which soon leads to a dead end.
+test "a wasteful player gets the plain search's hints, and is told just when it's hopeless" {
+  set_time_limit(5m)
+  yard = levels.all[each(0..levels.all.size)].yard()
+  var game = Game(yard), model = Model(yard)
+  loop {
+    safe =
+      game.moves().filter_map(it => game.after_pulling(it)).filter(it => it.is_cardigan_whole())
+    game = safe.max_by(it => it.stitches_fallen()) else break
+    model = model.without(game.thefts[game.thefts.size - 1])
+    remaining: Int? = if search.solve(game) is :win(end) {
+      end.thefts.size - game.thefts.size
+    } else {
+      none
+    }
+
+    expect remaining == model.fewest_thefts(yard)
+  }
+}
