@@ -1,7 +1,7 @@
 // The rules as the claims state them. None of this runs, and it calls no code that does, so a slip
 // in the game can't change the rule that judges it. A position is a yard and its stitches' fates.
 import ./geometry { Offset, length, meets_square, offset }
-import ./knitting { Cell, Fate, count_unraveled, fate_after, is_left_by, not_stolen }
+import ./knitting { Cell, Fate, Stitch, count_unraveled, fate_after, is_left_by, not_stolen }
 import ./yard { Yard, columns, left_wall, stitch_size }
 
 // How many of the first stitches hang from a line.
@@ -98,6 +98,38 @@ pub spec fn fates_after(yard: Yard, thefts: [Int]) -> [Fate] {
 // Each theft is allowed in the position that the earlier ones left.
 pub spec fn is_legal(yard: Yard, thefts: [Int]) -> Bool {
   every turn, stripe in thefts { may_pull(yard, fates_after(yard, thefts[..turn]), stripe) }
+}
+
+pub spec fn reach_after(yard: Yard, thefts: [Int]) -> Int {
+  opaque
+
+  yard.string + count_unraveled(fates_after(yard, thefts))
+}
+
+// None of a stolen stripe had gone before, so the string gains all of it.
+pub proof fn a_theft_gains_its_whole_stripe(yard: Yard, thefts: [Int], turn: Int) {
+  require is_legal(yard, thefts) and 0 <= turn < thefts.size
+  claim reach_after(yard, thefts[..turn + 1])
+    == reach_after(yard, thefts[..turn])
+      + yard.knitting.stitches.count(it => it.stripe == thefts[turn])
+
+  (before, after) = (fates_after(yard, thefts[..turn]), fates_after(yard, thefts[..turn + 1]))
+  prove not thefts[..turn].has(thefts[turn])
+  count_grows_by_the_stripe(yard.knitting.stitches, before, thefts[turn], after)
+}
+
+proof fn count_grows_by_the_stripe(stitches: [Stitch], before: [Fate], stripe: Int, after: [Fate]) {
+  require before.size == after.size == stitches.size
+  require every i, it in stitches {
+    Int(after[i] == :unraveled) == Int(before[i] == :unraveled) + Int(it.stripe == stripe)
+  }
+
+  claim count_unraveled(after)
+    == count_unraveled(before) + stitches.count(it => it.stripe == stripe)
+
+  if stitches.size > 0 {
+    count_grows_by_the_stripe(stitches[1..], before[1..], stripe, after[1..])
+  }
 }
 
 pub proof fn order_is_ignored(yard: Yard, a: [Int], b: [Int]) {

@@ -3,6 +3,7 @@
 import ./game { Game }
 import ./geometry { Point, is_within }
 import ./motion { Pose, mix }
+import ./rules
 
 // When each part ends, in seconds.
 pub const arrival = 0.45
@@ -19,15 +20,35 @@ pub type Theft {
   end: Point,
   order: List<Int>,
 }
+  // The stitches that are seen to run out are those that the move unravels, one for each length.
+  claim @after.fates.size == @before.fates.size
+  claim every i, fate in @before.fates {
+    @order.has(i) == (fate == :hanging and @after.fates[i] == :unraveled)
+  }
+  claim @order.size == @after.reach - @before.reach
 
 // It's none if the rules refuse the move.
 pub fn Theft.of(before: Game, stripe: Int) -> Theft? {
+  claim (result is not none) == rules.may_pull(before.yard, before.fates, stripe)
+  claim if result is some(it) {
+    identical(it.before, before) and identical(some(it.after), before.after_pulling(stripe))
+  }
+
   after = try before.after_pulling(stripe)
   thread = try before.thread(stripe)
-  order = List
-    .filled_by(before.fates.size, i => i)
-    .filter(i => before.yard.knitting.stitches[i].stripe == stripe)
+  stitches = before.yard.knitting.stitches
+  indexes = List.filled_by(stitches.size, i => i)
+  order = indexes
+    .filter(i => stitches[i].stripe == stripe)
     .sorted_by(i => geometry.lengths_between(thread, before.place(i)))
+
+  // The whole stripe is still up.
+  prove indexes == range_list(0, stitches.size)
+  proof count_same(
+    indexes,
+    i => stitches[i].stripe == stripe,
+    i => stitches[i].stripe == stripe and before.fates[i] == :hanging,
+  )
   Theft {
     start: motion.perch(before),
     end: motion.perch(after),

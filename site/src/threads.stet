@@ -2,6 +2,7 @@
 import ./game { Game }
 import ./geometry { Point }
 import ./knitting { Cell }
+import ./rules
 import ./wool { Wool }
 
 // What a theft would do. `gain` and `falling` count stitches.
@@ -97,9 +98,18 @@ pub data Piece { start: Int, lengths: Int, wool: Wool }
 
 // The first `reach` lengths of the string, which is less than all of it while wool is running out.
 pub fn pieces(game: Game, reach: Int) -> List<Piece> {
+  claim result.size == game.thefts.size + 1
+  claim result[0] == Piece { start: 0, lengths: game.yard.string, wool: :twine }
+  claim every turn in 0..game.thefts.size { is_gained_at(game, turn, reach, result[turn + 1]) }
+
   var found: List<Piece> = [Piece { start: 0, lengths: game.yard.string, wool: :twine }]
   var start: Int = game.yard.string
-  for stripe in game.thefts {
+  for turn, stripe in game.thefts {
+    invariant start == rules.reach_after(game.yard, game.thefts[..turn])
+    invariant found.size == turn + 1
+    invariant every earlier in 0..turn { is_gained_at(game, earlier, reach, found[earlier + 1]) }
+
+    proof rules.a_theft_gains_its_whole_stripe(game.yard, game.thefts, turn)
     lengths = game.yard.knitting.stitches.count(stitch => stitch.stripe == stripe)
     found.push(Piece {
       start,
@@ -111,4 +121,14 @@ pub fn pieces(game: Game, reach: Int) -> List<Piece> {
   }
 
   found
+}
+
+// The piece has a theft's color, and runs from the reach before that theft to the reach after it.
+pub spec fn is_gained_at(game: Game, turn: Int, reach: Int, piece: Piece) -> Bool {
+  require 0 <= turn < game.thefts.size
+
+  game.yard.stripes.get(game.thefts[turn])?.wool == piece.wool
+    and piece.start == rules.reach_after(game.yard, game.thefts[..turn])
+    and piece.start + piece.lengths
+      == min(rules.reach_after(game.yard, game.thefts[..turn + 1]), reach)
 }
