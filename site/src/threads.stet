@@ -24,6 +24,15 @@ pub fn Thread.is_safe(self) -> Bool { @prospect is :ready(haul) and not haul.har
 
 // All the loose threads, in reach or not. There are none once the game is over.
 pub fn survey(game: Game) -> List<Thread> {
+  // The player is offered every move that the rules allow, and no other.
+  claim every stripe in 0..game.yard.stripes.size {
+    if rules.may_pull(game.yard, game.fates, stripe) {
+      any thread in result { thread.stripe == stripe }
+    }
+  }
+
+  claim every thread in result { thread.prospect.is_true_of(game, thread.stripe) }
+
   var threads = List<Thread>()
   if game.outcome() != :playing { return threads }
   for stripe, details in game.yard.stripes {
@@ -36,8 +45,19 @@ pub fn survey(game: Game) -> List<Thread> {
   threads
 }
 
+pub spec fn Prospect.is_true_of(self, game: Game, stripe: Int) -> Bool {
+  :ready(haul) = self else return not rules.may_pull(game.yard, game.fates, stripe)
+  thefts = game.thefts + [stripe]
+  rules.may_pull(game.yard, game.fates, stripe)
+    and haul.gain == rules.reach_after(game.yard, thefts) - game.reach
+    and haul.harms_cardigan == rules.is_spoiled(game.yard, rules.fates_after(game.yard, thefts))
+}
+
 // The forecast comes from really making the move, so the two can't disagree.
 fn prospect_of(game: Game, stripe: Int, thread: Point) -> Prospect {
+  proved require game.thread(stripe) == thread
+  claim result.is_true_of(game, stripe)
+
   if obstacle_to(game, thread) is some(obstacle) { return :barred(obstacle) }
   next = game.after_pulling(stripe) else panic("a thread in reach was refused")
   :ready(haul_between(game, next))
