@@ -207,8 +207,6 @@ pub proof fn undo_takes_back_a_theft(before: Game, stripe: Int, after: Game, und
   require before.after_pulling(stripe) is some(next) and identical(next, after)
   require identical(after.undone(), undone)
   claim identical(undone, before)
-
-  order_does_not_matter(undone, before)
 }
 
 // The same thefts leave the same yard and string, in whatever order they're made.

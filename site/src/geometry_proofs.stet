@@ -14,13 +14,11 @@ proof fn three_tests_decide(string: Offset, center: Offset, half: Int) {
   claim meets_square(string, center, half) == passes_three_tests(string, center, half)
 
   (end, middle) = (mirrored(string, string), mirrored(center, string))
-  prove passes_three_tests(string, center, half) == passes_three_tests(end, middle, half)
   if passes_three_tests(end, middle, half) {
     the_entry_is_in_the_square(end, middle, half)
     mirroring_keeps_points(string, entry(end, middle, half), center, half)
   } else {
     prove every share: Share { not is_in_square(string, share, center, half) } by {
-      mirroring_keeps_points(string, share, center, half)
       if is_in_square(end, share, middle, half) {
         a_point_passes_the_tests(end, share, middle, half)
       }
@@ -61,12 +59,14 @@ proof fn a_point_passes_the_tests(string: Offset, share: Share, center: Offset, 
     and is_in_square(string, share, center, half)
   claim passes_three_tests(string, center, half)
 
-  // The point is on the string, so the center is as far from the string as from that point,
-  // sideways.
   across = center.x * share.whole - string.x * share.along
   down = center.y * share.whole - string.y * share.along
   sideways = string.x * center.y - string.y * center.x
+
+  // The point is on the string, so the center's sideways distance can be measured from there.
   prove sideways * share.whole == string.x * down - string.y * across
+
+  // Each of those two parts is at most half a side.
   prove (string.x * down).abs() <= string.x * half * share.whole
   prove (string.y * across).abs() <= string.y * half * share.whole
   prove sideways.abs() * share.whole <= half * (string.x + string.y) * share.whole

@@ -110,13 +110,11 @@ fn are_stripes_whole(stitches: [Stitch], neighbors: [List<Int>]) -> Bool {
 
     var has_grown = false
     for at in 0..stitches.size {
-      invariant every first in firsts { reached[first] }
       invariant hang_together(stitches, reached)
       invariant has_grown or every i in 0..at { reached[i] or not borders(stitches, reached, i) }
 
       if reached[at] { continue }
       if neighbors[at].any(j => reached[j] and stitches[j].stripe == stitches[at].stripe) {
-        proof a_bordering_stitch_hangs_on(stitches, reached, at)
         (reached[at], has_grown) = (true, true)
       }
     }
@@ -274,7 +272,6 @@ pub proof fn thefts_add_up(
   (still_up, unstolen) =
     (knitting.left_without(before, stripe), not_stolen(stitches, thefts + [stripe]))
   chains_carry_over(stitches, still_up, unstolen)
-  chains_carry_over(stitches, unstolen, not_stolen(stitches, thefts))
   chains_carry_over(stitches, unstolen, still_up)
 }
 

@@ -96,22 +96,12 @@ spec fn borders(stitches: [Stitch], reached: [Bool], i: Int) -> Bool {
   }
 }
 
-proof fn a_bordering_stitch_hangs_on(stitches: [Stitch], reached: [Bool], i: Int) {
-  require 0 <= i < stitches.size == reached.size
-  require hang_together(stitches, reached) and borders(stitches, reached, i)
-  claim hang_together(stitches, reached.with_item_at(i, true))
-}
-
 proof fn a_stripe_is_held_as_one(stitches: [Stitch], is_left: [Bool], held: List<Bool>) {
   require has_whole_stripes(stitches) and is_left.size == held.size == stitches.size
   require every i in 0..held.size { held[i] == is_held(stitches, is_left, i) }
   claim if divides_no_stripe(stitches, is_left) { divides_no_stripe(stitches, held) }
 
   if divides_no_stripe(stitches, is_left) {
-    prove every i in 0..held.size {
-      if held[i] { is_left[i] }
-    }
-
     prove every i, a in stitches {
       every j, b in stitches {
         if held[i] and a.stripe == b.stripe and share_a_side(a.cell, b.cell) { held[j] }
@@ -119,8 +109,6 @@ proof fn a_stripe_is_held_as_one(stitches: [Stitch], is_left: [Bool], held: List
     } by {
       join_holds(stitches, is_left, i, j)
     }
-
-    prove cuts_no_stripe(stitches, held)
   }
 }
 

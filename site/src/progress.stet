@@ -36,8 +36,6 @@ pub proof fn a_bookmark_restores_its_game(level: Level, left: Game, resumed: Gam
   require identical(left.yard, Frozen.of(level.yard()))
   require identical(Bookmark.of(level, left).resume(level), resumed)
   claim identical(resumed, left)
-
-  game.order_does_not_matter(resumed, left)
 }
 
 pub fn Scores.record(edit self, level: Str, thefts: Size) {

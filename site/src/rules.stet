@@ -135,8 +135,6 @@ proof fn count_grows_by_the_stripe(stitches: [Stitch], before: [Fate], stripe: I
 pub proof fn order_is_ignored(yard: Yard, a: [Int], b: [Int]) {
   require is_permutation(a, b)
   claim fates_after(yard, a) == fates_after(yard, b)
-
-  prove not_stolen(yard.knitting.stitches, a) == not_stolen(yard.knitting.stitches, b)
 }
 
 pub proof fn less_washing_sags_less(yard: Yard, more: [Fate], less: [Fate], line: Int) {
@@ -148,9 +146,5 @@ pub proof fn less_washing_sags_less(yard: Yard, more: [Fate], less: [Fate], line
   claim sag(yard, less, line) <= sag(yard, more, line)
   claim every column in 0..columns {
     line_y(yard, less, line, column) <= line_y(yard, more, line, column)
-  }
-
-  prove every first in 0..=yard.knitting.stitches.size {
-    load_among(yard, less, line, first) <= load_among(yard, more, line, first)
   }
 }

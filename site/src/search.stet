@@ -71,7 +71,6 @@ fn add_moves(game: Game, edit waiting: Deque<Game>, edit seen: Set<List<Int>>) {
   moves = game.moves()
   for at, stripe in moves {
     invariant is_at_depth(waiting.items(), seen, game.thefts.size)
-    invariant adds_only_moves(game, (old waiting).items(), waiting.items())
     invariant every done in moves[..at] { is_waiting(waiting.items(), game.thefts + [done]) }
 
     thefts = (copy game.thefts + [stripe]).sorted()

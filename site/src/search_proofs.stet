@@ -83,8 +83,8 @@ proof fn a_win_goes_on(start: Game, route: [Int], from: Game, waiting: [Game]) {
 
   made = from.thefts.size
   rules.order_is_ignored(from.yard, from.thefts, route[..made])
-  prove made < route.size
-  prove rules.may_pull(from.yard, from.fates, route[made])
-  prove route[..made + 1] == route[..made] + [route[made]]
+
+  // The route hasn't won yet either, so it has a next theft, which is one of this game's moves.
+  prove made < route.size and rules.may_pull(from.yard, from.fates, route[made])
   prove is_permutation(from.thefts + [route[made]], route[..made + 1])
 }
