@@ -22,26 +22,51 @@ The first three are from [SPEC.md](SPEC.md), and the rest were chosen where it's
 6. A line sags in proportion to the stitches that hang from it.
 7. You win as soon as the middle of the cloud is in reach. Unraveling or dropping any of the cardigan stops the game until you undo it.
 8. Par earns three stars, up to two more thefts earn two, and any other win earns one. Hints and Undo are free.
-9. The browser remembers your best scores and your current attempt. Going to another yard starts that one afresh.
+9. The browser remembers your best scores and your current attempt. Each tab reloads to its own attempt, and a new tab takes up the one that was played last. Going to another yard starts that one afresh.
 
 ## What's proved
 
-These hold for any yard, and not just these nine. Like all of Stet's claims, they're about calls that return, so they don't rule out a panic.
+These hold for any yard, and not just these nine. Like all of Stet's claims, they're about calls that return, so they don't rule out a panic, or a search that never ends. The claims have their own definitions of "joined", "in the way" and "allowed", which call none of the game's code. Most are in rules.stet.
 
-- A theft adds one length for each hanging stitch of its stripe, and the string is always its first length plus the stitches unraveled so far.
-- After a theft, each other stitch that was hanging falls if no chain joins it to a pin, and stays up if one does. Nothing that has gone comes back.
-- A theft is refused unless its thread is within the reach that the kite had before it. The positions that are worked out for drawing the kite are within its string too, even in mid-flight.
-- No game is won with too short a string, or with a stitch of the cardigan unraveled or fallen.
-- A line with less on it never hangs lower.
-- A win that the hint's search reports is a game that the rules call won.
+**A theft**
+
+- A thread can be pulled just when the game isn't over, its stripe is still up, it's within the reach that the kite has before the move, and no point of the string would touch a hanging stitch.
+- A theft adds one length for each stitch of its stripe, and the string is always its first length plus the stitches unraveled so far.
+- After a theft, each other stitch that was hanging falls if no chain of stitches that share a side joins it to a pin, and stays up if one does. Nothing that has gone comes back.
+- A stripe is never unraveled or dropped in part.
+- The same thefts leave the same yard and string, in whatever order they can be made.
+- Each line sags in proportion to what still hangs from it, rounded down. A theft lowers no part of any line, and leaves the other lines where they were, with all their washing.
+
+**Winning, and hints**
+
+- A game is won just when the whole cardigan is up, and the cloud is in reach and in the clear.
+- A hint names the next theft of a shortest win from the player's position, and how many thefts that takes. Grandmother says "You can’t get there from here" only when no further thefts win.
 - Recording a win never makes a best score worse.
+
+**Going back**
+
+- Undo gives back the very position that there was before the last theft.
+- A bookmark reads back from its JSON, finds its own yard among the nine, and restores the very position that it was made from. An edited one is followed up to the first theft that the rules refuse.
+
+**What's worked out for the page to show**
+
+- The threads that are offered are just those that can be pulled, each with its true gain, and with a warning just if it would harm the cardigan.
+- Each stolen piece of the string has its stripe's color, and runs from the reach before that theft to the reach after it, or as far as has run out.
+- The stitches that are lined up to run out in a theft are just those that it unravels, one for each length gained.
+- The kite's position is within its string, even in mid-flight.
+
+## What's checked as it runs
+
+Each time that a yard is hung out, the game checks that every stripe is in one piece, and that nothing starts in mid-air. It panics if not, so "any yard" above means any that passes. The check is proved to accept just those, and the tests hang out all nine.
 
 ## What's only tested
 
-- What feeds those proofs: which stitches count as joined, how a chart becomes stitches and pins, how much hangs on each line, and where each thread is.
-- That a thread in reach can be pulled, and whether knitting is in the way. The sight test is compared with a slow walk along the string, and the drawn shadows are compared with the rules.
-- That hints give a shortest way, and that each par is the least possible. A test searches every yard, and another plays all nine through the page.
-- The page's figures, lists and drawing, the mouse, touch and keys, interrupted moves, saving, and two tabs at once.
+- That each par is the least possible, as in "It can’t be done in fewer". The function that checks a par is proved, but it's a test that runs it on the nine yards. A second, plain version of the game, in pars.tests, finds the same pars by its own search, and is compared with the real one's moves and hints.
+- How a chart becomes stitches, pins and loose threads, and which stripes are the cardigan's.
+- That the page hands the right game to the proved functions, drops a hint once the game has changed, and keeps its bookmarks in the browser, with several tabs open too.
+- How many stitches a forecast says will fall, which ones it marks, and how it describes an obstacle.
+- The timing of a theft, and the drawing of what falls and springs. The drawn shadows are compared with the rules.
+- The page's figures, lists and stars, the mouse, touch and keys, and interrupted moves. One test plays all nine yards through the page.
 
 No test listens to the sound.
 
@@ -51,9 +76,10 @@ It's all in site/src, with each file's tests and styles beside it.
 
 | For | Files |
 |-|-|
-| The rules | knitting, knitting_proofs, geometry, yard, game |
+| The rules | knitting, geometry, yard, game |
+| The rules as the claims state them, and the longer proofs | rules, knitting_proofs, geometry_proofs, search_proofs |
 | The yards | wool, patterns, washing, levels |
-| What follows from the rules | search, threads, motion, theft, progress |
+| What follows from the rules | search, counsel, pars, threads, motion, theft, progress |
 | The page's state | play, stage, aim, hint, sound |
 | The picture | scene, scenery, laundry, loose_ends, kite, people, forecast |
 | Everything around it | app, panel, endings, help |
