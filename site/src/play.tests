@@ -100,6 +100,15 @@ test "each tab reloads to its own game, and a new tab takes up the latest" {
   expect figures(open_tab("/")) == "46 74 1 4"
 }
 
+test "an arrow key on the row of yards doesn't cost the player an attempt" {
+  tab = open_tab("/")
+  steal(tab, ["Navy pullover, yoke"])
+  tab.press_in(css(`[aria-selected="true"]`), "right")
+  expect figures(tab) == "37 74 0 4"
+  tab.press("left")
+  expect figures(tab) == "53 69 1 3"
+}
+
 test "the whole washday can be played at par" {
   set_time_limit(5m)
   tab = open_tab("/")
