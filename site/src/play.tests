@@ -109,6 +109,47 @@ test "an arrow key on the row of yards doesn't cost the player an attempt" {
   expect figures(tab) == "53 69 1 3"
 }
 
+type YardNumber = Int where 1 <= it <= 3
+
+type Detour =
+  | visit(YardNumber)
+  | reload
+  | reopen
+  | idler_visits(YardNumber)
+  | idler_undoes
+  | idler_restarts
+
+// The idler is a tab that was opened first, and is never played in.
+test "an attempt changes only when somebody plays it" (detours: [Detour; 4]) {
+  set_time_limit(5m)
+  idler = open_tab("/")
+  var player = open_tab("/")
+  go_to_yard(player, 2)
+  steal(player, ["Orange shawl, upper band"])
+  go_to_yard(player, 1)
+  steal(player, ["Navy pullover, yoke"])
+  for detour in detours {
+    match detour {
+      :visit(number) => go_to_yard(player, number)
+      :reload => player.reload()
+      :reopen => {
+        player.close()
+        player = open_tab("/")
+      }
+      :idler_visits(number) => go_to_yard(idler, number)
+      :idler_undoes => if idler.is_disabled("Undo") { idler.press("u") }
+      :idler_restarts => if idler.is_disabled("Restart") { idler.press("r") }
+    }
+  }
+
+  for tab in [open_tab("/"), player] {
+    for (number, expected) in [(1, "53 69 1 3"), (2, "46 74 1 4"), (3, "40 76 0 5")] {
+      go_to_yard(tab, number)
+      expect figures(tab) == expected
+    }
+  }
+}
+
 test "the whole washday can be played at par" {
   set_time_limit(5m)
   tab = open_tab("/")
