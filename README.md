@@ -22,7 +22,7 @@ The first three are from [SPEC.md](SPEC.md), and the rest were chosen where it's
 6. A line sags in proportion to the stitches that hang from it.
 7. You win as soon as the middle of the cloud is in reach. Unraveling or dropping any of the cardigan stops the game until you undo it.
 8. Par earns three stars, up to two more thefts earn two, and any other win earns one. Hints and Undo are free.
-9. The browser remembers your best scores and your current attempt. Each tab reloads to its own attempt, and a new tab takes up the one that was played last. Going to another yard starts that one afresh.
+9. The browser remembers your best score and your attempt at each yard, finished or not. Each tab reloads to its own game. A new tab, or one that goes to a yard where it has no thefts, takes up the attempt that was played last.
 
 ## What's proved
 
@@ -46,6 +46,7 @@ These hold for any yard, and not just these nine. Like all of Stet's claims, the
 **Going back**
 
 - Undo gives back the very position that there was before the last theft.
+- Turning a bookmark to another yard changes no attempt, and recording a move changes only that yard's.
 - A bookmark reads back from its JSON, finds its own yard among the nine, and restores the very position that it was made from. An edited one is followed up to the first theft that the rules refuse.
 
 **What's worked out for the page to show**

@@ -10,7 +10,7 @@ import ./theft { Theft }
 
 live saved_scores = storage.slot("scores", Scores {})
 
-// A tab comes back to its own attempt, and a new tab takes up the one that was played last.
+// A tab comes back to its own attempt at a yard, or else takes up the one that was played last.
 live latest_bookmark = storage.slot("bookmark", Bookmark {})
 live own_bookmark = storage.slot("own-bookmark", Bookmark {}, area: :session)
 live bookmark = @own_bookmark.found else @latest_bookmark.value
@@ -22,7 +22,7 @@ pub live level = levels.all[@level_index]
 pub live scores = @saved_scores.value
 
 // This keeps the tab's place even if another tab moves first.
-task keep_place { @own_bookmark.set(Bookmark.of(@level, @game)) }
+task keep_place { mark_own_place() }
 
 // A press while the kite is busy does nothing, so a double click is just one theft.
 pub fn pull(stripe: Int) {
@@ -36,21 +36,39 @@ pub fn pull(stripe: Int) {
   }
 }
 
-pub fn undo() { go_to(@game.undone()) }
+pub fn undo() {
+  if not @game.thefts.is_empty() { go_to(@game.undone()) }
+}
 
-pub fn start_over() { go_to(Game(@game.yard)) }
+pub fn start_over() {
+  if not @game.thefts.is_empty() { go_to(Game(@game.yard)) }
+}
 
 pub fn open_level(index: Int) {
   if index == @level_index { return }
   @level_index = index
-  go_to(Game(@level.yard()))
+  (id, own) = (@level.id, @own_bookmark.value)
+  saved = if own.thefts_in(id).is_empty() { @latest_bookmark.value } else { own }
+  show(saved.resume(@level))
+  @latest_bookmark.change(it => it.turn_to(id))
 }
 
+// Only a move replaces the attempt that other tabs would take up.
 fn go_to(next: Game) {
+  show(next)
+  id = @level.id
+  @latest_bookmark.change(it => it.record(id, next.thefts))
+}
+
+fn show(next: Game) {
   stage.interrupt()
   aim.consider(none)
   hint.forget()
   @game = next
-  @own_bookmark.set(Bookmark.of(@level, next))
-  @latest_bookmark.set(Bookmark.of(@level, next))
+  mark_own_place()
+}
+
+fn mark_own_place() {
+  (id, thefts) = (@level.id, @game.thefts)
+  @own_bookmark.change(it => it.record(id, thefts))
 }

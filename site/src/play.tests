@@ -1,3 +1,4 @@
+import random
 import test_tabs { BrowserTab, css, open_tab, wait }
 import ./search
 import ./steps { figures, first_route, go_to_yard, settle, steal }
@@ -109,19 +110,37 @@ test "an arrow key on the row of yards doesn't cost the player an attempt" {
   expect figures(tab) == "53 69 1 3"
 }
 
-type YardNumber = Int where 1 <= it <= 3
+test "a key that has nothing to take back leaves another tab's attempt alone" {
+  (idler, player) = (open_tab("/"), open_tab("/"))
+  steal(player, ["Navy pullover, yoke"])
+  player.close()
+  idler.press("u")
+  idler.press("r")
+  expect figures(open_tab("/")) == "53 69 1 3"
+}
 
-type Detour =
-  | visit(YardNumber)
-  | reload
-  | reopen
-  | idler_visits(YardNumber)
-  | idler_undoes
-  | idler_restarts
+test "a tab comes back to its own attempt at a yard, and a restarted yard stays restarted" {
+  (one, other) = (open_tab("/"), open_tab("/"))
+  steal(one, ["Navy pullover, yoke"])
+  go_to_yard(one, 2)
+  steal(other, ["Navy pullover, hem"])
+  go_to_yard(one, 1)
+  expect figures(one) == "53 69 1 3"
+  one.click("Restart")
+  go_to_yard(one, 2)
+  go_to_yard(one, 1)
+  expect figures(one) == "40 69 0 3"
+}
 
-// The idler is a tab that was opened first, and is never played in.
-test "an attempt changes only when somebody plays it" (detours: [Detour; 4]) {
+type Detour = visit | reload | reopen | idler_visits | idler_undoes | idler_restarts
+
+// The idler is a tab that was opened first, and is never played in. A run in Chromium is slow, so
+// there are just a few, which each take every detour three times.
+test "an attempt changes only when somebody plays it" {
   set_time_limit(5m)
+  var dice = random.new(each(1, 2, 3))
+  var detours = Detour.all.flat_map(it => [it, it, it])
+  dice.shuffle(edit detours)
   idler = open_tab("/")
   var player = open_tab("/")
   go_to_yard(player, 2)
@@ -130,13 +149,13 @@ test "an attempt changes only when somebody plays it" (detours: [Detour; 4]) {
   steal(player, ["Navy pullover, yoke"])
   for detour in detours {
     match detour {
-      :visit(number) => go_to_yard(player, number)
+      :visit => go_to_yard(player, 1 + dice.below(3))
       :reload => player.reload()
       :reopen => {
         player.close()
         player = open_tab("/")
       }
-      :idler_visits(number) => go_to_yard(idler, number)
+      :idler_visits => go_to_yard(idler, 1 + dice.below(3))
       :idler_undoes => if idler.is_disabled("Undo") { idler.press("u") }
       :idler_restarts => if idler.is_disabled("Restart") { idler.press("r") }
     }

@@ -7,19 +7,40 @@ import ./levels { Level }
 pub data Scores { best: Map<Text, Size> = Map() }
 Scores is Json
 
-// The attempt that was under way. It's replayed by the rules, so editing it wins nothing.
-pub data Bookmark { level: Text = "", thefts: List<Int> = [] }
+// The level that's open and the thefts made in it. `others` has the thefts in the rest, by their
+// ids. They're all replayed by the rules, so editing them wins nothing.
+pub data Bookmark { level: Text = "", thefts: List<Int> = [], others: Map<Text, List<Int>> = Map() }
 Bookmark is Json
 
-pub fn Bookmark.of(level: Level, game: Game) -> Bookmark {
-  Bookmark { level: level.id, thefts: game.thefts }
+pub fn Bookmark.thefts_in(self, level: Str) -> List<Int> {
+  if level == @level { @thefts } else { @others.get(level) else [] }
+}
+
+pub fn Bookmark.turn_to(edit self, level: Str) {
+  claim @level == level
+
+  // Looking at a level never costs anyone an attempt.
+  claim every id: Text { @thefts_in(id) == (old self).thefts_in(id) }
+
+  thefts = @thefts_in(level)
+  if @thefts.is_empty() { _ = @others.swap_remove(@level) } else { @others[@level] = @thefts }
+  _ = @others.swap_remove(level)
+  (@level, @thefts) = (level, thefts)
+}
+
+pub fn Bookmark.record(edit self, level: Str, thefts: [Int]) {
+  claim @level == level and @thefts_in(level) == thefts
+  claim every id: Text { id == level or @thefts_in(id) == (old self).thefts_in(id) }
+
+  @turn_to(level)
+  @thefts = thefts
 }
 
 // A bookmark for a level that doesn't exist opens the first.
 pub fn Bookmark.level_index(self) -> Int { levels.all.find_where(it => it.id == @level) else 0 }
 
 pub fn Bookmark.resume(self, level: Level) -> Game {
-  if @level == level.id { Game.replay(level.yard(), @thefts) } else { Game(level.yard()) }
+  Game.replay(level.yard(), @thefts_in(level.id))
 }
 
 // These three are the steps of a reload, which gives back the very position that the player had.
@@ -27,14 +48,19 @@ pub proof fn a_bookmark_reads_back(saved: Bookmark) {
   claim json.try_decode<Bookmark>(json.encode(saved)) == some(saved)
 }
 
-pub proof fn a_bookmark_finds_its_level(index: Int, game: Game) {
-  require 0 <= index < levels.all.size
-  claim Bookmark.of(levels.all[index], game).level_index() == index
+pub proof fn a_bookmark_finds_its_level(saved: Bookmark, index: Int) {
+  require 0 <= index < levels.all.size and saved.level == levels.all[index].id
+  claim saved.level_index() == index
 }
 
-pub proof fn a_bookmark_restores_its_game(level: Level, left: Game, resumed: Game) {
-  require identical(left.yard, Frozen.of(level.yard()))
-  require identical(Bookmark.of(level, left).resume(level), resumed)
+pub proof fn a_bookmark_restores_its_game(
+  saved: Bookmark,
+  level: Level,
+  left: Game,
+  resumed: Game,
+) {
+  require identical(left.yard, Frozen.of(level.yard())) and saved.thefts_in(level.id) == left.thefts
+  require identical(saved.resume(level), resumed)
   claim identical(resumed, left)
 }
 
