@@ -27,6 +27,17 @@ test "a shorter win earns more stars, and a longer one takes none away" {
   expect tab.count(css(".ending .earned")) == 2 and stars(tab) == 3
 }
 
+test "a win whose score couldn't be saved earns its stars when it's next seen" {
+  tab = open_tab("/")
+  tab.set_storage_full(true)
+  steal(tab, first_route)
+  tab.set_storage_full(false)
+  tab.click("Next yard")
+  tab.reload()
+  go_to_yard(tab, 1)
+  expect tab.is_visible("The kite has its cloud!") and stars(tab) == 3
+}
+
 test "a reload comes back to the same yard and the same thefts" {
   tab = open_tab("/")
   go_to_yard(tab, 2)
