@@ -21,6 +21,11 @@ pub var game = @bookmark.resume(levels.all[@level_index])
 pub live level = levels.all[@level_index]
 pub live scores = @saved_scores.value
 
+// However the player comes to a won game, it's in the scores.
+tested claim if @game.outcome() == :won {
+  @scores.best.get(@level.id) is some(best) and best <= @game.thefts.size
+}
+
 // This keeps the tab's place even if another tab moves first.
 task keep_place { mark_own_place() }
 
