@@ -27,7 +27,7 @@ tested claim if @game.outcome() == :won {
 }
 
 // This keeps the tab's place even if another tab moves first.
-task keep_place { mark_own_place() }
+task keep_place { save_place_and_score() }
 
 // A press while the kite is busy does nothing, so a double click is just one theft.
 pub fn pull(stripe: Int) {
@@ -35,10 +35,6 @@ pub fn pull(stripe: Int) {
   theft = Theft.of(@game, stripe) else return
   go_to(theft.after)
   stage.perform(theft)
-  if @game.outcome() == :won {
-    (id, thefts) = (@level.id, @game.thefts.size)
-    @saved_scores.change(it => it.record(id, thefts))
-  }
 }
 
 pub fn undo() {
@@ -70,10 +66,11 @@ fn show(next: Game) {
   aim.consider(none)
   hint.forget()
   @game = next
-  mark_own_place()
+  save_place_and_score()
 }
 
-fn mark_own_place() {
+fn save_place_and_score() {
   (id, thefts) = (@level.id, @game.thefts)
   @own_bookmark.change(it => it.record(id, thefts))
+  if @game.outcome() == :won { @saved_scores.change(it => it.record(id, thefts.size)) }
 }

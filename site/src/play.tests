@@ -36,6 +36,9 @@ test "a win whose score couldn't be saved earns its stars when it's next seen" {
   tab.reload()
   go_to_yard(tab, 1)
   expect tab.is_visible("The kite has its cloud!") and stars(tab) == 3
+  tab.store(:local, "scores", none, is_heard: false)
+  tab.reload()
+  expect stars(tab) == 3
 }
 
 test "a reload comes back to the same yard and the same thefts" {
