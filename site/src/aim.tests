@@ -61,6 +61,25 @@ test "clicks do nothing while the kite is busy" {
   expect figures(tab) == "53 69 1 3"
 }
 
+test "a double click between two threads is one theft, even with less motion" {
+  tab = open_tab("/")
+  tab.set_reduced_motion(true)
+  point(tab, Point { x: 495, y: 530 })
+  tab.double_click(css(".scene"))
+  expect figures(tab) == "47 69 1 3"
+}
+
+// The pullover's hem bounces up to the pointer, and then its ribs come to rest there.
+test "the forecast follows the thread that's under a resting pointer" {
+  tab = open_tab("/")
+  tab.click("Teal sweater, chest 25 fall +11")
+  wait(1300ms)
+  point(tab, Point { x: 495, y: 507 })
+  expect tab.texts(css(".tag")) == ["Navy pullover, hem +7 lengths"]
+  settle(tab)
+  expect tab.texts(css(".tag")) == ["Navy pullover, ribs +7 lengths, 14 stitches fall"]
+}
+
 test "a finger's first tap only looks, and its second pulls" {
   tab = open_blank_tab()
   tab.add_touch_screen()
