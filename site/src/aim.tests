@@ -1,4 +1,9 @@
+import json
+import random
 import test_tabs { BrowserTab, css, open_blank_tab, open_tab, wait }
+import ./game { Game }
+import ./levels
+import ./progress { Bookmark }
 import ./steps { figures, settle }
 
 with test_tabs
@@ -8,6 +13,7 @@ const yoke = Point { x: 441, y: 462 }
 const waist = Point { x: 639, y: 519 }
 const cardigan_chest = Point { x: 153, y: 440 }
 const cardigan_hem = Point { x: 351, y: 545 }
+const sweater_chest = Point { x: 711, y: 475 }
 const open_sky = Point { x: 300, y: 100 }
 
 fn point(tab: BrowserTab, at: Point) { tab.point_at(css(".scene"), F64(at.x), F64(at.y)) }
@@ -78,6 +84,44 @@ test "the forecast follows the thread that's under a resting pointer" {
   expect tab.texts(css(".tag")) == ["Navy pullover, hem +7 lengths"]
   settle(tab)
   expect tab.texts(css(".tag")) == ["Navy pullover, ribs +7 lengths, 14 stitches fall"]
+}
+
+fn thefts_in(tab: BrowserTab) -> List<Int> {
+  json.decode<Bookmark>(tab.stored(:local, "bookmark") else panic("nothing was saved")).thefts
+}
+
+test "wherever and whenever the mouse is pressed, it pulls just the thread that's forecast" {
+  set_time_limit(5m)
+  yard = levels.all[0].yard()
+  tips = threads.survey(Game(yard)).map(it => it.at)
+  var dice = random.new(1), pulls = 0
+  tab = open_tab("/")
+  tab.set_reduced_motion(each(false, true))
+  tab.set_frame_rate(8)
+  for tip in tips {
+    click(tab, sweater_chest)
+    wait(100ms * dice.below(16))
+    point(tab, Point { x: tip.x, y: tip.y - dice.below(25) })
+    wait(100ms * dice.below(16))
+    var expected = thefts_in(tab)
+    if tab.count(css(".tag b")) > 0 {
+      name = tab.texts(css(".tag small"))[0]
+      expected.push(yard.stripes.find_where(it => it.name() == name) else panic("no such stripe"))
+      pulls += 1
+    }
+
+    if dice.below(2) == 0 {
+      tab.double_click(css(".scene"))
+    } else {
+      tab.pointer_down()
+      tab.pointer_up()
+    }
+
+    expect thefts_in(tab) == expected
+    tab.press("r")
+  }
+
+  expect pulls >= 3
 }
 
 test "a finger's first tap only looks, and its second pulls" {
