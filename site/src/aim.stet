@@ -9,38 +9,62 @@ import ./threads { Thread }
 const mouse_slack = 4
 const finger_slack = 9
 
-var stripe: Int? = none
-pub var is_tapped = false
+// The mouse aims at a place, since a bouncing line can carry another thread under it.
+type Target = nothing | listed(stripe: Int) | tapped(stripe: Int) | mouse(Point)
 
-pub live thread: Thread? =
-  stage.loose_threads.first_where(it => not stage.is_busy and @stripe == it.stripe)
+var target = Target.nothing
+
+// Whether this run of quick clicks has had its theft.
+var has_pulled = false
+
+pub live is_tapped = @target is :tapped(_)
+
+pub live thread: Thread? = match @target {
+  _ if stage.is_busy => none
+  :nothing => none
+  :listed(stripe) | :tapped(stripe) => stage.loose_threads.first_where(it => it.stripe == stripe)
+  :mouse(at) => thread_near(at, mouse_slack)
+}
 
 pub live marks = threads.marks(stage.game, @thread)
 
-pub fn consider(stripe: Int?) { (@stripe, @is_tapped) = (stripe, false) }
+pub fn consider(stripe: Int?) {
+  @target = if stripe is some(it) { :listed(it) } else { :nothing }
+}
 
 pub fn hover(event: PointerEvent) {
-  if not event.touch { consider(stripe_under(event)) }
+  if not event.touch and place_of(event) is some(at) { @target = :mouse(at) }
+}
+
+pub fn press(event: PointerEvent) {
+  at = place_of(event) else return
+  if event.touch { tap_at(at) } else { click_at(at, is_repeat: event.click_count > 1) }
+}
+
+fn click_at(at: Point, is_repeat: Bool) {
+  if is_repeat and @has_pulled { return }
+  @target = :mouse(at)
+  @has_pulled = @thread?.prospect is some(:ready(_))
+  if @thread is some(chosen) { play.pull(chosen.stripe) }
 }
 
 // A finger can't hover, so its first tap shows what would happen, and its second pulls.
-pub fn press(event: PointerEvent) {
-  pressed = stripe_under(event)
-  is_decided = not event.touch or pressed == @stripe
-  (@stripe, @is_tapped) = (pressed, event.touch)
-  if is_decided and pressed is some(chosen) { play.pull(chosen) }
+fn tap_at(at: Point) {
+  if stage.is_busy { return }
+  match thread_near(at, finger_slack) {
+    some(chosen) if @target == :tapped(chosen.stripe) => play.pull(chosen.stripe)
+    some(chosen) => @target = :tapped(chosen.stripe)
+    none => @target = :nothing
+  }
 }
 
-fn stripe_under(event: PointerEvent) -> Int? {
-  if stage.is_busy { return none }
+// Where the event was, in the picture's units.
+fn place_of(event: PointerEvent) -> Point? {
   scale = F64(scenery.width) / event.width
-  pointer = Point {
-    x: try (event.x * scale).round().to_int(),
-    y: try (event.y * scale).round().to_int(),
-  }
+  Point { x: try (event.x * scale).round().to_int(), y: try (event.y * scale).round().to_int() }
+}
 
-  nearest =
-    try stage.loose_threads.min_by(it => geometry.lengths_between(pointer, stage.tip_of(it)))
-  slack = if event.touch { finger_slack } else { mouse_slack }
-  if geometry.is_within(pointer, stage.tip_of(nearest), slack) { nearest.stripe } else { none }
+fn thread_near(at: Point, slack: Int) -> Thread? {
+  nearest = try stage.loose_threads.min_by(it => geometry.lengths_between(at, stage.tip_of(it)))
+  if geometry.is_within(at, stage.tip_of(nearest), slack) { nearest } else { none }
 }

@@ -29,7 +29,7 @@ tested claim if @game.outcome() == :won {
 // This keeps the tab's place even if another tab moves first.
 task keep_place { save_place_and_score() }
 
-// A press while the kite is busy does nothing, so a double click is just one theft.
+// A press while the kite is busy does nothing.
 pub fn pull(stripe: Int) {
   if stage.is_busy { return }
   theft = Theft.of(@game, stripe) else return
