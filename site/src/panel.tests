@@ -1,4 +1,7 @@
+import json
 import test_tabs { BrowserTab, css, open_blank_tab, open_tab }
+import ./levels
+import ./progress { Bookmark }
 
 with test_tabs
 
@@ -18,4 +21,25 @@ test "the keyboard can find out why a thread can't be pulled" {
   tags = tags_by_keyboard(open_tab("/"))
   expect tags.has("Grandmother’s cardigan, chest 12 lengths out of reach")
   expect tags.has("Navy pullover, waist behind the navy pullover")
+}
+
+// In the last position, only the cardigan is left in reach.
+test "the keyboard gets every forecast that the mouse does" {
+  set_time_limit(5m)
+  saved = each(
+    Bookmark { level: "first-thread", thefts: [12] },
+    Bookmark { level: "two-scarves" },
+    Bookmark { level: "night-flight" },
+    Bookmark { level: "hem-first", thefts: [16, 15, 21, 10] },
+  )
+  tab = open_blank_tab()
+  tab.store(:local, "bookmark", json.encode(saved))
+  tab.visit("/")
+  by_keyboard = tags_by_keyboard(tab)
+  loose = threads.survey(saved.resume(levels.all[saved.level_index()]))
+  expect by_keyboard.size == loose.size > 0
+  for thread in loose {
+    tab.point_at(css(".scene"), F64(thread.at.x), F64(thread.at.y))
+    expect by_keyboard.has(tab.texts(css(".tag"))[0])
+  }
 }
