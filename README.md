@@ -2,7 +2,7 @@
 
 A puzzle in nine back yards. A kite wants to reach a cloud, and steals the string that it lacks from the washing, one stripe at a time. Get there in as few thefts as you can, and spare Grandmother's pink cardigan.
 
-Point at a loose thread to see what it would gain and what would fall, and click to pull it. With a finger, tap once to look and again to pull. The threads in reach are also listed as buttons, for the keyboard. **U** undoes, **R** restarts, **H** asks Grandmother for a hint, and **?** shows the rules.
+Point at a loose thread to see what it would gain and what would fall, and click to pull it. With a finger, tap once to look and again to pull. The threads are also listed as buttons, for the keyboard, with the reason why any can't be pulled yet. **U** undoes, **R** restarts, **H** asks Grandmother for a hint, and **?** shows the rules.
 
     stet run --watch               # serves the page, and prints its address
     stet prove --thorough          # proves the claims

@@ -50,7 +50,7 @@ dt, .caption {
   margin: -3px;
 }
 
-.choice {
+.choice, .barred {
   display: flex;
   align-items: center;
   gap: 0.5rem;
@@ -65,12 +65,16 @@ dt, .caption {
 }
 
 .choice.hinted { background: color-mix(in srgb, #f09ac4 30%, var(--card)) }
-.choice.considered { border-color: var(--primary); box-shadow: 0 0 0 1px var(--primary) }
+.choice.considered, .barred.considered { border-color: var(--primary); box-shadow: 0 0 0 1px var(--primary) }
 .swatch { flex: none; width: 18px; height: 18px; border-radius: 50% }
 .name { flex: 1 }
-.choice small { max-width: 4.5rem; font-size: 0.75rem; line-height: 1.05; text-align: end }
+small { max-width: 4.5rem; font-size: 0.75rem; line-height: 1.05; text-align: end }
 .choice b { min-width: 1.7rem; text-align: end }
 
+.barred { border-style: dashed; background: none; color: var(--muted-foreground); opacity: 1 }
+.barred small { max-width: 7rem }
+.caption:not(:first-child) { margin-top: 0.5rem }
+
 @media (pointer: coarse) {
-  .choice { min-height: 2.75rem }
+  .choice, .barred { min-height: 2.75rem }
 }

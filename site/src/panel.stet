@@ -7,7 +7,7 @@ import ./geometry
 import ./hint
 import ./play
 import ./stage
-import ./threads { Haul, Thread }
+import ./threads { Thread }
 
 // The bar is as long as the way to the cloud, unless the string has outgrown that.
 pub view Gauge() {
@@ -61,9 +61,9 @@ fn words_for(advice: Advice) -> Text {
   }
 }
 
-// The threads to choose from, or else how the game has ended.
+// How the game has ended, if it has, and the loose threads.
 pub view Choices() {
-  <section class="choices" aria-label="Threads in reach" tabindex="-1">
+  <section class="choices" aria-label="Loose threads" tabindex="-1">
     match stage.game.outcome() {
       :won => <Victory/>
       :spoiled => <Setback
@@ -74,24 +74,35 @@ pub view Choices() {
         title="Out of wool"
         detail="Nothing that’s safe to steal is left in reach."
       />
-      :playing => <ThreadList/>
+      :playing => {}
     }
+    <ThreadList
+      title="Threads in reach"
+      listed={stage.loose_threads.filter(it => it.prospect is :ready(_))}
+    />
+    <ThreadList
+      title="Too far, or hidden"
+      listed={stage.loose_threads.filter(it => it.prospect is :barred(_))}
+    />
   </section>
 }
 
-view ThreadList() {
-  <h3 class="caption">"Threads in reach"</h3>
-  for thread in stage.loose_threads {
-    if thread.prospect is :ready(haul) { <ThreadButton thread={thread} haul={haul}/> }
-  }
+view ThreadList(title: Str, listed: [Thread]) {
+  if not listed.is_empty() { <h3 class="caption">{title}</h3> }
+  for thread in listed { <ThreadButton thread={thread}/> }
 }
 
-view ThreadButton(thread: Thread, haul: Haul) {
+// A thread that can't be pulled still takes the focus, which shows what's in its way.
+view ThreadButton(thread: Thread) {
+  is_ready = thread.prospect is :ready(_)
+
   <button
-    class="plain choice"
+    class="plain"
+    class.choice={is_ready}
+    class.barred={not is_ready}
     class.considered={aim.thread?.stripe == thread.stripe}
     class.hinted={hint.stripe == thread.stripe}
-    aria-disabled={stage.is_busy}
+    aria-disabled={stage.is_busy or not is_ready}
     on.pointermove={aim.consider(thread.stripe)}
     on.pointerleave={aim.consider(none)}
     on.focus={aim.consider(thread.stripe)}
@@ -100,11 +111,16 @@ view ThreadButton(thread: Thread, haul: Haul) {
   >
     <span class="swatch" style.background-color={thread.wool.color}></span>
     <span class="name">{thread.name}</span>
-    if haul.harms_cardigan {
-      <small class="danger">" ruins the cardigan"</small>
-    } else if haul.falling > 0 {
-      <small>" {haul.falling} fall"</small>
+    match thread.prospect {
+      :barred(obstacle) => <small>" {obstacle.words()}"</small>
+      :ready(haul) => {
+        if haul.harms_cardigan {
+          <small class="danger">" ruins the cardigan"</small>
+        } else if haul.falling > 0 {
+          <small>" {haul.falling} fall"</small>
+        }
+        <b>" +{haul.gain}"</b>
+      }
     }
-    <b>" +{haul.gain}"</b>
   </button>
 }
