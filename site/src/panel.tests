@@ -43,3 +43,25 @@ test "the keyboard gets every forecast that the mouse does" {
     expect by_keyboard.has(tab.texts(css(".tag"))[0])
   }
 }
+
+// Goes backward through the panel, and lists the controls that the picture covers as they get the
+// focus.
+fn covered_controls(tab: BrowserTab) -> List<Text> {
+  var covered = List<Text>()
+  tab.focus(css(".choices > :last-child"))
+  for _ in 0..tab.count(css(".thread")) {
+    tab.press("shift+tab")
+    if tab.bounding_box(css(":focus")).overlaps(tab.bounding_box(css(".picture"))) {
+      covered.append(tab.texts(css(":focus")))
+    }
+  }
+
+  covered
+}
+
+test "in a narrow window, the focus doesn't go under the picture" {
+  tab = open_tab("/")
+  tab.resize(400, 620)
+  expect covered_controls(tab) == []
+  expect tab.is_focused("Hint")
+}
