@@ -59,9 +59,11 @@ fn covered_controls(tab: BrowserTab) -> List<Text> {
   covered
 }
 
-test "in a narrow window, the focus doesn't go under the picture" {
+test "in any shape of window, the focus doesn't go under the picture" {
+  set_time_limit(2m)
+  (width, height) = each((320, 640), (400, 620), (600, 900), (760, 760), (800, 400), (1280, 800))
   tab = open_tab("/")
-  tab.resize(400, 620)
+  tab.resize(width, height)
   expect covered_controls(tab) == []
   expect tab.is_focused("Hint")
 }
