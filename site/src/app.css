@@ -76,6 +76,9 @@ hgroup p { margin: 0.2rem 0 0; font-size: 0.9rem; line-height: 1.4 }
 /* On a phone, the picture stays in view while the list of threads scrolls. */
 @media (max-aspect-ratio: 2 / 3) {
   .picture { position: sticky; top: 0; z-index: 1 }
+
+  /* That's the picture's height, so that a control with the focus is scrolled clear of it. */
+  :global(html) { scroll-padding-top: calc(100vw / 1.35 + 0.5rem) }
 }
 
 /* With room for the panel beside it, the picture is as large as the window's height allows. */
