@@ -4,7 +4,7 @@ import test_tabs { BrowserTab, css, open_blank_tab, open_tab, wait }
 import ./game { Game }
 import ./levels
 import ./progress { Bookmark }
-import ./steps { figures, settle }
+import ./steps { figures, go_to_yard, settle }
 
 with test_tabs
 
@@ -145,4 +145,27 @@ test "the keyboard's focus shows a thread in the picture too" {
   expect figures(tab) == "47 69 1 3"
   tab.press("tab")
   expect tab.count(css(".choice:focus")) == 1
+}
+
+fn open_on_a_small_phone(yard_number: Int) -> BrowserTab {
+  tab = open_blank_tab()
+  tab.add_touch_screen()
+  tab.resize(320, 640)
+  tab.visit("/")
+  go_to_yard(tab, yard_number)
+  tab
+}
+
+fn shows_whole_tag(tab: BrowserTab, loose: Thread) -> Bool {
+  tab.finger_down(css(".scene"), F64(loose.at.x), F64(loose.at.y))
+  tab.finger_up()
+  (tag, picture) = (tab.bounding_box(css(".tag")), tab.bounding_box(css(".picture")))
+  0.0 <= tag.x - picture.x <= picture.width - tag.width
+    and 0.0 <= tag.y - picture.y <= picture.height - tag.height
+}
+
+test "on a small phone, the tag of a thread near the top isn't cut off" {
+  brim = threads.survey(Game(levels.all[6].yard())).first_where(it => it.name == "Green hat, brim")
+    else panic("there's no such thread")
+  expect shows_whole_tag(open_on_a_small_phone(7), brim)
 }
