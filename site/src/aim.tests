@@ -151,6 +151,7 @@ fn open_on_a_small_phone(yard_number: Int) -> BrowserTab {
   tab = open_blank_tab()
   tab.add_touch_screen()
   tab.resize(320, 640)
+  tab.set_reduced_motion(true)
   tab.visit("/")
   go_to_yard(tab, yard_number)
   tab
@@ -168,4 +169,14 @@ test "on a small phone, the tag of a thread near the top isn't cut off" {
   brim = threads.survey(Game(levels.all[6].yard())).first_where(it => it.name == "Green hat, brim")
     else panic("there's no such thread")
   expect shows_whole_tag(open_on_a_small_phone(7), brim)
+}
+
+test "on a small phone, every thread's tag is inside the picture" {
+  set_time_limit(5m)
+  tab = open_on_a_small_phone(1)
+  for index, level in levels.all {
+    go_to_yard(tab, index + 1)
+    cut_off = threads.survey(Game(level.yard())).filter(it => not shows_whole_tag(tab, it))
+    expect cut_off.map(it => it.name) == []
+  }
 }
