@@ -17,7 +17,7 @@ pub view Tag(thread: Thread, is_tapped: Bool) {
 
   <div
     class="tag"
-    class.below={thread.at.y < scenery.height / 3}
+    class.below={thread.at.y < scenery.height / 2}
     style.left="{across}%"
     style.top="{thread.at.y * 100 / scenery.height}%"
     style.translate="{-across}%"
