@@ -2,6 +2,7 @@
 import json { Json }
 import ./game { Game }
 import ./levels { Level }
+import ./rules
 
 // `best` has the fewest thefts with which each level has been won, by the level's id.
 pub data Scores { best: Map<Text, Size> = Map() }
@@ -64,11 +65,24 @@ pub proof fn a_bookmark_restores_its_game(
   claim identical(resumed, left)
 }
 
+// However a bookmark was edited, it's followed up to the first theft that the rules refuse.
+pub proof fn a_bookmark_is_followed(saved: Bookmark, level: Level, resumed: Game) {
+  require identical(saved.resume(level), resumed)
+  claim identical(resumed.yard, Frozen.of(level.yard()))
+  claim saved.thefts_in(level.id).starts_with(resumed.thefts)
+  claim if saved.thefts_in(level.id).get(resumed.thefts.size) is some(next) {
+    not rules.may_pull(resumed.yard, resumed.fates, next)
+  }
+}
+
 pub fn Scores.record(edit self, level: Str, thefts: Size) {
   claim @best.get(level) == min(thefts, (old @best).get(level) else thefts)
 
   // Playing again can never cost anyone a score.
   claim every id, was in old @best { @best.get(id) is some(now) and now <= was }
+
+  // A win in one level earns nothing in another.
+  claim every id: Text { id == level or @best.get(id) == (old @best).get(id) }
 
   @best[level] = min(thefts, @best.get(level) else thefts)
 }

@@ -68,7 +68,15 @@ pub fn Theft.stitches_taken(self, time: F64) -> Int {
   mix(0, @order.size, eased(progress(time, arrival, unraveled)))
 }
 
-pub fn Theft.reach(self, time: F64) -> Int { @before.reach + @stitches_taken(time) }
+pub fn Theft.reach(self, time: F64) -> Int {
+  // These two are only tested, since the prover doesn't follow the floats.
+  tested claim @before.reach <= result <= @after.reach
+
+  // The kite gets to the thread on the string that it had before.
+  tested claim if time <= arrival { result == @before.reach }
+
+  @before.reach + @stitches_taken(time)
+}
 
 pub fn Theft.kite(self, time: F64) -> Point {
   // Even in mid-flight, the kite is never farther away than the string that it has so far.

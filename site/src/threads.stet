@@ -1,7 +1,7 @@
 // What the player is told about each loose thread, the cloud and the string.
 import ./game { Game }
-import ./geometry { Point }
-import ./knitting { Cell }
+import ./geometry { Point, is_within, offset }
+import ./knitting { Cell, Fate }
 import ./rules
 import ./wool { Wool }
 
@@ -32,6 +32,7 @@ pub fn survey(game: Game) -> List<Thread> {
   }
 
   claim every thread in result { thread.prospect.is_true_of(game, thread.stripe) }
+  claim every thread in result { thread.looks_like_its_stripe(game) }
 
   var threads = List<Thread>()
   if game.outcome() != :playing { return threads }
@@ -45,13 +46,26 @@ pub fn survey(game: Game) -> List<Thread> {
   threads
 }
 
+// The player can't be shown one thread and pull another.
+pub spec fn Thread.looks_like_its_stripe(self, game: Game) -> Bool {
+  details = game.yard.stripes.get(@stripe) else return false
+  @name == "{details.garment}, {details.part}"
+    and @wool == details.wool
+    and details.thread == @cell
+    and offset(game.yard.hand, @at) == rules.way_to(game.yard, game.fates, @cell)
+}
+
 pub spec fn Prospect.is_true_of(self, game: Game, stripe: Int) -> Bool {
   :ready(haul) = self else return not rules.may_pull(game.yard, game.fates, stripe)
   thefts = game.thefts + [stripe]
   rules.may_pull(game.yard, game.fates, stripe)
     and haul.gain == rules.reach_after(game.yard, thefts) - game.reach
+    and haul.falling
+      == count_fallen(rules.fates_after(game.yard, thefts)) - count_fallen(game.fates)
     and haul.harms_cardigan == rules.is_spoiled(game.yard, rules.fates_after(game.yard, thefts))
 }
+
+spec fn count_fallen(fates: [Fate]) -> Int { fates.count(fate => fate == :fallen) }
 
 // The forecast comes from really making the move, so the two can't disagree.
 fn prospect_of(game: Game, stripe: Int, thread: Point) -> Prospect {
@@ -72,6 +86,14 @@ pub fn haul_between(before: Game, after: Game) -> Haul {
 }
 
 pub fn obstacle_to(game: Game, target: Point) -> Obstacle? {
+  claim (result is none) == rules.can_fly_to(game.yard, game.fates, offset(game.yard.hand, target))
+  claim (result is some(:too_far(_))) == not is_within(game.yard.hand, target, game.reach)
+
+  // That many more lengths would be enough, and one fewer wouldn't.
+  claim if result is some(:too_far(lengths)) {
+    game.reach + lengths == geometry.lengths_between(game.yard.hand, target)
+  }
+
   match game.access(target) {
     :in_reach => none
     :too_far => :too_far(geometry.lengths_between(game.yard.hand, target) - game.reach)
