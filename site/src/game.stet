@@ -140,6 +140,7 @@ pub fn Game.can_pull(self, stripe: Int) -> Bool {
 
 // The game after the kite has flown to the stripe's thread and pulled it, or none if it can't.
 pub fn Game.after_pulling(self, stripe: Int) -> Game? {
+  claim terminates
   claim (result is none) == not @can_pull(stripe)
 
   // A thread that's in reach and in the clear is never refused, and any other always is.

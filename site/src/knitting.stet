@@ -85,6 +85,7 @@ spec fn are_neighbors_of(stitches: [Stitch], i: Int, neighbors: [Int]) -> Bool {
 // in part, and the second would fall at a theft that had nothing to do with it.
 pub fn Knitting.of(take stitches: List<Stitch>) -> Knitting? {
   claim (result is not none) == (has_whole_stripes(stitches) and is_all_held(stitches))
+  claim terminates
   claim if result is some(knitting) { knitting.stitches == stitches }
 
   var neighbors = List<List<Int>>()
@@ -105,11 +106,14 @@ fn are_stripes_whole(stitches: [Stitch], neighbors: [List<Int>]) -> Bool {
   firsts = List.filled_by(stitches.size, i => first_in_stripe(stitches, i))
   var reached = List.filled_by(stitches.size, i => firsts[i] == i)
   loop {
+    decreases reached.count(it => not it)
     invariant every first in firsts { reached[first] }
     invariant hang_together(stitches, reached)
 
     var has_grown = false
+    spec unreached = reached.count(it => not it)
     for at in 0..stitches.size {
+      invariant reached.count(it => not it) + Int(has_grown) <= unreached
       invariant hang_together(stitches, reached)
       invariant has_grown or every i in 0..at { reached[i] or not borders(stitches, reached, i) }
 
@@ -192,11 +196,14 @@ fn find_held(stitches: [Stitch], neighbors: [List<Int>], is_left: [Bool]) -> Lis
   }
 
   loop {
+    decreases held.count(it => not it) + to_visit.size
     invariant is_sound(stitches, is_left, held, to_visit) and has_pins(stitches, is_left, held)
     invariant every i in 0..held.size { to_visit.has(i) or has_spread(stitches, is_left, held, i) }
 
     from = to_visit.pop() else break
+    spec work_left = held.count(it => not it) + to_visit.size
     for at, next in neighbors[from] {
+      invariant held.count(it => not it) + to_visit.size == work_left
       invariant every i in 0..held.size {
         i == from or to_visit.has(i) or has_spread(stitches, is_left, held, i)
       }

@@ -73,9 +73,12 @@ pub fn poses(game: Game, sags: [Int]) -> List<Pose> {
 // Rounding can put a point just beyond the end of the string, so this reels it in.
 pub fn tethered(hand: Point, wish: Point, reach: Size) -> Point {
   claim is_within(hand, result, reach)
+  claim terminates
 
   var at = wish
   while not is_within(hand, at, reach) {
+    decreases (hand.x - at.x).abs() + (hand.y - at.y).abs()
+
     at.x += (hand.x - at.x).clamp(-1, 1)
     at.y += (hand.y - at.y).clamp(-1, 1)
   }

@@ -52,6 +52,7 @@ pub fn Search.step(edit self) -> Answer? {
   claim if result is some(:win(end)) { end.outcome() == :won }
   claim if result is some(answer) { answer.is_right_for(@start) }
   claim identical(@start, old @start)
+  claim terminates
 
   // A win stays in the queue, so that another step would give the same answer.
   if @waiting.first() is some(next) and next.outcome() == :won { return :win(next) }

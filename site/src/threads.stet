@@ -33,6 +33,7 @@ pub fn survey(game: Game) -> List<Thread> {
 
   claim every thread in result { thread.prospect.is_true_of(game, thread.stripe) }
   claim every thread in result { thread.looks_like_its_stripe(game) }
+  claim terminates
 
   var threads = List<Thread>()
   if game.outcome() != :playing { return threads }
