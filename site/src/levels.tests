@@ -20,6 +20,12 @@ test "everything is held up at the start, in a place of its own between the wall
   expect cells.all(cell => 0 <= cell.column < yard.columns)
 }
 
+// In a yard with no cardigan, every claim about sparing it would hold.
+test "each yard has one whole cardigan to spare" {
+  hung = all[each(0..all.size)].yard()
+  expect hung.knitting.stitches.count(it => hung.is_in_cardigan(it)) == 72
+}
+
 test "no two stripes in a yard share a name" {
   names = all[each(0..all.size)].yard().stripes.map(it => it.name())
   expect Set.of(names).size == names.size

@@ -30,3 +30,18 @@ test "at every moment, the string has gained the stitches that have vanished" {
     expect theft.reach(time) == 53 or poses.all(pose => pose.fate != :fallen)
   }
 }
+
+test "in any yard, the kite gets to the thread on its old string" (level: u8, picks: [u8; 8]) {
+  set_time_limit(2m)
+  var game = Game(levels.all[level % levels.all.size].yard())
+  for pick in picks {
+    moves = game.moves()
+    if moves.is_empty() { break }
+    stripe = moves[pick % moves.size]
+    theft = Theft.of(game, stripe) else panic("a listed move was refused")
+    expect game.thread(stripe) == theft.kite(arrival) and theft.reach(arrival) == game.reach
+    game = theft.after
+    expect theft.reach(unraveled) == game.reach
+    expect theft.poses(settled) == motion.poses(game, game.sags)
+  }
+}
