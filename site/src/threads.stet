@@ -33,11 +33,21 @@ pub fn survey(game: Game) -> List<Thread> {
 
   claim every thread in result { thread.prospect.is_true_of(game, thread.stripe) }
   claim every thread in result { thread.looks_like_its_stripe(game) }
+  claim every thread in result {
+    if thread.prospect is :barred(obstacle) { obstacle_to(game, thread.at) == obstacle }
+  }
+
   claim terminates
 
   var threads = List<Thread>()
   if game.outcome() != :playing { return threads }
   for stripe, details in game.yard.stripes {
+    invariant every earlier in 0..stripe {
+      if rules.may_pull(game.yard, game.fates, earlier) {
+        any thread in threads { thread.stripe == earlier }
+      }
+    }
+
     cell = details.thread else continue
     at = game.thread(stripe) else continue
     prospect = prospect_of(game, stripe, at)
