@@ -10,6 +10,11 @@ Point at a loose thread to see what it would gain and what would fall, and click
 
 It's HTML and SVG, written in Stet. Stet's pages are experimental, and this one has been tried only in Chromium.
 
+## Questions for the owner
+
+- **Should the kite fly around the washing?** It flies straight from its perch to the thread, so its string often sweeps across knitting that would block a move (rule 5). It could reel in and out again, which would make a theft slower to watch.
+- **Should Restart be undoable?** One press of **R** discards the yard's attempt for good. Undo could bring it back, or Restart could ask first.
+
 ## The rules
 
 The first three are from [SPEC.md](SPEC.md), and the rest were chosen where it's silent.
@@ -26,7 +31,7 @@ The first three are from [SPEC.md](SPEC.md), and the rest were chosen where it's
 
 ## What's proved
 
-These hold for any yard, and not just these nine. Like all of Stet's claims, they're about calls that return, so they don't rule out a panic, or a search that never ends. The claims have their own definitions of "joined", "in the way" and "allowed", which call none of the game's code. Most are in rules.stet.
+These hold for any yard, and not just these nine. Like all of Stet's claims, they're about calls that return, so they don't rule out a panic. A theft, the list of threads and each step of a hint's search are proved to end, but the whole search isn't. The claims have their own definitions of "joined", "in the way" and "allowed", which call none of the game's code. Most are in rules.stet.
 
 **A theft**
 
@@ -41,7 +46,7 @@ These hold for any yard, and not just these nine. Like all of Stet's claims, the
 
 - A game is won just when the whole cardigan is up, and the cloud is in reach and in the clear.
 - A hint names the next theft of a shortest win from the player's position, and how many thefts that takes. Grandmother says "You can’t get there from here" only when no further thefts win.
-- Recording a win never makes a best score worse.
+- Recording a win never makes a best score worse, and changes no other yard's.
 
 **Going back**
 
@@ -51,10 +56,12 @@ These hold for any yard, and not just these nine. Like all of Stet's claims, the
 
 **What's worked out for the page to show**
 
-- The threads that are offered are just those that can be pulled, each with its true gain, and with a warning just if it would harm the cardigan.
+- The threads that are offered are just those that can be pulled. Each has its true gain, the number of stitches that would fall, and a warning just if it would harm the cardigan.
+- Each thread has its own stripe's name, color and place.
+- A thread or the cloud is said to be out of reach just when it is, and by the right number of lengths.
 - Each stolen piece of the string has its stripe's color, and runs from the reach before that theft to the reach after it, or as far as has run out.
 - The stitches that are lined up to run out in a theft are just those that it unravels, one for each length gained.
-- The kite's position is within its string, even in mid-flight.
+- The kite's position is within the string that's shown, even in mid-flight, since it's reeled in until it is. How long that string is at each moment is only tested.
 
 ## What's checked as it runs
 
@@ -64,8 +71,9 @@ Each time that a yard is hung out, the game checks that every stripe is in one p
 
 - That each par is the least possible, as in "It can’t be done in fewer". The function that checks a par is proved, but it's a test that runs it on the nine yards. A second, plain version of the game, in pars.tests, finds the same pars by its own search, and is compared with the real one's moves and hints.
 - How a chart becomes stitches, pins and loose threads, and which stripes are the cardigan's.
-- That the page hands the right game to the proved functions, drops a hint once the game has changed, and keeps its bookmarks in the browser, with several tabs open too.
-- How many stitches a forecast says will fall, which ones it marks, and how it describes an obstacle.
+- That the page hands the right game to the proved functions, drops a hint once the game has changed, scores every win, and keeps its bookmarks in the browser, with several tabs open too.
+- Which stitches a forecast marks, which garment it says is in the way, and that the threads that can't be pulled are all listed.
+- That the kite gets to a thread on the string that it had before, and is never shown more than it gains.
 - The timing of a theft, and the drawing of what falls and springs. The drawn shadows are compared with the rules.
 - The page's figures, lists and stars, the mouse, touch and keys, and interrupted moves. One test plays all nine yards through the page.
 
