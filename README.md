@@ -10,24 +10,25 @@ Point at a loose thread to see what it would gain and what would fall, and click
 
 It's HTML and SVG, written in Stet. Stet's pages are experimental, and this one has been tried only in Chromium.
 
-## Questions for the owner
-
-- **Should the kite fly around the washing?** It flies straight from its perch to the thread, so its string often sweeps across knitting that would block a move (rule 5). It could reel in and out again, which would make a theft slower to watch.
-- **Should Restart be undoable?** One press of **R** discards the yard's attempt for good. Undo could bring it back, or Restart could ask first.
-
 ## The rules
 
-The first three are from [SPEC.md](SPEC.md), and the rest were chosen where it's silent.
+The first three are from [SPEC.md](SPEC.md), and the rest were asked for later, or chosen where it's silent.
 
 1. The string gains exactly as many lengths as the stitches removed.
 2. Knitting falls only when no chain of stitches joins it to a clothespin.
 3. The kite never visits a thread beyond its present reach.
 4. Stitches are joined if they share a side, even across garments. Wool that falls is lost, and not every stripe has a loose thread.
-5. Reach is a straight line from the child's hand, and hanging knitting blocks it. That's judged before each move, so the string may be drawn across the washing in mid-flight.
+5. Reach is a straight line from the child's hand, and hanging knitting blocks it. That's judged before each move.
 6. A line sags in proportion to the stitches that hang from it.
 7. You win as soon as the middle of the cloud is in reach. Unraveling or dropping any of the cardigan stops the game until you undo it.
 8. Par earns three stars, up to two more thefts earn two, and any other win earns one. Hints and Undo are free.
 9. The browser remembers your best score and your attempt at each yard, finished or not. Each tab reloads to its own game. A new tab, or one that goes to a yard where it has no thefts, takes up the attempt that was played last.
+10. The string is never drawn through hanging knitting, and the kite is never farther away than the string that it has so far. It flies straight where the way is clear, and otherwise reels in, swings past and pays out again. Knitting that's about to fall hangs until it lets go, and knitting on a bouncing line counts as being where it will come to rest. As in rule 5, the string is a line with no width.
+11. The next thread can be pulled within 2 seconds of a click, and the kite then goes on from where it is. All is at rest within 3. Undo, Restart, a change of yard and a theft with reduced motion are instant.
+12. Restart and then Undo gives back the very position that there was, with the same thefts in the same order. Each tab has its own offer of that for each yard. It outlasts a reload, and ends for good once that tab shows a theft in that yard.
+13. A stripe's name gives its color if its garment's name doesn't, as in "cream upper band" or "other brown panel". The cardigan's stripes have no color in their names.
+14. Of the threads in reach, those that would unravel or drop any of the cardigan are listed last. Of the rest, the hidden ones come first, and then those that lack the fewest lengths. The cardigan's own follow all of those, in the same order among themselves. A thread that's both hidden and too far counts as too far, and ties keep the order in which the washing was hung out.
+15. The page is silent while the sound is off.
 
 ## What's proved
 
