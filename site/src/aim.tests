@@ -81,9 +81,9 @@ test "the forecast follows the thread that's under a resting pointer" {
   tab.click("Teal sweater, chest 25 fall +11")
   wait(1300ms)
   point(tab, Point { x: 495, y: 507 })
-  expect tab.texts(css(".tag")) == ["Navy pullover, hem +7 lengths"]
+  expect tab.texts(css(".tag")) == ["Navy pullover, red hem +7 lengths"]
   settle(tab)
-  expect tab.texts(css(".tag")) == ["Navy pullover, ribs +7 lengths, 14 stitches fall"]
+  expect tab.texts(css(".tag")) == ["Navy pullover, red ribs +7 lengths, 14 stitches fall"]
 }
 
 fn thefts_in(tab: BrowserTab) -> List<Int> {
@@ -138,7 +138,7 @@ test "a finger's first tap only looks, and its second pulls" {
 
 test "the keyboard's focus shows a thread in the picture too" {
   tab = open_tab("/")
-  tab.focus("Navy pullover, hem +7")
+  tab.focus("Navy pullover, red hem +7")
   expect tab.count(css(".mark-chosen")) == 7
   tab.press("enter")
   settle(tab)
@@ -166,7 +166,8 @@ fn shows_whole_tag(tab: BrowserTab, loose: Thread) -> Bool {
 }
 
 test "on a small phone, the tag of a thread near the top isn't cut off" {
-  brim = threads.survey(Game(levels.all[6].yard())).first_where(it => it.name == "Green hat, brim")
+  brim = threads.survey(Game(levels.all[6].yard()))
+      .first_where(it => it.name == "Green hat, cream brim")
     else panic("there's no such thread")
   expect shows_whole_tag(open_on_a_small_phone(7), brim)
 }

@@ -18,17 +18,17 @@ test "the threads in reach glow, and are listed with what they would do" {
   expect tab.count(css(".thread")) == 12 and tab.count(css(".thread.ready")) == 6
   expect tab.texts(css(".choice")) == [
     "Grandmother’s cardigan, hem ruins the cardigan +7",
-    "Navy pullover, yoke 28 fall +13",
-    "Navy pullover, ribs 14 fall +7",
-    "Navy pullover, hem +7",
+    "Navy pullover, red yoke 28 fall +13",
+    "Navy pullover, red ribs 14 fall +7",
+    "Navy pullover, red hem +7",
     "Teal sweater, chest 25 fall +11",
-    "Teal sweater, sleeve +5",
+    "Teal sweater, mustard sleeve +5",
   ]
 }
 
 test "a theft lengthens the string, drops what hung below, and lifts the line" {
   tab = open_tab("/")
-  steal(tab, ["Navy pullover, yoke"])
+  steal(tab, ["Navy pullover, red yoke"])
   expect figures(tab) == "53 69 1 3" and tab.is_visible("The cloud is 16 lengths out of reach.")
   expect tab.attribute(css(".limit"), "r") == "{53 * 8}"
   expect tab.attribute(css(".string + .string"), "stroke-dasharray") == "0 40 13 53"
@@ -39,7 +39,7 @@ test "a theft lengthens the string, drops what hung below, and lifts the line" {
 test "Undo takes back one theft, and Restart takes back all of them" {
   tab = open_tab("/")
   expect tab.is_disabled("Undo") and tab.is_disabled("Restart")
-  steal(tab, ["Navy pullover, hem", "Teal sweater, sleeve", "Navy pullover, yoke"])
+  steal(tab, ["Navy pullover, red hem", "Teal sweater, mustard sleeve", "Navy pullover, red yoke"])
   tab.click("Undo")
   expect figures(tab) == "52 69 2 3" and tab.count(css(".is-fallen")) == 0
   tab.click("Restart")
@@ -63,7 +63,7 @@ test "stealing from the cardigan stops the game until it's knitted back" {
 
 test "the string grows only once the kite has got to the thread" {
   tab = open_tab("/")
-  tab.click("Navy pullover, yoke 28 fall +13")
+  tab.click("Navy pullover, red yoke 28 fall +13")
   wait(300ms)
   expect figures(tab) == "40 69 1 3" and tab.count(css(".crimp")) == 0
   wait(500ms)
@@ -74,7 +74,7 @@ test "the string grows only once the kite has got to the thread" {
 
 test "Undo in mid-flight calls the theft off" {
   tab = open_tab("/")
-  tab.click("Navy pullover, yoke 28 fall +13")
+  tab.click("Navy pullover, red yoke 28 fall +13")
   wait(800ms)
   tab.click("Undo")
   settle(tab)
@@ -84,13 +84,13 @@ test "Undo in mid-flight calls the theft off" {
 test "a theft is over at once for someone who asks for less motion" {
   tab = open_tab("/")
   tab.set_reduced_motion(true)
-  tab.click("Navy pullover, hem +7")
+  tab.click("Navy pullover, red hem +7")
   expect figures(tab) == "47 69 1 3"
 }
 
 test "the keys do what the help says, and rest while it's open" {
   tab = open_tab("/")
-  steal(tab, ["Navy pullover, hem", "Teal sweater, sleeve", "Navy pullover, yoke"])
+  steal(tab, ["Navy pullover, red hem", "Teal sweater, mustard sleeve", "Navy pullover, red yoke"])
   tab.press("?")
   expect tab.is_visible("Let’s fly")
   tab.press("r")
@@ -114,7 +114,7 @@ test "the sound stays off after a reload" {
 test "a double click is one theft, even when the list moves up at once" {
   tab = open_tab("/")
   tab.set_reduced_motion(true)
-  tab.double_click("Navy pullover, ribs 14 fall +7")
+  tab.double_click("Navy pullover, red ribs 14 fall +7")
   expect figures(tab) == "47 69 1 3"
 }
 
@@ -128,13 +128,13 @@ test "the page survives someone who presses things at random" {
 test "a thread is drawn where it hangs, and rises with its line" {
   tab = open_tab("/")
   expect tab.count(css(`.thread[transform="translate(351 545)"]`)) == 1
-  steal(tab, ["Navy pullover, yoke"])
+  steal(tab, ["Navy pullover, red yoke"])
   expect tab.count(css(`.thread[transform="translate(351 535)"]`)) == 1
 }
 
 test "the bar shows each piece of string as its share of the way to the cloud" {
   tab = open_tab("/")
-  steal(tab, ["Navy pullover, yoke"])
+  steal(tab, ["Navy pullover, red yoke"])
   one_length = tab.bounding_box(css(".bar")).width / 69.0
   expect (tab.bounding_box(css(".bar :first-child")).width / one_length).round() == 40.0
   expect (tab.bounding_box(css(".bar :last-child")).width / one_length).round() == 13.0
@@ -142,7 +142,7 @@ test "the bar shows each piece of string as its share of the way to the cloud" {
 
 test "the keyboard doesn't start a second theft in mid-flight" {
   tab = open_tab("/")
-  tab.click("Navy pullover, hem +7")
+  tab.click("Navy pullover, red hem +7")
   wait(800ms)
   tab.press("tab")
   tab.press("enter")

@@ -9,6 +9,11 @@ fn advice_in(tab: BrowserTab) -> Text {
   tab.texts(css(".advice")).join("")
 }
 
+test "a hint gives the stripe's color" {
+  expect advice_in(open_tab("/"))
+    == "“Try the navy pullover, red yoke. The cloud is 3 thefts away.”"
+}
+
 test "following the hints wins at par" {
   set_time_limit(2m)
   tab = open_tab("/")
@@ -44,7 +49,7 @@ test "the hardest yard gets a hint from its start" {
 test "a hint warns of a dead end before the player runs out of wool" {
   tab = open_tab("/")
   go_to_yard(tab, 4)
-  steal(tab, ["Teal sock, foot", "Orange jersey, yoke", "Green shawl, edge"])
+  steal(tab, ["Teal sock, foot", "Orange jersey, brown yoke", "Green shawl, edge"])
   expect advice_in(tab) == "“You can’t get there from here, dear. Undo a little.”"
   loop {
     safe = tab.texts(css(".choice:not(:has(.danger)) .name"))

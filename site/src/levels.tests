@@ -2,6 +2,7 @@ import ./game { Game }
 import ./knitting { Fate, are_joined }
 import ./pars
 import ./search
+import ./wool { Wool }
 
 test "par is the fewest thefts that win" {
   set_time_limit(2m)
@@ -29,6 +30,14 @@ test "each yard has one whole cardigan to spare" {
 test "no two stripes in a yard share a name" {
   names = all[each(0..all.size)].yard().stripes.map(it => it.name())
   expect Set.of(names).size == names.size
+}
+
+test "the last color in a stripe's name is its own, and the cardigan's have none" {
+  for stripe in all[each(0..all.size)].yard().stripes {
+    colors = stripe.name().lower_ascii().split(' ').list().filter_map(word => Wool.from_name(word))
+    expect colors.last() == if stripe.is_cardigan { none } else { some(stripe.wool) }
+    expect Set.of(colors).size == colors.size
+  }
 }
 
 expect Set.of(all.map(level => level.id)).size == all.size
@@ -61,8 +70,9 @@ test "spring cleaning: the way to the cloud takes a thread that has risen into r
 
 test "two scarves: either one holds the cardigan" {
   game = Game(two_scarves.yard())
-  ends =
-    List.filled_by(game.yard.stripes.size, i => i).filter(i => game.yard.stripes[i].part == "end")
+  ends = List
+    .filled_by(game.yard.stripes.size, i => i)
+    .filter(i => game.yard.stripes[i].part.ends_with(" end"))
   first = each(0, 1)
   one_gone = game.yard.knitting.unravel(game.fates, ends[first])
   expect not one_gone.has(:fallen)

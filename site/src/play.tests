@@ -8,10 +8,10 @@ with test_tabs
 fn stars(tab: BrowserTab) -> Int { tab.count(css(".yards .earned")) }
 
 const long_way: List<Text> = [
-  "Teal sweater, sleeve",
-  "Navy pullover, hem",
-  "Navy pullover, ribs",
-  "Navy pullover, yoke",
+  "Teal sweater, mustard sleeve",
+  "Navy pullover, red hem",
+  "Navy pullover, red ribs",
+  "Navy pullover, red yoke",
 ]
 
 test "a shorter win earns more stars, and a longer one takes none away" {
@@ -44,7 +44,7 @@ test "a win whose score couldn't be saved earns its stars when it's next seen" {
 test "a reload comes back to the same yard and the same thefts" {
   tab = open_tab("/")
   go_to_yard(tab, 2)
-  steal(tab, ["Orange shawl, upper band"])
+  steal(tab, ["Orange shawl, brown upper band"])
   go_to_yard(tab, 2)
   tab.reload()
   expect tab.is_visible("Hem First") and figures(tab) == "46 74 1 4"
@@ -59,7 +59,7 @@ fn position(tab: BrowserTab) -> (Text, Text?, Text?) {
 
 test "Undo and a reload each give back the position that the player had" {
   tab = open_tab("/")
-  steal(tab, ["Teal sweater, chest", "Navy pullover, hem"])
+  steal(tab, ["Teal sweater, chest", "Navy pullover, red hem"])
   earlier = position(tab)
   steal(tab, ["Grandmother’s cardigan, hem"])
   spoiled = position(tab)
@@ -86,7 +86,7 @@ test "a bookmark is followed only as far as the rules allow" {
 
 test "changing yards in mid-flight leaves the flight behind" {
   tab = open_tab("/")
-  tab.click("Navy pullover, yoke 28 fall +13")
+  tab.click("Navy pullover, red yoke 28 fall +13")
   wait(700ms)
   go_to_yard(tab, 2)
   expect figures(tab) == "37 74 0 4"
@@ -105,10 +105,10 @@ test "two tabs play their own games, and share the better score" {
 
 test "each tab reloads to its own game, and a new tab takes up the latest" {
   (one, other) = (open_tab("/"), open_tab("/"))
-  steal(one, ["Navy pullover, yoke"])
+  steal(one, ["Navy pullover, red yoke"])
   onlooker = open_tab("/")
   go_to_yard(other, 2)
-  steal(other, ["Orange shawl, upper band"])
+  steal(other, ["Orange shawl, brown upper band"])
   one.reload()
   onlooker.reload()
   expect figures(one) == "53 69 1 3" and figures(onlooker) == "53 69 1 3"
@@ -117,7 +117,7 @@ test "each tab reloads to its own game, and a new tab takes up the latest" {
 
 test "an arrow key on the row of yards doesn't cost the player an attempt" {
   tab = open_tab("/")
-  steal(tab, ["Navy pullover, yoke"])
+  steal(tab, ["Navy pullover, red yoke"])
   tab.press_in(css(`[aria-selected="true"]`), "right")
   expect figures(tab) == "37 74 0 4"
   tab.press("left")
@@ -126,7 +126,7 @@ test "an arrow key on the row of yards doesn't cost the player an attempt" {
 
 test "a key that has nothing to take back leaves another tab's attempt alone" {
   (idler, player) = (open_tab("/"), open_tab("/"))
-  steal(player, ["Navy pullover, yoke"])
+  steal(player, ["Navy pullover, red yoke"])
   player.close()
   idler.press("u")
   idler.press("r")
@@ -135,9 +135,9 @@ test "a key that has nothing to take back leaves another tab's attempt alone" {
 
 test "a tab comes back to its own attempt at a yard, and a restarted yard stays restarted" {
   (one, other) = (open_tab("/"), open_tab("/"))
-  steal(one, ["Navy pullover, yoke"])
+  steal(one, ["Navy pullover, red yoke"])
   go_to_yard(one, 2)
-  steal(other, ["Navy pullover, hem"])
+  steal(other, ["Navy pullover, red hem"])
   go_to_yard(one, 1)
   expect figures(one) == "53 69 1 3"
   one.click("Restart")
@@ -158,9 +158,9 @@ test "an attempt changes only when somebody plays it" {
   idler = open_tab("/")
   var player = open_tab("/")
   go_to_yard(player, 2)
-  steal(player, ["Orange shawl, upper band"])
+  steal(player, ["Orange shawl, brown upper band"])
   go_to_yard(player, 1)
-  steal(player, ["Navy pullover, yoke"])
+  steal(player, ["Navy pullover, red yoke"])
   for detour in detours {
     match detour {
       :visit => go_to_yard(player, 1 + dice.below(3))

@@ -3,7 +3,7 @@ import test_tabs { BrowserTab, css, wait }
 
 // One shortest way through the first yard gains 13, 11 and 6 lengths.
 pub const first_route: List<Text> = [
-  "Navy pullover, yoke",
+  "Navy pullover, red yoke",
   "Teal sweater, chest",
   "Navy pullover, sleeve",
 ]

@@ -7,9 +7,9 @@ fn prospect(name: Str) -> Prospect? {
 }
 
 test "a yoke is worth more than a hem, but drops the four rows below it" {
-  expect prospect("Navy pullover, hem")
+  expect prospect("Navy pullover, red hem")
     == :ready(Haul { gain: 7, falling: 0, harms_cardigan: false })
-  expect prospect("Navy pullover, yoke")
+  expect prospect("Navy pullover, red yoke")
     == :ready(Haul { gain: 13, falling: 28, harms_cardigan: false })
 }
 

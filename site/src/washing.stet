@@ -48,6 +48,13 @@ fn Garment.name(self) -> Text {
   "{@main.title} {@pattern.name}"
 }
 
+// A stripe's color is given only where the garment's name would mislead.
+fn Garment.part_name(self, part: Str, wool: Wool) -> Text {
+  if wool == @main or @is_cardigan() { return part }
+  color = wool.title.lower_ascii()
+  if part.strip_prefix("other ") is some(rest) { "other {color} {rest}" } else { "{color} {part}" }
+}
+
 // The cell for a place in the chart, whose first row holds only the pins.
 fn Garment.cell(self, line: Int, x: Int, y: Int) -> Cell {
   offset = x - @pattern.chart[0].size / 2
@@ -69,10 +76,11 @@ fn Garment.stitches(self, line: Int, first_stripe: Int) -> List<Stitch> {
 
 fn Garment.stripes(self, line: Int) -> List<Stripe> {
   List.filled_by(@pattern.parts.size, i => {
+    wool = if @pattern.trimmed.has(u8('a' + i)) { @trim } else { @main }
     Stripe {
       garment: @name(),
-      part: @pattern.parts[i],
-      wool: if @pattern.trimmed.has(u8('a' + i)) { @trim } else { @main },
+      part: @part_name(@pattern.parts[i], wool),
+      wool,
       is_cardigan: @is_cardigan(),
       thread: @pattern.find(u8('A' + i)).map(((x, y)) => @cell(line, x, y)),
     }

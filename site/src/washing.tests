@@ -3,13 +3,19 @@ const hat = Garment { pattern: patterns.hat, main: :red, trim: :cream, column: 1
 test "a chart becomes stripes of alternating colors" {
   (stripes, knitting) = hang_out([[], [hat]])
   expect stripes.map(it => it.name())
-    == ["Red hat, bobble", "Red hat, crown", "Red hat, band", "Red hat, brim"]
+    == ["Red hat, bobble", "Red hat, cream crown", "Red hat, band", "Red hat, cream brim"]
   expect stripes.map(it => it.wool) == [:red, :cream, :red, :cream]
   expect List.filled_by(4, i => knitting.stitches.count(it => it.stripe == i)) == [1, 3, 5, 7]
   expect stripes[0].thread is none
   expect stripes[3].thread == Cell { line: 1, column: 6, row: 3 }
   expect knitting.stitches.filter(it => it.is_pinned).map(it => it.cell)
     == [Cell { line: 1, column: 10, row: 0 }]
+}
+
+test "a color comes after the word other" {
+  (stripes, _) = hang_out([[Garment(patterns.vest, :orange, :brown, column: 10)]])
+  expect stripes.map(it => it.part)
+    == ["strap", "brown panel", "middle", "other brown panel", "other strap"]
 }
 
 test "a mirrored garment has its threads on the other side" {
