@@ -17,12 +17,12 @@ test "the threads in reach glow, and are listed with what they would do" {
   expect figures(tab) == "40 69 0 3"
   expect tab.count(css(".thread")) == 12 and tab.count(css(".thread.ready")) == 6
   expect tab.texts(css(".choice")) == [
-    "Grandmother’s cardigan, hem ruins the cardigan +7",
     "Navy pullover, red yoke 28 fall +13",
     "Navy pullover, red ribs 14 fall +7",
     "Navy pullover, red hem +7",
     "Teal sweater, chest 25 fall +11",
     "Teal sweater, mustard sleeve +5",
+    "Grandmother’s cardigan, hem ruins the cardigan +7",
   ]
 }
 

@@ -76,14 +76,8 @@ pub view Choices() {
       />
       :playing => {}
     }
-    <ThreadList
-      title="Threads in reach"
-      listed={stage.loose_threads.filter(it => it.prospect is :ready(_))}
-    />
-    <ThreadList
-      title="Too far, or hidden"
-      listed={stage.loose_threads.filter(it => it.prospect is :barred(_))}
-    />
+    <ThreadList title="Threads in reach" listed={threads.in_reach(stage.loose_threads)}/>
+    <ThreadList title="Too far, or hidden" listed={threads.barred(stage.loose_threads)}/>
   </section>
 }
 

@@ -2,8 +2,30 @@ import json
 import test_tabs { BrowserTab, css, open_blank_tab, open_tab }
 import ./levels
 import ./progress { Bookmark }
+import ./steps { go_to_yard }
 
 with test_tabs
+
+test "hidden threads are listed first, then the nearest, and the cardigan's last" {
+  tab = open_tab("/")
+  expect tab.texts(css("button.barred")) == [
+    "Navy pullover, waist behind the navy pullover",
+    "Navy pullover, sleeve 1 length out of reach",
+    "Teal sweater, mustard hem 2 lengths out of reach",
+    "Teal sweater, waist 16 lengths out of reach",
+    "Teal sweater, mustard yoke 23 lengths out of reach",
+    "Grandmother’s cardigan, chest 12 lengths out of reach",
+  ]
+
+  go_to_yard(tab, 9)
+  rows = tab.texts(css("button.barred"))
+  too_far = rows[rows.count(it => it.contains("behind"))..]
+  expect rows.size == 30 and too_far[..2].all(it => it.ends_with(" 2 lengths out of reach"))
+  expect rows[28..] == [
+    "Grandmother’s cardigan, hem 21 lengths out of reach",
+    "Grandmother’s cardigan, chest 25 lengths out of reach",
+  ]
+}
 
 // The forecasts that show as the Tab key goes through the whole panel.
 fn tags_by_keyboard(tab: BrowserTab) -> List<Text> {

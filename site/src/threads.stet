@@ -17,6 +17,7 @@ pub data Thread {
   at: Point,
   name: Text,
   wool: Wool,
+  is_cardigan: Bool,
   prospect: Prospect,
 }
 
@@ -51,10 +52,40 @@ pub fn survey(game: Game) -> List<Thread> {
     cell = details.thread else continue
     at = game.thread(stripe) else continue
     prospect = prospect_of(game, stripe, at)
-    threads.push(Thread { stripe, cell, at, name: details.name(), wool: details.wool, prospect })
+    threads.push(Thread {
+      stripe,
+      cell,
+      at,
+      name: details.name(),
+      wool: details.wool,
+      is_cardigan: details.is_cardigan,
+      prospect,
+    })
   }
 
   threads
+}
+
+// The threads that can be pulled, with those that would harm the cardigan last.
+pub fn in_reach(threads: [Thread]) -> List<Thread> {
+  claim is_permutation(result, threads.filter(it => it.prospect is :ready(_)))
+  claim every i in 1..result.size { result[i - 1].is_safe() or not result[i].is_safe() }
+
+  threads.filter(it => it.prospect is :ready(_)).sorted_by(it => not it.is_safe())
+}
+
+// The rest. A hidden thread lacks no lengths, so it comes first, unless it's the cardigan's.
+pub fn barred(threads: [Thread]) -> List<Thread> {
+  claim is_permutation(result, threads.filter(it => it.prospect is :barred(_)))
+  claim every i in 1..result.size { result[i].is_cardigan or not result[i - 1].is_cardigan }
+
+  threads
+    .filter(it => it.prospect is :barred(_))
+    .sorted_by(it => (it.is_cardigan, it.lengths_lacking()))
+}
+
+fn Thread.lengths_lacking(self) -> Int {
+  if @prospect is :barred(:too_far(lengths)) { lengths } else { 0 }
 }
 
 // The player can't be shown one thread and pull another.
@@ -62,6 +93,7 @@ pub spec fn Thread.looks_like_its_stripe(self, game: Game) -> Bool {
   details = game.yard.stripes.get(@stripe) else return false
   @name == "{details.garment}, {details.part}"
     and @wool == details.wool
+    and @is_cardigan == details.is_cardigan
     and details.thread == @cell
     and offset(game.yard.hand, @at) == rules.way_to(game.yard, game.fates, @cell)
 }

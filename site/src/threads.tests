@@ -1,4 +1,5 @@
 import ./levels
+import ./yard
 
 fn start() -> Game { Game(levels.all[0].yard()) }
 
@@ -30,4 +31,43 @@ test "an obstacle says how far, or behind what" {
 test "the newest piece of string is only as long as the wool that has run out" {
   game = Game.replay(start().yard, [16, 12])
   expect pieces(game, 50).map(it => (it.start, it.lengths)) == [(0, 40), (40, 7), (47, 3)]
+}
+
+// A thread's place in its list, by README.md's rule 14. Stripes are numbered as they're hung out.
+fn rank(thread: Thread) -> (Int, Int) {
+  last_of_all = if thread.name.starts_with("Grandmother") { 1000 } else { 0 }
+  place = match thread.prospect {
+    :ready(haul) => Int(haul.harms_cardigan)
+    :barred(:behind(_)) => last_of_all - 1
+    :barred(:too_far(lengths)) => last_of_all + lengths
+  }
+
+  (place, thread.stripe)
+}
+
+test "in any yard, both lists are in order, ties and all" (level: u8, picks: [u8; 6]) {
+  set_time_limit(2m)
+  var game = Game(levels.all[level % levels.all.size].yard())
+  for pick in picks {
+    loose = survey(game)
+    for listed in [in_reach(loose), barred(loose)] {
+      expect listed.map(rank) == listed.map(rank).sorted()
+    }
+
+    safe = loose.filter(it => it.is_safe())
+    if safe.is_empty() { break }
+    game = game.after_pulling(safe[pick % safe.size].stripe) else panic("a listed move was refused")
+  }
+}
+
+test "a thread that would only drop the cardigan is listed last too" {
+  hung = yard.Yard {
+    ..levels.all[7].yard(),
+    hand: Point { x: 450, y: 250 },
+    cloud: Point { x: 0, y: -5000 },
+  }
+
+  loose = survey(Game(hung)).filter(it => it.prospect is :ready(_))
+  expect not loose[0].is_cardigan and not loose[0].is_safe() and loose.any(it => it.is_safe())
+  expect in_reach(loose) == loose.filter(it => it.is_safe()) + loose.filter(it => not it.is_safe())
 }
