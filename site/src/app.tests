@@ -1,5 +1,5 @@
 import test_tabs { css, open_tab, wait }
-import ./steps { figures, first_route, settle, steal }
+import ./steps { figures, first_route, go_to_yard, settle, steal }
 
 with test_tabs
 
@@ -24,6 +24,14 @@ test "the threads in reach glow, and are listed with what they would do" {
     "Teal sweater, mustard sleeve +5",
     "Grandmother’s cardigan, hem ruins the cardigan +7",
   ]
+}
+
+test "cream threads get the dark halo, and the red ones beside them don't" {
+  tab = open_tab("/")
+  go_to_yard(tab, 9)
+  expect tab.count(css(".thread.ready")) == 4 and tab.count(css(".thread.ready.pale")) == 2
+  steal(tab, ["Blue pullover, cream ribs"])
+  expect tab.count(css(".thread.pale")) == tab.texts(css(".name")).count(it => it.contains("cream"))
 }
 
 test "a theft lengthens the string, drops what hung below, and lifts the line" {

@@ -17,6 +17,9 @@
 .ready .halo { display: inline }
 .beacon { fill: none; stroke: #e8459f; stroke-width: 5 }
 
+/* Pale wool would be lost in a white halo. */
+.pale .halo { fill: #54433a }
+
 @media (prefers-reduced-motion: no-preference) {
   .beacon { animation: beckon 0.7s ease-in-out infinite alternate }
   .halo { animation: pop 0.35s cubic-bezier(0.3, 1.8, 0.6, 1) }

@@ -11,6 +11,7 @@ pub view LooseEnd(thread: Thread, yard: Yard, at: Point, is_hinted: Bool) {
     class="thread"
     class.ready={thread.prospect is :ready(_)}
     class.hinted={is_hinted}
+    class.pale={thread.wool == :cream}
     transform="translate({at.x} {at.y})"
     style.color={thread.wool.color}
   >
