@@ -9,7 +9,9 @@ import ./levels
 import ./panel { Choices, Controls, Gauge }
 import ./play
 import ./scene { Scene }
-import ./sound
+import ./sound { Speaker, WebAudio }
+
+with Speaker = WebAudio {}
 
 var is_help_open = false
 

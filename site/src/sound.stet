@@ -31,6 +31,21 @@ pub fn announce(outcome: Outcome) {
 
 fn ring(semitone: Int, delay: F64, seconds: F64) {
   if not @is_on { return }
+  Speaker.play(semitone, delay, seconds)
+}
+
+// This is a port so that a test can listen.
+pub port Speaker {
+  play(semitone: Int, delay: F64, seconds: F64)
+}
+
+pub data WebAudio {}
+
+pub WebAudio is Speaker {
+  fn play(self, semitone: Int, delay: F64, seconds: F64) { synthesize(semitone, delay, seconds) }
+}
+
+fn synthesize(semitone: Int, delay: F64, seconds: F64) {
   if @audio is none and window.supports("AudioContext") { @audio = AudioContext() }
   context = @audio else return
   start = context.current_time + delay
