@@ -107,6 +107,8 @@ test "the keys do what the help says, and rest while it's open" {
   expect figures(tab) == "52 69 2 3"
   tab.press("r")
   tab.press("u")
+  expect figures(tab) == "52 69 2 3"
+  tab.press("r")
   tab.press("h")
   settle(tab)
   expect figures(tab) == "40 69 0 3" and tab.count(css(".choice.hinted")) == 1

@@ -34,6 +34,8 @@ dt, .caption {
 .controls button { padding-inline: 0.4rem }
 .controls [role="status"] { grid-column: 1 / -1 }
 
+.offer { margin-top: 0.7rem; font-size: 0.9rem }
+
 .advice {
   margin-top: 0.7rem;
   color: var(--primary-text);

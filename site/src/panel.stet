@@ -35,7 +35,7 @@ pub view Gauge() {
 
 pub view Controls() {
   <div class="controls">
-    <button disabled={play.game.thefts.is_empty()} on.click={play.undo()}>
+    <button disabled={play.game.thefts.is_empty() and play.offer is none} on.click={play.undo()}>
       <Icon name={icons.undo_2}/>"Undo"
     </button>
     <button disabled={play.game.thefts.is_empty()} on.click={play.start_over()}>
@@ -45,6 +45,9 @@ pub view Controls() {
       <Icon name={icons.glasses}/>"Hint"
     </button>
     <div role="status">
+      if play.offer is some(thefts) {
+        <p class="offer">"Restarted. Undo will bring back {thefts.with_noun("theft", "thefts")}."</p>
+      }
       if hint.advice is some(advice) { <p class="advice">"“{words_for(advice)}”"</p> }
     </div>
   </div>

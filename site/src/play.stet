@@ -11,6 +11,7 @@ import ./theft { Theft }
 live saved_scores = storage.slot("scores", Scores {})
 
 // A tab comes back to its own attempt at a yard, or else takes up the one that was played last.
+// Only its own bookmark has the attempts that it restarted.
 live latest_bookmark = storage.slot("bookmark", Bookmark {})
 live own_bookmark = storage.slot("own-bookmark", Bookmark {}, area: :session)
 live bookmark = @own_bookmark.found else @latest_bookmark.value
@@ -20,6 +21,9 @@ pub var game = @bookmark.resume(levels.all[@level_index])
 
 pub live level = levels.all[@level_index]
 pub live scores = @saved_scores.value
+
+// How many thefts Undo would bring back, if it would take back a Restart.
+pub live offer: Int? = if @game.thefts.is_empty() { after_undo()?.thefts.size } else { none }
 
 // However the player comes to a won game, it's in the scores.
 tested claim if @game.outcome() == :won {
@@ -38,11 +42,16 @@ pub fn pull(stripe: Int) {
 }
 
 pub fn undo() {
-  if not @game.thefts.is_empty() { go_to(@game.undone()) }
+  if after_undo() is some(earlier) { go_to(earlier) }
 }
 
+fn after_undo() -> Game? { @own_bookmark.value.after_undo(@level.id, @game) }
+
 pub fn start_over() {
-  if not @game.thefts.is_empty() { go_to(Game(@game.yard)) }
+  (id, attempt) = (@level.id, @game.thefts)
+  if attempt.is_empty() { return }
+  @own_bookmark.change(it => it.restart(id, attempt))
+  go_to(Game(@game.yard))
 }
 
 pub fn open_level(index: Int) {

@@ -9,19 +9,29 @@ pub data Scores { best: Map<Text, Size> = Map() }
 Scores is Json
 
 // The level that's open and the thefts made in it. `others` has the thefts in the rest, by their
-// ids. They're all replayed by the rules, so editing them wins nothing.
-pub data Bookmark { level: Text = "", thefts: List<Int> = [], others: Map<Text, List<Int>> = Map() }
+// ids, and `restarted` has those that Undo can bring back. They're all replayed by the rules, so
+// editing them wins nothing.
+pub data Bookmark {
+  level: Text = "",
+  thefts: List<Int> = [],
+  others: Map<Text, List<Int>> = Map(),
+  restarted: Map<Text, List<Int>> = Map(),
+}
+
 Bookmark is Json
 
 pub fn Bookmark.thefts_in(self, level: Str) -> List<Int> {
   if level == @level { @thefts } else { @others.get(level) else [] }
 }
 
+pub fn Bookmark.offer_in(self, level: Str) -> List<Int> { @restarted.get(level) else [] }
+
 pub fn Bookmark.turn_to(edit self, level: Str) {
   claim @level == level
 
   // Looking at a level never costs anyone an attempt.
   claim every id: Text { @thefts_in(id) == (old self).thefts_in(id) }
+  claim identical(@restarted, old @restarted)
 
   thefts = @thefts_in(level)
   if @thefts.is_empty() { _ = @others.swap_remove(@level) } else { @others[@level] = @thefts }
@@ -33,8 +43,45 @@ pub fn Bookmark.record(edit self, level: Str, thefts: [Int]) {
   claim @level == level and @thefts_in(level) == thefts
   claim every id: Text { id == level or @thefts_in(id) == (old self).thefts_in(id) }
 
+  // An offer ends just when its own level has a theft again, and nothing here revives one.
+  claim every id: Text {
+    if id == level and not thefts.is_empty() {
+      @offer_in(id).is_empty()
+    } else {
+      @offer_in(id) == (old self).offer_in(id)
+    }
+  }
+
   @turn_to(level)
   @thefts = thefts
+  if not thefts.is_empty() { _ = @restarted.swap_remove(level) }
+}
+
+// Clears a level, and offers to bring back the attempt that it had.
+pub fn Bookmark.restart(edit self, level: Str, attempt: [Int]) {
+  claim @level == level and @thefts_in(level).is_empty() and @offer_in(level) == attempt
+  claim every id: Text { id == level or @thefts_in(id) == (old self).thefts_in(id) }
+  claim every id: Text { id == level or @offer_in(id) == (old self).offer_in(id) }
+
+  @record(level, [])
+  @restarted[level] = attempt
+}
+
+// The game that Undo leads to, if there's anything to take back. `game` is the one on show.
+pub fn Bookmark.after_undo(self, level: Str, game: Game) -> Game? {
+  claim if not game.thefts.is_empty() { identical(result, some(game.undone())) }
+  claim if game.thefts.is_empty() and @offer_in(level).is_empty() { result is none }
+
+  if not game.thefts.is_empty() { return game.undone() }
+  attempt = Game.replay(game.yard, @offer_in(level))
+  if attempt.thefts.is_empty() { none } else { attempt }
+}
+
+// Restart and then Undo gives back the very position that the player had, thefts and all.
+pub proof fn undo_takes_back_a_restart(saved: Bookmark, level: Str, left: Game, undone: Game?) {
+  require not left.thefts.is_empty() and saved.offer_in(level) == left.thefts
+  require identical(saved.after_undo(level, Game(left.yard)), undone)
+  claim identical(undone, some(left))
 }
 
 // A bookmark for a level that doesn't exist opens the first.
