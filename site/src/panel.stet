@@ -46,7 +46,9 @@ pub view Controls() {
     </button>
     <div role="status">
       if play.offer is some(thefts) {
-        <p class="offer">"Restarted. Undo will bring back {thefts.with_noun("theft", "thefts")}."</p>
+        <p class="offer">
+          "Restarted. Undo will bring back {thefts.with_noun("theft", "thefts")}."
+        </p>
       }
       if hint.advice is some(advice) { <p class="advice">"“{words_for(advice)}”"</p> }
     </div>
