@@ -90,6 +90,6 @@ pub fn between(from: Point, to: Point, share: F64) -> Point {
   Point { x: mix(from.x, to.x, share), y: mix(from.y, to.y, share) }
 }
 
-pub fn mix(from: Int, to: Int, share: F64) -> Int {
-  from + ((F64(to - from) * share).round().to_int() else panic("a share isn't a number"))
-}
+pub fn mix(from: Int, to: Int, share: F64) -> Int { from + rounded(F64(to - from) * share) }
+
+pub fn rounded(number: F64) -> Int { number.round().to_int() else panic("a share isn't a number") }

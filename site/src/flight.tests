@@ -1,0 +1,54 @@
+import ./levels
+
+// These are in the first yard, where the pullover hangs between the perch and the sweater's chest.
+const perch = Point { x: 420, y: 377 }
+const sweater_chest = Point { x: 711, y: 475 }
+const cardigan_hem = Point { x: 351, y: 545 }
+
+fn start() -> Game { Game(levels.all[0].yard()) }
+
+fn places(game: Game, from: Point, to: Point) -> List<Point> {
+  flight = Flight(game, from, to)
+  List.filled_by(201, i => flight.kite(game, F64(i) / 200.0, game.reach))
+}
+
+fn longest_stride(way: [Point]) -> F64 {
+  var longest = 0.0
+  for i in 1..way.size { longest = max(longest, distance(way[i - 1], way[i])) }
+
+  longest
+}
+
+test "where the way is clear, the kite flies straight" {
+  way = places(start(), cardigan_hem, Point { x: 551, y: 745 })
+  expect way == List.filled_by(201, i => Point { x: 351 + i, y: 545 + i })
+}
+
+test "the kite can stay where it is, or fly along its own string" {
+  game = start()
+  to = each(cardigan_hem, game.yard.hand)
+  expect Flight(game, cardigan_hem, to).is_straight() and places(game, cardigan_hem, to)[200] == to
+}
+
+// The pullover's hem is 16 lengths from the hand.
+test "the kite reels in to pass under the pullover, but not all the way" {
+  game = start()
+  (from, to) = each((perch, sweater_chest), (sweater_chest, perch))
+  way = places(game, from, to)
+  expect way[0] == from and way[200] == to and longest_stride(way) < 6.0
+  expect way.any(it => is_within(game.yard.hand, it, 15))
+  expect not way.any(it => is_within(game.yard.hand, it, 10))
+}
+
+// A course that ran behind a stitch would make the kite wait, and then leap past it.
+test "between any two threads in sight, the kite never leaps" {
+  set_time_limit(2m)
+  game = Game(yard.Yard { ..levels.all[each(0..levels.all.size)].yard(), string: 200 })
+  tips = List
+    .filled_by(game.yard.stripes.size, i => i)
+    .filter_map(stripe => game.thread(stripe))
+    .filter(it => not game.is_blocked(it))
+  for i, from in tips {
+    for to in tips[..i] { expect longest_stride(places(game, from, to)) < 25.0 }
+  }
+}
