@@ -79,7 +79,7 @@ test "a double click between two threads is one theft, even with less motion" {
 test "the forecast follows the thread that's under a resting pointer" {
   tab = open_tab("/")
   tab.click("Teal sweater, chest 25 fall +11")
-  wait(1300ms)
+  wait(1530ms)
   point(tab, Point { x: 495, y: 507 })
   expect tab.texts(css(".tag")) == ["Navy pullover, red hem +7 lengths"]
   settle(tab)
@@ -100,9 +100,9 @@ test "wherever and whenever the mouse is pressed, it pulls just the thread that'
   tab.set_frame_rate(8)
   for tip in tips {
     click(tab, sweater_chest)
-    wait(100ms * dice.below(16))
+    wait(120ms * dice.below(16))
     point(tab, Point { x: tip.x, y: tip.y - dice.below(25) })
-    wait(100ms * dice.below(16))
+    wait(120ms * dice.below(16))
     var expected = thefts_in(tab)
     if tab.count(css(".tag b")) > 0 {
       name = tab.texts(css(".tag small"))[0]

@@ -74,15 +74,18 @@ fn Flight.course(self, step: Int) -> Point {
   }
 }
 
-// Where the kite is after a share of the flight. Rounding can nudge a string that passes very close
-// to a stitch onto it, and then the kite stays at the last place that was clear.
+// Where the kite is after a share of the flight. Rounding can put a string that passes very close
+// to a stitch onto it. The kite then moves a unit aside, or failing that, back along its course.
 pub fn Flight.kite(self, game: Game, share: F64, reach: Size) -> Point {
   claim is_within(game.yard.hand, result, reach)
   claim not rules.is_behind_knitting(game.yard, game.fates, offset(game.yard.hand, result))
 
   for step in reverse 0..=mix(0, steps, share) {
-    at = motion.tethered(game.yard.hand, @course(step), reach)
-    if not game.is_blocked(at) { return at }
+    wish = @course(step)
+    for (right, down) in [(0, 0), (1, 0), (-1, 0), (0, 1), (0, -1)] {
+      at = motion.tethered(game.yard.hand, Point { x: wish.x + right, y: wish.y + down }, reach)
+      if not game.is_blocked(at) { return at }
+    }
   }
 
   panic("a flight began behind the knitting")

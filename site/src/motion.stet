@@ -1,8 +1,9 @@
 // Where things are drawn. The rules decide what happens, and this only shows it.
 import math
 import ./game { Game }
-import ./geometry { Point, is_within }
+import ./geometry { Point, is_within, offset }
 import ./knitting { Cell, Fate }
+import ./rules
 import ./yard
 
 // A waiting kite keeps this many lengths clear of the washing, so as not to hide it.
@@ -11,6 +12,8 @@ const clearance = 6
 // Between thefts, the kite waits as near to the cloud as its string and the washing allow.
 pub fn perch(game: Game) -> Point {
   claim is_within(game.yard.hand, result, game.reach)
+  claim result == game.yard.hand
+    or not rules.is_behind_knitting(game.yard, game.fates, offset(game.yard.hand, result))
 
   cloud = game.yard.cloud
   if game.outcome() == :won { return cloud }

@@ -36,7 +36,7 @@ task keep_place { save_place_and_score() }
 // A press while the kite is busy does nothing.
 pub fn pull(stripe: Int) {
   if stage.is_busy { return }
-  theft = Theft.of(@game, stripe) else return
+  theft = Theft.of(@game, stripe, stage.kite) else return
   go_to(theft.after)
   stage.perform(theft)
 }

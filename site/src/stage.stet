@@ -4,14 +4,14 @@ import ./geometry { Point }
 import ./motion
 import ./play
 import ./sound
-import ./theft { Theft, settled, unraveled }
+import ./theft { Theft }
 import ./threads { Thread }
 
 var current: Theft? = none
 var time = 0.0
 
 // The kite is busy until it has drawn out the whole stripe.
-pub live is_busy = @current is not none and @time < unraveled
+pub live is_busy = @current is some(it) and @time < it.unraveled
 
 pub live game: Game = if @is_busy and @current is some(it) { it.before } else { play.game }
 pub live loose_threads = threads.survey(@game)
@@ -37,7 +37,7 @@ pub action perform(theft: Theft) {
 
   (@current, @time) = (theft, 0.0)
   start = await Window.next_frame()
-  while @time < settled {
+  while @time < theft.settled {
     now = (await Window.next_frame() - start) / 1000.0
     accompany(theft, @time, now)
     @time = now
@@ -52,7 +52,7 @@ fn accompany(theft: Theft, from: F64, to: F64) {
     sound.pluck(theft.stitches_taken(from))
   }
 
-  if from < unraveled <= to { sound.announce(theft.after.outcome()) }
+  if from < theft.unraveled <= to { sound.announce(theft.after.outcome()) }
 }
 
 pub fn interrupt() {

@@ -1,22 +1,24 @@
 import ./levels
 
-// The pullover's yoke has 13 stitches, and 28 hang from it.
-fn yoke() -> Theft {
-  Theft.of(Game(levels.all[0].yard()), 12) else panic("it was refused")
+fn from_perch(game: Game, stripe: Int) -> Theft {
+  Theft.of(game, stripe, motion.perch(game)) else panic("it was refused")
 }
+
+// The pullover's yoke has 13 stitches, and 28 hang from it.
+fn yoke() -> Theft { from_perch(Game(levels.all[0].yard()), 12) }
 
 test "the kite goes from its perch to the thread, and on to its next perch" {
   theft = yoke()
   expect theft.kite(0.0) == motion.perch(theft.before)
-  expect theft.before.thread(12) == theft.kite(arrival)
-  expect theft.kite(unraveled) == motion.perch(theft.after)
+  expect theft.before.thread(12) == theft.kite(theft.arrival)
+  expect theft.kite(theft.unraveled) == motion.perch(theft.after)
 }
 
 test "the picture starts and ends just as the rules have it" {
   theft = yoke()
   expect theft.poses(0.0) == motion.poses(theft.before, theft.before.sags)
-  expect theft.poses(settled) == motion.poses(theft.after, theft.after.sags)
-  expect theft.reach(settled) == 53
+  expect theft.poses(theft.settled) == motion.poses(theft.after, theft.after.sags)
+  expect theft.reach(theft.settled) == 53
 }
 
 test "at every moment, the string has gained the stitches that have vanished" {
@@ -38,10 +40,59 @@ test "in any yard, the kite gets to the thread on its old string" (level: u8, pi
     moves = game.moves()
     if moves.is_empty() { break }
     stripe = moves[pick % moves.size]
-    theft = Theft.of(game, stripe) else panic("a listed move was refused")
-    expect game.thread(stripe) == theft.kite(arrival) and theft.reach(arrival) == game.reach
+    theft = from_perch(game, stripe)
+    expect game.thread(stripe) == theft.kite(theft.arrival)
+      and theft.reach(theft.arrival) == game.reach
     game = theft.after
-    expect theft.reach(unraveled) == game.reach
-    expect theft.poses(settled) == motion.poses(game, game.sags)
+    expect theft.reach(theft.unraveled) == game.reach
+    expect theft.poses(theft.settled) == motion.poses(game, game.sags)
   }
+}
+
+// Looks at every frame of a theft, and judges it by what's drawn.
+fn watch(theft: Theft, start: Point) {
+  expect theft.unraveled < 1.9 and theft.settled < 2.9
+  expect theft.kite(0.0) == start and theft.kite(theft.settled) == motion.perch(theft.after)
+  hand = theft.before.yard.hand
+  var last = start, heading_for = start
+  for frame in 0..180 {
+    time = F64(frame) / 60.0
+    kite = theft.kite(time)
+    expect flight.distance(last, kite) < 55.0 and flight.distance(heading_for, kite) < 15.0
+    (last, heading_for) = (kite, motion.between(last, kite, 2.0))
+    for i, pose in theft.poses(time) {
+      if pose.fate != :hanging { continue }
+      at_rest = if time < theft.unraveled { pose.at } else { theft.after.place(i) }
+      expect not geometry.touches_square(hand, kite, at_rest, 9)
+    }
+  }
+}
+
+test "however soon the thefts follow each other, the kite flies smoothly and clear" (
+  level: u8,
+  picks: [(u8, u8); 8],
+) {
+  set_time_limit(3m)
+  var game = Game(levels.all[level % levels.all.size].yard())
+  var kite = motion.perch(game)
+  for (pick, delay) in picks {
+    moves = game.moves()
+    if moves.is_empty() { break }
+    theft = Theft.of(game, moves[pick % moves.size], kite) else panic("a listed move was refused")
+    watch(theft, kite)
+    (game, kite) = (theft.after, theft.kite(theft.unraveled + F64(delay) / 255.0))
+  }
+}
+
+test "the kite doesn't stutter where its string all but touches a stitch" {
+  game = Game.replay(levels.all[2].yard(), [42, 37])
+  watch(from_perch(game, 28), motion.perch(game))
+}
+
+test "where the way is clear, a theft makes no detour and takes no longer" {
+  theft = yoke()
+  (start, thread, end) = (theft.kite(0.0), theft.kite(0.45), theft.kite(1.1))
+  expect theft.arrival == 0.45 and theft.unraveled == 1.1
+  expect flight.distance(theft.kite(0.225), motion.between(start, thread, 0.5)) < 2.0
+  expect flight.distance(theft.kite(0.775), motion.between(thread, end, 0.5)) < 2.0
 }

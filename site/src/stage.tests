@@ -1,0 +1,105 @@
+import test_tabs { BrowserTab, css, open_tab, wait }
+import ./flight
+import ./levels
+import ./steps { figures, first_route, go_to_yard }
+
+with test_tabs
+
+const frame = 20ms
+
+// The end of the string, where the kite has to be drawn too.
+fn kite_in(tab: BrowserTab) -> Point {
+  course = tab.attribute(css(".string-edge"), "d") else panic("there's no string")
+  (_, some(end)) = course.cut('L') else panic("the string isn't straight")
+  expect tab.attribute(css(".kite"), "transform") == "translate({end})"
+  numbers = end.split(' ').list().filter_map(word => word.to_int())
+  Point { x: numbers[0], y: numbers[1] }
+}
+
+fn reach_in(tab: BrowserTab) -> Int {
+  tab.texts(css("#reach"))[0].to_int() else panic("the reach isn't a number")
+}
+
+fn is_free(tab: BrowserTab) -> Bool { tab.count(css(`.choice[aria-disabled="true"]`)) == 0 }
+
+// Lets a frame go by, in which the kite doesn't jump, outrun its string or cross the washing.
+fn watch_frame(tab: BrowserTab, game: Game, earlier: Game) {
+  last = kite_in(tab)
+  wait(frame)
+  now = kite_in(tab)
+  expect flight.distance(last, now) < 65.0
+  expect geometry.is_within(game.yard.hand, now, reach_in(tab))
+  expect not if is_free(tab) { game.is_blocked(now) } else { earlier.is_blocked(now) }
+}
+
+// Pulls a thread, watches until another can be pulled, and returns how long that took.
+fn pull(tab: BrowserTab, edit game: Game, name: Str) -> Duration {
+  (earlier, start) = (copy game, kite_in(tab))
+  stripe = game.yard.stripes.find_where(it => it.name() == name) else panic("no such stripe")
+  game = game.after_pulling(stripe) else panic("it was refused")
+  tab.click(css(".choice .name", text: name))
+  expect kite_in(tab) == start and not is_free(tab)
+  var waited = 0ms
+  while not is_free(tab) {
+    watch_frame(tab, game, earlier)
+    waited += frame
+    expect waited <= 2s
+  }
+
+  waited
+}
+
+fn watch_until_at_rest(tab: BrowserTab, game: Game, waited: Duration) {
+  for _ in 0..(3s - waited).ms() / frame.ms() { watch_frame(tab, game, game) }
+
+  rope = tab.attribute(css(".rope"), "d")
+  expect kite_in(tab) == motion.perch(game)
+  wait(1s)
+  expect kite_in(tab) == motion.perch(game) and tab.attribute(css(".rope"), "d") == rope
+}
+
+test "the string goes around the pullover, to the sweater and back" {
+  set_time_limit(3m)
+  tab = open_tab("/")
+  var played = Game(levels.all[0].yard())
+  waited = pull(tab, edit played, "Teal sweater, chest")
+  watch_until_at_rest(tab, played, waited)
+  expect figures(tab) == "51 69 1 3"
+}
+
+test "three thefts, each at the first moment, end on the cloud without a jump" {
+  set_time_limit(3m)
+  tab = open_tab("/")
+  var played = Game(levels.all[0].yard()), waited = 0ms
+  for turn, name in first_route {
+    waited = pull(tab, edit played, name)
+    expect reach_in(tab) == [53, 64, 70][turn]
+  }
+
+  watch_until_at_rest(tab, played, waited)
+  expect kite_in(tab) == played.yard.cloud and tab.count(css(".ending .earned")) == 3
+}
+
+// The kite can't get to its perch until the end of the scarf has let go.
+test "a kite that's still flying goes on from where it is" {
+  set_time_limit(3m)
+  tab = open_tab("/")
+  go_to_yard(tab, 2)
+  var played = Game(levels.all[1].yard())
+  _ = pull(tab, edit played, "Green scarf, lower band")
+  paused = kite_in(tab)
+  wait(200ms)
+  expect kite_in(tab) != paused and kite_in(tab) != motion.perch(played)
+  waited = pull(tab, edit played, "Orange shawl, brown upper band")
+  watch_until_at_rest(tab, played, waited)
+}
+
+test "Undo and Restart put the kite back at once" {
+  tab = open_tab("/")
+  perch = kite_in(tab)
+  tab.click("Teal sweater, chest 25 fall +11")
+  wait(800ms)
+  expect kite_in(tab) != perch
+  tab.press(each("u", "r"))
+  expect kite_in(tab) == perch
+}
