@@ -1,8 +1,7 @@
 // The kite's way from one place to another, with its string clear of the washing.
 import ./game { Game }
-import ./geometry { Point, is_within, offset }
-import ./motion { mix }
-import ./rules
+import ./geometry { Point, is_within }
+import ./motion { is_in_the_clear, mix }
 import ./yard
 
 // A kite that has to reel in passes about this far short of the knitting.
@@ -78,7 +77,7 @@ fn Flight.course(self, step: Int) -> Point {
 // to a stitch onto it. The kite then moves a unit aside, or failing that, back along its course.
 pub fn Flight.kite(self, game: Game, share: F64, reach: Size) -> Point {
   claim is_within(game.yard.hand, result, reach)
-  claim not rules.is_behind_knitting(game.yard, game.fates, offset(game.yard.hand, result))
+  claim is_in_the_clear(game, result)
 
   for step in reverse 0..=mix(0, steps, share) {
     wish = @course(step)

@@ -1,7 +1,7 @@
 // Where things are drawn. The rules decide what happens, and this only shows it.
 import math
 import ./game { Game }
-import ./geometry { Point, is_within, offset }
+import ./geometry { Offset, Point, is_within, offset }
 import ./knitting { Cell, Fate }
 import ./rules
 import ./yard
@@ -9,11 +9,24 @@ import ./yard
 // A waiting kite keeps this many lengths clear of the washing, so as not to hide it.
 const clearance = 6
 
+// No point of a string from the hand to the kite touches a hanging stitch.
+pub spec fn is_in_the_clear(game: Game, kite: Point) -> Bool {
+  opaque
+
+  not rules.is_behind_knitting(game.yard, game.fates, offset(game.yard.hand, kite))
+}
+
+// The way from the hand to where the rules hang a stitch.
+pub spec fn way_to(game: Game, stitch: Int) -> Offset {
+  require 0 <= stitch < game.fates.size
+
+  rules.way_to(game.yard, game.fates, game.yard.knitting.stitches[stitch].cell)
+}
+
 // Between thefts, the kite waits as near to the cloud as its string and the washing allow.
 pub fn perch(game: Game) -> Point {
   claim is_within(game.yard.hand, result, game.reach)
-  claim result == game.yard.hand
-    or not rules.is_behind_knitting(game.yard, game.fates, offset(game.yard.hand, result))
+  claim result == game.yard.hand or is_in_the_clear(game, result)
 
   cloud = game.yard.cloud
   if game.outcome() == :won { return cloud }

@@ -3,8 +3,9 @@
 import ./flight { Flight }
 import ./game { Game }
 import ./geometry { Point, is_within, offset }
-import ./motion { Pose, mix }
+import ./motion { Pose, is_in_the_clear, mix }
 import ./rules
+import ./yard
 
 // A long flight is given more time, so as to keep near this many of the picture's units a second.
 const cruising_speed = 800.0
@@ -115,16 +116,20 @@ pub fn Theft.kite(self, time: F64) -> Point {
   claim is_within(@before.yard.hand, result, @reach(time))
 
   // Its string is clear of the washing as it hung, and then of where the washing comes to rest.
-  claim not rules.is_behind_knitting(
-    @before.yard,
-    if time < @unraveled { @before.fates } else { @after.fates },
-    offset(@before.yard.hand, result),
-  )
+  claim if time < @unraveled {
+    is_in_the_clear(@before, result)
+  } else {
+    is_in_the_clear(@after, result)
+  }
 
-  if time < @arrival {
-    @approach.kite(@before, eased(progress(time, 0.0, @arrival)), @reach(time))
-  } else if time < @unraveled {
-    @pull.kite(@before, eased(progress(time, @arrival, @unraveled)), @reach(time))
+  if time < @unraveled {
+    (leg, from, to) = if time < @arrival {
+      (@approach, 0.0, @arrival)
+    } else {
+      (@pull, @arrival, @unraveled)
+    }
+
+    leg.kite(@before, eased(progress(time, from, to)), @reach(time))
   } else {
     @rest.kite(@after, eased(progress(time, @unraveled, @perched)), @reach(time))
   }
@@ -144,6 +149,18 @@ pub fn Theft.sags(self, time: F64) -> List<Int> {
 }
 
 pub fn Theft.poses(self, time: F64) -> List<Pose> {
+  claim result.size == @before.fates.size
+  claim every i, pose in result {
+    if pose.fate == :hanging {
+      if time < @unraveled {
+        @before.fates[i] == :hanging
+          and offset(@before.yard.hand, pose.at) == motion.way_to(@before, i)
+      } else {
+        @after.fates[i] == :hanging
+      }
+    }
+  }
+
   if time < @unraveled {
     var poses = motion.poses(@before, @before.sags)
     for stitch in @order[..@stitches_taken(time)] { poses[stitch].fate = :unraveled }
@@ -157,6 +174,27 @@ pub fn Theft.poses(self, time: F64) -> List<Pose> {
   }
 
   poses
+}
+
+// The string touches no stitch that's drawn as hanging, or in a bounce, where that comes to rest.
+pub proof fn the_string_misses_what_hangs(
+  theft: Theft,
+  time: F64,
+  kite: Point,
+  poses: List<Pose>,
+  stitch: Int,
+) {
+  require theft.kite(time) == kite and identical(theft.poses(time), poses)
+  require 0 <= stitch < poses.size and poses[stitch].fate == :hanging
+
+  spec hand = theft.before.yard.hand
+  spec at_rest = motion.way_to(theft.after, stitch)
+  spec center = if time < theft.unraveled { offset(hand, poses[stitch].at) } else { at_rest }
+  claim not geometry.meets_square(offset(hand, kite), center, yard.stitch_size / 2)
+
+  spec washing = if time < theft.unraveled { theft.before } else { theft.after }
+  prove is_in_the_clear(washing, kite) and rules.is_hanging(washing.fates, stitch)
+  prove center == motion.way_to(washing, stitch)
 }
 
 // The lower rows go a little ahead of the upper ones, and the whole piece ripples.
