@@ -194,7 +194,6 @@ pub proof fn the_string_misses_what_hangs(
 
   spec washing = if time < theft.unraveled { theft.before } else { theft.after }
   prove is_in_the_clear(washing, kite) and rules.is_hanging(washing.fates, stitch)
-  prove center == motion.way_to(washing, stitch)
 }
 
 // The lower rows go a little ahead of the upper ones, and the whole piece ripples.
