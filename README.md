@@ -2,7 +2,7 @@
 
 A puzzle in nine back yards. A kite wants to reach a cloud, and steals the string that it lacks from the washing, one stripe at a time. Get there in as few thefts as you can, and spare Grandmother's pink cardigan.
 
-Point at a loose thread to see what it would gain and what would fall, and click to pull it. With a finger, tap once to look and again to pull. The threads are also listed as buttons, for the keyboard, with the reason why any can't be pulled yet. **U** undoes, **R** restarts, **H** asks Grandmother for a hint, and **?** shows the rules.
+Point at a loose thread to see what it would gain and what would fall, and click to pull it. With a finger, tap once to look and again to pull. The threads are also listed as buttons, for the keyboard, with the reason why any can't be pulled yet. **U** undoes a theft or a restart, **R** restarts, **H** asks Grandmother for a hint, and **?** shows the rules.
 
     stet run --watch               # serves the page, and prints its address
     stet prove --thorough          # proves the claims
@@ -23,7 +23,7 @@ The first three are from [SPEC.md](SPEC.md), and the rest were asked for later, 
 7. You win as soon as the middle of the cloud is in reach. Unraveling or dropping any of the cardigan stops the game until you undo it.
 8. Par earns three stars, up to two more thefts earn two, and any other win earns one. Hints and Undo are free.
 9. The browser remembers your best score and your attempt at each yard, finished or not. Each tab reloads to its own game. A new tab, or one that goes to a yard where it has no thefts, takes up the attempt that was played last.
-10. The string is never drawn through hanging knitting, and the kite is never farther away than the string that it has so far. It flies straight where the way is clear, and otherwise reels in, swings past and pays out again. Knitting that's about to fall hangs until it lets go, and knitting on a bouncing line counts as being where it will come to rest. As in rule 5, the string is a line with no width.
+10. The string is never drawn through hanging knitting, and the kite is never farther away than the string that it has so far. It flies straight where the way is clear, and otherwise reels in, swings past and pays out again. The stolen stripe, and knitting that's about to fall, are in the way until the last stitch has run out, so the kite may wait for that. Knitting on a bouncing line counts as being where it will come to rest. As in rule 5, the string is a line with no width.
 11. The next thread can be pulled within 2 seconds of a click, and the kite then goes on from where it is. All is at rest within 3. Undo, Restart, a change of yard and a theft with reduced motion are instant.
 12. Restart and then Undo gives back the very position that there was, with the same thefts in the same order. Each tab has its own offer of that for each yard. It outlasts a reload, and ends for good once that tab shows a theft in that yard.
 13. A stripe's name gives its color if its garment's name doesn't, as in "cream upper band" or "other brown panel". The cardigan's stripes have no color in their names.
@@ -52,33 +52,40 @@ These hold for any yard, and not just these nine. Like all of Stet's claims, the
 **Going back**
 
 - Undo gives back the very position that there was before the last theft.
-- Turning a bookmark to another yard changes no attempt, and recording a move changes only that yard's.
+- After a Restart, Undo gives back the very position that there was, with the same thefts in the same order.
+- Turning a bookmark to another yard changes no attempt or offer, and recording a move or a Restart changes only that yard's. Recording a position ends the yard's offer just if it has a theft.
 - A bookmark reads back from its JSON, finds its own yard among the nine, and restores the very position that it was made from. An edited one is followed up to the first theft that the rules refuse.
 
 **What's worked out for the page to show**
 
 - The threads that are offered are just those that can be pulled. Each has its true gain, the number of stitches that would fall, and a warning just if it would harm the cardigan.
 - Each thread has its own stripe's name, color and place.
+- Sorting the two lists loses and repeats no thread. Those that would harm the cardigan are last in the first, and the cardigan's own are last in the second. The rest of the order is only tested.
 - A thread or the cloud is said to be out of reach just when it is, and by the right number of lengths.
 - Each stolen piece of the string has its stripe's color, and runs from the reach before that theft to the reach after it, or as far as has run out.
 - The stitches that are lined up to run out in a theft are just those that it unravels, one for each length gained.
 - The kite's position is within the string that's shown, even in mid-flight, since it's reeled in until it is. How long that string is at each moment is only tested.
+- A waiting kite's string touches no hanging stitch, unless the kite is in the child's hand.
 
 ## What's checked as it runs
 
 Each time that a yard is hung out, the game checks that every stripe is in one piece, and that nothing starts in mid-air. It panics if not, so "any yard" above means any that passes. The check is proved to accept just those, and the tests hang out all nine.
 
+In each frame of a flight, the game checks the string against the washing. If it touches, the kite moves a unit aside or back along its course, and the game panics if none of those places is clear. At any place that passes, the string is proved to miss every stitch that's shown as hanging, or in a bounce, where that stitch comes to rest. A theft also panics if the kite has nowhere to wait, which takes a line that springs up over the child's hand. None of the nine yards has one.
+
 ## What's only tested
 
 - That each par is the least possible, as in "It can’t be done in fewer". The function that checks a par is proved, but it's a test that runs it on the nine yards. A second, plain version of the game, in pars.tests, finds the same pars by its own search, and is compared with the real one's moves and hints.
-- How a chart becomes stitches, pins and loose threads, and which stripes are the cardigan's.
-- That the page hands the right game to the proved functions, drops a hint once the game has changed, scores every win, and keeps its bookmarks in the browser, with several tabs open too.
+- How a chart becomes stitches, pins, names and loose threads, and which stripes are the cardigan's.
+- That the page hands the right game to the proved functions, drops a hint once the game has changed, scores every win, and keeps its bookmarks and offers in the browser, with several tabs open too.
 - Which stitches a forecast marks, which garment it says is in the way, and that the threads that can't be pulled are all listed.
 - That the kite gets to a thread on the string that it had before, and is never shown more than it gains.
+- That the kite flies smoothly, flies straight where the way is clear, gets to its perch, and goes on from where it is when thefts overlap.
 - The timing of a theft, and the drawing of what falls and springs. The drawn shadows are compared with the rules.
 - The page's figures, lists and stars, the mouse, touch and keys, and interrupted moves. One test plays all nine yards through the page.
+- Which notes are played, and that there are none while the sound is off.
 
-No test listens to the sound.
+The tests listen at the `Speaker` port, so none hears what Web Audio makes of a note. A test sees that cream threads are marked for a dark halo, but none sees its color.
 
 ## The code
 
@@ -89,7 +96,7 @@ It's all in site/src, with each file's tests and styles beside it.
 | The rules | knitting, geometry, yard, game |
 | The rules as the claims state them, and the longer proofs | rules, knitting_proofs, geometry_proofs, search_proofs |
 | The yards | wool, patterns, washing, levels |
-| What follows from the rules | search, counsel, pars, threads, motion, theft, progress |
+| What follows from the rules | search, counsel, pars, threads, motion, flight, theft, progress |
 | The page's state | play, stage, aim, hint, sound |
 | The picture | scene, scenery, laundry, loose_ends, kite, people, forecast |
 | Everything around it | app, panel, endings, help |
