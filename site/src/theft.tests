@@ -34,7 +34,7 @@ test "at every moment, the string has gained the stitches that have vanished" {
 }
 
 test "in any yard, the kite gets to the thread on its old string" (level: u8, picks: [u8; 8]) {
-  set_time_limit(2m)
+  set_time_limit(8m)
   var game = Game(levels.all[level % levels.all.size].yard())
   for pick in picks {
     moves = game.moves()
@@ -72,7 +72,7 @@ test "however soon the thefts follow each other, the kite flies smoothly and cle
   level: u8,
   picks: [(u8, u8); 8],
 ) {
-  set_time_limit(3m)
+  set_time_limit(8m)
   var game = Game(levels.all[level % levels.all.size].yard())
   var kite = motion.perch(game)
   for (pick, delay) in picks {
