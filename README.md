@@ -30,6 +30,19 @@ The first three are from [SPEC.md](SPEC.md), and the rest were asked for later, 
 14. Of the threads in reach, those that would unravel or drop any of the cardigan are listed last. Of the rest, the hidden ones come first, and then those that lack the fewest lengths. The cardigan's own follow all of those, in the same order among themselves. A thread that's both hidden and too far counts as too far, and ties keep the order in which the washing was hung out.
 15. The page is silent while the sound is off.
 
+**Fresh washing**
+
+16. A fresh yard has a load and a number from 1 to 999999, and plays by all the rules above. Every load and number gives a yard, and always the same one: on any device, on any day, whatever was played before.
+17. A Light load has one line and a par of 3 or 4, a Full one has two and a par of 5 or 6, and a Heavy one has two or three and a par of 7 to 9. The yard can be won with the cardigan whole, and its par is the fewest thefts that do it.
+18. It has one cardigan, and no two garments of the same name. At least two first thefts spare the cardigan. Always taking the biggest gain that spares it never wins at par, however ties are broken.
+19. Wherever its lines come to rest, its hanging stitches are between the walls, above the lawn, and off each other, the people and the cloud.
+20. In each load, Nos. 1 to 30 all differ in more than color. Between them they show every kind of garment, every sky, each of the load's pars, the child on the lawn and on a balcony, and a cardigan with no pins of its own.
+21. Today's number counts days by the device's own calendar. 1 January 2027 is No. 1, as is any earlier day. Midnight never changes the yard on show. "Next yard" opens the load's next number, with 1 after 999999.
+22. "Fresh washing" opens the fresh yard that this tab showed last, or else today's Light load.
+23. The address ends as in `?yard=heavy-8` just while a fresh yard is on show. That link opens the yard, and carries no thefts or score. A bad link or a bad typed number says "There’s no such yard", and changes nothing.
+24. Each fresh yard has its own best score, attempt and offer, and doesn't count toward washday's 27 stars. Nothing done in one yard changes another's attempt, offer or score.
+25. A yard is ready within 10 seconds, and most within 2, with no server. Meanwhile the page still responds, the last choice of yard wins, and Undo, Restart and Hint do nothing.
+
 ## What's proved
 
 These hold for any yard, and not just these nine. Like all of Stet's claims, they're about calls that return, so they don't rule out a panic. A theft, the list of threads and each step of a hint's search are proved to end, but the whole search isn't. The claims have their own definitions of "joined", "in the way" and "allowed", which call none of the game's code. Most are in rules.stet.
