@@ -62,6 +62,11 @@ pub fn Search.step(edit self) -> Answer? {
   none
 }
 
+// Whether the search has gone on to positions with more thefts than this.
+pub fn Search.is_beyond(self, thefts: Int) -> Bool {
+  @waiting.first() is some(next) and next.thefts.size > thefts
+}
+
 // Queues each position that's one theft on from this one, unless it's there already.
 fn add_moves(game: Game, edit waiting: Deque<Game>, edit seen: Set<List<Int>>) {
   proved require is_at_depth(waiting.items(), seen, game.thefts.size)

@@ -1,0 +1,50 @@
+import ./geometry { Point }
+import ./levels
+import ./patterns
+import ./washing { Garment }
+import ./yard { Line }
+
+// The scarf has stripes of 6, 6, 6 and 3 stitches from the top down, and the cardigan's hem has 7.
+// With 25 lengths only the scarf's end is in reach, and with 26 the band above it is too.
+fn scarf_yard(lengths_short: Int, string: Size = 50) -> Yard {
+  scarf = Garment(patterns.scarf, :red, :cream, column: 23)
+  (stripes, knitting) =
+    washing.hang_out([[scarf, Garment(patterns.cardigan, :plum, :rose, column: 12)]])
+  (hand, cloud) =
+    (Point { x: 531, y: 700 }, Point { x: 531 + (string + lengths_short) * 8, y: 700 })
+  Yard {
+    hand,
+    cloud,
+    string,
+    lines: [Line { left_y: 400, right_y: 400, give: 0 }],
+    stripes,
+    knitting,
+  }
+}
+
+// The scarf's upper threads are hidden at first.
+test "a theft from the cardigan isn't a safe one" {
+  start = Game(scarf_yard(18))
+  expect start.moves().size == 3 and safe_thefts(start).map(it => it.reach) == [56, 53]
+}
+
+// After the lower band, the top ties with the upper band, and would drop it.
+test "greed wins if just one way of breaking its ties does" {
+  expect greed_wins(Game(scarf_yard(18)), 3) and not greed_wins(Game(scarf_yard(18)), 2)
+  expect pars.is_par(scarf_yard(18), 3) and not is_fair(scarf_yard(18), 3)
+}
+
+test "a yard that needs its smallest stripe first is fair, at its own par and no other" {
+  expect [3, 4, 5].map(par => is_fair(scarf_yard(21), par)) == [false, true, false]
+  expect not is_fair(scarf_yard(22), each(4, 5))
+}
+
+test "a yard with only one way to begin isn't fair" {
+  expect pars.is_par(scarf_yard(21, string: 25), 4)
+  expect not is_fair(scarf_yard(21, string: 25), 4) and is_fair(scarf_yard(21, string: 26), 4)
+}
+
+test "a par that takes too long to find isn't confirmed" {
+  hem_first = levels.all[1].yard()
+  expect pars.confirms(hem_first, 4, 1000) and not pars.confirms(hem_first, 4, 100)
+}
