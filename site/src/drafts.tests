@@ -10,6 +10,7 @@ test "a draft has its setting's lines and one cardigan, all in its own columns" 
   hung = draft(edit dice, fresh, setting).yard()
   cardigan = hung.knitting.stitches.filter(it => hung.is_in_cardigan(it))
   expect hung.lines.size == setting.lines and fresh.load.lines.has(setting.lines)
+  expect min(hung.lines[0].left_y, hung.lines[0].right_y) >= 130
   expect cardigan.size == 72 and cardigan.any(it => it.is_pinned) != setting.is_cardigan_tacked
   expect hung.knitting.stitches.all(
     it => 0 <= it.cell.column - setting.stand.first < setting.stand.room

@@ -15,7 +15,7 @@ pub fn is_fair(yard: Yard, par: Int) -> Bool {
 }
 
 // The position after each theft that spares the cardigan.
-fn safe_thefts(game: Game) -> List<Game> {
+pub fn safe_thefts(game: Game) -> List<Game> {
   game.moves().filter_map(it => game.after_pulling(it)).filter(it => it.is_cardigan_whole())
 }
 

@@ -1,10 +1,12 @@
 // A second, plain version of the game, written from README.md's rules. It shares only the yards
 // with the real one. It has a sight test of its own, and its search never supposes that order is
 // ignored.
+import ./fresh { Fresh, Load }
 import ./game { Outcome }
 import ./geometry { Point }
 import ./knitting { Cell, Stitch }
 import ./levels
+import ./maker
 
 data Model { hanging: List<Stitch>, string: Int }
 
@@ -140,5 +142,29 @@ test "a wasteful player gets the plain search's hints, and is told just when it'
     }
 
     expect remaining == model.fewest_thefts(yard)
+  }
+}
+
+fn Model.after_safe_thefts(self, yard: Yard) -> List<Model> {
+  @judge(yard).1.map(stripe => @without(stripe)).filter(it => it.judge(yard).0 != :spoiled)
+}
+
+test "the first thirty of each load have a true par, two ways to begin, and no greedy win" {
+  set_time_limit(10m)
+  load = Load.all[each(0..3)]
+  for number in 1..=30 {
+    level = maker.make(Fresh { load, number })
+    yard = level.yard()
+    expect Model(yard).fewest_thefts(yard) == level.par
+    expect Model(yard).after_safe_thefts(yard).size >= 2
+    var greedy: List<Model> = [Model(yard)]
+    for _ in 0..level.par {
+      greedy = greedy.flat_map(position => {
+        choices = position.after_safe_thefts(yard)
+        choices.filter(it => choices.all(other => other.string <= it.string))
+      })
+    }
+
+    expect greedy.all(it => it.judge(yard).0 != :won)
   }
 }

@@ -43,7 +43,7 @@ pub fn hang_out(lines: [List<Garment>]) -> (List<Stripe>, Knitting) {
 
 fn Garment.is_cardigan(self) -> Bool { @pattern == patterns.cardigan }
 
-fn Garment.name(self) -> Text {
+pub fn Garment.name(self) -> Text {
   if @is_cardigan() { return "Grandmother’s cardigan" }
   "{@main.title} {@pattern.name}"
 }
