@@ -25,9 +25,10 @@ h1 em {
 
 .yards {
   display: flex;
+  flex-wrap: wrap;
   justify-content: space-between;
-  gap: 0;
-  flex: 0 1 26rem;
+  gap: 0.3rem 0;
+  flex: 0 1 30rem;
   padding: 0;
   border: 0;
   background: none;
@@ -58,7 +59,19 @@ h1 em {
   font: 700 1rem/2rem var(--font-sans);
 }
 
-:global([aria-selected="true"]) .ball { background-color: #a2479a; color: #fff }
+/* Fresh washing comes in a wicker basket. */
+.basket {
+  width: 3.9rem;
+  padding-block: 0.5rem;
+  border-radius: 5px 5px 14px 14px;
+  background: repeating-linear-gradient(transparent 0 4px, #2a142012 4px 5.5px);
+  background-color: light-dark(#efe2c8, #453c49);
+  color: var(--foreground);
+  font: 700 0.75rem/1.2 var(--font-sans);
+  white-space: normal;
+}
+
+:global([aria-selected="true"]) :is(.ball, .basket) { background-color: #a2479a; color: #fff }
 
 .board {
   display: grid;
@@ -72,6 +85,18 @@ h2 { margin: 0; font: 700 1.4rem/1.2 var(--font-heading) }
 hgroup p { margin: 0.2rem 0 0; font-size: 0.9rem; line-height: 1.4 }
 
 .picture { position: relative; align-self: start; overflow: hidden; margin-inline: -0.75rem }
+
+.waiting {
+  position: absolute;
+  inset: 40% 0 auto;
+  width: fit-content;
+  margin: 0 auto;
+  padding: 0.6rem 1.2rem;
+  border-radius: 2rem;
+  background: #fffdf2f0;
+  color: #6d2467;
+  font: italic 1.15rem/1.25 var(--font-heading);
+}
 
 /* On a phone, the picture stays in view while the list of threads scrolls. */
 @media (max-aspect-ratio: 2 / 3) {

@@ -4,11 +4,10 @@ import widgets/tabs
 import widgets/tooltips
 import ./endings { Stars }
 import ./help { Help, Shortcut }
-import ./hint
 import ./levels
 import ./panel { Choices, Controls, Gauge }
 import ./play
-import ./scene { Scene }
+import ./scene { BareScene, Scene }
 import ./sound { Speaker, WebAudio }
 
 with Speaker = WebAudio {}
@@ -19,7 +18,7 @@ fn run(shortcut: Shortcut) {
   match shortcut {
     :undo => play.undo()
     :restart => play.start_over()
-    :hint => hint.ask(play.game)
+    :hint => play.ask_for_hint()
     :help => @is_help_open = true
   }
 }
@@ -34,8 +33,17 @@ view Page() {
       <LevelPicker/>
     </header>
     <tabs.Panel id="yards" class="board">
-      <hgroup><h2>{play.level.title}</h2><p>{play.level.note}</p></hgroup>
-      <div class="picture"><Scene key={play.level_index}/></div>
+      if play.chosen is :fresh(fresh) {
+        <hgroup><h2>{fresh.title()}</h2></hgroup>
+      } else {
+        <hgroup><h2>{play.level.title}</h2><p>{play.level.note}</p></hgroup>
+      }
+      <div class="picture">
+        if play.is_ready { <Scene key={play.level.id}/> } else { <BareScene/> }
+        <div role="status">
+          if not play.is_ready { <p class="waiting">"Hanging out the washing…"</p> }
+        </div>
+      </div>
       <Gauge/>
       <Controls/>
       <Choices/>
@@ -68,18 +76,29 @@ view Tools() {
   </div>
 }
 
+// The tab after the nine is for all the fresh yards.
 view LevelPicker() {
   <tabs.Tabs
     id="yards"
     class="yards"
     aria-label="Yards"
-    items={List.filled_by(levels.all.size, i => i)}
-    selected={play.level_index}
-    on.select={play.open_level(value)}
+    items={List.filled_by(levels.all.size + 1, i => i)}
+    selected={if play.chosen is :washday(index) { index } else { levels.all.size }}
+    on.select={
+      if value < levels.all.size {
+        play.choose(:washday(value))
+      } else {
+        play.choose_fresh_washing()
+      }
+    }
   >
     view label(index) {
-      <span class="ball" data-tip={levels.all[index].title}>"{index + 1}"</span>
-      <Stars count={play.scores.stars(levels.all[index])}/>
+      if levels.all.get(index) is some(level) {
+        <span class="ball" data-tip={level.title}>"{index + 1}"</span>
+        <Stars count={play.scores.stars(level)}/>
+      } else {
+        <span class="basket">"Fresh washing"</span>
+      }
     }
   </tabs.Tabs>
 }

@@ -22,11 +22,12 @@ pub view Victory() {
     } else {
       <p>"{@thefts} thefts. It can be done in {play.level.par}."</p>
     }
-    if play.level_index + 1 < levels.all.size {
-      <button class="primary" on.click={play.open_level(play.level_index + 1)}>"Next yard"</button>
+    if play.chosen.next() is some(next) {
+      <button class="primary" on.click={play.choose(next)}>"Next yard"</button>
     } else {
       total = levels.all.sum(level => play.scores.stars(level))
       <p><b>"Washday is over, with {total} of {levels.all.size * most_stars} stars."</b></p>
+      <button class="primary" on.click={play.choose_fresh_washing()}>"Fresh washing"</button>
     }
   </div>
 }

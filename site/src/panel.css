@@ -1,6 +1,7 @@
 h3, p, dl, dd { margin: 0 }
 
 .gauge { display: grid; gap: 0.4rem }
+.gauge.unready { visibility: hidden }
 .gauge dl { display: grid; grid-template-columns: repeat(4, 1fr); gap: 0 }
 
 .gauge dd {

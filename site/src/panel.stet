@@ -14,7 +14,7 @@ pub view Gauge() {
   live distance = geometry.lengths_between(play.level.hand, play.level.cloud)
   live obstacle = threads.obstacle_to(stage.game, play.level.cloud)
 
-  <div class="gauge">
+  <div class="gauge" class.unready={not play.is_ready}>
     <dl>
       <div><dt>"String"</dt><dd id="reach">"{stage.reach}"</dd></div>
       <div><dt>"Cloud"</dt><dd id="distance">"{@distance}"</dd></div>
@@ -34,14 +34,17 @@ pub view Gauge() {
 }
 
 pub view Controls() {
+  live has_thefts = play.is_ready and not play.game.thefts.is_empty()
+  live is_playing = play.is_ready and play.game.outcome() == :playing
+
   <div class="controls">
-    <button disabled={play.game.thefts.is_empty() and play.offer is none} on.click={play.undo()}>
+    <button disabled={not @has_thefts and play.offer is none} on.click={play.undo()}>
       <Icon name={icons.undo_2}/>"Undo"
     </button>
-    <button disabled={play.game.thefts.is_empty()} on.click={play.start_over()}>
+    <button disabled={not @has_thefts} on.click={play.start_over()}>
       <Icon name={icons.rotate_ccw}/>"Restart"
     </button>
-    <button disabled={play.game.outcome() != :playing} on.click={hint.ask(play.game)}>
+    <button disabled={not @is_playing} on.click={play.ask_for_hint()}>
       <Icon name={icons.glasses}/>"Hint"
     </button>
     <div role="status">
@@ -69,20 +72,22 @@ fn words_for(advice: Advice) -> Text {
 // How the game has ended, if it has, and the loose threads.
 pub view Choices() {
   <section class="choices" aria-label="Loose threads" tabindex="-1">
-    match stage.game.outcome() {
-      :won => <Victory/>
-      :spoiled => <Setback
-        title="Oh, the cardigan!"
-        detail="Grandmother saw that. Put it back, quickly."
-      />
-      :playing if not stage.loose_threads.any(it => it.is_safe()) => <Setback
-        title="Out of wool"
-        detail="Nothing that’s safe to steal is left in reach."
-      />
-      :playing => {}
+    if play.is_ready {
+      match stage.game.outcome() {
+        :won => <Victory/>
+        :spoiled => <Setback
+          title="Oh, the cardigan!"
+          detail="Grandmother saw that. Put it back, quickly."
+        />
+        :playing if not stage.loose_threads.any(it => it.is_safe()) => <Setback
+          title="Out of wool"
+          detail="Nothing that’s safe to steal is left in reach."
+        />
+        :playing => {}
+      }
+      <ThreadList title="Threads in reach" listed={threads.in_reach(stage.loose_threads)}/>
+      <ThreadList title="Too far, or hidden" listed={threads.barred(stage.loose_threads)}/>
     }
-    <ThreadList title="Threads in reach" listed={threads.in_reach(stage.loose_threads)}/>
-    <ThreadList title="Too far, or hidden" listed={threads.barred(stage.loose_threads)}/>
   </section>
 }
 

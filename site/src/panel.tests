@@ -58,7 +58,8 @@ test "the keyboard gets every forecast that the mouse does" {
   tab.store(:local, "bookmark", json.encode(saved))
   tab.visit("/")
   by_keyboard = tags_by_keyboard(tab)
-  loose = threads.survey(saved.resume(levels.all[saved.level_index()]))
+  :washday(index) = saved.place() else panic("it's a fresh yard")
+  loose = threads.survey(saved.resume(levels.all[index]))
   expect by_keyboard.size == loose.size > 0
   for thread in loose {
     tab.point_at(css(".scene"), F64(thread.at.x), F64(thread.at.y))

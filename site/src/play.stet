@@ -1,9 +1,14 @@
 // The game that's being played, and the player's scores.
+import locale
 import storage
+import worker
 import ./aim
+import ./fresh { Fresh, Number }
 import ./game { Game }
 import ./hint
-import ./levels
+import ./levels { Level }
+import ./maker
+import ./place { Place }
 import ./progress { Bookmark, Scores }
 import ./stage
 import ./theft { Theft }
@@ -16,10 +21,15 @@ live latest_bookmark = storage.slot("bookmark", Bookmark {})
 live own_bookmark = storage.slot("own-bookmark", Bookmark {}, area: :session)
 live bookmark = @own_bookmark.found else @latest_bookmark.value
 
-pub var level_index = @bookmark.level_index()
-pub var game = @bookmark.resume(levels.all[@level_index])
+// This is the id of the fresh yard that the tab showed last.
+live last_fresh = storage.slot<Text>("last-fresh", "", area: :session)
 
-pub live level = levels.all[@level_index]
+// Until the chosen yard is ready, `level` and `game` are another's, and aren't shown or played.
+pub var chosen = @bookmark.place()
+pub var is_ready = @chosen is :washday(_)
+pub var level = levels.all[if @chosen is :washday(index) { index } else { 0 }]
+pub var game = if @is_ready { @bookmark.resume(@level) } else { Game(@level.yard()) }
+
 pub live scores = @saved_scores.value
 
 // How many thefts Undo would bring back, if it would take back a Restart.
@@ -31,11 +41,13 @@ tested claim if @game.outcome() == :won {
 }
 
 // This keeps the tab's place even if another tab moves first.
-task keep_place { save_place_and_score() }
+task keep_place {
+  if @chosen is :fresh(wanted) { hang_out(wanted) } else { save_place_and_score() }
+}
 
 // A press while the kite is busy does nothing.
 pub fn pull(stripe: Int) {
-  if stage.is_busy { return }
+  if stage.is_busy or not @is_ready { return }
   theft = Theft.of(@game, stripe, stage.kite) else return
   go_to(theft.after)
   stage.perform(theft)
@@ -45,21 +57,62 @@ pub fn undo() {
   if after_undo() is some(earlier) { go_to(earlier) }
 }
 
-fn after_undo() -> Game? { @own_bookmark.value.after_undo(@level.id, @game) }
+fn after_undo() -> Game? {
+  if @is_ready { @own_bookmark.value.after_undo(@level.id, @game) } else { none }
+}
+
+pub fn ask_for_hint() {
+  if @is_ready { hint.ask(@game) }
+}
 
 pub fn start_over() {
   (id, attempt) = (@level.id, @game.thefts)
-  if attempt.is_empty() { return }
+  if attempt.is_empty() or not @is_ready { return }
   @own_bookmark.change(it => it.restart(id, attempt))
   go_to(Game(@game.yard))
 }
 
-pub fn open_level(index: Int) {
-  if index == @level_index { return }
-  @level_index = index
-  (id, own) = (@level.id, @own_bookmark.value)
+pub fn choose(place: Place) {
+  if place == @chosen { return }
+  @chosen = place
+  match place {
+    :washday(index) => {
+      hang_out.stop()
+      open(levels.all[index])
+    }
+    :fresh(wanted) => hang_out(wanted)
+  }
+}
+
+pub fn choose_fresh_washing() {
+  if @chosen is :fresh(_) { return }
+  choose(:fresh(Fresh.from_id(@last_fresh.value) else Fresh { load: :light, number: today() }))
+}
+
+pub fn today() -> Number {
+  fresh.number_on(locale.local_date(Clock.now()) else panic("the device has no time zone"))
+}
+
+// A worker's script may fail to load, as when the device has gone offline. The page then makes the
+// yard itself.
+action hang_out(wanted: Fresh) {
+  restart if running
+
+  @is_ready = false
+  clear_stage()
+  made = (await worker.run(() => maker.make(wanted))) else maker.make(wanted)
+  @last_fresh.set(made.id)
+  open(made)
+}
+
+fn open(next: Level) {
+  (@level, @is_ready) = (next, true)
+  (id, own) = (next.id, @own_bookmark.value)
+
+  // After a reload, or a wait that was called off, the tab hasn't been anywhere else.
+  if own.level == id { return show(own.resume(next)) }
   saved = if own.thefts_in(id).is_empty() { @latest_bookmark.value } else { own }
-  show(saved.resume(@level))
+  show(saved.resume(next))
   @latest_bookmark.change(it => it.turn_to(id))
 }
 
@@ -71,11 +124,15 @@ fn go_to(next: Game) {
 }
 
 fn show(next: Game) {
+  clear_stage()
+  @game = next
+  save_place_and_score()
+}
+
+fn clear_stage() {
   stage.interrupt()
   aim.consider(none)
   hint.forget()
-  @game = next
-  save_place_and_score()
 }
 
 fn save_place_and_score() {

@@ -1,7 +1,9 @@
 // What's remembered between visits.
 import json { Json }
+import ./fresh { Fresh }
 import ./game { Game }
 import ./levels { Level }
+import ./place { Place }
 import ./rules
 
 // `best` has the fewest thefts with which each level has been won, by the level's id.
@@ -85,20 +87,25 @@ pub proof fn undo_takes_back_a_restart(saved: Bookmark, level: Str, left: Game, 
 }
 
 // A bookmark for a level that doesn't exist opens the first.
-pub fn Bookmark.level_index(self) -> Int { levels.all.find_where(it => it.id == @level) else 0 }
+pub fn Bookmark.place(self) -> Place { Place.from_id(@level) else :washday(0) }
 
 pub fn Bookmark.resume(self, level: Level) -> Game {
   Game.replay(level.yard(), @thefts_in(level.id))
 }
 
-// These three are the steps of a reload, which gives back the very position that the player had.
+// These are the steps of a reload, which gives back the very position that the player had.
 pub proof fn a_bookmark_reads_back(saved: Bookmark) {
   claim json.try_decode<Bookmark>(json.encode(saved)) == some(saved)
 }
 
 pub proof fn a_bookmark_finds_its_level(saved: Bookmark, index: Int) {
   require 0 <= index < levels.all.size and saved.level == levels.all[index].id
-  claim saved.level_index() == index
+  claim saved.place() == :washday(index)
+}
+
+pub proof fn a_bookmark_finds_its_fresh_yard(saved: Bookmark, fresh: Fresh) {
+  require saved.level == fresh.id()
+  claim saved.place() == :fresh(fresh)
 }
 
 pub proof fn a_bookmark_restores_its_game(

@@ -23,6 +23,17 @@ pub view Scene() {
   if aim.thread is some(thread) { <Tag thread={thread} is_tapped={aim.is_tapped}/> }
 }
 
+// It stands in for a yard that isn't ready, and keeps the last one's sky so as not to flash.
+pub view BareScene() {
+  <svg
+    class="scene sky-{play.level.sky.name}"
+    viewBox="0 0 {scenery.width} {scenery.height}"
+    aria-hidden="true"
+  >
+    <Scenery sky={play.level.sky}/>
+  </svg>
+}
+
 view Picture() {
   live outcome = stage.game.outcome()
   live haul = if aim.thread?.prospect is some(:ready(it)) { some(it) } else { none }

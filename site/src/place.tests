@@ -1,0 +1,64 @@
+import clock { FakeClock }
+import test_tabs { css, open_tab, role, wait }
+import ./steps {
+  eighth_of_january, figures, follow_hints, go_to_fresh_washing, go_to_yard, heading, open_in,
+  settle, steal, thefts_shown,
+}
+
+with Clock = FakeClock { ms: eighth_of_january }, test_tabs
+
+const waiting = "Hanging out the washing…"
+
+test "fresh washing starts with today's light load, and a reload or a new tab comes back to it" {
+  tab = open_in("Europe/London")
+  go_to_fresh_washing(tab)
+  expect heading(tab) == "Light load No. 8" and tab.count(css(".rope")) == 1
+  follow_hints(tab, 1)
+  before = tab.screen()
+  tab.reload()
+  expect tab.is_visible(waiting) and heading(tab) == "Light load No. 8"
+  settle(tab)
+  expect tab.screen() == before and not tab.is_visible(waiting)
+  other = open_tab("/")
+  settle(other)
+  expect other.screen() == before and thefts_shown(other) == "1"
+}
+
+test "during the wait, the last yard can't be seen, undone, restarted or hinted at" {
+  tab = open_in("Europe/London")
+  steal(tab, ["Navy pullover, red yoke"])
+  tab.click("Fresh washing")
+  expect tab.is_visible(waiting) and figures(tab) == "" and tab.count(css(".stitch, .choice")) == 0
+  expect ["Undo", "Restart", "Hint"].all(it => tab.is_disabled(it))
+  tab.press(each("u", "r", "h"))
+  expect tab.count(css(".advice, .offer")) == 0
+  go_to_yard(tab, 1)
+  wait(10s)
+  expect heading(tab) == "The First Thread" and figures(tab) == "53 69 1 3"
+}
+
+test "a wait that's called off keeps the tab's offer, even if another tab has played there" {
+  tab = open_in("Europe/London")
+  steal(tab, ["Navy pullover, red yoke"])
+  tab.press("r")
+  steal(open_tab("/"), ["Navy pullover, red hem"])
+  tab.click("Fresh washing")
+  tab.press("u")
+  expect tab.count(css(".offer")) == 0
+  go_to_yard(tab, 1)
+  expect figures(tab) == "40 69 0 3" and tab.is_visible("Restarted. Undo will bring back 1 theft.")
+}
+
+test "the last of the nine offers fresh washing, whose stars aren't washday's" {
+  set_time_limit(5m)
+  tab = open_in("Europe/London")
+  go_to_fresh_washing(tab)
+  follow_hints(tab, 4)
+  go_to_yard(tab, 9)
+  follow_hints(tab, 10)
+  expect tab.is_visible("Washday is over, with 3 of 27 stars.")
+  tab.click(role(:button, "Fresh washing"))
+  settle(tab)
+  expect heading(tab) == "Light load No. 8"
+    and tab.is_visible("4 thefts. It can’t be done in fewer.")
+}
