@@ -1,10 +1,12 @@
 import icons { Icon }
 import widgets/shortcuts
 import widgets/tabs
+import widgets/toasts
 import widgets/tooltips
 import ./endings { Stars }
 import ./help { Help, Shortcut }
 import ./levels
+import ./load_picker { LoadPicker }
 import ./panel { Choices, Controls, Gauge }
 import ./play
 import ./scene { BareScene, Scene }
@@ -34,7 +36,13 @@ view Page() {
     </header>
     <tabs.Panel id="yards" class="board">
       if play.chosen is :fresh(fresh) {
-        <hgroup><h2>{fresh.title()}</h2></hgroup>
+        <div>
+          <hgroup>
+            <h2>{fresh.title()}</h2>
+            <p>"{play.scores.fresh_wins().with_noun("fresh yard", "fresh yards")} won"</p>
+          </hgroup>
+          <LoadPicker fresh={fresh}/>
+        </div>
       } else {
         <hgroup><h2>{play.level.title}</h2><p>{play.level.note}</p></hgroup>
       }
@@ -49,6 +57,7 @@ view Page() {
       <Choices/>
     </tabs.Panel>
     if @is_help_open { <Help on.close={@is_help_open = false}/> }
+    <toasts.ToastList/>
     <tooltips.Tooltips/>
   </main>
 }

@@ -145,6 +145,12 @@ pub fn Scores.stars(self, level: Level) -> Int {
   stars_for(@best.get(level.id) else return 0, level.par)
 }
 
+pub fn Scores.fresh_stars(self, fresh: Fresh) -> Int {
+  stars_for(@best.get(fresh.id()) else return 0, fresh.par())
+}
+
+pub fn Scores.fresh_wins(self) -> Int { @best.count((id, _) => Fresh.from_id(id) is not none) }
+
 pub const most_stars = 3
 
 pub fn stars_for(thefts: Int, par: Int) -> Int {

@@ -46,6 +46,17 @@ pub fn go_to_fresh_washing(tab: BrowserTab) {
   settle(tab)
 }
 
+pub fn choose_load(tab: BrowserTab, load: Str) {
+  tab.click(css(".loads span", text: load))
+  settle(tab)
+}
+
+pub fn enter_number(tab: BrowserTab, number: Str) {
+  tab.type("No.", number)
+  tab.press("enter")
+  settle(tab)
+}
+
 pub fn follow_hints(tab: BrowserTab, count: Int) {
   for _ in 0..count {
     tab.click("Hint")

@@ -1,0 +1,40 @@
+// The controls that choose another fresh yard.
+import ./endings { Stars }
+import ./fresh { Fresh, Load, read_number }
+import ./play
+
+pub view LoadPicker(fresh: Fresh) {
+  fn enter(typed: Str) {
+    number = read_number(typed.trim()) else return play.refuse()
+    play.choose(:fresh(Fresh { ..fresh, number }))
+  }
+
+  <div class="picker">
+    <div class="loads" role="group" aria-label="Load">
+      for load in Load.all {
+        <button
+          aria-pressed={load == fresh.load}
+          on.click={play.choose(:fresh(Fresh { ..fresh, load }))}
+        >
+          <span>{load.title}</span>
+          <Stars count={play.scores.fresh_stars(Fresh { ..fresh, load })}/>
+        </button>
+      }
+    </div>
+    <div class="numbers">
+      <label>
+        "No."
+        <input
+          inputmode="numeric"
+          enterkeyhint="go"
+          autocomplete="off"
+          value="{fresh.number}"
+          on.change={enter(value)}
+        />
+      </label>
+      <button on.click={play.choose(:fresh(Fresh { ..fresh, number: play.today() }))}>
+        "Today"
+      </button>
+    </div>
+  </div>
+}
