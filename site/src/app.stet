@@ -6,13 +6,14 @@ import widgets/tooltips
 import ./endings { Stars }
 import ./help { Help, Shortcut }
 import ./levels
+import ./links { BrowserClipboard, Copier }
 import ./load_picker { LoadPicker }
 import ./panel { Choices, Controls, Gauge }
 import ./play
 import ./scene { BareScene, Scene }
 import ./sound { Speaker, WebAudio }
 
-with Speaker = WebAudio {}
+with Speaker = WebAudio {}, Copier = BrowserClipboard {}
 
 var is_help_open = false
 

@@ -1,6 +1,7 @@
 // The controls that choose another fresh yard.
 import ./endings { Stars }
 import ./fresh { Fresh, Load, read_number }
+import ./links
 import ./play
 
 pub view LoadPicker(fresh: Fresh) {
@@ -35,6 +36,7 @@ pub view LoadPicker(fresh: Fresh) {
       <button on.click={play.choose(:fresh(Fresh { ..fresh, number: play.today() }))}>
         "Today"
       </button>
+      <button on.click={links.copy_link()}>"Copy link"</button>
     </div>
   </div>
 }

@@ -8,6 +8,7 @@ import ./fresh { Fresh, Number }
 import ./game { Game }
 import ./hint
 import ./levels { Level }
+import ./links
 import ./maker
 import ./place { Place }
 import ./progress { Bookmark, Scores }
@@ -26,7 +27,7 @@ live bookmark = @own_bookmark.found else @latest_bookmark.value
 live last_fresh = storage.slot<Text>("last-fresh", "", area: :session)
 
 // Until the chosen yard is ready, `level` and `game` are another's, and aren't shown or played.
-pub var chosen = @bookmark.place()
+pub var chosen = linked_place() else @bookmark.place()
 pub var is_ready = @chosen is :washday(_)
 pub var level = levels.all[if @chosen is :washday(index) { index } else { 0 }]
 pub var game = if @is_ready { @bookmark.resume(@level) } else { Game(@level.yard()) }
@@ -43,8 +44,12 @@ tested claim if @game.outcome() == :won {
 
 // This keeps the tab's place even if another tab moves first.
 task keep_place {
+  if links.asked_for() is not none and linked_place() is none { refuse() }
+  links.point_to(@chosen)
   if @chosen is :fresh(wanted) { hang_out(wanted) } else { save_place_and_score() }
 }
+
+fn linked_place() -> Place? { :fresh(try Fresh.from_id(try links.asked_for())) }
 
 // A press while the kite is busy does nothing.
 pub fn pull(stripe: Int) {
@@ -76,6 +81,7 @@ pub fn start_over() {
 pub fn choose(place: Place) {
   if place == @chosen { return }
   @chosen = place
+  links.point_to(place)
   match place {
     :washday(index) => {
       hang_out.stop()
