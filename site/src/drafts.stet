@@ -112,7 +112,9 @@ const tilt = 12
 // Gives each row of washing a line, below where the one above it could sag to.
 fn strung(edit dice: Rng, rows: [List<Garment>]) -> List<(Line, List<Garment>)> {
   var gives = List<Int>()
-  for _ in rows { gives.push(between(edit dice, 2, 6 - rows.size)) }
+  for _ in rows {
+    gives.push(between(edit dice, 2, if rows.size == 2 { 4 } else { 3 }))
+  }
 
   depths = List.filled_by(rows.size, i => depth(rows[i], gives[i]))
   var y = if rows.size == 1 { highest_alone } else { highest }

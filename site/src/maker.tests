@@ -1,3 +1,5 @@
+import codec
+import sha256
 import ./fresh { Load }
 import ./geometry { Point }
 import ./knitting { Fate }
@@ -70,6 +72,36 @@ test "the first thirty of each load are all different, and show a bit of everyth
   expect thirty.any(it => it.hand.y == 690)
   expect thirty.any(it => it.hand.y < 600 and it.hand.x is 160 | 920)
   expect garments.any(it => it.pattern == patterns.cardigan and it.row > 0)
+}
+
+fn fingerprint(made: [Level]) -> Text {
+  var text = ""
+  for level in made {
+    Yard { hand, cloud, string, lines, stripes, knitting } = level.yard()
+    text.add("{level.sky.name} {level.par} {hand.x} {hand.y} {cloud.x} {cloud.y} {string};")
+    for it in lines { text.add("{it.left_y} {it.right_y} {it.give};") }
+
+    for it in stripes { text.add("{it.name()} {it.wool.name};") }
+
+    for it in stripes.filter_map(stripe => stripe.thread) { text.add("{it.column} {it.row};") }
+
+    for it in knitting.stitches {
+      text.add("{it.cell.line} {it.cell.column} {it.cell.row} {it.stripe} {it.is_pinned};")
+    }
+  }
+
+  codec.hex(sha256.sha256(text)[..8])
+}
+
+// If this fails, people's links, scores and attempts now lead to other yards. Don't update it.
+test "the fresh yards are the same as they've always been" {
+  set_time_limit(5m)
+  (load, expected) = each(
+    (Load.light, "2d51ac2671658c90"),
+    (Load.full, "2cf3b67586b2f8b2"),
+    (Load.heavy, "bde437482ec2a743"),
+  )
+  expect fingerprint(first_thirty(load) + [make(Fresh { load, number: 999_999 })]) == expected
 }
 
 test "a number that had no luck would borrow a yard of its own par, under its own name" {

@@ -1,4 +1,6 @@
+import ./fresh { Fresh }
 import ./levels
+import ./maker
 
 fn from_perch(game: Game, stripe: Int) -> Theft {
   Theft.of(game, stripe, motion.perch(game)) else panic("it was refused")
@@ -73,7 +75,17 @@ test "however soon the thefts follow each other, the kite flies smoothly and cle
   picks: [(u8, u8); 8],
 ) {
   set_time_limit(8m)
-  var game = Game(levels.all[level % levels.all.size].yard())
+  watch_a_game(levels.all[level % levels.all.size], picks)
+}
+
+test "it flies just as well in a fresh yard" (fresh: Fresh, picks: [(u8, u8); 8]) {
+  set_time_limit(8m)
+  watch_a_game(maker.make(fresh), picks)
+}
+
+// Each pick chooses a thread, and how long to wait before the next.
+fn watch_a_game(level: levels.Level, picks: [(u8, u8)]) {
+  var game = Game(level.yard())
   var kite = motion.perch(game)
   for (pick, delay) in picks {
     moves = game.moves()
