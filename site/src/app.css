@@ -25,9 +25,8 @@ h1 em {
 
 .yards {
   display: flex;
-  flex-wrap: wrap;
   justify-content: space-between;
-  gap: 0.3rem 0;
+  gap: 0;
   flex: 0 1 30rem;
   padding: 0;
   border: 0;
@@ -46,17 +45,19 @@ h1 em {
   border: 0;
   background: none;
   box-shadow: none;
-  font-size: 0.7rem;
+  font-size: min(0.7rem, 2.7vw);
 }
 
-/* Each yard's tab is a ball of wool. */
+/* Each yard's tab is a ball of wool, which shrinks to leave a phone room for the basket. */
 .ball {
-  width: 2rem;
+  --size: min(2rem, 7.6vw);
+
+  width: var(--size);
   border-radius: 50%;
   background: repeating-radial-gradient(circle at -30% 0, transparent 0 4px, #2a14201c 4px 5.5px);
   background-color: light-dark(#efe2c8, #453c49);
   color: var(--foreground);
-  font: 700 1rem/2rem var(--font-sans);
+  font: 700 1rem/var(--size) var(--font-sans);
 }
 
 /* Fresh washing comes in a wicker basket. */

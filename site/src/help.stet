@@ -38,6 +38,13 @@ pub view Help(on.close) {
     <p>
       "You win when the string can run straight to the middle of the cloud. " "Par is the fewest thefts that can do it, and earns three stars."
     </p>
+    <p>
+      <b>"Fresh washing"</b>
+      " has a Light, a Full and a Heavy load for each number up to 999999. "
+      "Press Today for the day’s number, or type any other. "
+      "Each yard is the same for everyone, so copy its link and compare with a friend. "
+      "Its stars don’t count toward washday’s."
+    </p>
     <shortcuts.Sheet commands={commands}/>
     <footer><button class="primary" on.click={on.close()}>"Let’s fly"</button></footer>
   </dialog.Dialog>

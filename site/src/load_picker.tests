@@ -1,5 +1,5 @@
 import clock { FakeClock }
-import test_tabs { BrowserTab, css, wait }
+import test_tabs { BrowserTab, css, open_blank_tab, wait }
 import time
 import ./steps {
   choose_load, eighth_of_january, enter_number, figures, follow_hints, go_to_fresh_washing,
@@ -160,4 +160,26 @@ test "a fresh yard can be chosen by the keyboard alone" {
   }
 
   expect heading(tab) == "Heavy load No. 42" and tab.is_focused("No.")
+}
+
+test "on a phone, the controls and the whole picture show without scrolling" {
+  (width, height) = each((390, 800), (320, 640))
+  tab = open_blank_tab()
+  tab.add_touch_screen()
+  tab.resize(width, height)
+  tab.visit("/?yard=heavy-999999")
+  while_waiting = tab.bounding_box(css(".scene"))
+  settle(tab)
+  picture = tab.bounding_box(css(".scene"))
+  expect picture == while_waiting and picture.width == F64(width)
+  expect tab.bounding_box(css(".picker")).y < picture.y <= F64(height) - picture.height
+  expect not tab.overflows_horizontally(css("html, .yards, .picker button, .picker input"))
+  tab.tap("Today")
+  expect heading(tab) == "Heavy load No. 8"
+}
+
+test "the help explains fresh washing" {
+  tab = open_in("Europe/London")
+  tab.click("How to play")
+  expect tab.has_text(css("dialog"), "Fresh washing has a Light, a Full and a Heavy load")
 }
