@@ -7,6 +7,7 @@ import ./fairness
 import ./fresh { Fresh }
 import ./knitting { are_joined }
 import ./levels { Level }
+import ./pars
 import ./scout
 import ./spacing
 import ./yard { Yard }
@@ -14,17 +15,33 @@ import ./yard { Yard }
 const most_settings = 32
 const drafts_in_a_setting = 60
 
-pub fn make(fresh: Fresh) -> Level { find(fresh, fresh.number, most_settings) else spare(fresh) }
+pub fn make(fresh: Fresh) -> Level {
+  claim is_fit_to_play(fresh, result)
+  claim terminates
+
+  find(fresh, fresh.number) else spare(fresh)
+}
+
+pub spec fn is_fit_to_play(fresh: Fresh, level: Level) -> Bool {
+  level.id == fresh.id()
+    and level.par == fresh.par()
+    and pars.is_fewest(level.yard(), level.par)
+    and fairness.has_two_ways_to_begin(level.yard())
+    and fairness.defeats_greed(level.yard(), level.par)
+    and spacing.is_always_clear(level.yard())
+}
 
 // A number that has no luck borrows the washing of the first one that has its par.
 fn spare(fresh: Fresh) -> Level {
-  find(fresh, (fresh.number - 1) % fresh.load.pars.size + 1, most_settings)
+  find(fresh, (fresh.number - 1) % fresh.load.pars.size + 1)
     else panic("the first numbers of a load have no yard")
 }
 
-fn find(fresh: Fresh, seed: Int, settings: Int) -> Level? {
+fn find(fresh: Fresh, seed: Int) -> Level? {
+  claim if result is some(level) { is_fit_to_play(fresh, level) }
+
   var dice = random.stream(Int(fresh.load), seed)
-  for _ in 0..settings {
+  for _ in 0..most_settings {
     setting = Setting(edit dice, fresh)
     for _ in 0..drafts_in_a_setting {
       draft = drafts.draft(edit dice, fresh, setting)

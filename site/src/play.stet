@@ -1,8 +1,8 @@
 // The game that's being played, and the player's scores.
 import locale
 import storage
-import widgets/toasts
 import worker
+import widgets/toasts
 import ./aim
 import ./fresh { Fresh, Number }
 import ./game { Game }
@@ -96,7 +96,9 @@ pub fn choose_fresh_washing() {
   choose(:fresh(Fresh.from_id(@last_fresh.value) else Fresh { load: :light, number: today() }))
 }
 
-pub fn refuse() { toasts.show("There’s no such yard", kind: :error, duration: 10s) }
+pub fn refuse() {
+  toasts.show("There’s no such yard", kind: :error, duration: 10s)
+}
 
 pub fn today() -> Number {
   fresh.number_on(locale.local_date(Clock.now()) else panic("the device has no time zone"))
