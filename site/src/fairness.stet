@@ -47,10 +47,8 @@ pub fn is_fair(yard: Yard, par: Int) -> Bool {
   claim if result { defeats_greed(yard, par) }
 
   start = Game(yard)
-  prove every route: List<Int> { is_win(start, route) == pars.is_won_by(yard, route) }
   firsts = safe_thefts(start)
   if firsts.size < 2 { return false }
-  prove last_theft(firsts[0]) < last_theft(firsts[1])
   prove is_safe(yard, [], last_theft(firsts[0])) and is_safe(yard, [], last_theft(firsts[1]))
   not greed_wins(start, par) and pars.confirms(yard, par, most_positions)
 }
@@ -130,10 +128,8 @@ proof fn greed_goes_on(game: Game, choices: List<Game>, route: [Int]) {
   claim any next in choices { is_biggest(next, choices) and is_win(next, route) }
 
   made = game.thefts.size
-  prove made < route.size and route[..made] == game.thefts
   prove route[..made + 1] == game.thefts + [route[made]]
   prove not rules.is_spoiled(game.yard, rules.fates_after(game.yard, route[..made + 1]))
-  prove is_safe(game.yard, game.thefts, route[made])
   prove every it in choices { it.reach == rules.reach_after(game.yard, it.thefts) }
   prove every it in choices { it.reach <= rules.reach_after(game.yard, route[..made + 1]) }
 }

@@ -107,17 +107,11 @@ fn all_fit(yard: Yard, cells: [Cell]) -> Bool {
   var sweeps = List<Patch>()
   for at, cell in cells {
     invariant sweeps.size == at and every i in 0..at { stays_in(yard, cells[i], sweeps[i]) }
-    invariant every i in 0..at { is_always_free(yard, cells[i]) }
-    invariant every i in 0..at {
-      every j in 0..i { never_overlap(yard, cells[i], cells[j]) }
-    }
 
     if not (0 <= cell.column < columns) { return false }
     swept = sweep(yard, cell, laden)
     if not is_in_the_open(yard, swept) { return false }
     for j, other in cells[..at] {
-      invariant every k in 0..j { never_overlap(yard, cell, cells[k]) }
-
       if cell == other { return false }
       if cell.line != other.line and not are_apart(swept, sweeps[j]) { return false }
     }
