@@ -19,7 +19,14 @@ pub fn make(fresh: Fresh) -> Level {
   claim is_fit_to_play(fresh, result)
   claim terminates
 
-  find(fresh, fresh.number) else spare(fresh)
+  make_with_pauses(fresh, () => {})
+}
+
+// It calls `pause` before each draft, so that a page which does the work itself can keep drawing.
+pub fn make_with_pauses(fresh: Fresh, pause: fn()) -> Level {
+  claim is_fit_to_play(fresh, result)
+
+  find(fresh, fresh.number, pause) else spare(fresh, pause)
 }
 
 pub spec fn is_fit_to_play(fresh: Fresh, level: Level) -> Bool {
@@ -32,18 +39,19 @@ pub spec fn is_fit_to_play(fresh: Fresh, level: Level) -> Bool {
 }
 
 // A number that has no luck borrows the washing of the first one that has its par.
-fn spare(fresh: Fresh) -> Level {
-  find(fresh, (fresh.number - 1) % fresh.load.pars.size + 1)
+fn spare(fresh: Fresh, pause: fn()) -> Level {
+  find(fresh, (fresh.number - 1) % fresh.load.pars.size + 1, pause)
     else panic("the first numbers of a load have no yard")
 }
 
-fn find(fresh: Fresh, seed: Int) -> Level? {
+fn find(fresh: Fresh, seed: Int, pause: fn()) -> Level? {
   claim if result is some(level) { is_fit_to_play(fresh, level) }
 
   var dice = random.stream(Int(fresh.load), seed)
   for _ in 0..most_settings {
     setting = Setting(edit dice, fresh)
     for _ in 0..drafts_in_a_setting {
+      pause()
       draft = drafts.draft(edit dice, fresh, setting)
       if finished(edit dice, draft) is some(level) and passes(level) { return level }
     }

@@ -116,7 +116,7 @@ test "a number that had no luck would borrow a yard of its own par, under its ow
     (Load.heavy, 999_999, 3),
   )
   unlucky = Fresh { load, number }
-  expect spare(unlucky)
+  expect spare(unlucky, () => {})
     == Level { ..make(Fresh { load, number: lender }), id: unlucky.id(), title: unlucky.title() }
 }
 

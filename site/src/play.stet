@@ -111,7 +111,8 @@ action hang_out(wanted: Fresh) {
 
   @is_ready = false
   clear_stage()
-  made = (await worker.run(() => maker.make(wanted))) else maker.make(wanted)
+  made = (await worker.run(() => maker.make(wanted)))
+    else await maker.make_with_pauses(wanted, () => await sleep(1ms))
   @last_fresh.set(made.id)
   open(made)
 }
