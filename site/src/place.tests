@@ -1,5 +1,8 @@
 import clock { FakeClock }
 import test_tabs { css, open_tab, role, wait }
+import ./game { Game }
+import ./maker
+import ./threads
 import ./steps {
   eighth_of_january, figures, follow_hints, go_to_fresh_washing, go_to_yard, heading, open_in,
   settle, steal, thefts_shown,
@@ -61,4 +64,40 @@ test "the last of the nine offers fresh washing, whose stars aren't washday's" {
   settle(tab)
   expect heading(tab) == "Light load No. 8"
     and tab.is_visible("4 thefts. It can’t be done in fewer.")
+}
+
+// The test's own copy is made by native code, and the page's by JavaScript.
+test "the page shows the very yard that the maker's tests look at" {
+  set_time_limit(2m)
+  wanted = Fresh { load: fresh.Load.all[each(0..3)], number: 999_999 }
+  level = maker.make(wanted)
+  tab = open_in("Asia/Tokyo", address: "/?yard={wanted.id()}")
+  expect figures(tab).starts_with("{level.string} ") and figures(tab).ends_with(" 0 {level.par}")
+  expect tab.attribute(css(".sky-{level.sky.name} g:has(> .cloud)"), "transform")
+    == "translate({level.cloud.x} {level.cloud.y})"
+  loose = threads.survey(Game(level.yard()))
+  expect tab.texts(css(".name")).sorted() == loose.map(it => it.name).sorted()
+  for it in loose {
+    expect tab.count(css(".thread[transform='translate({it.at.x} {it.at.y})']")) == 1
+  }
+}
+
+test "two tabs wait for and play their own fresh yards, and each remembers its own last one" {
+  set_time_limit(2m)
+  (one, other) = (open_tab("/?yard=light-1"), open_tab("/?yard=full-1"))
+  settle(one)
+  settle(other)
+  for tab in [one, other, one] { follow_hints(tab, 1) }
+
+  for (tab, title, thefts) in [(one, "Light load No. 1", "2"), (other, "Full load No. 1", "1")] {
+    go_to_yard(tab, 1)
+    expect figures(tab) == "40 69 0 3"
+    go_to_fresh_washing(tab)
+    expect heading(tab) == title and thefts_shown(tab) == thefts
+  }
+}
+
+test "fresh washing survives someone who presses things at random" {
+  set_time_limit(5m)
+  open_in("Europe/London", address: "/?yard=light-8").run_random_steps(60)
 }
