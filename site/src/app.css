@@ -27,7 +27,8 @@ h1 em {
   display: flex;
   justify-content: space-between;
   gap: 0;
-  flex: 0 1 30rem;
+  flex: 9 1 23rem;
+  max-width: 30rem;
   padding: 0;
   border: 0;
   background: none;

@@ -200,3 +200,10 @@ test "the page fits a small phone" {
   tab.resize(320, 640)
   expect not tab.overflows_horizontally(css("html"))
 }
+
+test "on a phone that's on its side, the row of yards stays beside the title" {
+  tab = open_tab("/")
+  tab.resize(780, 390)
+  (title, yards) = (tab.bounding_box(css("h1")), tab.bounding_box(css(".yards")))
+  expect title.x + title.width < yards.x and not tab.overflows_horizontally(css("html, h1, .yards"))
+}
