@@ -1,8 +1,10 @@
 # The Kite That Unravels
 
-A puzzle in nine back yards. A kite wants to reach a cloud, and steals the string that it lacks from the washing, one stripe at a time. Get there in as few thefts as you can, and spare Grandmother's pink cardigan.
+A puzzle in nine back yards, with fresh washing every day. A kite wants to reach a cloud, and steals the string that it lacks from the washing, one stripe at a time. Get there in as few thefts as you can, and spare Grandmother's pink cardigan.
 
 Point at a loose thread to see what it would gain and what would fall, and click to pull it. With a finger, tap once to look and again to pull. The threads are also listed as buttons, for the keyboard, with the reason why any can't be pulled yet. **U** undoes a theft or a restart, **R** restarts, **H** asks Grandmother for a hint, and **?** shows the rules.
+
+**Fresh washing,** beside the nine, makes a yard for any load and number. Type a number and press Enter, or press Today, and use Copy link to send the same yard to a friend.
 
     stet run --watch               # serves the page, and prints its address
     stet prove --thorough          # proves the claims
@@ -42,6 +44,12 @@ The first three are from [SPEC.md](SPEC.md), and the rest were asked for later, 
 23. The address ends as in `?yard=heavy-8` just while a fresh yard is on show. That link opens the yard, and carries no thefts or score. A bad link or a bad typed number says "There’s no such yard", and changes nothing.
 24. Each fresh yard has its own best score, attempt and offer, and doesn't count toward washday's 27 stars. Nothing done in one yard changes another's attempt, offer or score.
 25. A yard is ready within 10 seconds, and most within 2, with no server. Meanwhile the page still responds, the last choice of yard wins, and Undo, Restart and Hint do nothing.
+26. A load's pars take turns from No. 1, so Heavy's go 7, 8, 9, 7 and so on. After No. 999999, the days start again from 1.
+27. The title and the address change as soon as a fresh yard is chosen, but it counts as shown only once it's ready. Choosing a yard adds nothing to the browser's history.
+28. A link has to be spelled as the page spells it, so `light-08` is a bad one. A typed number may have spaces around it or zeros before it, and is taken at Enter or on leaving the field.
+29. A yard is the first of up to 1,920 seeded drafts that passes every check. If none did, it would borrow the washing of its load's first number with the same par. None of the 59,000 numbers that were tried needed that.
+
+Links and saves name a fresh yard only by its load and number. So a change to how yards are made or judged, down to the order of the search, would change what they lead to. A test in maker.tests holds 93 of them fixed.
 
 ## What's proved
 
@@ -67,7 +75,13 @@ These hold for any yard, and not just these nine. Like all of Stet's claims, the
 - Undo gives back the very position that there was before the last theft.
 - After a Restart, Undo gives back the very position that there was, with the same thefts in the same order.
 - Turning a bookmark to another yard changes no attempt or offer, and recording a move or a Restart changes only that yard's. Recording a position ends the yard's offer just if it has a theft.
-- A bookmark reads back from its JSON, finds its own yard among the nine, and restores the very position that it was made from. An edited one is followed up to the first theft that the rules refuse.
+- A bookmark reads back from its JSON, finds its own yard, fresh or one of the nine, and restores the very position that it was made from. An edited one is followed up to the first theft that the rules refuse.
+
+**Fresh yards**
+
+- Each has just one id, which reads back as its own load and number, and is never one of the nine's. So what's said above of bookmarks and scores holds between all the yards.
+- Its par is in its load's range, and its load's next number is one more, or 1 after 999999.
+- Making one comes to an end, and uses nothing but its load and number. The yard is checked as it's made, as the next section says.
 
 **What's worked out for the page to show**
 
@@ -84,11 +98,24 @@ These hold for any yard, and not just these nine. Like all of Stet's claims, the
 
 Each time that a yard is hung out, the game checks that every stripe is in one piece, and that nothing starts in mid-air. It panics if not, so "any yard" above means any that passes. The check is proved to accept just those, and the tests hang out all nine.
 
-In each frame of a flight, the game checks the string against the washing. If it touches, the kite moves a unit aside or back along its course, and the game panics if none of those places is clear. At any place that passes, the string is proved to miss every stitch that's shown as hanging, or in a bounce, where that stitch comes to rest. A theft also panics if the kite has nowhere to wait, which takes a line that springs up over the child's hand. None of the nine yards has one.
+Each time that a fresh yard is made, the game checks its drafts, and throws away those that fail. It's proved that any yard which comes out:
+
+- has the id and the par of the load and number that were asked for;
+- can be won in that many thefts with the cardigan whole, and not in fewer;
+- has two different first thefts that spare the cardigan;
+- isn't won at par by any run of thefts that each take a biggest safe gain;
+- keeps every stitch, whichever others have gone, between the walls, above the lawn, off the other stitches, and out of a box around each person and the cloud. A test sees that those boxes hold the drawings.
+
+It also checks that no two garments share a name, and that no two stripes which touch share a color. Those two checks are only tested.
+
+In each frame of a flight, the game checks the string against the washing. If it touches, the kite moves a unit aside or back along its course, and the game panics if none of those places is clear. At any place that passes, the string is proved to miss every stitch that's shown as hanging, or in a bounce, where that stitch comes to rest. A theft also panics if the kite has nowhere to wait, which takes a line that springs up over the child's hand. None of the nine yards has one, and a fresh yard keeps its washing off the child.
 
 ## What's only tested
 
-- That each par is the least possible, as in "It can’t be done in fewer". The function that checks a par is proved, but it's a test that runs it on the nine yards. A second, plain version of the game, in pars.tests, finds the same pars by its own search, and is compared with the real one's moves and hints.
+- That each of the nine pars is the least possible, as in "It can’t be done in fewer". The function that checks a par is proved, but it's a test that runs it on the nine yards. A second, plain version of the game, in pars.tests, finds the same pars by its own search, and is compared with the real one's moves and hints.
+- That every load and number gives a yard, and not a panic. The tests hang out every bundle of garments that a draft can have, and make the seven yards that can be borrowed, Nos. 1 to 30 of each load, and some at random. The plain version checks the pars, first thefts and greedy play of those 90.
+- A fresh yard's number of lines, its one cardigan, the variety of Nos. 1 to 30, and that JavaScript makes the same yards as native code.
+- Today's number, links and the address, the wait, and the stars and count of fresh yards.
 - How a chart becomes stitches, pins, names and loose threads, and which stripes are the cardigan's.
 - That the page hands the right game to the proved functions, drops a hint once the game has changed, scores every win, and keeps its bookmarks and offers in the browser, with several tabs open too.
 - Which stitches a forecast marks, which garment it says is in the way, and that the threads that can't be pulled are all listed.
@@ -100,6 +127,8 @@ In each frame of a flight, the game checks the string against the washing. If it
 
 The tests listen at the `Speaker` port, so none hears what Web Audio makes of a note. A test sees that cream threads are marked for a dark halo, but none sees its color.
 
+No test times a yard. On the built site in Chromium, half of Heavy Nos. 1 to 30 were ready in 0.4 seconds, and all in 2. The slowest of the 59,000 that were tried took 4.2, so a much slower device could pass 10 on a rare number. A yard is made in a worker. If that can't be loaded, as when the device has gone offline, the page makes it between frames, a little more slowly and with pauses of up to a second. That too was tried only by hand.
+
 ## The code
 
 It's all in site/src, with each file's tests and styles beside it.
@@ -109,13 +138,14 @@ It's all in site/src, with each file's tests and styles beside it.
 | The rules | knitting, geometry, yard, game |
 | The rules as the claims state them, and the longer proofs | rules, knitting_proofs, geometry_proofs, search_proofs |
 | The yards | wool, patterns, washing, levels |
+| Fresh yards, and their checks | fresh, basket, drafts, scout, maker, spacing, fairness |
 | What follows from the rules | search, counsel, pars, threads, motion, flight, theft, progress |
-| The page's state | play, stage, aim, hint, sound |
+| The page's state | place, play, links, stage, aim, hint, sound |
 | The picture | scene, scenery, laundry, loose_ends, kite, people, forecast |
-| Everything around it | app, panel, endings, help |
+| Everything around it | app, panel, load_picker, endings, help |
 
-The page uses Stet's look, icons, tabs, dialog, tooltips and shortcuts. It leaves three parts that might have fitted:
+The page uses Stet's look, icons, tabs, dialog, tooltips, shortcuts and toasts. It leaves these where they might have fitted:
 
 - **extra/undo,** because Undo replays the list of thefts, which also works after a reload.
 - **extra/zoomable,** because it zooms on a double click, and here a second tap pulls a thread.
-- **widgets/toasts,** because a hint or an ending has to stay for as long as it's true.
+- **widgets/toasts, for a hint or an ending,** because that has to stay for as long as it's true.
