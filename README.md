@@ -22,8 +22,8 @@ The first three are from [SPEC.md](SPEC.md), and the rest were asked for later, 
 4. Stitches are joined if they share a side, even across garments. Wool that falls is lost, and not every stripe has a loose thread.
 5. Reach is a straight line from the child's hand, and hanging knitting blocks it. That's judged before each move.
 6. A line sags in proportion to the stitches that hang from it.
-7. You win as soon as the middle of the cloud is in reach. Unraveling or dropping any of the cardigan stops the game until you undo it.
-8. Par earns three stars, up to two more thefts earn two, and any other win earns one. Hints and Undo are free.
+7. You win as soon as the middle of the cloud is in reach. Unraveling or dropping any of the cardigan stops the game until you undo it, or give that stripe back.
+8. Par earns three stars, up to two more thefts earn two, and any other win earns one. Hints, Undo and giving a stripe back are free.
 9. The browser remembers your best score and your attempt at each yard, finished or not. Each tab reloads to its own game. A new tab, or one that goes to a yard where it has no thefts, takes up the attempt that was played last.
 10. The string is never drawn through hanging knitting, and the kite is never farther away than the string that it has so far. It flies straight where the way is clear, and otherwise reels in, swings past and pays out again. The stolen stripe, and knitting that's about to fall, are in the way until the last stitch has run out, so the kite may wait for that. Knitting on a bouncing line counts as being where it will come to rest. As in rule 5, the string is a line with no width.
 11. The next thread can be pulled within 2 seconds of a click, and the kite then goes on from where it is. All is at rest within 3. Undo, Restart, a change of yard and a theft with reduced motion are instant.
@@ -50,6 +50,15 @@ The first three are from [SPEC.md](SPEC.md), and the rest were asked for later, 
 29. A yard is the first of up to 1,920 seeded drafts that passes every check. If none did, it would borrow the washing of its load's first number with the same par. None of the 59,000 numbers that were tried needed that.
 
 Links and saves name a fresh yard only by its load and number. So a change to how yards are made or judged, down to the order of the search, would change what they lead to. A test in maker.tests holds 93 of them fixed.
+
+**Giving a stripe back**
+
+30. Once there's a theft, "Stolen so far" lists the thefts in order, each with its stripe's color, name and gain. It comes after any ending card, and before the threads.
+31. Pressing one gives its stripe back at once, in any yard, even if the game is won or the cardigan is ruined. The other thefts stay, in their order, and the game is just as if that theft had never been made. Any hint is dropped, and a win earns the stars of the fewer thefts.
+32. The shorter attempt is the one that's remembered. Undo takes back its last theft, and doesn't steal the given stripe again.
+33. Giving back never costs another theft or a best score, and rules 3, 5 and 7 hold for the thefts that stay. So a stripe can't be given back if, without it, a later theft would have been too far, or hidden, or would have come after the win. The page names the first such theft, and says what would have stopped it.
+34. Nor can one be given back while the kite is busy, which is until it could pull its next thread. A press that's refused changes nothing, and a toast says why.
+35. A double click gives back one stripe at most. The focus goes to the next theft in the list, or else to the one before, or else to the panel that held the list.
 
 ## What's proved
 
