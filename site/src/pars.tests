@@ -4,6 +4,7 @@
 import ./fresh { Fresh, Load }
 import ./game { Outcome }
 import ./geometry { Point }
+import ./giving_back
 import ./knitting { Cell, Stitch }
 import ./levels
 import ./maker
@@ -108,6 +109,11 @@ test "a plain search finds the same pars" {
   expect Model(yard).fewest_thefts(yard) == level.par
 }
 
+fn still_up(game: Game) -> List<Stitch> {
+  indexes = List.filled_by(game.fates.size, i => i).filter(i => game.fates[i] == :hanging)
+  indexes.map(i => game.yard.knitting.stitches[i])
+}
+
 test "the game agrees with the plain one after every theft" (level: u8, picks: [u8; 12]) {
   set_time_limit(2m)
   yard = levels.all[level % levels.all.size].yard()
@@ -119,10 +125,54 @@ test "the game agrees with the plain one after every theft" (level: u8, picks: [
     stripe = moves[pick % moves.size]
     game = game.after_pulling(stripe) else panic("a listed move was refused")
     model = model.without(stripe)
-    still_up = List.filled_by(game.fates.size, i => i).filter(i => game.fates[i] == :hanging)
-    expect still_up.map(i => yard.knitting.stitches[i]) == model.hanging
+    expect still_up(game) == model.hanging
     expect game.reach == model.string
   }
+}
+
+// Makes the thefts in order, and stops at the first that isn't allowed, which it returns too.
+fn Model.after(yard: Yard, thefts: [Int]) -> (Model, Int?) {
+  var model = Model(yard)
+  for stripe in thefts {
+    if not model.judge(yard).1.has(stripe) { return (model, stripe) }
+    model = model.without(stripe)
+  }
+
+  (model, none)
+}
+
+fn give_back_each(game: Game) {
+  for turn, stripe in game.thefts {
+    kept = game.thefts.filter(it => it != stripe)
+    (model, refused) = Model.after(game.yard, kept)
+    outcome = model.judge(game.yard).0
+    match giving_back.give_back(game, turn) {
+      :given(shorter) => {
+        expect refused is none and shorter.thefts == kept
+        expect shorter.reach == model.string and shorter.outcome() == outcome
+        expect still_up(shorter) == model.hanging
+      }
+      :out_of_reach(later, _) => expect refused == later and outcome == :playing
+      :won_before(later) => expect refused == later and outcome == :won
+    }
+  }
+}
+
+test "giving back agrees with a plain game that never made the theft" (level: u8, picks: [u8; 8]) {
+  set_time_limit(3m)
+  yard = levels.all[level % levels.all.size].yard()
+  var game = Game(yard)
+  for pick in picks {
+    moves = game.moves()
+    if moves.is_empty() { break }
+    game = game.after_pulling(moves[pick % moves.size]) else panic("a listed move was refused")
+  }
+
+  give_back_each(game)
+}
+
+test "the plain game agrees where a lifted line hides the cloud" {
+  give_back_each(Game.replay(levels.all[5].yard(), giving_back.lifted_too_high + [6]))
 }
 
 // The player always drops as much as is safe, which soon leads to a dead end.
