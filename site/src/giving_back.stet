@@ -2,6 +2,19 @@
 import ./game { Game }
 import ./rules
 import ./threads { Obstacle }
+import ./wool { Wool }
+
+// A theft as the player sees it listed.
+pub data Loot { key stripe: Int, name: Text, wool: Wool, gain: Int }
+
+pub fn loot(game: Game) -> List<Loot> {
+  game.thefts.map(stripe => Loot {
+    stripe,
+    name: game.yard.stripes[stripe].name(),
+    wool: game.yard.stripes[stripe].wool,
+    gain: game.yard.knitting.stitches.count(it => it.stripe == stripe),
+  })
+}
 
 // A refusal names the first later theft that couldn't have been made without the stripe.
 pub type Answer =

@@ -1,4 +1,10 @@
+import json
+import test_tabs { BrowserTab, css, open_blank_tab, open_tab, wait }
 import ./levels
+import ./progress { Bookmark }
+import ./steps { figures, go_to_yard, settle, steal }
+
+with test_tabs
 
 fn played(yard: Int, thefts: [Int]) -> Game {
   game = Game.replay(levels.all[yard - 1].yard(), thefts)
@@ -42,4 +48,176 @@ test "giving back can win a game, but not at the cost of a theft that came after
   expect game.outcome() == :playing
   expect give_back(game, 7) is :given(shorter) and shorter.outcome() == :won
   expect give_back(played(6, lifted_too_high + [6]), 7) == :won_before(6)
+}
+
+const red_yoke = "Navy pullover, red yoke"
+const red_ribs = "Navy pullover, red ribs"
+const red_hem = "Navy pullover, red hem"
+const teal_chest = "Teal sweater, chest"
+const mustard_sleeve = "Teal sweater, mustard sleeve"
+
+fn button(name: Str) -> Text { css(".loot", showing: name) }
+fn listed(tab: BrowserTab) -> List<Text> { tab.texts(css(".loot .stripe")) }
+fn fallen(tab: BrowserTab) -> Int { tab.count(css(".is-fallen")) }
+fn stars(tab: BrowserTab) -> Int { tab.count(css(".yards .earned")) }
+
+fn open_with(yard: Int, thefts: [Int]) -> BrowserTab {
+  tab = open_blank_tab()
+  tab.store(:local, "bookmark", json.encode(Bookmark { level: levels.all[yard - 1].id, thefts }))
+  tab.visit("/")
+  tab
+}
+
+test "the thefts are listed, and giving one back hangs it up again and drops the hint" {
+  tab = open_tab("/")
+  expect not tab.is_visible("Stolen so far")
+  steal(tab, [red_yoke, teal_chest])
+  expect figures(tab) == "64 69 2 3" and tab.is_visible("Stolen so far")
+  expect tab.texts(css(".loot")) == ["{red_yoke} +13", "{teal_chest} +11"]
+  expect tab.name_of(button(red_yoke)) == "Give back Navy pullover, red yoke +13"
+  tab.click("Hint")
+  settle(tab)
+  expect tab.count(css(".advice")) == 1
+  tab.click(button(red_yoke))
+  expect tab.count(css(".advice, .hinted")) == 0 and figures(tab) == "51 69 1 3"
+  expect fallen(tab) == 25 and tab.count(css(".is-hanging")) == 176 - 11 - 25
+  tab.click("Hint")
+  settle(tab)
+  expect tab.has_text(css(".advice"), "The cloud is 2 thefts away.")
+}
+
+test "a stripe that's given back falls if nothing holds it up any more" {
+  tab = open_tab("/")
+  steal(tab, [red_hem, red_yoke])
+  expect figures(tab) == "60 69 2 3" and fallen(tab) == 21
+  tab.click(button(red_hem))
+  expect figures(tab) == "53 69 1 3" and fallen(tab) == 28
+}
+
+test "a shorter win earns its stars, and they stay when the win is given up" {
+  tab = open_tab("/")
+  steal(tab, [red_hem, red_ribs, teal_chest, red_yoke])
+  expect figures(tab) == "78 69 4 3" and stars(tab) == 2
+  tab.click(button(red_hem))
+  expect figures(tab) == "71 69 3 3" and stars(tab) == 3
+  expect tab.is_visible("3 thefts. It can’t be done in fewer.")
+  wait(1s)
+  tab.click(button(red_ribs))
+  expect figures(tab) == "64 69 2 3" and tab.count(css(".ending")) == 0 and stars(tab) == 3
+  tab.reload()
+  expect figures(tab) == "64 69 2 3" and stars(tab) == 3
+}
+
+test "a double click gives back one stripe, and the shorter attempt is remembered" {
+  tab = open_tab("/")
+  steal(tab, [red_hem, mustard_sleeve, red_yoke])
+  expect figures(tab) == "65 69 3 3"
+  tab.double_click(button(mustard_sleeve))
+  shorter: (Text, List<Text>) = ("60 69 2 3", [red_hem, red_yoke])
+  expect (figures(tab), listed(tab)) == shorter
+  tab.reload()
+  expect (figures(tab), listed(tab)) == shorter
+  other = open_tab("/")
+  expect (figures(other), listed(other)) == shorter
+  tab.click("Restart")
+  tab.click("Undo")
+  expect (figures(tab), listed(tab)) == shorter
+  tab.click("Undo")
+  expect figures(tab) == "47 69 1 3" and listed(tab) == [red_hem]
+}
+
+test "the cardigan stays ruined until its own stripe is given back" {
+  tab = open_tab("/")
+  steal(tab, [red_yoke, "Grandmother’s cardigan, hem"])
+  expect figures(tab) == "60 69 2 3" and tab.is_visible("Oh, the cardigan!")
+  tab.click(button(red_yoke))
+  expect figures(tab) == "47 69 1 3" and tab.is_visible("Oh, the cardigan!")
+  wait(1s)
+  tab.click(button("Grandmother’s cardigan, hem"))
+  expect figures(tab) == "40 69 0 3" and tab.count(css(".ending, .stolen")) == 0
+  tab.press("u")
+  expect tab.is_disabled("Undo") and figures(tab) == "40 69 0 3"
+}
+
+test "nothing is given back while the kite is busy, and the page says so" {
+  tab = open_tab("/")
+  steal(tab, [red_yoke])
+  tab.set_frame_rate(10)
+  tab.click(css(".choice .name", text: teal_chest))
+  wait(300ms)
+  tab.click(button(red_yoke))
+  expect tab.is_visible(
+    "“{red_yoke}” can’t be given back. The kite is busy, so try again in a moment."
+  )
+  expect figures(tab) == "53 69 2 3"
+  wait(4s)
+  expect figures(tab) == "64 69 2 3" and listed(tab) == [red_yoke, teal_chest]
+}
+
+// What the page says, how the picture is drawn, and what's saved.
+fn position(tab: BrowserTab) -> List<Text?> {
+  [
+    tab.texts(css(".board")).join(""),
+    "{fallen(tab)} fallen and {tab.count(css(".is-hanging"))} hanging",
+    tab.attribute(css(".rope"), "d"),
+    tab.attribute(css(".kite"), "transform"),
+    tab.stored(:local, "bookmark"),
+    tab.stored(:session, "own-bookmark"),
+  ]
+}
+
+test "giving back while the line still bounces is just as if the theft had never been made" {
+  (tab, thrifty) = (open_tab("/"), open_tab("/", browser: "another"))
+  steal(thrifty, [teal_chest])
+  steal(tab, [red_yoke])
+  tab.set_frame_rate(20)
+  tab.click(css(".choice .name", text: teal_chest))
+  wait(1800ms)
+  tab.click(button(red_yoke))
+  expect position(tab) == position(thrifty)
+  settle(tab)
+  expect position(tab) == position(thrifty)
+}
+
+test "a stripe that a later theft needed stays, as does the hint, and the page says why" {
+  (thefts, name, reason) = each(
+    (
+      [ribs, sweater_hem],
+      red_ribs,
+      "“Teal sweater, mustard hem” would have been 2 lengths out of reach",
+    ),
+    ([hem, waist], red_hem, "“Navy pullover, waist” would have been behind the navy pullover"),
+  )
+  tab = open_with(1, thefts)
+  tab.click("Hint")
+  settle(tab)
+  before = position(tab)
+  tab.click(button(name))
+  expect tab.is_visible("“{name}” can’t be given back. Without it, {reason}.")
+  expect position(tab) == before and tab.count(css(".advice")) == 1
+}
+
+test "a game that's won by giving back is scored, once no theft would come after the win" {
+  tab = open_with(6, lifted_too_high + [6])
+  tab.click(button("Red shawl, edge"))
+  expect tab.has_text(
+    css(".toast"),
+    "Without it, you’d have won before you stole “Brown jersey, mustard hem”.",
+  )
+  expect listed(tab).size == 10
+  tab.click("Undo")
+  expect stars(tab) == 0
+  tab.click(button("Red shawl, edge"))
+  expect tab.is_visible("8 thefts. It can be done in 7.") and stars(tab) == 2
+}
+
+test "giving back in one tab leaves another's game alone" {
+  one = open_with(1, [hem, chest, yoke])
+  other = open_tab("/")
+  one.click(button(red_hem))
+  other.click(button(teal_chest))
+  one.reload()
+  other.reload()
+  expect listed(one) == [teal_chest, red_yoke] and listed(other) == [red_hem, red_yoke]
+  expect listed(open_tab("/")) == [red_hem, red_yoke]
 }

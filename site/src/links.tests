@@ -22,7 +22,7 @@ test "the address names a fresh yard, and only while it's on show" {
 
 // The figures, the threads with their colors, and where everything is drawn.
 fn looks(tab: BrowserTab) -> List<Text?> {
-  var found: List<Text?> = [figures(tab), tab.texts(css(".choices button")).join(", ")]
+  var found: List<Text?> = [figures(tab), tab.texts(css(".moves button")).join(", ")]
   found.push(tab.attribute(css(".scene"), "class"))
   for drawing in ["g:has(> .coat)", "g:has(> .cloud)", ".kite"] {
     found.push(tab.attribute(css(drawing), "transform"))

@@ -43,17 +43,34 @@ dt, .caption {
   font: italic 1.05rem/1.25 var(--font-heading);
 }
 
-.choices {
-  display: grid;
-  grid-auto-rows: max-content;
-  gap: 0.25rem;
+.moves, .choices, .stolen ol {
   outline: none;
   overflow-y: auto;
   padding: 3px;
   margin: -3px;
 }
 
-.choice, .barred {
+/* The thefts stay in view while the threads scroll, unless that would leave the threads no room. */
+.moves { display: flex; flex-direction: column; gap: 0.6rem }
+.choices { display: grid; grid-auto-rows: max-content; gap: 0.25rem; min-height: 8rem }
+
+.stolen { display: grid; gap: 0.25rem }
+.stolen header { display: flex; flex-wrap: wrap; justify-content: space-between; align-items: baseline }
+.stolen p { font-size: 0.75rem; color: var(--muted-foreground) }
+
+/* The thefts go two to a row, and scroll after about five rows. */
+.stolen ol {
+  display: grid;
+  grid-template-columns: repeat(2, minmax(0, 1fr));
+  grid-auto-rows: max-content;
+  gap: 0.25rem;
+  max-height: 12.75rem;
+  list-style: none;
+}
+
+.stolen li { display: grid; margin: 0; counter-increment: turn }
+
+.choice, .barred, .loot {
   display: flex;
   align-items: center;
   gap: 0.5rem;
@@ -78,6 +95,15 @@ small { max-width: 4.5rem; font-size: 0.75rem; line-height: 1.05; text-align: en
 .barred small { max-width: 7rem }
 .caption:not(:first-child) { margin-top: 0.5rem }
 
+.loot { gap: 0.3rem; padding: 0.1rem 0.35rem; background: var(--muted); font-size: 0.75rem }
+.loot:hover { border-color: var(--primary) }
+.loot .swatch { width: 14px; height: 14px }
+.loot .stripe { flex: 1 }
+.loot b { display: grid; justify-items: end }
+.turn { display: grid; justify-items: center; color: var(--muted-foreground) }
+.turn::before { content: counter(turn) }
+.loot :global(svg) { width: 0.8rem; height: 0.8rem; color: var(--primary-text) }
+
 @media (pointer: coarse) {
-  .choice, .barred { min-height: 2.75rem }
+  .choice, .barred, .loot { min-height: 2.75rem }
 }

@@ -4,6 +4,7 @@ import ./aim
 import ./counsel { Advice }
 import ./endings { Setback, Victory }
 import ./geometry
+import ./giving_back { Loot }
 import ./hint
 import ./play
 import ./stage
@@ -69,9 +70,9 @@ fn words_for(advice: Advice) -> Text {
   }
 }
 
-// How the game has ended, if it has, and the loose threads.
+// How the game has ended, if it has, the thefts so far, and the loose threads.
 pub view Choices() {
-  <section class="choices" aria-label="Loose threads" tabindex="-1">
+  <section class="moves" aria-label="Moves" tabindex="-1">
     if play.is_ready {
       match stage.game.outcome() {
         :won => <Victory/>
@@ -85,9 +86,37 @@ pub view Choices() {
         />
         :playing => {}
       }
-      <ThreadList title="Threads in reach" listed={threads.in_reach(stage.loose_threads)}/>
-      <ThreadList title="Too far, or hidden" listed={threads.barred(stage.loose_threads)}/>
+      if not play.game.thefts.is_empty() { <StolenList listed={giving_back.loot(play.game)}/> }
+      if not stage.loose_threads.is_empty() {
+        <section class="choices" aria-label="Loose threads" tabindex="-1">
+          <ThreadList title="Threads in reach" listed={threads.in_reach(stage.loose_threads)}/>
+          <ThreadList title="Too far, or hidden" listed={threads.barred(stage.loose_threads)}/>
+        </section>
+      }
     }
+  </section>
+}
+
+view StolenList(listed: [Loot]) {
+  <section class="stolen" aria-label="Stolen so far">
+    <header><h3 class="caption">"Stolen so far"</h3><p>"Press one to give it back"</p></header>
+    <ol>
+      for loot in listed {
+        <li>
+          <button
+            class="plain loot"
+            aria-label="Give back {loot.name} +{loot.gain}"
+            on.click={play.give_back(loot.stripe)}
+          >
+            <span class="turn">
+              <span class="swatch" style.background-color={loot.wool.color}></span>
+            </span>
+            <span class="stripe">{loot.name}</span>
+            <b>" +{loot.gain}"<Icon name={icons.undo_2}/></b>
+          </button>
+        </li>
+      }
+    </ol>
   </section>
 }
 

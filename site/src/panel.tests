@@ -31,7 +31,7 @@ test "hidden threads are listed first, then the nearest, and the cardigan's last
 fn tags_by_keyboard(tab: BrowserTab) -> List<Text> {
   var tags = List<Text>()
   tab.focus("Hint")
-  for _ in 0..=tab.count(css(".thread")) {
+  for _ in 0..=tab.count(css(".loot, .thread")) {
     tab.press("tab")
     tags.append(tab.texts(css(".tag")))
   }

@@ -6,6 +6,7 @@ import widgets/toasts
 import ./aim
 import ./fresh { Fresh, Number }
 import ./game { Game }
+import ./giving_back
 import ./hint
 import ./levels { Level }
 import ./links
@@ -66,6 +67,28 @@ pub fn undo() {
 fn after_undo() -> Game? {
   if @is_ready { @own_bookmark.value.after_undo(@level.id, @game) } else { none }
 }
+
+pub fn give_back(stripe: Int) {
+  if not @is_ready { return }
+  turn = @game.thefts.find(stripe) else return
+  if stage.is_busy {
+    return keep(stripe, "The kite is busy, so try again in a moment.")
+  }
+
+  match giving_back.give_back(@game, turn) {
+    :given(shorter) => go_to(shorter)
+    :out_of_reach(later, obstacle) =>
+      keep(stripe, "Without it, {quoted(later)} would have been {obstacle.words()}.")
+    :won_before(later) =>
+      keep(stripe, "Without it, you’d have won before you stole {quoted(later)}.")
+  }
+}
+
+fn keep(stripe: Int, reason: Str) {
+  toasts.show("{quoted(stripe)} can’t be given back. {reason}", duration: 8s)
+}
+
+fn quoted(stripe: Int) -> Text { "“{@game.yard.stripes[stripe].name()}”" }
 
 pub fn ask_for_hint() {
   if @is_ready { hint.ask(@game) }
