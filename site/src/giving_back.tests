@@ -2,7 +2,7 @@ import json
 import test_tabs { BrowserTab, css, open_blank_tab, open_tab, wait }
 import ./levels
 import ./progress { Bookmark }
-import ./steps { figures, go_to_yard, settle, steal }
+import ./steps { enter_number, figures, go_to_fresh_washing, go_to_yard, settle, steal }
 
 with test_tabs
 
@@ -220,4 +220,80 @@ test "giving back in one tab leaves another's game alone" {
   other.reload()
   expect listed(one) == [teal_chest, red_yoke] and listed(other) == [red_hem, red_yoke]
   expect listed(open_tab("/")) == [red_hem, red_yoke]
+}
+
+test "the keyboard alone gives back a stripe in a fresh yard, and no other yard changes" {
+  tab = open_tab("/")
+  steal(tab, [red_yoke])
+  tab.click("Fresh washing")
+  expect tab.is_visible("Hanging out the washing…") and not tab.is_visible("Stolen so far")
+  settle(tab)
+  enter_number(tab, "8")
+  steal(tab, ["Orange mitten, hand", "Blue sweater, waist"])
+  expect figures(tab).starts_with("53 ") and fallen(tab) == 8
+  for _ in 0..8 {
+    if not tab.is_focused(button("Orange mitten, hand")) { tab.press("shift+tab") }
+  }
+
+  tab.press("enter")
+  expect tab.texts(css("#reach, #thefts")) == ["43", "1"] and fallen(tab) == 18
+  expect tab.is_focused(button("Blue sweater, waist"))
+  tab.press("u")
+  expect tab.texts(css("#reach, #thefts")) == ["38", "0"] and tab.is_focused(css(".moves"))
+  go_to_yard(tab, 1)
+  expect figures(tab) == "53 69 1 3" and listed(tab) == [red_yoke]
+}
+
+test "the focus goes to the next theft, then to the one before, and then on to the threads" {
+  tab = open_with(1, [hem, chest, yoke])
+  tab.press_in(button(teal_chest), "enter")
+  expect tab.is_focused(button(red_yoke))
+  tab.press("space")
+  expect listed(tab) == [red_hem] and tab.is_focused(button(red_hem))
+  tab.press("enter")
+  expect figures(tab) == "40 69 0 3" and tab.is_focused(css(".moves"))
+  tab.press("tab")
+  expect tab.is_focused("Navy pullover, red yoke 28 fall +13")
+}
+
+test "a refusal leaves the focus where it was, and is said once for a double click" {
+  tab = open_with(1, [hem, waist])
+  tab.double_click(button(red_hem))
+  expect tab.is_focused(button(red_hem)) and tab.count(css(".toast")) == 1
+}
+
+test "a key that's held down gives back one stripe" {
+  key = each("enter", "space")
+  tab = open_with(1, [hem, chest, yoke])
+  tab.focus(button(red_hem))
+  tab.key_down(key)
+  for _ in 0..3 { tab.key_repeat(key) }
+
+  tab.key_up(key)
+  expect listed(tab) == [teal_chest, red_yoke]
+}
+
+test "a double click on the only theft doesn't pull the thread that takes its place" {
+  tab = open_with(1, [hem])
+  tab.resize(1280, 800)
+  was_at = tab.bounding_box(button(red_hem))
+  tab.double_click(button(red_hem))
+  expect figures(tab) == "40 69 0 3"
+  expect tab.bounding_box("Navy pullover, red yoke 28 fall +13").overlaps(was_at)
+}
+
+test "a finger gives back one stripe, even with a double tap" {
+  tab = open_blank_tab()
+  tab.add_touch_screen()
+  tab.resize(390, 800)
+  tab.visit("/")
+  steal(tab, [red_hem, mustard_sleeve, red_yoke])
+  was_at = tab.bounding_box(button(red_hem))
+  tab.tap(button(red_hem))
+  expect tab.bounding_box(button(mustard_sleeve)) == was_at
+  tab.tap(button(mustard_sleeve))
+  expect listed(tab) == [mustard_sleeve, red_yoke]
+  wait(1s)
+  tab.tap(button(mustard_sleeve))
+  expect listed(tab) == [red_yoke]
 }

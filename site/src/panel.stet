@@ -98,15 +98,27 @@ pub view Choices() {
 }
 
 view StolenList(listed: [Loot]) {
+  // The focus passes to a neighbor. If there's none, the list goes, and the panel around it has it.
+  fn give_back(stripe: Int) {
+    turn = play.game.thefts.find(stripe) else return
+    play.give_back(stripe)
+    if (play.game.thefts.get(turn) else play.game.thefts.last()) is some(heir) {
+      Window.focus("loot-{heir}")
+    }
+  }
+
   <section class="stolen" aria-label="Stolen so far">
     <header><h3 class="caption">"Stolen so far"</h3><p>"Press one to give it back"</p></header>
     <ol>
+      // Stet drops a double click's second half for half a second, and click_count catches a slower
+      // one.
       for loot in listed {
         <li>
           <button
+            id="loot-{loot.stripe}"
             class="plain loot"
             aria-label="Give back {loot.name} +{loot.gain}"
-            on.click={play.give_back(loot.stripe)}
+            on.click={if event.click_count <= 1 { give_back(loot.stripe) }}
           >
             <span class="turn">
               <span class="swatch" style.background-color={loot.wool.color}></span>
