@@ -100,6 +100,9 @@ hgroup p { margin: 0.2rem 0 0; font-size: 0.9rem; line-height: 1.4 }
   font: italic 1.15rem/1.25 var(--font-heading);
 }
 
+/* A refusal to give a stripe back would cover the list of thefts, if it were in the usual corner. */
+:global(.toasts:has([data-kind="info"])) { --toasts-inset: 0.75rem auto auto 0.75rem }
+
 /* On a phone, the picture stays in view while the list of threads scrolls. */
 @media (max-aspect-ratio: 2 / 3) {
   .picture { position: sticky; top: 0; z-index: 1 }
@@ -131,4 +134,6 @@ hgroup p { margin: 0.2rem 0 0; font-size: 0.9rem; line-height: 1.4 }
     border-radius: 16px;
     box-shadow: 0 6px 24px #2a142030;
   }
+
+  :global(.toasts:has([data-kind="info"])) { --toasts-inset: auto 45vw 1rem auto }
 }

@@ -146,9 +146,7 @@ test "nothing is given back while the kite is busy, and the page says so" {
   tab.click(css(".choice .name", text: teal_chest))
   wait(300ms)
   tab.click(button(red_yoke))
-  expect tab.is_visible(
-    "“{red_yoke}” can’t be given back. The kite is busy, so try again in a moment."
-  )
+  expect tab.is_visible("“{red_yoke}” can’t be given back while the kite is busy.")
   expect figures(tab) == "53 69 2 3"
   wait(4s)
   expect figures(tab) == "64 69 2 3" and listed(tab) == [red_yoke, teal_chest]
@@ -193,7 +191,7 @@ test "a stripe that a later theft needed stays, as does the hint, and the page s
   settle(tab)
   before = position(tab)
   tab.click(button(name))
-  expect tab.is_visible("“{name}” can’t be given back. Without it, {reason}.")
+  expect tab.is_visible("“{name}” can’t be given back because {reason}.")
   expect position(tab) == before and tab.count(css(".advice")) == 1
 }
 
@@ -202,7 +200,7 @@ test "a game that's won by giving back is scored, once no theft would come after
   tab.click(button("Red shawl, edge"))
   expect tab.has_text(
     css(".toast"),
-    "Without it, you’d have won before you stole “Brown jersey, mustard hem”.",
+    "because you’d have won before you stole “Brown jersey, mustard hem”.",
   )
   expect listed(tab).size == 10
   tab.click("Undo")
@@ -296,4 +294,57 @@ test "a finger gives back one stripe, even with a double tap" {
   wait(1s)
   tab.tap(button(mustard_sleeve))
   expect listed(tab) == [red_yoke]
+}
+
+test "a refusal replaces the one before, and goes when the game changes" {
+  tab = open_with(1, [hem, waist])
+  tab.press_in(button(red_hem), "enter")
+  tab.press("enter")
+  wait(1s)
+  expect tab.count(css(".toast")) == 1
+  tab.press("u")
+  wait(1s)
+  expect tab.count(css(".toast")) == 0
+}
+
+test "a refusal can be read, and covers none of the moves" {
+  (width, height) = each((390, 800), (780, 390), (1280, 800))
+  tab = open_with(1, [hem, waist])
+  tab.resize(width, height)
+  tab.click(button(red_hem))
+  wait(1s)
+  toast = tab.bounding_box(css(".toast"))
+  expect 0.0 <= toast.x <= F64(width) - toast.width and toast.y >= 0.0
+  expect not toast.overlaps(tab.bounding_box(css(".moves")))
+}
+
+const ten_thefts: List<Int> = [29, 27, 44, 25, 42, 50, 30, 31, 48, 57]
+
+test "at 1280 by 800, ten thefts and a hint leave room for five threads below them" {
+  tab = open_with(9, ten_thefts)
+  tab.resize(1280, 800)
+  tab.click("Hint")
+  settle(tab)
+  (list, room) = (tab.bounding_box(css(".stolen")), tab.bounding_box(css(".choices")))
+  expect list.y < room.y and room.y + room.height <= 800.0
+  expect tab.bounding_boxes(css(".loot")).count(it => it.y + it.height <= list.y + list.height)
+    == 10
+  expect tab.bounding_boxes(css(".choice")).count(it => it.y + it.height <= room.y + room.height)
+    >= 5
+  tab.focus(css(".choices > :last-child"))
+  expect tab.bounding_box(css(".stolen")) == list
+}
+
+test "on a phone, ten thefts leave the whole picture in view" {
+  tab = open_with(9, ten_thefts)
+  tab.resize(390, 800)
+  picture = tab.bounding_box(css(".scene"))
+  expect 0.0 <= picture.y <= 800.0 - picture.height and picture.width == 390.0
+  expect not tab.overflows_horizontally(css("html, .moves, .stolen ol, .loot"))
+}
+
+test "the help explains giving back" {
+  tab = open_tab("/")
+  tab.click("How to play")
+  expect tab.has_text(css("dialog"), "Give a stripe back by pressing it under “Stolen so far”")
 }

@@ -34,6 +34,10 @@ pub view Help(on.close) {
         <b>"Spare the pink cardigan."</b>
         " It’s Grandmother’s favorite, and mustn’t be unraveled or dropped."
       </li>
+      <li>
+        <b>"Give a stripe back"</b>
+        " by pressing it under “Stolen so far”, which keeps your other thefts, as long as they could all have been made without it."
+      </li>
     </ul>
     <p>
       "You win when the string can run straight to the middle of the cloud. " "Par is the fewest thefts that can do it, and earns three stars."

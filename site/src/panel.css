@@ -58,13 +58,13 @@ dt, .caption {
 .stolen header { display: flex; flex-wrap: wrap; justify-content: space-between; align-items: baseline }
 .stolen p { font-size: 0.75rem; color: var(--muted-foreground) }
 
-/* The thefts go two to a row, and scroll after about five rows. */
+/* The thefts go two to a row, and scroll after about five rows, or fewer in a low window. */
 .stolen ol {
   display: grid;
   grid-template-columns: repeat(2, minmax(0, 1fr));
   grid-auto-rows: max-content;
   gap: 0.25rem;
-  max-height: 12.75rem;
+  max-height: min(12.75rem, 26dvh);
   list-style: none;
 }
 

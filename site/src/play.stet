@@ -72,20 +72,23 @@ pub fn give_back(stripe: Int) {
   if not @is_ready { return }
   turn = @game.thefts.find(stripe) else return
   if stage.is_busy {
-    return keep(stripe, "The kite is busy, so try again in a moment.")
+    return explain(stripe, "while the kite is busy")
   }
 
   match giving_back.give_back(@game, turn) {
     :given(shorter) => go_to(shorter)
     :out_of_reach(later, obstacle) =>
-      keep(stripe, "Without it, {quoted(later)} would have been {obstacle.words()}.")
+      explain(stripe, "because {quoted(later)} would have been {obstacle.words()}")
     :won_before(later) =>
-      keep(stripe, "Without it, you’d have won before you stole {quoted(later)}.")
+      explain(stripe, "because you’d have won before you stole {quoted(later)}")
   }
 }
 
-fn keep(stripe: Int, reason: Str) {
-  toasts.show("{quoted(stripe)} can’t be given back. {reason}", duration: 8s)
+// The toast goes when this is stopped, so it never outlasts the position that it's about.
+action explain(stripe: Int, reason: Text) {
+  restart if running
+
+  _ = await toasts.show_with_button("{quoted(stripe)} can’t be given back {reason}.", "OK")
 }
 
 fn quoted(stripe: Int) -> Text { "“{@game.yard.stripes[stripe].name()}”" }
@@ -168,6 +171,7 @@ fn clear_stage() {
   stage.interrupt()
   aim.consider(none)
   hint.forget()
+  explain.stop()
 }
 
 fn save_place_and_score() {
