@@ -1,5 +1,6 @@
 // Giving back one stolen stripe, and keeping the other thefts.
 import ./game { Game }
+import ./knitting
 import ./rules
 import ./threads { Obstacle }
 import ./wool { Wool }
@@ -8,12 +9,35 @@ import ./wool { Wool }
 pub data Loot { key stripe: Int, name: Text, wool: Wool, gain: Int }
 
 pub fn loot(game: Game) -> List<Loot> {
+  claim result.size == game.thefts.size
+  claim every turn, listed in result {
+    listed.stripe == game.thefts[turn]
+      and game.yard.stripes.get(listed.stripe) is some(details)
+      and listed.name == "{details.garment}, {details.part}"
+      and listed.wool == details.wool
+  }
+
+  claim every turn, listed in result { listed.gain == gain_at(game, turn) }
+
+  prove every turn, stripe in game.thefts {
+    gain_at(game, turn) == game.yard.knitting.stitches.count(it => it.stripe == stripe)
+  } by {
+    rules.a_theft_gains_its_whole_stripe(game.yard, game.thefts, turn)
+  }
+
   game.thefts.map(stripe => Loot {
     stripe,
     name: game.yard.stripes[stripe].name(),
     wool: game.yard.stripes[stripe].wool,
     gain: game.yard.knitting.stitches.count(it => it.stripe == stripe),
   })
+}
+
+pub spec fn gain_at(game: Game, turn: Int) -> Int {
+  require 0 <= turn < game.thefts.size
+
+  rules.reach_after(game.yard, game.thefts[..turn + 1])
+    - rules.reach_after(game.yard, game.thefts[..turn])
 }
 
 // A refusal names the first later theft that couldn't have been made without the stripe.
@@ -28,6 +52,18 @@ pub spec fn other_thefts(game: Game, turn: Int) -> [Int] {
   game.thefts[..turn] + game.thefts[turn + 1..]
 }
 
+// The other thefts are allowed up to `later`, which isn't. `is_won` says how the game stands then.
+pub spec fn stops_at(game: Game, turn: Int, at: Int, later: Int, is_won: Bool) -> Bool {
+  require 0 <= turn < game.thefts.size and 0 <= at < game.thefts.size - 1
+
+  kept = other_thefts(game, turn)
+  fates = rules.fates_after(game.yard, kept[..at])
+  kept[at] == later
+    and rules.is_legal(game.yard, kept[..at])
+    and not rules.may_pull(game.yard, fates, later)
+    and rules.is_won(game.yard, fates) == is_won
+}
+
 // The other thefts are made again by the rules, so none can keep a reach that it no longer has.
 pub fn give_back(game: Game, turn: Int) -> Answer {
   require 0 <= turn < game.thefts.size
@@ -36,12 +72,46 @@ pub fn give_back(game: Game, turn: Int) -> Answer {
     identical(shorter.yard, game.yard) and shorter.thefts == other_thefts(game, turn)
   }
 
+  // It never costs another theft, and the stripe isn't among those that stay.
+  claim if result is :given(shorter) {
+    every stripe in game.thefts { shorter.thefts.has(stripe) == (stripe != game.thefts[turn]) }
+  }
+
+  // The player is never told of a reason that isn't so.
+  claim if result is :won_before(later) {
+    any at in 0..game.thefts.size - 1 { stops_at(game, turn, at, later, true) }
+  }
+
+  claim if result is :out_of_reach(later, _) {
+    any at in 0..game.thefts.size - 1 { stops_at(game, turn, at, later, false) }
+  }
+
+  proof rules.no_stripe_is_stolen_twice(game.yard, game.thefts)
   var kept = copy game.thefts
   _ = kept.remove(turn)
   shorter = Game.replay(game.yard, kept)
   later = kept.get(shorter.thefts.size) else return :given(shorter)
   if shorter.outcome() == :won { return :won_before(later) }
+
+  // With one theft fewer, the later stripe and the cardigan are still up, so only its way can be
+  // barred.
   thread = shorter.thread(later) else panic("fewer thefts dropped more")
   obstacle = threads.obstacle_to(shorter, thread) else panic("a thread in reach was refused")
   :out_of_reach(later, obstacle)
+}
+
+// If the same game could have been played without the theft, giving it back leads to that very one.
+pub proof fn as_if_never_stolen(game: Game, turn: Int, answer: Answer, thrifty: Game) {
+  require 0 <= turn < game.thefts.size and identical(give_back(game, turn), answer)
+  require identical(thrifty.yard, game.yard) and thrifty.thefts == other_thefts(game, turn)
+  claim answer is :given(shorter) and identical(shorter, thrifty)
+}
+
+// Giving back takes down nothing that was hanging, so it can't harm the cardigan.
+pub proof fn nothing_comes_down(game: Game, turn: Int, shorter: Game) {
+  require 0 <= turn < game.thefts.size
+  require give_back(game, turn) is :given(given) and identical(given, shorter)
+  claim every i, fate in game.fates { fate != :hanging or shorter.fates[i] == :hanging }
+
+  knitting.fewer_thefts_leave_more(game.yard.knitting, game.thefts, shorter.thefts)
 }

@@ -282,6 +282,18 @@ pub proof fn thefts_add_up(
   chains_carry_over(stitches, unstolen, still_up)
 }
 
+// What hangs after some thefts would still hang if any of them hadn't been made.
+pub proof fn fewer_thefts_leave_more(knitting: Knitting, more: [Int], fewer: [Int]) {
+  require every stripe in fewer { more.has(stripe) }
+  claim every i in 0..knitting.stitches.size {
+    fate_after(knitting.stitches, more, i) != :hanging
+      or fate_after(knitting.stitches, fewer, i) == :hanging
+  }
+
+  stitches = knitting.stitches
+  chains_carry_over(stitches, not_stolen(stitches, more), not_stolen(stitches, fewer))
+}
+
 // Pulling out the stripe that has the stitch `pulled` does nothing to the other lines.
 pub proof fn a_theft_stays_on_its_line(
   knitting: Knitting,

@@ -71,16 +71,13 @@ fn after_undo() -> Game? {
 pub fn give_back(stripe: Int) {
   if not @is_ready { return }
   turn = @game.thefts.find(stripe) else return
-  if stage.is_busy {
-    return explain(stripe, "while the kite is busy")
-  }
+  if stage.is_busy { return explain(stripe, "while the kite is busy") }
 
   match giving_back.give_back(@game, turn) {
     :given(shorter) => go_to(shorter)
     :out_of_reach(later, obstacle) =>
       explain(stripe, "because {quoted(later)} would have been {obstacle.words()}")
-    :won_before(later) =>
-      explain(stripe, "because you’d have won before you stole {quoted(later)}")
+    :won_before(later) => explain(stripe, "because you’d have won before you stole {quoted(later)}")
   }
 }
 

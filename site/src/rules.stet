@@ -118,6 +118,11 @@ pub proof fn a_theft_gains_its_whole_stripe(yard: Yard, thefts: [Int], turn: Int
   count_grows_by_the_stripe(yard.knitting.stitches, before, thefts[turn], after)
 }
 
+pub proof fn no_stripe_is_stolen_twice(yard: Yard, thefts: [Int]) {
+  require is_legal(yard, thefts)
+  claim every turn, stripe in thefts { not thefts[..turn].has(stripe) }
+}
+
 proof fn count_grows_by_the_stripe(stitches: [Stitch], before: [Fate], stripe: Int, after: [Fate]) {
   require before.size == after.size == stitches.size
   require every i, it in stitches {
