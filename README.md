@@ -4,6 +4,8 @@ A puzzle in nine back yards, with fresh washing every day. A kite wants to reach
 
 Point at a loose thread to see what it would gain and what would fall, and click to pull it. With a finger, tap once to look and again to pull. The threads are also listed as buttons, for the keyboard, with the reason why any can't be pulled yet. **U** undoes a theft or a restart, **R** restarts, **H** asks Grandmother for a hint, and **?** shows the rules.
 
+To be rid of one wasted theft and keep the rest, press it under **Stolen so far**.
+
 **Fresh washing,** beside the nine, makes a yard for any load and number. Type a number and press Enter, or press Today, and use Copy link to send the same yard to a friend.
 
     stet run --watch               # serves the page, and prints its address
@@ -57,7 +59,7 @@ Links and saves name a fresh yard only by its load and number. So a change to ho
 31. Pressing one gives its stripe back at once, in any yard, even if the game is won or the cardigan is ruined. The other thefts stay, in their order, and the game is just as if that theft had never been made. Any hint is dropped, and a win earns the stars of the fewer thefts.
 32. The shorter attempt is the one that's remembered. Undo takes back its last theft, and doesn't steal the given stripe again.
 33. Giving back never costs another theft or a best score, and rules 3, 5 and 7 hold for the thefts that stay. So a stripe can't be given back if, without it, a later theft would have been too far, or hidden, or would have come after the win. The page names the first such theft, and says what would have stopped it.
-34. Nor can one be given back while the kite is busy, which is until it could pull its next thread. A press that's refused changes nothing, and a toast says why.
+34. Nor can one be given back while the kite is busy, which is until it could pull its next thread. A press that's refused changes nothing, and a toast says why. That goes after 10 seconds, or as soon as the game changes.
 35. A double click gives back one stripe at most. The focus goes to the next theft in the list, or else to the one before, or else to the panel that held the list.
 
 ## What's proved
@@ -83,6 +85,8 @@ These hold for any yard, and not just these nine. Like all of Stet's claims, the
 
 - Undo gives back the very position that there was before the last theft.
 - After a Restart, Undo gives back the very position that there was, with the same thefts in the same order.
+- A stripe is given back just when the other thefts could all have been made without it, in their order. The game is then the very one that those thefts lead to, and nothing that was hanging has come down.
+- Otherwise the refusal names the first of them that couldn't, and says that the game would have been won just if it would. Which obstacle it gives is only tested.
 - Turning a bookmark to another yard changes no attempt or offer, and recording a move or a Restart changes only that yard's. Recording a position ends the yard's offer just if it has a theft.
 - A bookmark reads back from its JSON, finds its own yard, fresh or one of the nine, and restores the very position that it was made from. An edited one is followed up to the first theft that the rules refuse.
 
@@ -98,6 +102,7 @@ These hold for any yard, and not just these nine. Like all of Stet's claims, the
 - Each thread has its own stripe's name, color and place.
 - Sorting the two lists loses and repeats no thread. Those that would harm the cardigan are last in the first, and the cardigan's own are last in the second. The rest of the order is only tested.
 - A thread or the cloud is said to be out of reach just when it is, and by the right number of lengths.
+- "Stolen so far" has every theft in order, each with its own stripe's name and color, and the lengths that it gained.
 - Each stolen piece of the string has its stripe's color, and runs from the reach before that theft to the reach after it, or as far as has run out.
 - The stitches that are lined up to run out in a theft are just those that it unravels, one for each length gained.
 - The kite's position is within the string that's shown, even in mid-flight, since it's reeled in until it is. How long that string is at each moment is only tested.
@@ -121,12 +126,14 @@ In each frame of a flight, the game checks the string against the washing. If it
 
 ## What's only tested
 
-- That each of the nine pars is the least possible, as in "It can’t be done in fewer". The function that checks a par is proved, but it's a test that runs it on the nine yards. A second, plain version of the game, in pars.tests, finds the same pars by its own search, and is compared with the real one's moves and hints.
+- That each of the nine pars is the least possible, as in "It can’t be done in fewer". The function that checks a par is proved, but it's a test that runs it on the nine yards. A second, plain version of the game, in pars.tests, finds the same pars by its own search, and is compared with the real one's moves, hints and giving back.
 - That every load and number gives a yard, and not a panic. The tests hang out every bundle of garments that a draft can have, and make the seven yards that can be borrowed, Nos. 1 to 30 of each load, and some at random. The plain version checks the pars, first thefts and greedy play of those 90.
 - A fresh yard's number of lines, its one cardigan, the variety of Nos. 1 to 30, and that JavaScript makes the same yards as native code.
 - Today's number, links and the address, the wait, and the stars and count of fresh yards.
 - How a chart becomes stitches, pins, names and loose threads, and which stripes are the cardigan's.
 - That the page hands the right game to the proved functions, drops a hint once the game has changed, scores every win, and keeps its bookmarks and offers in the browser, with several tabs open too.
+- That a press gives back its own stripe, that none does while the kite is busy, and that the shorter attempt is saved and scored.
+- A double click in the list of thefts, where the focus goes, and the room that the list leaves.
 - Which stitches a forecast marks, which garment it says is in the way, and that the threads that can't be pulled are all listed.
 - That the kite gets to a thread on the string that it had before, and is never shown more than it gains.
 - That the kite flies smoothly, flies straight where the way is clear, gets to its perch, and goes on from where it is when thefts overlap.
@@ -148,7 +155,7 @@ It's all in site/src, with each file's tests and styles beside it.
 | The rules as the claims state them, and the longer proofs | rules, knitting_proofs, geometry_proofs, search_proofs |
 | The yards | wool, patterns, washing, levels |
 | Fresh yards, and their checks | fresh, basket, drafts, scout, maker, spacing, fairness |
-| What follows from the rules | search, counsel, pars, threads, motion, flight, theft, progress |
+| What follows from the rules | search, counsel, pars, giving_back, threads, motion, flight, theft, progress |
 | The page's state | place, play, links, stage, aim, hint, sound |
 | The picture | scene, scenery, laundry, loose_ends, kite, people, forecast |
 | Everything around it | app, panel, load_picker, endings, help |
