@@ -64,7 +64,12 @@ Links and saves name a fresh yard only by its load and number. So a change to ho
 
 ## What's proved
 
-These hold for any yard, and not just these nine. Like all of Stet's claims, they're about calls that return, so they don't rule out a panic. A theft, the list of threads and each step of a hint's search are proved to end, but the whole search isn't. The claims have their own definitions of "joined", "in the way" and "allowed", which call none of the game's code. Most are in rules.stet.
+These hold for any yard, and not just the nine. The claims have their own definitions of "joined", "in the way" and "allowed", which call none of the game's code. Most of those are in rules.stet.
+
+The proofs share two gaps:
+
+- They cover what the game works out. That a press asks for the right thing, and that the page then shows the answer and saves it in the browser, is only tested.
+- They don't rule out a panic, or work that never ends. A theft, the list of threads and each step of a hint's search are proved to end, but the whole search isn't.
 
 **A theft**
 
@@ -72,7 +77,7 @@ These hold for any yard, and not just these nine. Like all of Stet's claims, the
 - A theft adds one length for each stitch of its stripe, and the string is always its first length plus the stitches unraveled so far.
 - After a theft, each other stitch that was hanging falls if no chain of stitches that share a side joins it to a pin, and stays up if one does. Nothing that has gone comes back.
 - A stripe is never unraveled or dropped in part.
-- The same thefts leave the same yard and string, in whatever order they can be made.
+- The same thefts leave the same washing and string, in whatever order they can be made.
 - Each line sags in proportion to what still hangs from it, rounded down. A theft lowers no part of any line, and leaves the other lines where they were, with all their washing.
 
 **Winning, and hints**
@@ -84,28 +89,32 @@ These hold for any yard, and not just these nine. Like all of Stet's claims, the
 **Going back**
 
 - Undo gives back the very position that there was before the last theft.
-- After a Restart, Undo gives back the very position that there was, with the same thefts in the same order.
-- A stripe is given back just when the other thefts could all have been made without it, in their order. The game is then the very one that those thefts lead to, and nothing that was hanging has come down.
-- Otherwise the refusal names the first of them that couldn't, and says that the game would have been won just if it would. Which obstacle it gives is only tested.
-- Turning a bookmark to another yard changes no attempt or offer, and recording a move or a Restart changes only that yard's. Recording a position ends the yard's offer just if it has a theft.
-- A bookmark reads back from its JSON, finds its own yard, fresh or one of the nine, and restores the very position that it was made from. An edited one is followed up to the first theft that the rules refuse.
+- After a Restart, and while its offer stands (rule 12), Undo gives back the very position that there was, with the same thefts in the same order.
+- Once the kite is free, a stripe can be given back just when the other thefts could all have been made without it, in their order. The game is then the very one that those thefts lead to, and nothing that was hanging has come down.
+- A refusal names the first theft that couldn't have been made, and is right about whether you'd have won before it. Any other reason that it gives, too far or hidden, is only tested.
+
+**Saved games**
+
+- Leaving a yard keeps its saved attempt, and any offer to take back a Restart. Saving a move or a Restart changes only that yard's.
+- Saving a game that has a theft ends its yard's offer, and saving one that has none keeps it.
+- A saved game loads as the same yard, fresh or one of the nine, in the very position that was saved. One that's been edited is followed up to the first theft that the rules refuse. Which tab's save is loaded (rule 9) is only tested.
 
 **Fresh yards**
 
-- Each has just one id, which reads back as its own load and number, and is never one of the nine's. So what's said above of bookmarks and scores holds between all the yards.
+- Each has just one name for links and saves, such as `heavy-8`, which leads back to it and to no other yard. So no two yards share a score or an attempt.
 - Its par is in its load's range, and its load's next number is one more, or 1 after 999999.
 - Making one comes to an end, and uses nothing but its load and number. The yard is checked as it's made, as the next section says.
 
 **What's worked out for the page to show**
 
-- The threads that are offered are just those that can be pulled. Each has its true gain, the number of stitches that would fall, and a warning just if it would harm the cardigan.
+- "Threads in reach" has just the threads that can be pulled. Each has its true gain, the number of stitches that would fall, and a warning just if it would harm the cardigan.
 - Each thread has its own stripe's name, color and place.
-- Sorting the two lists loses and repeats no thread. Those that would harm the cardigan are last in the first, and the cardigan's own are last in the second. The rest of the order is only tested.
+- Those that would harm the cardigan come last in "Threads in reach", and the cardigan's own come last in "Too far, or hidden". Sorting loses and repeats no thread. The rest of the order is only tested.
 - A thread or the cloud is said to be out of reach just when it is, and by the right number of lengths.
 - "Stolen so far" has every theft in order, each with its own stripe's name and color, and the lengths that it gained.
 - Each stolen piece of the string has its stripe's color, and runs from the reach before that theft to the reach after it, or as far as has run out.
-- The stitches that are lined up to run out in a theft are just those that it unravels, one for each length gained.
-- The kite's position is within the string that's shown, even in mid-flight, since it's reeled in until it is. How long that string is at each moment is only tested.
+- The stitches that are chosen to run out on screen are just those that the theft unravels, one for each length gained.
+- The kite is never farther away than the string that's shown, even in mid-flight, since it's reeled in until that's so. How long that string is at each moment is only tested.
 - A waiting kite's string touches no hanging stitch, unless the kite is in the child's hand.
 
 ## What's checked as it runs
@@ -131,7 +140,7 @@ In each frame of a flight, the game checks the string against the washing. If it
 - A fresh yard's number of lines, its one cardigan, the variety of Nos. 1 to 30, and that JavaScript makes the same yards as native code.
 - Today's number, links and the address, the wait, and the stars and count of fresh yards.
 - How a chart becomes stitches, pins, names and loose threads, and which stripes are the cardigan's.
-- That the page hands the right game to the proved functions, drops a hint once the game has changed, scores every win, and keeps its bookmarks and offers in the browser, with several tabs open too.
+- That the page hands the right game to the proved functions, drops a hint once the game has changed, scores every win, and keeps its saved games and offers in the browser, with several tabs open too.
 - That a press gives back its own stripe, that none does while the kite is busy, and that the shorter attempt is saved and scored.
 - A double click in the list of thefts, where the focus goes, and the room that the list leaves.
 - Which stitches a forecast marks, which garment it says is in the way, and that the threads that can't be pulled are all listed.
@@ -139,7 +148,7 @@ In each frame of a flight, the game checks the string against the washing. If it
 - That the kite flies smoothly, flies straight where the way is clear, gets to its perch, and goes on from where it is when thefts overlap.
 - The timing of a theft, and the drawing of what falls and springs. The drawn shadows are compared with the rules.
 - The page's figures, lists and stars, the mouse, touch and keys, and interrupted moves. One test plays all nine yards through the page.
-- Which notes are played, and that there are none while the sound is off.
+- Which notes are played, and that there are none if the sound was turned off beforehand. A tune that has begun plays on, which breaks rule 15 (see [REVIEWS.md](REVIEWS.md)).
 
 The tests listen at the `Speaker` port, so none hears what Web Audio makes of a note. A test sees that cream threads are marked for a dark halo, but none sees its color.
 
