@@ -10,7 +10,7 @@ To be rid of one wasted theft and keep the rest, press it under **Stolen so far*
 
     stet run --watch               # serves the page, and prints its address
     stet prove --thorough          # proves the claims
-    stet test --thorough --scripts # runs the tests, which need Node 22.15 and Chromium
+    stet test --thorough --scripts # runs the tests, which need Node 22.15, Chromium and Python 3
 
 It's HTML and SVG, written in Stet. Stet's pages are experimental, and this one has been tried only in Chromium.
 
@@ -45,7 +45,7 @@ The first three are from [SPEC.md](SPEC.md), and the rest were asked for later, 
 22. "Fresh washing" opens the fresh yard that this tab showed last, or else today's Light load.
 23. The address ends as in `?yard=heavy-8` just while a fresh yard is on show. That link opens the yard, and carries no thefts or score. A bad link or a bad typed number says "There’s no such yard", and changes nothing.
 24. Each fresh yard has its own best score, attempt and offer, and doesn't count toward washday's 27 stars. Nothing done in one yard changes another's attempt, offer or score.
-25. A yard is ready within 10 seconds, and most within 2, with no server. Meanwhile the page still responds, the last choice of yard wins, and Undo, Restart and Hint do nothing.
+25. A yard is ready within 10 seconds, and most within 2, though a very slow device can pass the 10. That holds whether the page's requests are answered, fail or hang, and it's the same yard each way. Meanwhile the page still responds, the last choice of yard wins, and Undo, Restart and Hint do nothing. An answer that comes late changes nothing.
 26. A load's pars take turns from No. 1, so Heavy's go 7, 8, 9, 7 and so on. After No. 999999, the days start again from 1.
 27. The title and the address change as soon as a fresh yard is chosen, but it counts as shown only once it's ready. Choosing a yard adds nothing to the browser's history.
 28. A link has to be spelled as the page spells it, so `light-08` is a bad one. A typed number may have spaces around it or zeros before it, and is taken at Enter or on leaving the field.
@@ -139,6 +139,7 @@ In each frame of a flight, the game checks the string against the washing. If it
 - That every load and number gives a yard, and not a panic. The tests hang out every bundle of garments that a draft can have, and make the seven yards that can be borrowed, Nos. 1 to 30 of each load, and some at random. The plain version checks the pars, first thefts and greedy play of those 90.
 - A fresh yard's number of lines, its one cardigan, the variety of Nos. 1 to 30, and that JavaScript makes the same yards as native code.
 - Today's number, links and the address, the wait, and the stars and count of fresh yards.
+- That a fresh yard needs no answer from the server. A script opens three yards on each of six kinds of connection, allows each 10 seconds, and compares their pictures.
 - How a chart becomes stitches, pins, names and loose threads, and which stripes are the cardigan's.
 - That the page hands the right game to the proved functions, drops a hint once the game has changed, scores every win, and keeps its saved games and offers in the browser, with several tabs open too.
 - That a press gives back its own stripe, that none does while the kite is busy, and that the shorter attempt is saved and scored.
@@ -152,11 +153,11 @@ In each frame of a flight, the game checks the string against the washing. If it
 
 The tests listen at the `Speaker` port, so none hears what Web Audio makes of a note. A test sees that cream threads are marked for a dark halo, but none sees its color.
 
-No test times a yard. On the built site in Chromium, half of Heavy Nos. 1 to 30 were ready in 0.4 seconds, and all in 2. The slowest of the 59,000 that were tried took 4.2, so a much slower device could pass 10 on a rare number. A yard is made in a worker. If that can't be loaded, as when the device has gone offline, the page makes it between frames, a little more slowly and with pauses of up to a second. That too was tried only by hand.
+Other yards were timed only by hand. On the built site in Chromium, half of Heavy Nos. 1 to 30 were ready in 0.4 seconds, and all in 2. The slowest of the 59,000 that were tried took 4.2. A yard is made in a worker, whose script comes from the server. If no worker has answered in half a second, the page makes the yard between frames, a little more slowly and with pauses of up to a second. With requests hanging, half of those 30 were ready in 0.8 seconds, and the slowest that were tried of Heavy's first 6,500 took 5.
 
 ## The code
 
-It's all in site/src, with each file's tests and styles beside it.
+It's all in site/src, with each file's tests and styles beside it. The scripts in test/ play the built site in Chromium, for what a page test can't set up or observe.
 
 | For | Files |
 |-|-|

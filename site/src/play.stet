@@ -127,17 +127,32 @@ pub fn today() -> Number {
   fresh.number_on(locale.local_date(Clock.now()) else panic("the device has no time zone"))
 }
 
-// A worker's script may fail to load, as when the device has gone offline. The page then makes the
-// yard itself.
 action hang_out(wanted: Fresh) {
   restart if running
 
   @is_ready = false
   clear_stage()
-  made = (await worker.run(() => maker.make(wanted)))
-    else await maker.make_with_pauses(wanted, () => await sleep(1ms))
+  made = await make(wanted)
   @last_fresh.set(made.id)
   open(made)
+}
+
+// The page makes the yard itself if there's no worker to be had.
+fn make(wanted: Fresh) -> Level {
+  if await has_worker() and await worker.run(() => maker.make(wanted)) is some(made) { return made }
+  await maker.make_with_pauses(wanted, () => await sleep(1ms))
+}
+
+// A new worker needs its script, and the request for that may fail or hang. An empty job tells that
+// from a yard that's slow to make, and leaves its worker idle for the next.
+fn has_worker() -> Bool {
+  await race(
+    () => await worker.run(() => true) else false,
+    () => {
+      await sleep(500ms)
+      false
+    },
+  )
 }
 
 fn open(next: Level) {
