@@ -1,5 +1,12 @@
-import test_tabs { BoundingBox, BrowserTab, css, open_blank_tab }
-import ./steps { figures, first_route, follow_hints, settle, steal }
+import json
+import test_tabs { BoundingBox, BrowserTab, becomes_true, css, open_blank_tab }
+import ./fresh { Fresh }
+import ./game { Game }
+import ./levels { Level }
+import ./maker
+import ./progress { Bookmark }
+import ./search
+import ./steps { figures, first_route, follow_hints, go_to_yard, settle, steal }
 
 with test_tabs
 
@@ -47,4 +54,63 @@ test "on a phone that's on its side, the first yard's cards are in sight" {
   expect figures(tab) == "60 69 2 3"
   expect tab.texts(css(".ending :is(h3, button)")) == ["Oh, the cardigan!", "Knit it back"]
   expect_card_in_sight(tab, (844, 390))
+}
+
+const sizes: List<(Int, Int)> = [(1366, 640), (844, 390), (390, 800), (1280, 800)]
+
+fn scroll_everything(tab: BrowserTab, down: F64) {
+  for box in [".moves > :first-child", ".picture"] { tab.scroll_by(css(box), 0.0, down) }
+}
+
+fn winning_route(level: Level) -> List<Int> {
+  :win(end) = search.solve(Game(level.yard())) else panic("there's no way to win")
+  end.thefts
+}
+
+// The ninth yard has the tallest card, and a fresh yard has the most above its card. The cardigan's
+// card here takes the place of another. A touch screen makes every button taller.
+test "any card that a theft brings on is in sight, however the page was scrolled" {
+  set_time_limit(5m)
+  (ninth, heavy) = (levels.all[8], maker.make(Fresh { load: :heavy, number: 6 }))
+  dead_end: List<Int> = [41, 34, 37, 9, 33, 23, 5, 32, 7]
+  (level, thefts, title) = each(
+    (ninth, winning_route(ninth), "The kite has its cloud!"),
+    (heavy, winning_route(heavy), "The kite has its cloud!"),
+    (heavy, dead_end, "Out of wool"),
+    (heavy, dead_end + [20], "Oh, the cardigan!"),
+  )
+  tab = open_blank_tab()
+  tab.add_touch_screen()
+  tab.store(:local, "bookmark", json.encode(Bookmark { level: level.id, thefts }))
+  tab.visit("/")
+  settle(tab)
+  last_theft = level.yard().stripes[thefts[thefts.size - 1]].name()
+  for size in sizes {
+    tab.resize(size.0, size.1)
+
+    // With reduced motion there's no flight to scroll during.
+    for scroll in [some(-2000.0), some(2000.0), none] {
+      tab.set_reduced_motion(scroll is none)
+      tab.press("u")
+      tab.click(css(".choice .name", text: last_theft))
+      if scroll is some(down) { scroll_everything(tab, down) }
+      settle(tab)
+      expect tab.texts(css(".ending h3")) == [title]
+      expect_card_in_sight(tab, size)
+    }
+  }
+}
+
+test "the player can scroll away from a card, and only a theft brings it back" {
+  tab = open_sized((844, 390), "/")
+  steal(tab, first_route[..2])
+  tab.click(css(".choice .name", text: first_route[2]))
+  expect becomes_true(2s, () => tab.is_visible("Next yard"))
+  tab.scroll_by(css(".picture"), 0.0, -2000.0)
+  away = tab.bounding_box(css(".ending"))
+  settle(tab)
+  expect away.y + away.height > 390.0 and tab.bounding_box(css(".ending")) == away
+  go_to_yard(tab, 2)
+  go_to_yard(tab, 1)
+  expect tab.bounding_box(css(".ending")) == away
 }
