@@ -62,6 +62,10 @@ Links and saves name a fresh yard only by its load and number. So a change to ho
 34. Nor can one be given back while the kite is busy, which is until it could pull its next thread. A press that's refused changes nothing, and a toast says why. That goes after 10 seconds, or as soon as the game changes.
 35. A double click gives back one stripe at most. The focus goes to the next theft in the list, or else to the one before, or else to the panel that held the list.
 
+**Seeing the game**
+
+36. When a theft brings on an ending card, the page scrolls to show the whole card and the picture, or the card alone if the window can't hold both. It does that once. A card that comes by a reload, an Undo, giving back or a change of yard scrolls nothing.
+
 ## What's proved
 
 These hold for any yard, and not just the nine. The claims have their own definitions of "joined", "in the way" and "allowed", which call none of the game's code. Most of those are in rules.stet.
@@ -148,6 +152,7 @@ In each frame of a flight, the game checks the string against the washing. If it
 - That the kite gets to a thread on the string that it had before, and is never shown more than it gains.
 - That the kite flies smoothly, flies straight where the way is clear, gets to its perch, and goes on from where it is when thefts overlap.
 - The timing of a theft, and the drawing of what falls and springs. The drawn shadows are compared with the rules.
+- That each ending card and the picture are in sight, at 1366 by 640, 844 by 390, 390 by 800 and 1280 by 800.
 - The page's figures, lists and stars, the mouse, touch and keys, and interrupted moves. One test plays all nine yards through the page.
 - Which notes are played, and that there are none if the sound was turned off beforehand. A tune that has begun plays on, which breaks rule 15 (see [REVIEWS.md](REVIEWS.md)).
 

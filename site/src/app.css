@@ -126,6 +126,11 @@ hgroup p { margin: 0.2rem 0 0; font-size: 0.9rem; line-height: 1.4 }
     max-height: max(var(--room), 32rem);
   }
 
+  /* A low panel could be too short for an ending's card, so there the page scrolls in its place. */
+  @media (max-height: 44rem) {
+    .board:has(:global(.ending)) { max-height: none }
+  }
+
   .picture {
     position: sticky;
     top: 0.5rem;

@@ -47,7 +47,7 @@ view Page() {
       } else {
         <hgroup><h2>{play.level.title}</h2><p>{play.level.note}</p></hgroup>
       }
-      <div class="picture">
+      <div id="picture" class="picture">
         if play.is_ready { <Scene key={play.level.id}/> } else { <BareScene/> }
         <div role="status">
           if not play.is_ready { <p class="waiting">"Hanging out the washing…"</p> }

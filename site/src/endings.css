@@ -10,6 +10,7 @@ h3, p { margin: 0 }
   outline-offset: -8px;
   background: var(--card);
   text-align: center;
+  scroll-margin-block: 3px;
 }
 
 .ending h3 { font: 700 1.35rem/1.2 var(--font-heading) }

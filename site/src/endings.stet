@@ -2,19 +2,31 @@
 import ./levels
 import ./play
 import ./progress { most_stars }
+import ./stage
+
+// The card is scrolled to last, since it matters more in a window that can't show both.
+view Card(children: view()) {
+  task come_into_sight {
+    if not stage.follows_theft { return }
+    Window.scroll_into_view("picture")
+    Window.scroll_into_view("ending")
+  }
+
+  <div id="ending" class="ending" role="alert">children()</div>
+}
 
 pub view Setback(title: Str, detail: Str) {
-  <div class="ending" role="alert">
+  <Card>
     <h3>{title}</h3>
     <p>{detail}</p>
     <button class="primary" on.click={play.undo()}>"Knit it back"</button>
-  </div>
+  </Card>
 }
 
 pub view Victory() {
   live thefts = play.game.thefts.size
 
-  <div class="ending" role="alert">
+  <Card>
     <div class="prize"><Stars count={progress.stars_for(@thefts, play.level.par)}/></div>
     <h3>"The kite has its cloud!"</h3>
     if @thefts == play.level.par {
@@ -29,7 +41,7 @@ pub view Victory() {
       <p><b>"Washday is over, with {total} of {levels.all.size * most_stars} stars."</b></p>
       <button class="primary" on.click={play.choose_fresh_washing()}>"Fresh washing"</button>
     }
-  </div>
+  </Card>
 }
 
 pub view Stars(count: Int) {

@@ -10,6 +10,9 @@ import ./threads { Thread }
 var current: Theft? = none
 var time = 0.0
 
+// Whether it was a theft that led to this position, and not an Undo or a change of yard, say.
+pub var follows_theft = false
+
 // The kite is busy until it has drawn out the whole stripe.
 pub live is_busy = @current is some(it) and @time < it.unraveled
 
@@ -30,6 +33,7 @@ pub fn tip_of(thread: Thread) -> Point { play.game.yard.place(thread.cell, @sags
 pub action perform(theft: Theft) {
   restart if running
 
+  @follows_theft = true
   if Window.matches_media("(prefers-reduced-motion: reduce)") {
     sound.announce(theft.after.outcome())
     return
@@ -57,5 +61,5 @@ fn accompany(theft: Theft, from: F64, to: F64) {
 
 pub fn interrupt() {
   perform.stop()
-  @current = none
+  (@current, @follows_theft) = (none, false)
 }
