@@ -95,12 +95,12 @@ class Browser:
 class Tab:
     """A tab of 1280 by 800 on the first yard. `script` runs before the page's own."""
 
-    def __init__(self, browser, script=""):
+    def __init__(self, browser, script="", pixel_ratio=1):
         target = browser.call("Target.createTarget", url="about:blank")["targetId"]
         session = browser.call("Target.attachToTarget", targetId=target, flatten=True)["sessionId"]
         self.call = functools.partial(browser.call, session=session)
         self.call("Emulation.setDeviceMetricsOverride",
-                  width=1280, height=800, deviceScaleFactor=1, mobile=False)
+                  width=1280, height=800, deviceScaleFactor=pixel_ratio, mobile=False)
         self.call("Page.enable")
         self.call("Page.setBypassCSP", enabled=bool(script))
         self.call("Page.addScriptToEvaluateOnNewDocument", source=SET_THE_DATE + script)
@@ -121,6 +121,10 @@ class Tab:
             if is_met:
                 return
             time.sleep(0.01)
+
+    def set_media(self, features):
+        features = [{"name": name, "value": value} for name, value in features.items()]
+        self.call("Emulation.setEmulatedMedia", features=features)
 
     def texts(self, selector):
         return self.ask(f"[...document.querySelectorAll({selector!r})].map(it => it.textContent)")

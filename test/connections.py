@@ -97,8 +97,7 @@ def expect_mending_to_change_nothing(tab, line):
 def a_late_answer_changes_nothing(fault):
     with loaded_page(fault) as (tab, line):
         open_fresh_washing(tab)
-        tab.call("Emulation.setEmulatedMedia",
-                 features=[{"name": "prefers-reduced-motion", "value": "reduce"}])
+        tab.set_media({"prefers-reduced-motion": "reduce"})
         tab.steal("Orange mitten, hand")
         expect_mending_to_change_nothing(tab, line)
         expect(tab.figures(), "48 70 1 4", "the attempt")
