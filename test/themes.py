@@ -4,7 +4,8 @@ from collections import Counter
 
 from chromium import Browser, Tab, expect
 
-RED, TEAL, TWINE = 0xD9483B, 0x1F9A94, 0xDDCAA5
+RED, TEAL, TWINE, ORANGE = 0xD9483B, 0x1F9A94, 0xDDCAA5, 0xEE8434
+CREAM, BLUE, BROWN, PLUM = 0xF6EBD0, 0x4A86D0, 0x96613F, 0xA2479A
 
 
 def pictures(tab, selector):
@@ -42,23 +43,57 @@ def shape(star):
     return "*" if stands_out(star[len(star) // 2][len(star[0]) // 2], ground) else "o"
 
 
-def stars(tab, place):
-    return "".join(shape(it) for it in pictures(tab, f"{place} .stars > *"))
+def stars(tab):
+    """All the stars on the page, in its order, with a space after each three."""
+    shapes = "".join(shape(it) for it in pictures(tab, ".stars > *"))
+    return " ".join(shapes[at:at + 3] for at in range(0, len(shapes), 3))
 
 
-def wools(tab, selector):
+def grounds(tab, selector):
     return [main_color(it) for it in pictures(tab, selector)]
 
 
-with Browser() as browser:
-    tab = Tab(browser, pixel_ratio=3)
-    tab.set_media({"forced-colors": "active", "prefers-reduced-motion": "reduce"})
+def odd_ones(tab, selector):
+    """The positions of the matches whose ground stands out from the usual one."""
+    colors = grounds(tab, selector)
+    usual = Counter(colors).most_common(1)[0][0]
+    return [at for at, ground in enumerate(colors) if stands_out(ground, usual)]
+
+
+def play(tab, is_forced):
     tab.steal("pullover, red hem", "pullover, red ribs", "sweater, chest", "pullover, red yoke")
     expect(tab.figures(), "78 69 4 3", "the win")
-    expect(stars(tab, ".ending"), "**o", "the card's stars")
-    expect(stars(tab, ".yards"), "**o" + "ooo" * 8, "the yards' stars")
-    expect(wools(tab, ".bar > *"), [TWINE, RED, RED, TEAL, RED], "the bar")
-    expect(wools(tab, ".loot .swatch"), [RED, RED, TEAL, RED], "the stolen swatches")
+    yards = "**o" + " ooo" * 8
+    expect(stars(tab), f"{yards} **o", "the yards' and the card's stars")
+    expect(grounds(tab, ".bar > *"), [TWINE, RED, RED, TEAL, RED], "the bar")
+    expect(grounds(tab, ".swatch"), [RED, RED, TEAL, RED], "the stolen swatches")
+    if is_forced:
+        expect(odd_ones(tab, ".yards .ball, .basket"), [0], "the chosen yard")
+
     tab.click(".basket")
     tab.wait_for("Light load No. 8", lambda: tab.figures() == "38 70 0 4")
-    expect(stars(tab, ".loads"), "ooo" * 3, "the loads' stars")
+    expect(stars(tab), f"{yards} ooo ooo ooo", "the yards' and the loads' stars")
+    tab.steal("Orange mitten, hand")
+    tab.click(".controls button", "Hint")
+    tab.wait_for("the hint", lambda: tab.texts(".hinted"))
+    expect(grounds(tab, ".loot .swatch, .choice .swatch"),
+           [ORANGE, CREAM, BLUE, CREAM, BROWN, RED, PLUM], "the swatches")
+    if is_forced:
+        expect(odd_ones(tab, ".yards .ball, .basket"), [9], "the chosen yard")
+        expect(odd_ones(tab, ".loads button"), [0], "the chosen load")
+        expect(odd_ones(tab, ".choice"), [0], "the hinted thread")
+
+    tab.ask("""localStorage.scores = '{"best":{"light-8":4,"full-8":8,"heavy-8":11}}'
+      dispatchEvent(new StorageEvent("storage", { key: "scores", storageArea: localStorage }))""")
+    tab.wait_for("the scores", lambda: tab.texts("hgroup p") == ["3 fresh yards won"])
+    expect(stars(tab), "ooo " * 9 + "*** **o *oo", "the stars of three loads that are won")
+
+
+for forced_colors in ["active", "none"]:
+    for scheme in ["light", "dark"]:
+        print(f"With forced colors {forced_colors}, in {scheme}", flush=True)
+        with Browser() as browser:
+            tab = Tab(browser, pixel_ratio=3)
+            tab.set_media({"forced-colors": forced_colors, "prefers-color-scheme": scheme,
+                           "prefers-reduced-motion": "reduce"})
+            play(tab, is_forced=forced_colors == "active")
