@@ -65,6 +65,8 @@ Links and saves name a fresh yard only by its load and number. So a change to ho
 **Seeing the game**
 
 36. When a theft brings on an ending card, the page scrolls to show the whole card and the picture, or the card alone if the window can't hold both. It does that once. A card that comes by a reload, an Undo, giving back or a change of yard scrolls nothing.
+37. An earned star is solid and an unearned one is hollow, wherever they're shown, and in every theme.
+38. With forced colors, the string's bar and the swatches keep their wools' colors. The chosen yard, the chosen load and the hinted thread are filled with the theme's highlight.
 
 ## What's proved
 
@@ -153,6 +155,7 @@ In each frame of a flight, the game checks the string against the washing. If it
 - That the kite flies smoothly, flies straight where the way is clear, gets to its perch, and goes on from where it is when thefts overlap.
 - The timing of a theft, and the drawing of what falls and springs. The drawn shadows are compared with the rules.
 - That each ending card and the picture are in sight, at 1366 by 640, 844 by 390, 390 by 800 and 1280 by 800.
+- The stars' shapes, the wools and what's highlighted. A script reads their pixels in light and dark, with and without Chromium's emulation of forced colors.
 - The page's figures, lists and stars, the mouse, touch and keys, and interrupted moves. One test plays all nine yards through the page.
 - Which notes are played, and that there are none if the sound was turned off beforehand. A tune that has begun plays on, which breaks rule 15 (see [REVIEWS.md](REVIEWS.md)).
 

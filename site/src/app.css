@@ -142,3 +142,13 @@ hgroup p { margin: 0.2rem 0 0; font-size: 0.9rem; line-height: 1.4 }
 
   :global(.toasts:has([data-kind="info"])) { --toasts-inset: auto 45vw 1rem auto }
 }
+
+@media (forced-colors: active) {
+  .yards :global([role="tab"]) { color: CanvasText }
+
+  :global([aria-selected="true"]) :is(.ball, .basket) {
+    forced-color-adjust: none;
+    background: Highlight;
+    color: HighlightText;
+  }
+}

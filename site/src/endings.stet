@@ -46,6 +46,10 @@ pub view Victory() {
 
 pub view Stars(count: Int) {
   <span class="stars" role="img" aria-label="{count} of {most_stars} stars">
-    for star in 1..=most_stars { <span class.earned={star <= count}>"★"</span> }
+    for star in 1..=most_stars {
+      <span class.earned={star <= count}>
+        if star <= count { "★" } else { "☆" }
+      </span>
+    }
   </span>
 }

@@ -12,3 +12,12 @@ button { gap: 0.3rem; padding-inline: 0.2rem; white-space: nowrap }
 
 label { display: flex; align-items: center; gap: 0.3rem; margin: 0 }
 input { flex: 1; width: 0; padding-inline: 0.2rem; text-align: center }
+
+@media (forced-colors: active) {
+  .loads [aria-pressed="true"] {
+    forced-color-adjust: none;
+    background: Highlight;
+    box-shadow: none;
+    color: HighlightText;
+  }
+}

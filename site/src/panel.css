@@ -107,3 +107,18 @@ small { max-width: 4.5rem; font-size: 0.75rem; line-height: 1.05; text-align: en
 @media (pointer: coarse) {
   .choice, .barred, .loot { min-height: 2.75rem }
 }
+
+/* Wool keeps its color, and gets an edge in case that's close to the theme's background. */
+@media (forced-colors: active) {
+  .bar, .swatch { forced-color-adjust: none; border: 1px solid CanvasText }
+  .bar { background: Canvas }
+
+  .choice.hinted {
+    forced-color-adjust: none;
+    outline-color: CanvasText;
+    background: Highlight;
+    color: HighlightText;
+  }
+
+  .hinted small { color: inherit }
+}
