@@ -1,4 +1,4 @@
-import test_tabs { css, open_tab, wait }
+import test_tabs { BrowserTab, css, open_tab, wait }
 import ./steps { figures, first_route, go_to_yard, settle, steal }
 
 with test_tabs
@@ -112,6 +112,36 @@ test "the keys do what the help says, and rest while it's open" {
   tab.press("h")
   settle(tab)
   expect figures(tab) == "40 69 0 3" and tab.count(css(".choice.hinted")) == 1
+}
+
+const three_thefts: List<Text> = [
+  "Navy pullover, red hem",
+  "Navy pullover, red ribs",
+  "Teal sweater, chest",
+]
+
+fn hold_for_two_seconds(tab: BrowserTab, key: Str) {
+  tab.key_down(key)
+  for _ in 0..20 {
+    wait(100ms)
+    tab.key_repeat(key)
+  }
+
+  tab.key_up(key)
+}
+
+test "a held U takes back one thing, and two quick presses take back two" {
+  tab = open_tab("/")
+  steal(tab, three_thefts)
+  tab.press("r")
+  hold_for_two_seconds(tab, "u")
+  expect figures(tab) == "65 69 3 3"
+  hold_for_two_seconds(tab, "u")
+  expect figures(tab) == "54 69 2 3"
+  tab.press("u")
+  wait(100ms)
+  tab.press("u")
+  expect figures(tab) == "40 69 0 3"
 }
 
 test "the sound stays off after a reload" {
