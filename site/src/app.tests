@@ -1,5 +1,5 @@
 import test_tabs { BrowserTab, css, open_tab, wait }
-import ./steps { figures, first_route, go_to_yard, settle, steal }
+import ./steps { figures, first_route, go_to_yard, settle, steal, thefts_shown }
 
 with test_tabs
 
@@ -142,6 +142,32 @@ test "a held U takes back one thing, and two quick presses take back two" {
   wait(100ms)
   tab.press("u")
   expect figures(tab) == "40 69 0 3"
+}
+
+test "a shortcut acts as its key goes down, and not again while it's held" {
+  key = help.commands[each(0..help.commands.size)].keys
+  tab = open_tab("/")
+  steal(tab, ["Navy pullover, red hem"])
+  before = tab.screen()
+  tab.key_down(key)
+  settle(tab)
+  expect tab.screen() != before
+
+  // The mouse changes the game, so that any shortcut would have something to do again.
+  if tab.is_visible("Let’s fly") { tab.click("Let’s fly") }
+  steal(tab, ["Navy pullover, red ribs"])
+  held = tab.screen()
+  tab.key_repeat(key)
+  settle(tab)
+  expect tab.screen() == held
+}
+
+test "a key that's held on a button takes back one theft" {
+  tab = open_tab("/")
+  steal(tab, three_thefts + ["Grandmother’s cardigan, hem"])
+  tab.focus(each("Undo", "Knit it back", "Give back Navy pullover, red hem +7"))
+  hold_for_two_seconds(tab, each("enter", "space"))
+  expect thefts_shown(tab) == "3"
 }
 
 test "the sound stays off after a reload" {
