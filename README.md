@@ -2,7 +2,7 @@
 
 A puzzle in nine back yards, with fresh washing every day. A kite wants to reach a cloud, and steals the string that it lacks from the washing, one stripe at a time. Get there in as few thefts as you can, and spare Grandmother's pink cardigan.
 
-Point at a loose thread to see what it would gain and what would fall, and click to pull it. With a finger, tap once to look and again to pull. The threads are also listed as buttons, for the keyboard, with the reason why any can't be pulled yet. **U** undoes a theft or a restart, **R** restarts, **H** asks Grandmother for a hint, and **?** shows the rules.
+Point at a loose thread to see what it would gain and what would fall, and click to pull it. With a finger, tap once to look and again to pull. The threads are also listed as buttons, for the keyboard, with the reason why any can't be pulled yet. **U** undoes a theft or a restart, **R** restarts, **H** asks Grandmother for a hint, and **?** shows the rules. The letter shortcuts need a Latin keyboard layout.
 
 To be rid of one wasted theft and keep the rest, press it under **Stolen so far**.
 
@@ -67,6 +67,10 @@ Links and saves name a fresh yard only by its load and number. So a change to ho
 36. When a theft brings on an ending card, the page scrolls to show the whole card and the picture, or the card alone if the window can't hold both. It does that once. A card that comes by a reload, an Undo, giving back or a change of yard scrolls nothing.
 37. An earned star is solid and an unearned one is hollow, wherever they're shown, and in every theme.
 38. With forced colors, the string's bar and the swatches keep their wools' colors. The chosen yard, the chosen load and the hinted thread are filled with the theme's highlight.
+
+**Keys**
+
+39. A shortcut acts once for each press, however long it's held, and however quickly the presses come. One press of any key takes back one thing at most.
 
 ## What's proved
 
@@ -156,7 +160,7 @@ In each frame of a flight, the game checks the string against the washing. If it
 - The timing of a theft, and the drawing of what falls and springs. The drawn shadows are compared with the rules.
 - That each ending card and the picture are in sight, at 1366 by 640, 844 by 390, 390 by 800 and 1280 by 800.
 - The stars' shapes, the wools and what's highlighted. A script reads their pixels in light and dark, with and without Chromium's emulation of forced colors.
-- The page's figures, lists and stars, the mouse, touch and keys, and interrupted moves. One test plays all nine yards through the page.
+- The page's figures, lists and stars, the mouse, touch, keys and held keys, and interrupted moves. One test plays all nine yards through the page.
 - Which notes are played, and that there are none if the sound was turned off beforehand. A tune that has begun plays on, which breaks rule 15 (see [REVIEWS.md](REVIEWS.md)).
 
 The tests listen at the `Speaker` port, so none hears what Web Audio makes of a note. A test sees that cream threads are marked for a dark halo, but none sees its color.

@@ -29,7 +29,12 @@ fn run(shortcut: Shortcut) {
 view Page() {
   var listener = shortcuts.Listener()
 
-  <main on.keydown={if @listener.press(event, help.commands) is some(shortcut) { run(shortcut) }}>
+  // The listener hears a held key's repeats too, so that the browser doesn't act on them.
+  fn press(key: KeyEvent) {
+    if @listener.press(key, help.commands) is some(shortcut) and not key.repeat { run(shortcut) }
+  }
+
+  <main on.keydown={press(event)}>
     <header>
       <h1>"The Kite That " <em>"Unravels"</em></h1>
       <Tools/>
