@@ -2,7 +2,7 @@
 """Rule 15: the page is silent while the sound is off. This listens to what Web Audio puts out."""
 import time
 
-from chromium import Browser, Tab, expect
+from chromium import Browser, Tab
 
 # An ear goes in front of the speakers. `heard` is when it last heard anything, and `switched` is
 # when the page was last told of a change to the sound. Both go by the audio's own clock.
@@ -34,8 +34,6 @@ EAR = """
   addEventListener("storage", event => event.key == "sound" && port2.postMessage(0))
 """
 
-WIN = ["pullover, red yoke", "sweater, chest", "pullover, sleeve"]
-
 
 def turn_sound(tab, state):
     tab.click(f"[aria-label='Turn the sound {state}']")
@@ -58,9 +56,45 @@ def expect_silence_after_turning_off(tab, switch, back_on_after=None):
         raise SystemExit(f"the page was heard {heard - off:.2f} seconds after the sound went off")
 
 
-with Browser() as browser:
-    tab = Tab(browser, EAR)
-    tab.steal(*WIN)
+def stitches(tab):
+    tab.click(".choice .name", "pullover, red yoke")
+
+
+def winning_tune(tab):
+    tab.steal("pullover, red yoke", "sweater, chest", "pullover, sleeve")
     time.sleep(0.3)
-    expect(tab.ask("heard") > 0, True, "whether the thefts were heard")
-    expect_silence_after_turning_off(tab, tab, back_on_after=0.2)
+
+
+def cardigan_tune(tab):
+    tab.set_media({"prefers-reduced-motion": "reduce"})
+    tab.steal("pullover, red yoke", "cardigan, hem")
+    time.sleep(0.2)
+
+
+def listen_to(tab, play):
+    before = tab.ask("heard")
+    play(tab)
+    tab.wait_for("a sound", lambda: tab.ask("heard") > before)
+
+
+# Each sound is cut off from this tab and from another, which hides this one. A theft's later
+# stitches would rightly be heard if the sound came back on.
+for play, is_elsewhere, back_on_after in [
+    (stitches, False, None), (stitches, True, None),
+    (winning_tune, False, 0.2), (winning_tune, True, None),
+    (cardigan_tune, False, None), (cardigan_tune, True, 0.2),
+]:
+    print(f"{play.__name__}, turned off in {'another' if is_elsewhere else 'this'} tab", flush=True)
+    with Browser() as browser:
+        other, tab = Tab(browser), Tab(browser, EAR)
+        listen_to(tab, play)
+        switch = other if is_elsewhere else tab
+        switch.call("Page.bringToFront")
+        expect_silence_after_turning_off(tab, switch, back_on_after)
+
+        # Later thefts sound as usual.
+        tab.call("Page.bringToFront")
+        if not back_on_after:
+            turn_sound(tab, "on")
+        tab.click(".controls button", "Restart")
+        listen_to(tab, cardigan_tune)
