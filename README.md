@@ -32,7 +32,7 @@ The first three are from [SPEC.md](SPEC.md), and the rest were asked for later, 
 12. Restart and then Undo gives back the very position that there was, with the same thefts in the same order. Each tab has its own offer of that for each yard. It outlasts a reload, and ends for good once that tab shows a theft in that yard.
 13. A stripe's name gives its color if its garment's name doesn't, as in "cream upper band" or "other brown panel". The cardigan's stripes have no color in their names.
 14. Of the threads in reach, those that would unravel or drop any of the cardigan are listed last. Of the rest, the hidden ones come first, and then those that lack the fewest lengths. The cardigan's own follow all of those, in the same order among themselves. A thread that's both hidden and too far counts as too far, and ties keep the order in which the washing was hung out.
-15. The page is silent while the sound is off.
+15. The page is silent while the sound is off. A tune or a ringing note stops within a tenth of a second, even if it's another tab that turns the sound off, and doesn't come back when it's turned on.
 
 **Fresh washing**
 
@@ -161,9 +161,9 @@ In each frame of a flight, the game checks the string against the washing. If it
 - That each ending card and the picture are in sight, at 1366 by 640, 844 by 390, 390 by 800 and 1280 by 800.
 - The stars' shapes, the wools and what's highlighted. A script reads their pixels in light and dark, with and without Chromium's emulation of forced colors.
 - The page's figures, lists and stars, the mouse, touch, keys and held keys, and interrupted moves. One test plays all nine yards through the page.
-- Which notes are played, and that there are none if the sound was turned off beforehand. A tune that has begun plays on, which breaks rule 15 (see [REVIEWS.md](REVIEWS.md)).
+- Which notes are played, and that there are none while the sound is off. A script listens to Web Audio's output, and hears it stop when this tab or another turns the sound off.
 
-The tests listen at the `Speaker` port, so none hears what Web Audio makes of a note. A test sees that cream threads are marked for a dark halo, but none sees its color.
+Notes are checked at the `Speaker` port, so no test hears their pitch. A test sees that cream threads are marked for a dark halo, but none sees its color.
 
 Other yards were timed only by hand. On the built site in Chromium, half of Heavy Nos. 1 to 30 were ready in 0.4 seconds, and all in 2. The slowest of the 59,000 that were tried took 4.2. A yard is made in a worker, whose script comes from the server. If no worker has answered in half a second, the page makes the yard between frames, a little more slowly and with pauses of up to a second. With requests hanging, half of those 30 were ready in 0.8 seconds, and the slowest that were tried of Heavy's first 6,500 took 5.
 

@@ -13,7 +13,17 @@ pub live is_on = @saved_choice.value
 // A browser allows sound only after a click or a key press, so this is made for the first note.
 var audio: AudioContext? = none
 
+// Every note goes through this, even one that has yet to begin, so unplugging it ends them all.
+var outlet: GainNode? = none
+
 pub fn toggle() { @saved_choice.set(not @is_on) }
+
+// It may be another tab that turns the sound off.
+task fall_silent {
+  run while not @is_on
+
+  @outlet.take()?.disconnect()
+}
 
 pub fn pluck(stitch: Int) {
   ring(pentatonic[stitch % pentatonic.size] + 12 * (stitch / pentatonic.size), 0.0, 0.3)
@@ -55,7 +65,15 @@ fn synthesize(semitone: Int, delay: F64, seconds: F64) {
   volume.gain.set_value_at_time(0.07, start)
   volume.gain.exponential_ramp_to_value_at_time(0.001, start + seconds)
   tone.connect(volume)
-  volume.connect(context.destination)
+  volume.connect(outlet_of(context))
   tone.start(start)
   tone.stop(start + seconds)
+}
+
+fn outlet_of(context: AudioContext) -> GainNode {
+  if @outlet is some(outlet) { return outlet }
+  plugged = GainNode(context)
+  plugged.connect(context.destination)
+  @outlet = plugged
+  plugged
 }

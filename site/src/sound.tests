@@ -1,5 +1,5 @@
 import test_tabs { open_tab, wait, css, BrowserTab }
-import ./steps { first_route }
+import ./steps { first_route, steal }
 
 data Listener {}
 
@@ -33,6 +33,22 @@ test "with the sound on, each stitch has a note, and the winning tune plays once
   set_time_limit(2m)
   scale: List<Int> = [0, 2, 4, 7, 9, 12, 14, 16, 19, 21, 24, 26, 28]
   expect notes_of_a_win(open_tab("/")) == scale + scale[..11] + scale[..6] + winning_tune
+}
+
+test "after the sound has been off and on, a theft has all its notes, and the tune" {
+  set_time_limit(2m)
+  tab = open_tab("/")
+  steal(tab, first_route)
+  tab.click("Turn the sound off")
+  wait(200ms)
+  tab.click("Turn the sound on")
+  tab.click("Undo")
+  earlier = Speaker.play.calls.size
+  tab.set_frame_rate(60)
+  tab.click(css(".choice .name", text: first_route[2]))
+  wait(3s)
+  expect Speaker.play.calls[earlier..].map(call => call.args.semitone)
+    == [0, 2, 4, 7, 9, 12] + winning_tune
 }
 
 test "with less motion there's only the tune, and that can be turned off too" {
