@@ -16,61 +16,71 @@ It's HTML and SVG, written in Stet. Stet's pages are experimental, and this one 
 
 ## The rules
 
-The first three are from [SPEC.md](SPEC.md), and the rest were asked for later, or chosen where it's silent.
+### What must always hold
+
+The first three are from [SPEC.md](SPEC.md).
 
 1. The string gains exactly as many lengths as the stitches removed.
 2. Knitting falls only when no chain of stitches joins it to a clothespin.
 3. The kite never visits a thread beyond its present reach.
-4. Stitches are joined if they share a side, even across garments. Wool that falls is lost, and not every stripe has a loose thread.
-5. Reach is a straight line from the child's hand, and hanging knitting blocks it. That's judged before each move.
-6. A line sags in proportion to the stitches that hang from it.
-7. You win as soon as the middle of the cloud is in reach. Unraveling or dropping any of the cardigan stops the game until you undo it, or give that stripe back.
-8. Par earns three stars, up to two more thefts earn two, and any other win earns one. Hints, Undo and giving a stripe back are free.
-9. The browser remembers your best score and your attempt at each yard, finished or not. Each tab reloads to its own game. A new tab, or one that goes to a yard where it has no thefts, takes up the attempt that was played last.
-10. The string is never drawn through hanging knitting, and the kite is never farther away than the string that it has so far. It flies straight where the way is clear, and otherwise reels in, swings past and pays out again. The stolen stripe, and knitting that's about to fall, are in the way until the last stitch has run out, so the kite may wait for that. Knitting on a bouncing line counts as being where it will come to rest. As in rule 5, the string is a line with no width.
-11. The next thread can be pulled within 2 seconds of a click, and the kite then goes on from where it is. All is at rest within 3. Undo, Restart, a change of yard and a theft with reduced motion are instant.
-12. Restart and then Undo gives back the very position that there was, with the same thefts in the same order. Each tab has its own offer of that for each yard. It outlasts a reload, and ends for good once that tab shows a theft in that yard.
-13. A stripe's name gives its color if its garment's name doesn't, as in "cream upper band" or "other brown panel". The cardigan's stripes have no color in their names.
-14. Of the threads in reach, those that would unravel or drop any of the cardigan are listed last. Of the rest, the hidden ones come first, and then those that lack the fewest lengths. The cardigan's own follow all of those, in the same order among themselves. A thread that's both hidden and too far counts as too far, and ties keep the order in which the washing was hung out.
-15. The page is silent while the sound is off. A tune or a ringing note stops within a tenth of a second, even if it's another tab that turns the sound off, and doesn't come back when it's turned on.
+4. The string is never drawn through hanging knitting, and the kite is never farther away than the string that it has so far. Knitting on a bouncing line counts as being where it will come to rest.
+5. Restart and then Undo gives back the very position that there was, with the same thefts in the same order.
+6. Giving a stripe back leaves the game just as if that theft had never been made. It never costs another theft or a best score.
+7. One press of any key takes back one thing at most, and a double click gives back one stripe at most. A shortcut acts once for each press, however long it's held and however quickly the presses come.
+8. Nothing done in one yard changes another's attempt, offer or score.
+9. Every fresh yard can be won with the cardigan whole, and its par is the fewest thefts that do it.
+10. Every load and number gives a fresh yard, and always the same one: on any device, on any day, whatever was played before, and whether the page's requests are answered, fail or hang.
+11. The page is silent while the sound is off. A tune or a ringing note stops within a tenth of a second, even if another tab turns the sound off, and doesn't come back when it's turned on.
 
-**Fresh washing**
+**Fresh yards must never change.** Links and saves name one only by its load and number. So any change to how yards are made or judged, down to the order of the search, would change what they lead to. A test in maker.tests holds 93 of them fixed.
 
-16. A fresh yard has a load and a number from 1 to 999999, and plays by all the rules above. Every load and number gives a yard, and always the same one: on any device, on any day, whatever was played before.
-17. A Light load has one line and a par of 3 or 4, a Full one has two and a par of 5 or 6, and a Heavy one has two or three and a par of 7 to 9. The yard can be won with the cardigan whole, and its par is the fewest thefts that do it.
-18. It has one cardigan, and no two garments of the same name. At least two first thefts spare the cardigan. Always taking the biggest gain that spares it never wins at par, however ties are broken.
-19. Wherever its lines come to rest, its hanging stitches are between the walls, above the lawn, and off each other, the people and the cloud.
-20. In each load, Nos. 1 to 30 all differ in more than color. Between them they show every kind of garment, every sky, each of the load's pars, the child on the lawn and on a balcony, and a cardigan with no pins of its own.
-21. Today's number counts days by the device's own calendar. 1 January 2027 is No. 1, as is any earlier day. Midnight never changes the yard on show. "Next yard" opens the load's next number, with 1 after 999999.
-22. "Fresh washing" opens the fresh yard that this tab showed last, or else today's Light load.
-23. The address ends as in `?yard=heavy-8` just while a fresh yard is on show. That link opens the yard, and carries no thefts or score. A bad link or a bad typed number says "There’s no such yard", and changes nothing.
-24. Each fresh yard has its own best score, attempt and offer, and doesn't count toward washday's 27 stars. Nothing done in one yard changes another's attempt, offer or score.
-25. A yard is ready within 10 seconds, and most within 2, though a very slow device can pass the 10. That holds whether the page's requests are answered, fail or hang, and it's the same yard each way. Meanwhile the page still responds, the last choice of yard wins, and Undo, Restart and Hint do nothing. An answer that comes late changes nothing.
-26. A load's pars take turns from No. 1, so Heavy's go 7, 8, 9, 7 and so on. After No. 999999, the days start again from 1.
-27. The title and the address change as soon as a fresh yard is chosen, but it counts as shown only once it's ready. Choosing a yard adds nothing to the browser's history.
-28. A link has to be spelled as the page spells it, so `light-08` is a bad one. A typed number may have spaces around it or zeros before it, and is taken at Enter or on leaving the field.
-29. A yard is the first of up to 1,920 seeded drafts that passes every check. If none did, it would borrow the washing of its load's first number with the same par. None of the 59,000 numbers that were tried needed that.
+### The puzzle
 
-Links and saves name a fresh yard only by its load and number. So a change to how yards are made or judged, down to the order of the search, would change what they lead to. A test in maker.tests holds 93 of them fixed.
+12. Stitches are joined if they share a side, even across garments. Wool that falls is lost, and not every stripe has a loose thread.
+13. Reach is a straight line from the child's hand, with no width, and hanging knitting blocks it. That's judged before each move.
+14. A line sags in proportion to the stitches that hang from it.
+15. You win as soon as the middle of the cloud is in reach. Unraveling or dropping any of the cardigan stops the game until you undo it, or give that stripe back.
+16. Par earns three stars, up to two more thefts earn two, and any other win earns one. Hints, Undo and giving a stripe back are free. Fresh yards don't count toward the 27 stars of washday, which is the nine yards.
 
-**Giving a stripe back**
+### Giving a stripe back
 
-30. Once there's a theft, "Stolen so far" lists the thefts in order, each with its stripe's color, name and gain. It comes after any ending card, and before the threads.
-31. Pressing one gives its stripe back at once, in any yard, even if the game is won or the cardigan is ruined. The other thefts stay, in their order, and the game is just as if that theft had never been made. Any hint is dropped, and a win earns the stars of the fewer thefts.
-32. The shorter attempt is the one that's remembered. Undo takes back its last theft, and doesn't steal the given stripe again.
-33. Giving back never costs another theft or a best score, and rules 3, 5 and 7 hold for the thefts that stay. So a stripe can't be given back if, without it, a later theft would have been too far, or hidden, or would have come after the win. The page names the first such theft, and says what would have stopped it.
-34. Nor can one be given back while the kite is busy, which is until it could pull its next thread. A press that's refused changes nothing, and a toast says why. That goes after 10 seconds, or as soon as the game changes.
-35. A double click gives back one stripe at most. The focus goes to the next theft in the list, or else to the one before, or else to the panel that held the list.
+17. Pressing a theft under "Stolen so far" gives its stripe back, in any yard, even if the game is won or the cardigan is ruined. The other thefts stay in their order, any hint is dropped, and a win earns the stars of the fewer thefts. Undo then takes back the last theft that stayed, and doesn't steal the stripe again. The focus goes to the next theft in the list, or else to the one before, or else to the panel.
+18. Rules 3, 13 and 15 hold for the thefts that stay. So a stripe can't be given back if, without it, a later theft would have been too far, or hidden, or would have come after the win. The page names the first such theft, and says what would have stopped it.
+19. A refusal to give a stripe back changes nothing, and a toast says why. The toast goes after 10 seconds, or as soon as the game changes.
 
-**Seeing the game**
+### What's remembered
 
-36. When a theft brings on an ending card, the page scrolls to show the whole card and the picture, or the card alone if the window can't hold both. It does that once. A card that comes by a reload, an Undo, giving back or a change of yard scrolls nothing.
+20. The browser remembers a best score and an attempt for each yard, fresh or one of the nine. The attempt is the game as it stands, finished or not, without any stripe that was given back. Each tab reloads to its own game. A new tab, or one that goes to a yard where it has no thefts, takes up the attempt that was played last. Each tab also has its own *offer* to take back a Restart in each yard, which outlasts a reload, and ends for good once that tab shows a theft there.
+
+### Time and motion
+
+21. Undo, Restart, giving back, a change of yard and a theft with reduced motion are instant. Any other theft keeps the kite busy for up to 2 seconds, and all is at rest within 3. While it's busy, no thread can be pulled and no stripe can be given back. The next theft then goes on from where the kite is.
+22. The kite flies straight where the way is clear, and otherwise reels in, swings past and pays out again. The stolen stripe, and knitting that's about to fall, are in the way until the last stitch has run out, so the kite may wait for that.
+
+### Fresh washing
+
+23. A fresh yard has a load and a number from 1 to 999999, and plays by the same rules as the nine. A Light load has one line and a par of 3 or 4, a Full one has two and a par of 5 or 6, and a Heavy one has two or three and a par of 7 to 9. The pars take turns from No. 1, so Heavy's go 7, 8, 9, 7 and so on.
+24. It has one cardigan, and no two garments of the same name. At least two first thefts spare the cardigan. Always taking the biggest gain that spares it never wins at par, however ties are broken.
+25. Wherever its lines come to rest, its hanging stitches are between the walls, above the lawn, and off each other, the people and the cloud.
+26. It's the first of up to 1,920 seeded drafts that passes every check. If none did, it would borrow the washing of its load's first number with the same par.
+27. In each load, Nos. 1 to 30 all differ in more than color. Between them they show every kind of garment, every sky, each of the load's pars, the child on the lawn and on a balcony, and a cardigan with no pins of its own.
+
+### Choosing a yard
+
+28. "Fresh washing" opens the fresh yard that this tab showed last, or else today's Light load. "Next yard" opens the load's next number.
+29. Today's number counts days by the device's own calendar. 1 January 2027 is No. 1, as is any earlier day, and midnight never changes the yard on show. For both the days and "Next yard", No. 1 follows No. 999999.
+30. The address ends as in `?yard=heavy-8` just while a fresh yard is chosen. That link opens the yard, and carries no thefts or score. Choosing a yard adds nothing to the browser's history.
+31. A link has to be spelled as the page spells it, so `light-08` is a bad one. A typed number may have spaces around it or zeros before it, and is taken at Enter or on leaving the field. A bad link or number says "There’s no such yard", and changes nothing.
+32. A fresh yard is ready within 10 seconds, and most within 2. Its title and address show at once, but it counts as shown only when it's ready. Meanwhile the page still responds, the last choice of yard wins, and Undo, Restart and Hint do nothing. An answer that comes late changes nothing.
+
+### What the page shows
+
+33. A stripe's name gives its color if its garment's name doesn't, as in "cream upper band" or "other brown panel". The cardigan's stripes have no color in their names.
+34. Once there's a theft, "Stolen so far" lists the thefts in order, each with its stripe's color, name and gain. It comes after any ending card, and before the threads.
+35. Of the threads in reach, those that would unravel or drop any of the cardigan are listed last. Of the rest, the hidden ones come first, and then those that lack the fewest lengths. The cardigan's own follow all of those, in the same order among themselves. A thread that's both hidden and too far counts as too far, and ties keep the order in which the washing was hung out.
+36. When a theft brings on an ending card, the page scrolls once, to show the whole card and the picture, or the card alone if the window can't hold both. A card that comes by a reload, an Undo, giving back or a change of yard scrolls nothing.
 37. An earned star is solid and an unearned one is hollow, wherever they're shown, and in every theme.
 38. With forced colors, the string's bar and the swatches keep their wools' colors. The chosen yard, the chosen load and the hinted thread are filled with the theme's highlight.
-
-**Keys**
-
-39. A shortcut acts once for each press, however long it's held, and however quickly the presses come. One press of any key takes back one thing at most.
 
 ## What's proved
 
@@ -99,7 +109,7 @@ The proofs share two gaps:
 **Going back**
 
 - Undo gives back the very position that there was before the last theft.
-- After a Restart, and while its offer stands (rule 12), Undo gives back the very position that there was, with the same thefts in the same order.
+- After a Restart, and while its offer stands (rule 20), Undo gives back the very position that there was, with the same thefts in the same order.
 - Once the kite is free, a stripe can be given back just when the other thefts could all have been made without it, in their order. The game is then the very one that those thefts lead to, and nothing that was hanging has come down.
 - A refusal names the first theft that couldn't have been made, and is right about whether you'd have won before it. Any other reason that it gives, too far or hidden, is only tested.
 
@@ -107,7 +117,7 @@ The proofs share two gaps:
 
 - Leaving a yard keeps its saved attempt, and any offer to take back a Restart. Saving a move or a Restart changes only that yard's.
 - Saving a game that has a theft ends its yard's offer, and saving one that has none keeps it.
-- A saved game loads as the same yard, fresh or one of the nine, in the very position that was saved. One that's been edited is followed up to the first theft that the rules refuse. Which tab's save is loaded (rule 9) is only tested.
+- A saved game loads as the same yard, fresh or one of the nine, in the very position that was saved. One that's been edited is followed up to the first theft that the rules refuse. Which tab's save is loaded (rule 20) is only tested.
 
 **Fresh yards**
 

@@ -1,5 +1,5 @@
 #!/usr/bin/env -S python3 -B
-"""Rule 25: a fresh yard needs no answer from the server, and is the same however it came."""
+"""Rules 10 and 32: a fresh yard needs no answer from the server, and is the same however it came."""
 import contextlib
 import threading
 import time

@@ -1,5 +1,5 @@
 #!/usr/bin/env -S python3 -B
-"""Rule 15: the page is silent while the sound is off. This listens to what Web Audio puts out."""
+"""Rule 11: the page is silent while the sound is off. This listens to what Web Audio puts out."""
 import time
 
 from chromium import Browser, Tab

@@ -33,7 +33,7 @@ test "the newest piece of string is only as long as the wool that has run out" {
   expect pieces(game, 50).map(it => (it.start, it.lengths)) == [(0, 40), (40, 7), (47, 3)]
 }
 
-// A thread's place in its list, by README.md's rule 14. Stripes are numbered as they're hung out.
+// A thread's place in its list, by README.md's rule 35. Stripes are numbered as they're hung out.
 fn rank(thread: Thread) -> (Int, Int) {
   last_of_all = if thread.name.starts_with("Grandmother") { 1000 } else { 0 }
   place = match thread.prospect {
