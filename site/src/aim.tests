@@ -1,10 +1,10 @@
 import json
 import random
-import test_tabs { BrowserTab, css, open_blank_tab, open_tab, wait }
+import test_tabs { BrowserTab, css, open_tab, wait }
 import ./game { Game }
 import ./levels
 import ./progress { Bookmark }
-import ./steps { figures, go_to_yard, settle }
+import ./steps { figures, go_to_yard, open_page, settle }
 
 with test_tabs
 
@@ -125,10 +125,7 @@ test "wherever and whenever the mouse is pressed, it pulls just the thread that'
 }
 
 test "a finger's first tap only looks, and its second pulls" {
-  tab = open_blank_tab()
-  tab.add_touch_screen()
-  tab.resize(390, 800)
-  tab.visit("/")
+  tab = open_page(size: (390, 800), has_touch: true)
   tap(tab, cardigan_hem)
   tap(tab, yoke)
   expect figures(tab) == "40 69 0 3" and tab.is_visible("Tap again to pull")
@@ -147,16 +144,6 @@ test "the keyboard's focus shows a thread in the picture too" {
   expect tab.count(css(".choice:focus")) == 1
 }
 
-fn open_on_a_small_phone(yard_number: Int) -> BrowserTab {
-  tab = open_blank_tab()
-  tab.add_touch_screen()
-  tab.resize(320, 640)
-  tab.set_reduced_motion(true)
-  tab.visit("/")
-  go_to_yard(tab, yard_number)
-  tab
-}
-
 fn shows_whole_tag(tab: BrowserTab, loose: Thread) -> Bool {
   tab.finger_down(css(".scene"), F64(loose.at.x), F64(loose.at.y))
   tab.finger_up()
@@ -169,12 +156,16 @@ test "on a small phone, the tag of a thread near the top isn't cut off" {
   brim = threads.survey(Game(levels.all[6].yard()))
       .first_where(it => it.name == "Green hat, cream brim")
     else panic("there's no such thread")
-  expect shows_whole_tag(open_on_a_small_phone(7), brim)
+  tab = open_page(size: (320, 640), has_touch: true)
+  tab.set_reduced_motion(true)
+  go_to_yard(tab, 7)
+  expect shows_whole_tag(tab, brim)
 }
 
 test "on a small phone, every thread's tag is inside the picture" {
   set_time_limit(5m)
-  tab = open_on_a_small_phone(1)
+  tab = open_page(size: (320, 640), has_touch: true)
+  tab.set_reduced_motion(true)
   for index, level in levels.all {
     go_to_yard(tab, index + 1)
     cut_off = threads.survey(Game(level.yard())).filter(it => not shows_whole_tag(tab, it))

@@ -1,5 +1,5 @@
 import test_tabs { BrowserTab, css, open_tab, wait }
-import ./steps { figures, first_route, go_to_yard, settle, steal, thefts_shown }
+import ./steps { fallen, figures, first_route, go_to_yard, settle, steal, thefts_shown }
 
 with test_tabs
 
@@ -40,7 +40,7 @@ test "a theft lengthens the string, drops what hung below, and lifts the line" {
   expect figures(tab) == "53 69 1 3" and tab.is_visible("The cloud is 16 lengths out of reach.")
   expect tab.attribute(css(".limit"), "r") == "{53 * 8}"
   expect tab.attribute(css(".string + .string"), "stroke-dasharray") == "0 40 13 53"
-  expect tab.count(css(".is-fallen")) == 28 and tab.count(css(".is-hanging")) == 135
+  expect fallen(tab) == 28 and tab.count(css(".is-hanging")) == 135
   expect tab.attribute(css(".rope"), "d") == "M108 385Q540 467 972 390"
 }
 
@@ -49,7 +49,7 @@ test "Undo takes back one theft, and Restart takes back all of them" {
   expect tab.is_disabled("Undo") and tab.is_disabled("Restart")
   steal(tab, ["Navy pullover, red hem", "Teal sweater, mustard sleeve", "Navy pullover, red yoke"])
   tab.click("Undo")
-  expect figures(tab) == "52 69 2 3" and tab.count(css(".is-fallen")) == 0
+  expect figures(tab) == "52 69 2 3" and fallen(tab) == 0
   tab.click("Restart")
   expect figures(tab) == "40 69 0 3" and tab.count(css(".is-hanging")) == 176
 }
@@ -75,9 +75,9 @@ test "the string grows only once the kite has got to the thread" {
   wait(300ms)
   expect figures(tab) == "40 69 1 3" and tab.count(css(".crimp")) == 0
   wait(500ms)
-  expect tab.count(css(".crimp")) == 1 and tab.count(css(".is-fallen")) == 0
+  expect tab.count(css(".crimp")) == 1 and fallen(tab) == 0
   wait(500ms)
-  expect figures(tab) == "53 69 1 3" and tab.count(css(".is-fallen")) == 28
+  expect figures(tab) == "53 69 1 3" and fallen(tab) == 28
 }
 
 test "Undo in mid-flight calls the theft off" {

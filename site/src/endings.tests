@@ -1,22 +1,15 @@
-import json
-import test_tabs { BoundingBox, BrowserTab, becomes_true, css, open_blank_tab }
+import test_tabs { BoundingBox, BrowserTab, becomes_true, css }
 import ./fresh { Fresh }
 import ./game { Game }
 import ./levels { Level }
 import ./maker
 import ./progress { Bookmark }
 import ./search
-import ./steps { figures, first_route, follow_hints, go_to_yard, settle, steal }
+import ./steps {
+  card_stars, figures, first_route, follow_hints, go_to_yard, open_page, settle, steal,
+}
 
 with test_tabs
-
-fn open_sized(size: (Int, Int), address: Str) -> BrowserTab {
-  tab = open_blank_tab()
-  tab.resize(size.0, size.1)
-  tab.visit(address)
-  settle(tab)
-  tab
-}
 
 fn holds(outer: BoundingBox, inner: BoundingBox) -> Bool {
   outer.x <= inner.x <= outer.x + outer.width - inner.width
@@ -36,16 +29,16 @@ fn expect_card_in_sight(tab: BrowserTab, size: (Int, Int)) {
 test "the card for Heavy No. 8 is in sight, after a win from the list" {
   set_time_limit(3m)
   size = each((1366, 640), (844, 390), (390, 800))
-  tab = open_sized(size, "/?yard=heavy-8")
+  tab = open_page(address: "/?yard=heavy-8", size: size)
   follow_hints(tab, 8)
-  expect figures(tab) == "83 81 8 8" and tab.count(css(".ending .earned")) == 3
+  expect figures(tab) == "83 81 8 8" and card_stars(tab) == 3
   expect tab.texts(css(".ending :is(h3, p, button)"))
     == ["The kite has its cloud!", "8 thefts. It can’t be done in fewer.", "Next yard"]
   expect_card_in_sight(tab, size)
 }
 
 test "on a phone that's on its side, the first yard's cards are in sight" {
-  tab = open_sized((844, 390), "/")
+  tab = open_page(size: (844, 390))
   steal(tab, first_route)
   expect figures(tab) == "70 69 3 3"
   expect_card_in_sight(tab, (844, 390))
@@ -79,10 +72,7 @@ test "any card that a theft brings on is in sight, however the page was scrolled
     (heavy, dead_end, "Out of wool"),
     (heavy, dead_end + [20], "Oh, the cardigan!"),
   )
-  tab = open_blank_tab()
-  tab.add_touch_screen()
-  tab.store(:local, "bookmark", json.encode(Bookmark { level: level.id, thefts }))
-  tab.visit("/")
+  tab = open_page(saved: Bookmark { level: level.id, thefts }, has_touch: true)
   settle(tab)
   last_theft = level.yard().stripes[thefts[thefts.size - 1]].name()
   for size in sizes {
@@ -102,7 +92,7 @@ test "any card that a theft brings on is in sight, however the page was scrolled
 }
 
 test "the player can scroll away from a card, and only a theft brings it back" {
-  tab = open_sized((844, 390), "/")
+  tab = open_page(size: (844, 390))
   steal(tab, first_route[..2])
   tab.click(css(".choice .name", text: first_route[2]))
   expect becomes_true(2s, () => tab.is_visible("Next yard"))

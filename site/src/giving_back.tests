@@ -1,8 +1,10 @@
-import json
-import test_tabs { BrowserTab, css, open_blank_tab, open_tab, wait }
+import test_tabs { BrowserTab, css, open_tab, wait }
 import ./levels
 import ./progress { Bookmark }
-import ./steps { enter_number, figures, go_to_fresh_washing, go_to_yard, settle, steal }
+import ./steps {
+  enter_number, fallen, figures, go_to_yard, open_page, position, settle, steal, stolen, waiting,
+  washday_stars,
+}
 
 with test_tabs
 
@@ -57,15 +59,13 @@ const teal_chest = "Teal sweater, chest"
 const mustard_sleeve = "Teal sweater, mustard sleeve"
 
 fn button(name: Str) -> Text { css(".loot", showing: name) }
-fn listed(tab: BrowserTab) -> List<Text> { tab.texts(css(".loot .stripe")) }
-fn fallen(tab: BrowserTab) -> Int { tab.count(css(".is-fallen")) }
-fn stars(tab: BrowserTab) -> Int { tab.count(css(".yards .earned")) }
 
-fn open_with(yard: Int, thefts: [Int]) -> BrowserTab {
-  tab = open_blank_tab()
-  tab.store(:local, "bookmark", json.encode(Bookmark { level: levels.all[yard - 1].id, thefts }))
-  tab.visit("/")
-  tab
+fn attempt(yard: Int, thefts: [Int]) -> Bookmark {
+  Bookmark { level: levels.all[yard - 1].id, thefts }
+}
+
+fn bookmarks(tab: BrowserTab) -> (Text?, Text?) {
+  (tab.stored(:local, "bookmark"), tab.stored(:session, "own-bookmark"))
 }
 
 test "the thefts are listed, and giving one back hangs it up again and drops the hint" {
@@ -97,15 +97,15 @@ test "a stripe that's given back falls if nothing holds it up any more" {
 test "a shorter win earns its stars, and they stay when the win is given up" {
   tab = open_tab("/")
   steal(tab, [red_hem, red_ribs, teal_chest, red_yoke])
-  expect figures(tab) == "78 69 4 3" and stars(tab) == 2
+  expect figures(tab) == "78 69 4 3" and washday_stars(tab) == 2
   tab.click(button(red_hem))
-  expect figures(tab) == "71 69 3 3" and stars(tab) == 3
+  expect figures(tab) == "71 69 3 3" and washday_stars(tab) == 3
   expect tab.is_visible("3 thefts. It can’t be done in fewer.")
   wait(1s)
   tab.click(button(red_ribs))
-  expect figures(tab) == "64 69 2 3" and tab.count(css(".ending")) == 0 and stars(tab) == 3
+  expect figures(tab) == "64 69 2 3" and tab.count(css(".ending")) == 0 and washday_stars(tab) == 3
   tab.reload()
-  expect figures(tab) == "64 69 2 3" and stars(tab) == 3
+  expect figures(tab) == "64 69 2 3" and washday_stars(tab) == 3
 }
 
 test "a double click gives back one stripe, and the shorter attempt is remembered" {
@@ -114,16 +114,16 @@ test "a double click gives back one stripe, and the shorter attempt is remembere
   expect figures(tab) == "65 69 3 3"
   tab.double_click(button(mustard_sleeve))
   shorter: (Text, List<Text>) = ("60 69 2 3", [red_hem, red_yoke])
-  expect (figures(tab), listed(tab)) == shorter
+  expect (figures(tab), stolen(tab)) == shorter
   tab.reload()
-  expect (figures(tab), listed(tab)) == shorter
+  expect (figures(tab), stolen(tab)) == shorter
   other = open_tab("/")
-  expect (figures(other), listed(other)) == shorter
+  expect (figures(other), stolen(other)) == shorter
   tab.click("Restart")
   tab.click("Undo")
-  expect (figures(tab), listed(tab)) == shorter
+  expect (figures(tab), stolen(tab)) == shorter
   tab.click("Undo")
-  expect figures(tab) == "47 69 1 3" and listed(tab) == [red_hem]
+  expect figures(tab) == "47 69 1 3" and stolen(tab) == [red_hem]
 }
 
 test "the cardigan stays ruined until its own stripe is given back" {
@@ -149,19 +149,7 @@ test "nothing is given back while the kite is busy, and the page says so" {
   expect tab.is_visible("“{red_yoke}” can’t be given back while the kite is busy.")
   expect figures(tab) == "53 69 2 3"
   wait(4s)
-  expect figures(tab) == "64 69 2 3" and listed(tab) == [red_yoke, teal_chest]
-}
-
-// What the page says, how the picture is drawn, and what's saved.
-fn position(tab: BrowserTab) -> List<Text?> {
-  [
-    tab.texts(css(".board")).join(""),
-    "{fallen(tab)} fallen and {tab.count(css(".is-hanging"))} hanging",
-    tab.attribute(css(".rope"), "d"),
-    tab.attribute(css(".kite"), "transform"),
-    tab.stored(:local, "bookmark"),
-    tab.stored(:session, "own-bookmark"),
-  ]
+  expect figures(tab) == "64 69 2 3" and stolen(tab) == [red_yoke, teal_chest]
 }
 
 test "giving back while the line still bounces is just as if the theft had never been made" {
@@ -172,9 +160,9 @@ test "giving back while the line still bounces is just as if the theft had never
   tab.click(css(".choice .name", text: teal_chest))
   wait(1800ms)
   tab.click(button(red_yoke))
-  expect position(tab) == position(thrifty)
+  expect position(tab) == position(thrifty) and bookmarks(tab) == bookmarks(thrifty)
   settle(tab)
-  expect position(tab) == position(thrifty)
+  expect position(tab) == position(thrifty) and bookmarks(tab) == bookmarks(thrifty)
 }
 
 test "a stripe that a later theft needed stays, as does the hint, and the page says why" {
@@ -186,45 +174,45 @@ test "a stripe that a later theft needed stays, as does the hint, and the page s
     ),
     ([hem, waist], red_hem, "“Navy pullover, waist” would have been behind the navy pullover"),
   )
-  tab = open_with(1, thefts)
+  tab = open_page(saved: attempt(1, thefts))
   tab.click("Hint")
   settle(tab)
-  before = position(tab)
+  before = (position(tab), bookmarks(tab))
   tab.click(button(name))
   expect tab.is_visible("“{name}” can’t be given back because {reason}.")
-  expect position(tab) == before and tab.count(css(".advice")) == 1
+  expect (position(tab), bookmarks(tab)) == before and tab.count(css(".advice")) == 1
 }
 
 test "a game that's won by giving back is scored, once no theft would come after the win" {
-  tab = open_with(6, lifted_too_high + [6])
+  tab = open_page(saved: attempt(6, lifted_too_high + [6]))
   tab.click(button("Red shawl, edge"))
   expect tab.has_text(
     css(".toast"),
     "because you’d have won before you stole “Brown jersey, mustard hem”.",
   )
-  expect listed(tab).size == 10
+  expect stolen(tab).size == 10
   tab.click("Undo")
-  expect stars(tab) == 0
+  expect washday_stars(tab) == 0
   tab.click(button("Red shawl, edge"))
-  expect tab.is_visible("8 thefts. It can be done in 7.") and stars(tab) == 2
+  expect tab.is_visible("8 thefts. It can be done in 7.") and washday_stars(tab) == 2
 }
 
 test "giving back in one tab leaves another's game alone" {
-  one = open_with(1, [hem, chest, yoke])
+  one = open_page(saved: attempt(1, [hem, chest, yoke]))
   other = open_tab("/")
   one.click(button(red_hem))
   other.click(button(teal_chest))
   one.reload()
   other.reload()
-  expect listed(one) == [teal_chest, red_yoke] and listed(other) == [red_hem, red_yoke]
-  expect listed(open_tab("/")) == [red_hem, red_yoke]
+  expect stolen(one) == [teal_chest, red_yoke] and stolen(other) == [red_hem, red_yoke]
+  expect stolen(open_tab("/")) == [red_hem, red_yoke]
 }
 
 test "the keyboard alone gives back a stripe in a fresh yard, and no other yard changes" {
   tab = open_tab("/")
   steal(tab, [red_yoke])
   tab.click("Fresh washing")
-  expect tab.is_visible("Hanging out the washing…") and not tab.is_visible("Stolen so far")
+  expect tab.is_visible(waiting) and not tab.is_visible("Stolen so far")
   settle(tab)
   enter_number(tab, "8")
   steal(tab, ["Orange mitten, hand", "Blue sweater, waist"])
@@ -239,15 +227,15 @@ test "the keyboard alone gives back a stripe in a fresh yard, and no other yard 
   tab.press("u")
   expect tab.texts(css("#reach, #thefts")) == ["38", "0"] and tab.is_focused(css(".moves"))
   go_to_yard(tab, 1)
-  expect figures(tab) == "53 69 1 3" and listed(tab) == [red_yoke]
+  expect figures(tab) == "53 69 1 3" and stolen(tab) == [red_yoke]
 }
 
 test "the focus goes to the next theft, then to the one before, and then on to the threads" {
-  tab = open_with(1, [hem, chest, yoke])
+  tab = open_page(saved: attempt(1, [hem, chest, yoke]))
   tab.press_in(button(teal_chest), "enter")
   expect tab.is_focused(button(red_yoke))
   tab.press("space")
-  expect listed(tab) == [red_hem] and tab.is_focused(button(red_hem))
+  expect stolen(tab) == [red_hem] and tab.is_focused(button(red_hem))
   tab.press("enter")
   expect figures(tab) == "40 69 0 3" and tab.is_focused(css(".moves"))
   tab.press("tab")
@@ -255,25 +243,24 @@ test "the focus goes to the next theft, then to the one before, and then on to t
 }
 
 test "a refusal leaves the focus where it was, and is said once for a double click" {
-  tab = open_with(1, [hem, waist])
+  tab = open_page(saved: attempt(1, [hem, waist]))
   tab.double_click(button(red_hem))
   expect tab.is_focused(button(red_hem)) and tab.count(css(".toast")) == 1
 }
 
 test "a key that's held down gives back one stripe" {
   key = each("enter", "space")
-  tab = open_with(1, [hem, chest, yoke])
+  tab = open_page(saved: attempt(1, [hem, chest, yoke]))
   tab.focus(button(red_hem))
   tab.key_down(key)
   for _ in 0..3 { tab.key_repeat(key) }
 
   tab.key_up(key)
-  expect listed(tab) == [teal_chest, red_yoke]
+  expect stolen(tab) == [teal_chest, red_yoke]
 }
 
 test "a double click on the only theft doesn't pull the thread that takes its place" {
-  tab = open_with(1, [hem])
-  tab.resize(1280, 800)
+  tab = open_page(saved: attempt(1, [hem]))
   was_at = tab.bounding_box(button(red_hem))
   tab.double_click(button(red_hem))
   expect figures(tab) == "40 69 0 3"
@@ -281,23 +268,20 @@ test "a double click on the only theft doesn't pull the thread that takes its pl
 }
 
 test "a finger gives back one stripe, even with a double tap" {
-  tab = open_blank_tab()
-  tab.add_touch_screen()
-  tab.resize(390, 800)
-  tab.visit("/")
+  tab = open_page(size: (390, 800), has_touch: true)
   steal(tab, [red_hem, mustard_sleeve, red_yoke])
   was_at = tab.bounding_box(button(red_hem))
   tab.tap(button(red_hem))
   expect tab.bounding_box(button(mustard_sleeve)) == was_at
   tab.tap(button(mustard_sleeve))
-  expect listed(tab) == [mustard_sleeve, red_yoke]
+  expect stolen(tab) == [mustard_sleeve, red_yoke]
   wait(1s)
   tab.tap(button(mustard_sleeve))
-  expect listed(tab) == [red_yoke]
+  expect stolen(tab) == [red_yoke]
 }
 
 test "a refusal replaces the one before, and goes when the game changes" {
-  tab = open_with(1, [hem, waist])
+  tab = open_page(saved: attempt(1, [hem, waist]))
   tab.press_in(button(red_hem), "enter")
   tab.press("enter")
   wait(1s)
@@ -309,8 +293,7 @@ test "a refusal replaces the one before, and goes when the game changes" {
 
 test "a refusal can be read, and covers none of the moves" {
   (width, height) = each((390, 800), (780, 390), (1280, 800))
-  tab = open_with(1, [hem, waist])
-  tab.resize(width, height)
+  tab = open_page(saved: attempt(1, [hem, waist]), size: (width, height))
   tab.click(button(red_hem))
   wait(1s)
   toast = tab.bounding_box(css(".toast"))
@@ -321,8 +304,7 @@ test "a refusal can be read, and covers none of the moves" {
 const ten_thefts: List<Int> = [29, 27, 44, 25, 42, 50, 30, 31, 48, 57]
 
 test "at 1280 by 800, ten thefts and a hint leave room for five threads below them" {
-  tab = open_with(9, ten_thefts)
-  tab.resize(1280, 800)
+  tab = open_page(saved: attempt(9, ten_thefts))
   tab.click("Hint")
   settle(tab)
   (list, room) = (tab.bounding_box(css(".stolen")), tab.bounding_box(css(".choices")))
@@ -336,8 +318,7 @@ test "at 1280 by 800, ten thefts and a hint leave room for five threads below th
 }
 
 test "on a phone, ten thefts leave the whole picture in view" {
-  tab = open_with(9, ten_thefts)
-  tab.resize(390, 800)
+  tab = open_page(saved: attempt(9, ten_thefts), size: (390, 800))
   picture = tab.bounding_box(css(".scene"))
   expect 0.0 <= picture.y <= 800.0 - picture.height and picture.width == 390.0
   expect not tab.overflows_horizontally(css("html, .moves, .stolen ol, .loot"))

@@ -1,8 +1,8 @@
 import clock { FakeClock }
-import test_tabs { BrowserTab, css, open_tab, wait }
+import test_tabs { open_tab, wait }
 import ./steps {
   eighth_of_january, enter_number, figures, follow_hints, go_to_fresh_washing, go_to_yard, heading,
-  open_in, settle, steal, thefts_shown,
+  open_page, position, settle, steal, thefts_shown,
 }
 
 with Clock = FakeClock { ms: eighth_of_january }, test_tabs
@@ -10,7 +10,7 @@ with Clock = FakeClock { ms: eighth_of_january }, test_tabs
 const refusal = "There’s no such yard"
 
 test "the address names a fresh yard, and only while it's on show" {
-  tab = open_in("Europe/London")
+  tab = open_page()
   expect tab.address() == "/"
   go_to_fresh_washing(tab)
   expect tab.address() == "/?yard=light-8" and open_tab("/").address() == "/?yard=light-8"
@@ -20,24 +20,11 @@ test "the address names a fresh yard, and only while it's on show" {
   expect heading(tab) == "Hem First" and not tab.is_visible(refusal)
 }
 
-// The figures, the threads with their colors, and where everything is drawn.
-fn looks(tab: BrowserTab) -> List<Text?> {
-  var found: List<Text?> = [figures(tab), tab.texts(css(".moves button")).join(", ")]
-  found.push(tab.attribute(css(".scene"), "class"))
-  for drawing in ["g:has(> .coat)", "g:has(> .cloud)", ".kite"] {
-    found.push(tab.attribute(css(drawing), "transform"))
-  }
-
-  // Every stitch casts a shadow.
-  found.push(tab.attribute(css("#unblocked path"), "d"))
-  found
-}
-
 test "a copied link opens the same yard elsewhere, a year later, with no thefts" {
   set_time_limit(5m)
-  sender = open_in("Europe/London", address: "/?yard=heavy-999999")
-  at_first = looks(sender)
-  expect heading(sender) == "Heavy load No. 999999" and not at_first.has(none)
+  sender = open_page(address: "/?yard=heavy-999999")
+  at_first = position(sender)
+  expect heading(sender) == "Heavy load No. 999999"
   follow_hints(sender, 1)
   sender.click("Copy link")
   expect sender.is_visible("Link copied")
@@ -46,7 +33,7 @@ test "a copied link opens the same yard elsewhere, a year later, with no thefts"
   sender.close()
 
   wait(24h * 365)
-  friend = open_in("Asia/Tokyo", browser: "friend")
+  friend = open_page(zone: "Asia/Tokyo", browser: "friend")
   go_to_yard(friend, 4)
   follow_hints(friend, 1)
   go_to_fresh_washing(friend)
@@ -55,22 +42,22 @@ test "a copied link opens the same yard elsewhere, a year later, with no thefts"
   follow_hints(friend, 1)
   friend.visit("/?yard=heavy-999999")
   settle(friend)
-  expect thefts_shown(friend) == "0" and looks(friend) == at_first
+  expect thefts_shown(friend) == "0" and position(friend) == at_first
   follow_hints(friend, 9)
   friend.click("Next yard")
   expect heading(friend) == "Heavy load No. 1" and friend.address() == "/?yard=heavy-1"
 }
 
 test "a link to a yard that has been played takes up the browser's own attempt" {
-  tab = open_in("Europe/London", address: "/?yard=full-2&from=a-friend")
+  tab = open_page(address: "/?yard=full-2&from=a-friend")
   expect tab.address() == "/?yard=full-2"
   follow_hints(tab, 1)
   go_to_yard(tab, 1)
-  expect thefts_shown(open_in("Europe/London", address: "/?yard=full-2")) == "1"
+  expect thefts_shown(open_page(address: "/?yard=full-2")) == "1"
 }
 
 test "a bad link says so, and the page opens as it would without one" {
-  tab = open_in("Europe/London")
+  tab = open_page()
   steal(tab, ["Navy pullover, red yoke"])
   for id in ["heavy-0", "heavy-1000000", "damp-8", "light-2.5", "light-", "", "hem-first", "%ff"] {
     tab.visit("/?yard={id}")
@@ -91,7 +78,7 @@ Refuser is Copier {
 }
 
 test "the page says so if the browser won't copy" with Copier = Refuser {} {
-  tab = open_in("Europe/London", address: "/?yard=light-8")
+  tab = open_page(address: "/?yard=light-8")
   tab.click("Copy link")
   expect tab.is_visible("The link couldn’t be copied. It’s in the address bar.")
   expect not tab.is_visible("Link copied")

@@ -1,15 +1,16 @@
 import clock { FakeClock }
-import test_tabs { BrowserTab, css, open_blank_tab, wait }
+import test_tabs { BrowserTab, css, wait }
 import time
 import ./steps {
-  choose_load, eighth_of_january, enter_number, figures, follow_hints, go_to_fresh_washing,
-  go_to_yard, heading, open_in, settle, steal, thefts_shown,
+  card_stars, choose_load, eighth_of_january, enter_number, figures, follow_hints,
+  go_to_fresh_washing, go_to_yard, heading, open_page, settle, steal, thefts_shown, waiting,
+  washday_stars,
 }
 
 with Clock = FakeClock { ms: eighth_of_january }, test_tabs
 
 fn open_fresh_washing(zone: Str = "Europe/London") -> BrowserTab {
-  tab = open_in(zone, browser: zone)
+  tab = open_page(zone: zone, browser: zone)
   go_to_fresh_washing(tab)
   tab
 }
@@ -29,12 +30,11 @@ test "a fresh yard earns its own stars, counts once, and leads to the next numbe
   for _ in 0..2 {
     tab.press("r")
     follow_hints(tab, 4)
-    expect tab.is_visible("4 thefts. It can’t be done in fewer.")
-      and tab.count(css(".ending .earned")) == 3
+    expect tab.is_visible("4 thefts. It can’t be done in fewer.") and card_stars(tab) == 3
     expect tab.is_visible("1 fresh yard won")
   }
 
-  expect load_stars(tab) == [3, 0, 0] and tab.count(css(".yards .earned")) == 0
+  expect load_stars(tab) == [3, 0, 0] and washday_stars(tab) == 0
   tab.click("Next yard")
   settle(tab)
   expect heading(tab) == "Light load No. 9" and tab.value("No.") == "9"
@@ -88,7 +88,7 @@ test "midnight doesn't change the yard on show" {
 
 test "each yard keeps its own attempt and offer, and the tab its last fresh yard" {
   set_time_limit(3m)
-  tab = open_in("Europe/London")
+  tab = open_page()
   steal(tab, ["Navy pullover, red yoke", "Teal sweater, chest"])
   go_to_fresh_washing(tab)
   enter_number(tab, "1")
@@ -129,12 +129,12 @@ test "a bad number changes nothing, and a letter in the field isn't a shortcut" 
 }
 
 test "the last choice wins, and R does nothing during the wait" {
-  tab = open_in("Europe/London")
+  tab = open_page()
   steal(tab, ["Navy pullover, red yoke"])
   go_to_fresh_washing(tab)
   follow_hints(tab, 1)
   tab.click(css(".loads span", text: "Heavy"))
-  expect tab.is_visible("Hanging out the washing…")
+  expect tab.is_visible(waiting)
   tab.press("r")
   go_to_yard(tab, 1)
   wait(10s)
@@ -148,7 +148,7 @@ test "the last choice wins, and R does nothing during the wait" {
 }
 
 test "a fresh yard can be chosen by the keyboard alone" {
-  tab = open_in("Europe/London")
+  tab = open_page()
   tab.press_in(css(`[aria-selected="true"]`), "end")
   for _ in 0..8 {
     if not tab.is_focused(css(".loads button:last-child")) { tab.press("tab") }
@@ -164,9 +164,7 @@ test "a fresh yard can be chosen by the keyboard alone" {
 
 test "on a phone, the controls and the whole picture show without scrolling" {
   (width, height) = each((390, 800), (320, 640))
-  tab = open_blank_tab()
-  tab.add_touch_screen()
-  tab.resize(width, height)
+  tab = open_page(size: (width, height), has_touch: true)
   tab.visit("/?yard=heavy-999999")
   while_waiting = tab.bounding_box(css(".scene"))
   settle(tab)
@@ -179,7 +177,7 @@ test "on a phone, the controls and the whole picture show without scrolling" {
 }
 
 test "the help explains fresh washing" {
-  tab = open_in("Europe/London")
+  tab = open_page()
   tab.click("How to play")
   expect tab.has_text(css("dialog"), "Fresh washing has a Light, a Full and a Heavy load")
 }

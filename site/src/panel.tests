@@ -1,8 +1,7 @@
-import json
-import test_tabs { BrowserTab, css, open_blank_tab, open_tab }
+import test_tabs { BrowserTab, css, open_tab }
 import ./levels
 import ./progress { Bookmark }
-import ./steps { go_to_yard }
+import ./steps { go_to_yard, open_page }
 
 with test_tabs
 
@@ -54,9 +53,7 @@ test "the keyboard gets every forecast that the mouse does" {
     Bookmark { level: "night-flight" },
     Bookmark { level: "hem-first", thefts: [16, 15, 21, 10] },
   )
-  tab = open_blank_tab()
-  tab.store(:local, "bookmark", json.encode(saved))
-  tab.visit("/")
+  tab = open_page(saved: saved)
   by_keyboard = tags_by_keyboard(tab)
   :washday(index) = saved.place() else panic("it's a fresh yard")
   loose = threads.survey(saved.resume(levels.all[index]))
@@ -84,9 +81,8 @@ fn covered_controls(tab: BrowserTab) -> List<Text> {
 
 test "in any shape of window, the focus doesn't go under the picture" {
   set_time_limit(2m)
-  (width, height) = each((320, 640), (400, 620), (600, 900), (760, 760), (800, 400), (1280, 800))
-  tab = open_tab("/")
-  tab.resize(width, height)
+  size = each((320, 640), (400, 620), (600, 900), (760, 760), (800, 400), (1280, 800))
+  tab = open_page(size: size)
   expect covered_controls(tab) == []
   expect tab.is_focused("Hint")
 }

@@ -2,18 +2,16 @@ import clock { FakeClock }
 import test_tabs { css, open_tab, role, wait }
 import ./game { Game }
 import ./maker
-import ./threads
 import ./steps {
-  eighth_of_january, figures, follow_hints, go_to_fresh_washing, go_to_yard, heading, open_in,
-  settle, steal, thefts_shown,
+  eighth_of_january, figures, follow_hints, go_to_fresh_washing, go_to_yard, heading, open_page,
+  settle, steal, thefts_shown, waiting,
 }
+import ./threads
 
 with Clock = FakeClock { ms: eighth_of_january }, test_tabs
 
-const waiting = "Hanging out the washing…"
-
 test "fresh washing starts with today's light load, and a reload or a new tab comes back to it" {
-  tab = open_in("Europe/London")
+  tab = open_page()
   go_to_fresh_washing(tab)
   expect heading(tab) == "Light load No. 8" and tab.count(css(".rope")) == 1
   follow_hints(tab, 1)
@@ -28,7 +26,7 @@ test "fresh washing starts with today's light load, and a reload or a new tab co
 }
 
 test "during the wait, the last yard can't be seen, undone, restarted or hinted at" {
-  tab = open_in("Europe/London")
+  tab = open_page()
   steal(tab, ["Navy pullover, red yoke"])
   tab.click("Fresh washing")
   expect tab.is_visible(waiting) and figures(tab) == "" and tab.count(css(".stitch, .choice")) == 0
@@ -41,7 +39,7 @@ test "during the wait, the last yard can't be seen, undone, restarted or hinted 
 }
 
 test "a wait that's called off keeps the tab's offer, even if another tab has played there" {
-  tab = open_in("Europe/London")
+  tab = open_page()
   steal(tab, ["Navy pullover, red yoke"])
   tab.press("r")
   steal(open_tab("/"), ["Navy pullover, red hem"])
@@ -54,7 +52,7 @@ test "a wait that's called off keeps the tab's offer, even if another tab has pl
 
 test "the last of the nine offers fresh washing, whose stars aren't washday's" {
   set_time_limit(5m)
-  tab = open_in("Europe/London")
+  tab = open_page()
   go_to_fresh_washing(tab)
   follow_hints(tab, 4)
   go_to_yard(tab, 9)
@@ -71,7 +69,7 @@ test "the page shows the very yard that the maker's tests look at" {
   set_time_limit(2m)
   wanted = Fresh { load: fresh.Load.all[each(0..3)], number: 999_999 }
   level = maker.make(wanted)
-  tab = open_in("Asia/Tokyo", address: "/?yard={wanted.id()}")
+  tab = open_page(address: "/?yard={wanted.id()}", zone: "Asia/Tokyo")
   expect figures(tab).starts_with("{level.string} ") and figures(tab).ends_with(" 0 {level.par}")
   expect tab.attribute(css(".sky-{level.sky.name} g:has(> .cloud)"), "transform")
     == "translate({level.cloud.x} {level.cloud.y})"
@@ -99,5 +97,5 @@ test "two tabs wait for and play their own fresh yards, and each remembers its o
 
 test "fresh washing survives someone who presses things at random" {
   set_time_limit(5m)
-  open_in("Europe/London", address: "/?yard=light-8").run_random_steps(60)
+  open_page(address: "/?yard=light-8").run_random_steps(60)
 }

@@ -1,11 +1,12 @@
 import random
-import test_tabs { BrowserTab, css, open_tab, wait }
+import test_tabs { css, open_tab, wait }
 import ./search
-import ./steps { figures, first_route, go_to_yard, settle, steal }
+import ./steps {
+  card_stars, fallen, figures, first_route, go_to_yard, open_page, position, settle, steal,
+  washday_stars,
+}
 
 with test_tabs
-
-fn stars(tab: BrowserTab) -> Int { tab.count(css(".yards .earned")) }
 
 const long_way: List<Text> = [
   "Teal sweater, mustard sleeve",
@@ -17,14 +18,14 @@ const long_way: List<Text> = [
 test "a shorter win earns more stars, and a longer one takes none away" {
   tab = open_tab("/")
   steal(tab, long_way)
-  expect tab.is_visible("4 thefts. It can be done in 3.") and stars(tab) == 2
+  expect tab.is_visible("4 thefts. It can be done in 3.") and washday_stars(tab) == 2
   tab.click("Restart")
   steal(tab, first_route)
-  expect tab.is_visible("3 thefts. It can’t be done in fewer.") and stars(tab) == 3
+  expect tab.is_visible("3 thefts. It can’t be done in fewer.") and washday_stars(tab) == 3
   tab.click("Restart")
   steal(tab, long_way)
   tab.reload()
-  expect tab.count(css(".ending .earned")) == 2 and stars(tab) == 3
+  expect card_stars(tab) == 2 and washday_stars(tab) == 3
 }
 
 test "a win whose score couldn't be saved earns its stars when it's next seen" {
@@ -35,10 +36,10 @@ test "a win whose score couldn't be saved earns its stars when it's next seen" {
   tab.click("Next yard")
   tab.reload()
   go_to_yard(tab, 1)
-  expect tab.is_visible("The kite has its cloud!") and stars(tab) == 3
+  expect tab.is_visible("The kite has its cloud!") and washday_stars(tab) == 3
   tab.store(:local, "scores", none, is_heard: false)
   tab.reload()
-  expect stars(tab) == 3
+  expect washday_stars(tab) == 3
 }
 
 test "a reload comes back to the same yard and the same thefts" {
@@ -52,23 +53,18 @@ test "a reload comes back to the same yard and the same thefts" {
   expect figures(tab) == "37 74 0 4"
 }
 
-// What the page says, and where its line and its kite are.
-fn position(tab: BrowserTab) -> (Text, Text?, Text?) {
-  (tab.screen(), tab.attribute(css(".rope"), "d"), tab.attribute(css(".kite"), "transform"))
-}
-
 test "Undo and a reload each give back the position that the player had" {
   tab = open_tab("/")
   steal(tab, ["Teal sweater, chest", "Navy pullover, red hem"])
-  earlier = position(tab)
+  earlier = (tab.screen(), position(tab))
   steal(tab, ["Grandmother’s cardigan, hem"])
-  spoiled = position(tab)
+  spoiled = (tab.screen(), position(tab))
   tab.reload()
-  expect position(tab) == spoiled
+  expect (tab.screen(), position(tab)) == spoiled
   tab.press("u")
-  expect position(tab) == earlier
+  expect (tab.screen(), position(tab)) == earlier
   tab.reload()
-  expect position(tab) == earlier and tab.count(css(".is-fallen")) == 25
+  expect (tab.screen(), position(tab)) == earlier and fallen(tab) == 25
 }
 
 test "a bookmark is followed only as far as the rules allow" {
@@ -91,7 +87,7 @@ test "changing yards in mid-flight leaves the flight behind" {
   go_to_yard(tab, 2)
   expect figures(tab) == "37 74 0 4"
   settle(tab)
-  expect figures(tab) == "37 74 0 4" and tab.count(css(".is-fallen")) == 0
+  expect figures(tab) == "37 74 0 4" and fallen(tab) == 0
 }
 
 test "two tabs play their own games, and share the better score" {
@@ -100,7 +96,7 @@ test "two tabs play their own games, and share the better score" {
   steal(one, first_route)
   expect figures(other) == "52 69 2 3"
   steal(other, long_way[2..])
-  expect stars(one) == 3 and stars(other) == 3
+  expect washday_stars(one) == 3 and washday_stars(other) == 3
 }
 
 test "each tab reloads to its own game, and a new tab takes up the latest" {
@@ -196,14 +192,12 @@ test "the whole washday can be played at par" {
 }
 
 test "the page fits a small phone" {
-  tab = open_tab("/")
-  tab.resize(320, 640)
+  tab = open_page(size: (320, 640))
   expect not tab.overflows_horizontally(css("html"))
 }
 
 test "on a phone that's on its side, the row of yards stays beside the title" {
-  tab = open_tab("/")
-  tab.resize(780, 390)
+  tab = open_page(size: (780, 390))
   (title, yards) = (tab.bounding_box(css("h1")), tab.bounding_box(css(".yards")))
   expect title.x + title.width < yards.x and not tab.overflows_horizontally(css("html, h1, .yards"))
 }

@@ -1,5 +1,5 @@
 import test_tabs { BrowserTab, css, open_tab, wait }
-import ./steps { figures, first_route, go_to_yard, settle, steal }
+import ./steps { figures, first_route, go_to_yard, settle, steal, washday_stars }
 
 with test_tabs
 
@@ -40,7 +40,7 @@ test "a won game comes back won, and its stars never go" {
   steal(tab, first_route)
   won = tab.screen()
   tab.click("Restart")
-  expect figures(tab) == "40 69 0 3" and tab.count(css(".yards .earned")) == 3
+  expect figures(tab) == "40 69 0 3" and washday_stars(tab) == 3
   tab.click("Undo")
   expect figures(tab) == "70 69 3 3" and tab.is_visible("The kite has its cloud!")
   expect tab.screen() == won
@@ -127,7 +127,7 @@ test "games and scores that were saved before there were offers still load" {
   tab.store(:local, "scores", `{"best":{"first-thread":4}}`)
   tab.reload()
   for loaded in [tab, open_tab("/")] {
-    expect figures(loaded) == "46 74 1 4" and loaded.count(css(".yards .earned")) == 2
+    expect figures(loaded) == "46 74 1 4" and washday_stars(loaded) == 2
     go_to_yard(loaded, 1)
     expect figures(loaded) == "64 69 2 3"
   }

@@ -1,7 +1,7 @@
 import test_tabs { BrowserTab, css, open_tab, wait }
 import ./flight
 import ./levels
-import ./steps { figures, first_route, go_to_yard }
+import ./steps { card_stars, figures, first_route, go_to_yard }
 
 with test_tabs
 
@@ -77,7 +77,7 @@ test "three thefts, each at the first moment, end on the cloud without a jump" {
   }
 
   watch_until_at_rest(tab, played, waited)
-  expect kite_in(tab) == played.yard.cloud and tab.count(css(".ending .earned")) == 3
+  expect kite_in(tab) == played.yard.cloud and card_stars(tab) == 3
 }
 
 // The kite can't get to its perch until the end of the scarf has let go.
