@@ -1,26 +1,5 @@
-import ./geometry { Point }
 import ./levels
-import ./patterns
-import ./washing { Garment }
-import ./yard { Line }
-
-// The scarf has stripes of 6, 6, 6 and 3 stitches from the top down, and the cardigan's hem has 7.
-// With 25 lengths only the scarf's end is in reach, and with 26 the band above it is too.
-fn scarf_yard(lengths_short: Int, string: Size = 50) -> Yard {
-  scarf = Garment(patterns.scarf, :red, :cream, column: 23)
-  (stripes, knitting) =
-    washing.hang_out([[scarf, Garment(patterns.cardigan, :plum, :rose, column: 12)]])
-  (hand, cloud) =
-    (Point { x: 531, y: 700 }, Point { x: 531 + (string + lengths_short) * 8, y: 700 })
-  Yard {
-    hand,
-    cloud,
-    string,
-    lines: [Line { left_y: 400, right_y: 400, give: 0 }],
-    stripes,
-    knitting,
-  }
-}
+import ./samples { scarf_yard }
 
 // The scarf's upper threads are hidden at first.
 test "a theft from the cardigan isn't a safe one" {

@@ -1,4 +1,5 @@
 import ./patterns
+import ./samples { pulled }
 import ./washing { Garment }
 import ./yard { Line }
 
@@ -15,10 +16,6 @@ fn start(garments: List<Garment>, string: Size, cloud: Point = far_away, give: S
   (stripes, knitting) = washing.hang_out([garments])
   line = Line { left_y: 400, right_y: 400, give }
   Game(Yard { hand: Point { x: 477, y: 703 }, cloud, string, lines: [line], stripes, knitting })
-}
-
-fn pulled(game: Game, stripe: Int) -> Game {
-  game.after_pulling(stripe) else panic("it was refused")
 }
 
 test "a thread can be pulled at the very end of the string, and no farther" {

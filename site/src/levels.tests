@@ -1,7 +1,7 @@
 import ./game { Game }
 import ./knitting { Fate, are_joined }
 import ./pars
-import ./search
+import ./samples { any_of_the_nine, play_by_picks, shortest_win }
 import ./wool { Wool }
 
 test "par is the fewest thefts that win" {
@@ -59,7 +59,7 @@ test "in the way: no length of string wins until something is moved" {
 
 test "spring cleaning: the way to the cloud takes a thread that has risen into range" {
   start = Game(spring_cleaning.yard())
-  :win(end) = search.solve(start) else panic("it can't be won")
+  end = shortest_win(start.yard)
   without_rising = List.filled_by(end.thefts.size, turn => {
     at_first = start.thread(end.thefts[turn]) else panic("it had no thread")
     Game.replay(start.yard, end.thefts[..turn]).access(at_first)
@@ -80,15 +80,10 @@ test "two scarves: either one holds the cardigan" {
 }
 
 // The drawing of a theft and the colors of the string both rely on this.
-test "however a yard is played, a stripe is never left in part" (level: u8, picks: [u8; 12]) {
+test "however a yard is played, a stripe is never left in part" (yard_pick: u8, picks: [u8; 12]) {
   set_time_limit(2m)
-  var game = Game(all[level % all.size].yard())
-  for pick in picks {
-    moves = game.moves()
-    if moves.is_empty() { break }
-    game = game.after_pulling(moves[pick % moves.size]) else panic("a listed move was refused")
-  }
-
+  games = play_by_picks(any_of_the_nine(yard_pick), picks)
+  game = games[games.size - 1]
   stitches = game.yard.knitting.stitches
   stripe_fates = List.filled_by(stitches.size, i => (stitches[i].stripe, game.fates[i]))
   expect Set.of(stripe_fates).size == game.yard.stripes.size

@@ -8,6 +8,7 @@ import ./giving_back
 import ./knitting { Cell, Stitch }
 import ./levels
 import ./maker
+import ./samples { any_of_the_nine, last_theft_in, play_by_picks }
 
 data Model { hanging: List<Stitch>, string: Int }
 
@@ -114,19 +115,14 @@ fn still_up(game: Game) -> List<Stitch> {
   indexes.map(i => game.yard.knitting.stitches[i])
 }
 
-test "the game agrees with the plain one after every theft" (level: u8, picks: [u8; 12]) {
+test "the game agrees with the plain one after every theft" (yard_pick: u8, picks: [u8; 12]) {
   set_time_limit(2m)
-  yard = levels.all[level % levels.all.size].yard()
-  var game = Game(yard), model = Model(yard)
-  for pick in picks {
-    (outcome, moves) = model.judge(yard)
-    expect game.outcome() == outcome and game.moves() == moves
-    if moves.is_empty() { break }
-    stripe = moves[pick % moves.size]
-    game = game.after_pulling(stripe) else panic("a listed move was refused")
-    model = model.without(stripe)
-    expect still_up(game) == model.hanging
-    expect game.reach == model.string
+  yard = any_of_the_nine(yard_pick)
+  var model = Model(yard)
+  for game in play_by_picks(yard, picks) {
+    if game.thefts.last() is some(stripe) { model = model.without(stripe) }
+    expect still_up(game) == model.hanging and game.reach == model.string
+    expect (game.outcome(), game.moves()) == model.judge(yard)
   }
 }
 
@@ -158,17 +154,13 @@ fn give_back_each(game: Game) {
   }
 }
 
-test "giving back agrees with a plain game that never made the theft" (level: u8, picks: [u8; 8]) {
+test "giving back agrees with a plain game that never made the theft" (
+  yard_pick: u8,
+  picks: [u8; 8],
+) {
   set_time_limit(3m)
-  yard = levels.all[level % levels.all.size].yard()
-  var game = Game(yard)
-  for pick in picks {
-    moves = game.moves()
-    if moves.is_empty() { break }
-    game = game.after_pulling(moves[pick % moves.size]) else panic("a listed move was refused")
-  }
-
-  give_back_each(game)
+  games = play_by_picks(any_of_the_nine(yard_pick), picks)
+  give_back_each(games[games.size - 1])
 }
 
 test "the plain game agrees where a lifted line hides the cloud" {
@@ -184,7 +176,7 @@ test "a wasteful player gets the plain search's hints, and is told just when it'
     safe =
       game.moves().filter_map(it => game.after_pulling(it)).filter(it => it.is_cardigan_whole())
     game = safe.max_by(it => it.stitches_fallen()) else break
-    model = model.without(game.thefts[game.thefts.size - 1])
+    model = model.without(last_theft_in(game))
     remaining: Int? = if search.solve(game) is :win(end) {
       end.thefts.size - game.thefts.size
     } else {

@@ -1,6 +1,7 @@
 import ./fresh { Fresh }
 import ./levels
 import ./maker
+import ./samples { any_of_the_nine, last_theft_in, play_by_picks }
 
 fn from_perch(game: Game, stripe: Int) -> Theft {
   Theft.of(game, stripe, motion.perch(game)) else panic("it was refused")
@@ -35,19 +36,16 @@ test "at every moment, the string has gained the stitches that have vanished" {
   }
 }
 
-test "in any yard, the kite gets to the thread on its old string" (level: u8, picks: [u8; 8]) {
+test "in any yard, the kite gets to the thread on its old string" (yard_pick: u8, picks: [u8; 8]) {
   set_time_limit(8m)
-  var game = Game(levels.all[level % levels.all.size].yard())
-  for pick in picks {
-    moves = game.moves()
-    if moves.is_empty() { break }
-    stripe = moves[pick % moves.size]
-    theft = from_perch(game, stripe)
-    expect game.thread(stripe) == theft.kite(theft.arrival)
-      and theft.reach(theft.arrival) == game.reach
-    game = theft.after
-    expect theft.reach(theft.unraveled) == game.reach
-    expect theft.poses(theft.settled) == motion.poses(game, game.sags)
+  games = play_by_picks(any_of_the_nine(yard_pick), picks)
+  for turn, after in games[1..] {
+    (before, stripe) = (games[turn], last_theft_in(after))
+    theft = from_perch(before, stripe)
+    expect before.thread(stripe) == theft.kite(theft.arrival)
+      and theft.reach(theft.arrival) == before.reach
+    expect theft.reach(theft.unraveled) == after.reach
+    expect theft.poses(theft.settled) == motion.poses(after, after.sags)
   }
 }
 
@@ -71,28 +69,26 @@ fn watch(theft: Theft, start: Point) {
 }
 
 test "however soon the thefts follow each other, the kite flies smoothly and clear" (
-  level: u8,
+  yard_pick: u8,
   picks: [(u8, u8); 8],
 ) {
   set_time_limit(8m)
-  watch_a_game(levels.all[level % levels.all.size], picks)
+  watch_a_game(any_of_the_nine(yard_pick), picks)
 }
 
 test "it flies just as well in a fresh yard" (fresh: Fresh, picks: [(u8, u8); 8]) {
   set_time_limit(8m)
-  watch_a_game(maker.make(fresh), picks)
+  watch_a_game(maker.make(fresh).yard(), picks)
 }
 
 // Each pick chooses a thread, and how long to wait before the next.
-fn watch_a_game(level: levels.Level, picks: [(u8, u8)]) {
-  var game = Game(level.yard())
-  var kite = motion.perch(game)
-  for (pick, delay) in picks {
-    moves = game.moves()
-    if moves.is_empty() { break }
-    theft = Theft.of(game, moves[pick % moves.size], kite) else panic("a listed move was refused")
+fn watch_a_game(hung: yard.Yard, picks: [(u8, u8)]) {
+  games = play_by_picks(hung, picks.map(it => it.0))
+  var kite = motion.perch(games[0])
+  for turn, after in games[1..] {
+    theft = Theft.of(games[turn], last_theft_in(after), kite) else panic("it was refused")
     watch(theft, kite)
-    (game, kite) = (theft.after, theft.kite(theft.unraveled + F64(delay) / 255.0))
+    kite = theft.kite(theft.unraveled + F64(picks[turn].1) / 255.0)
   }
 }
 

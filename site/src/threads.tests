@@ -1,4 +1,5 @@
 import ./levels
+import ./samples { any_of_the_nine, play_by_picks }
 import ./yard
 
 fn start() -> Game { Game(levels.all[0].yard()) }
@@ -45,18 +46,13 @@ fn rank(thread: Thread) -> (Int, Int) {
   (place, thread.stripe)
 }
 
-test "in any yard, both lists are in order, ties and all" (level: u8, picks: [u8; 6]) {
+test "in any yard, both lists are in order, ties and all" (yard_pick: u8, picks: [u8; 6]) {
   set_time_limit(2m)
-  var game = Game(levels.all[level % levels.all.size].yard())
-  for pick in picks {
+  for game in play_by_picks(any_of_the_nine(yard_pick), picks, spares_cardigan: true) {
     loose = survey(game)
     for listed in [in_reach(loose), barred(loose)] {
       expect listed.map(rank) == listed.map(rank).sorted()
     }
-
-    safe = loose.filter(it => it.is_safe())
-    if safe.is_empty() { break }
-    game = game.after_pulling(safe[pick % safe.size].stripe) else panic("a listed move was refused")
   }
 }
 
