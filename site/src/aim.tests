@@ -1,19 +1,18 @@
 import json
 import random
 import test_tabs { BrowserTab, css, open_tab, wait }
+import ./first_yard {
+  cardigan_chest_tip, cardigan_hem_tip, navy_waist_tip, red_hem, red_yoke_tip, teal_chest,
+  teal_chest_tip,
+}
 import ./game { Game }
 import ./levels
 import ./progress { Bookmark }
+import ./samples { stripe_named }
 import ./steps { figures, go_to_yard, open_page, settle }
 
 with test_tabs
 
-// These are in the first yard, in the picture's own units.
-const yoke = Point { x: 441, y: 462 }
-const waist = Point { x: 639, y: 519 }
-const cardigan_chest = Point { x: 153, y: 440 }
-const cardigan_hem = Point { x: 351, y: 545 }
-const sweater_chest = Point { x: 711, y: 475 }
 const open_sky = Point { x: 300, y: 100 }
 
 fn point(tab: BrowserTab, at: Point) { tab.point_at(css(".scene"), F64(at.x), F64(at.y)) }
@@ -32,21 +31,21 @@ fn tap(tab: BrowserTab, at: Point) {
 
 test "pointing at a thread shows its stripe and what would fall, and a click pulls it" {
   tab = open_tab("/")
-  point(tab, yoke)
+  point(tab, red_yoke_tip)
   expect tab.texts(css(".tag p")) == ["+13 lengths, 28 stitches fall"]
   expect tab.count(css(".mark-chosen")) == 13 and tab.count(css(".mark-falling")) == 28
   point(tab, open_sky)
   expect tab.count(css(".tag, .mark-chosen")) == 0
-  click(tab, yoke)
+  click(tab, red_yoke_tip)
   settle(tab)
   expect figures(tab) == "53 69 1 3"
 }
 
 test "a thread that's too far or hidden says so, and can't be pulled" {
   tab = open_tab("/")
-  click(tab, cardigan_chest)
+  click(tab, cardigan_chest_tip)
   expect tab.texts(css(".tag p")) == ["12 lengths out of reach"]
-  click(tab, waist)
+  click(tab, navy_waist_tip)
   expect tab.texts(css(".tag p")) == ["behind the navy pullover"]
   expect tab.count(css(".mark-blocking")) > 0
   settle(tab)
@@ -55,13 +54,13 @@ test "a thread that's too far or hidden says so, and can't be pulled" {
 
 test "Grandmother speaks up before any harm is done" {
   tab = open_tab("/")
-  point(tab, cardigan_hem)
+  point(tab, cardigan_hem_tip)
   expect tab.is_visible("That would ruin the cardigan!") and tab.is_visible("Don’t you dare.")
 }
 
 test "clicks do nothing while the kite is busy" {
   tab = open_tab("/")
-  for at in [yoke, yoke, cardigan_hem] { click(tab, at) }
+  for at in [red_yoke_tip, red_yoke_tip, cardigan_hem_tip] { click(tab, at) }
 
   settle(tab)
   expect figures(tab) == "53 69 1 3"
@@ -78,7 +77,7 @@ test "a double click between two threads is one theft, even with less motion" {
 // The pullover's hem bounces up to the pointer, and then its ribs come to rest there.
 test "the forecast follows the thread that's under a resting pointer" {
   tab = open_tab("/")
-  tab.click("Teal sweater, chest 25 fall +11")
+  tab.click("{teal_chest} 25 fall +11")
   wait(1530ms)
   point(tab, Point { x: 495, y: 507 })
   expect tab.texts(css(".tag")) == ["Navy pullover, red hem +7 lengths"]
@@ -99,14 +98,14 @@ test "wherever and whenever the mouse is pressed, it pulls just the thread that'
   tab.set_reduced_motion(each(false, true))
   tab.set_frame_rate(8)
   for tip in tips {
-    click(tab, sweater_chest)
+    click(tab, teal_chest_tip)
     wait(120ms * dice.below(16))
     point(tab, Point { x: tip.x, y: tip.y - dice.below(25) })
     wait(120ms * dice.below(16))
     var expected = thefts_in(tab)
     if tab.count(css(".tag b")) > 0 {
       name = tab.texts(css(".tag small"))[0]
-      expected.push(yard.stripes.find_where(it => it.name() == name) else panic("no such stripe"))
+      expected.push(stripe_named(yard, name))
       pulls += 1
     }
 
@@ -126,16 +125,16 @@ test "wherever and whenever the mouse is pressed, it pulls just the thread that'
 
 test "a finger's first tap only looks, and its second pulls" {
   tab = open_page(size: (390, 800), has_touch: true)
-  tap(tab, cardigan_hem)
-  tap(tab, yoke)
+  tap(tab, cardigan_hem_tip)
+  tap(tab, red_yoke_tip)
   expect figures(tab) == "40 69 0 3" and tab.is_visible("Tap again to pull")
-  tap(tab, yoke)
+  tap(tab, red_yoke_tip)
   expect figures(tab) == "53 69 1 3"
 }
 
 test "the keyboard's focus shows a thread in the picture too" {
   tab = open_tab("/")
-  tab.focus("Navy pullover, red hem +7")
+  tab.focus("{red_hem} +7")
   expect tab.count(css(".mark-chosen")) == 7
   tab.press("enter")
   settle(tab)

@@ -1,5 +1,8 @@
 import test_tabs { BrowserTab, css, open_tab, wait }
-import ./steps { fallen, figures, first_route, go_to_yard, settle, steal, thefts_shown }
+import ./first_yard {
+  cardigan_hem, first_route, mustard_sleeve, red_hem, red_ribs, red_yoke, teal_chest,
+}
+import ./steps { fallen, figures, go_to_yard, settle, steal, thefts_shown }
 
 with test_tabs
 
@@ -36,7 +39,7 @@ test "cream threads get the dark halo, and the red ones beside them don't" {
 
 test "a theft lengthens the string, drops what hung below, and lifts the line" {
   tab = open_tab("/")
-  steal(tab, ["Navy pullover, red yoke"])
+  steal(tab, [red_yoke])
   expect figures(tab) == "53 69 1 3" and tab.is_visible("The cloud is 16 lengths out of reach.")
   expect tab.attribute(css(".limit"), "r") == "{53 * 8}"
   expect tab.attribute(css(".string + .string"), "stroke-dasharray") == "0 40 13 53"
@@ -47,7 +50,7 @@ test "a theft lengthens the string, drops what hung below, and lifts the line" {
 test "Undo takes back one theft, and Restart takes back all of them" {
   tab = open_tab("/")
   expect tab.is_disabled("Undo") and tab.is_disabled("Restart")
-  steal(tab, ["Navy pullover, red hem", "Teal sweater, mustard sleeve", "Navy pullover, red yoke"])
+  steal(tab, [red_hem, mustard_sleeve, red_yoke])
   tab.click("Undo")
   expect figures(tab) == "52 69 2 3" and fallen(tab) == 0
   tab.click("Restart")
@@ -63,7 +66,7 @@ test "with enough string, the kite flies to the cloud" {
 
 test "stealing from the cardigan stops the game until it's knitted back" {
   tab = open_tab("/")
-  steal(tab, ["Grandmother’s cardigan, hem"])
+  steal(tab, [cardigan_hem])
   expect tab.is_visible("Oh, the cardigan!") and tab.count(css(".choice")) == 0
   tab.click("Knit it back")
   expect figures(tab) == "40 69 0 3" and tab.count(css(".choice")) == 6
@@ -71,7 +74,7 @@ test "stealing from the cardigan stops the game until it's knitted back" {
 
 test "the string grows only once the kite has got to the thread" {
   tab = open_tab("/")
-  tab.click("Navy pullover, red yoke 28 fall +13")
+  tab.click("{red_yoke} 28 fall +13")
   wait(300ms)
   expect figures(tab) == "40 69 1 3" and tab.count(css(".crimp")) == 0
   wait(500ms)
@@ -82,7 +85,7 @@ test "the string grows only once the kite has got to the thread" {
 
 test "Undo in mid-flight calls the theft off" {
   tab = open_tab("/")
-  tab.click("Navy pullover, red yoke 28 fall +13")
+  tab.click("{red_yoke} 28 fall +13")
   wait(800ms)
   tab.click("Undo")
   settle(tab)
@@ -92,13 +95,13 @@ test "Undo in mid-flight calls the theft off" {
 test "a theft is over at once for someone who asks for less motion" {
   tab = open_tab("/")
   tab.set_reduced_motion(true)
-  tab.click("Navy pullover, red hem +7")
+  tab.click("{red_hem} +7")
   expect figures(tab) == "47 69 1 3"
 }
 
 test "the keys do what the help says, and rest while it's open" {
   tab = open_tab("/")
-  steal(tab, ["Navy pullover, red hem", "Teal sweater, mustard sleeve", "Navy pullover, red yoke"])
+  steal(tab, [red_hem, mustard_sleeve, red_yoke])
   tab.press("?")
   expect tab.is_visible("Let’s fly")
   tab.press("r")
@@ -114,11 +117,7 @@ test "the keys do what the help says, and rest while it's open" {
   expect figures(tab) == "40 69 0 3" and tab.count(css(".choice.hinted")) == 1
 }
 
-const three_thefts: List<Text> = [
-  "Navy pullover, red hem",
-  "Navy pullover, red ribs",
-  "Teal sweater, chest",
-]
+const three_thefts: List<Text> = [red_hem, red_ribs, teal_chest]
 
 fn hold_for_two_seconds(tab: BrowserTab, key: Str) {
   tab.key_down(key)
@@ -147,7 +146,7 @@ test "a held U takes back one thing, and two quick presses take back two" {
 test "a shortcut acts as its key goes down, and not again while it's held" {
   key = help.commands[each(0..help.commands.size)].keys
   tab = open_tab("/")
-  steal(tab, ["Navy pullover, red hem"])
+  steal(tab, [red_hem])
   before = tab.screen()
   tab.key_down(key)
   settle(tab)
@@ -155,7 +154,7 @@ test "a shortcut acts as its key goes down, and not again while it's held" {
 
   // The mouse changes the game, so that any shortcut would have something to do again.
   if tab.is_visible("Let’s fly") { tab.click("Let’s fly") }
-  steal(tab, ["Navy pullover, red ribs"])
+  steal(tab, [red_ribs])
   held = tab.screen()
   tab.key_repeat(key)
   settle(tab)
@@ -164,7 +163,7 @@ test "a shortcut acts as its key goes down, and not again while it's held" {
 
 test "a key that's held on a button takes back one theft" {
   tab = open_tab("/")
-  steal(tab, three_thefts + ["Grandmother’s cardigan, hem"])
+  steal(tab, three_thefts + [cardigan_hem])
   tab.focus(each("Undo", "Knit it back", "Give back Navy pullover, red hem +7"))
   hold_for_two_seconds(tab, each("enter", "space"))
   expect thefts_shown(tab) == "3"
@@ -180,7 +179,7 @@ test "the sound stays off after a reload" {
 test "a double click is one theft, even when the list moves up at once" {
   tab = open_tab("/")
   tab.set_reduced_motion(true)
-  tab.double_click("Navy pullover, red ribs 14 fall +7")
+  tab.double_click("{red_ribs} 14 fall +7")
   expect figures(tab) == "47 69 1 3"
 }
 
@@ -194,13 +193,13 @@ test "the page survives someone who presses things at random" {
 test "a thread is drawn where it hangs, and rises with its line" {
   tab = open_tab("/")
   expect tab.count(css(`.thread[transform="translate(351 545)"]`)) == 1
-  steal(tab, ["Navy pullover, red yoke"])
+  steal(tab, [red_yoke])
   expect tab.count(css(`.thread[transform="translate(351 535)"]`)) == 1
 }
 
 test "the bar shows each piece of string as its share of the way to the cloud" {
   tab = open_tab("/")
-  steal(tab, ["Navy pullover, red yoke"])
+  steal(tab, [red_yoke])
   one_length = tab.bounding_box(css(".bar")).width / 69.0
   expect (tab.bounding_box(css(".bar :first-child")).width / one_length).round() == 40.0
   expect (tab.bounding_box(css(".bar :last-child")).width / one_length).round() == 13.0
@@ -208,7 +207,7 @@ test "the bar shows each piece of string as its share of the way to the cloud" {
 
 test "the keyboard doesn't start a second theft in mid-flight" {
   tab = open_tab("/")
-  tab.click("Navy pullover, red hem +7")
+  tab.click("{red_hem} +7")
   wait(800ms)
   tab.press("tab")
   tab.press("enter")

@@ -1,13 +1,11 @@
 import test_tabs { BoundingBox, BrowserTab, becomes_true, css }
+import ./first_yard { cardigan_hem, first_route, red_yoke }
 import ./fresh { Fresh }
-import ./game { Game }
-import ./levels { Level }
+import ./levels
 import ./maker
 import ./progress { Bookmark }
-import ./search
-import ./steps {
-  card_stars, figures, first_route, follow_hints, go_to_yard, open_page, settle, steal,
-}
+import ./samples { names_of_thefts, shortest_win, stripe_named }
+import ./steps { card_stars, figures, follow_hints, go_to_yard, open_page, settle, steal }
 
 with test_tabs
 
@@ -43,7 +41,7 @@ test "on a phone that's on its side, the first yard's cards are in sight" {
   expect figures(tab) == "70 69 3 3"
   expect_card_in_sight(tab, (844, 390))
   tab.click("Restart")
-  steal(tab, ["Navy pullover, red yoke", "Grandmother’s cardigan, hem"])
+  steal(tab, [red_yoke, cardigan_hem])
   expect figures(tab) == "60 69 2 3"
   expect tab.texts(css(".ending :is(h3, button)")) == ["Oh, the cardigan!", "Knit it back"]
   expect_card_in_sight(tab, (844, 390))
@@ -55,26 +53,34 @@ fn scroll_everything(tab: BrowserTab, down: F64) {
   for box in [".moves > :first-child", ".picture"] { tab.scroll_by(css(box), 0.0, down) }
 }
 
-fn winning_route(level: Level) -> List<Int> {
-  :win(end) = search.solve(Game(level.yard())) else panic("there's no way to win")
-  end.thefts
-}
+// These are in Heavy No. 6.
+const dead_end: List<Text> = [
+  "Blue pullover, cream hem",
+  "Orange sock, foot",
+  "Blue pullover, cream yoke",
+  "Mustard scarf, lower band",
+  "Orange sock, brown leg",
+  "Red jersey, cream yoke",
+  "Teal mitten, mustard cuff",
+  "Orange sock, cuff",
+  "Mustard scarf, top",
+]
 
 // The ninth yard has the tallest card, and a fresh yard has the most above its card. The cardigan's
 // card here takes the place of another. A touch screen makes every button taller.
 test "any card that a theft brings on is in sight, however the page was scrolled" {
   set_time_limit(5m)
   (ninth, heavy) = (levels.all[8], maker.make(Fresh { load: :heavy, number: 6 }))
-  dead_end: List<Int> = [41, 34, 37, 9, 33, 23, 5, 32, 7]
-  (level, thefts, title) = each(
-    (ninth, winning_route(ninth), "The kite has its cloud!"),
-    (heavy, winning_route(heavy), "The kite has its cloud!"),
+  (level, names, title) = each(
+    (ninth, names_of_thefts(shortest_win(ninth.yard())), "The kite has its cloud!"),
+    (heavy, names_of_thefts(shortest_win(heavy.yard())), "The kite has its cloud!"),
     (heavy, dead_end, "Out of wool"),
-    (heavy, dead_end + [20], "Oh, the cardigan!"),
+    (heavy, dead_end + [cardigan_hem], "Oh, the cardigan!"),
   )
+  yard = level.yard()
+  thefts = names.map(name => stripe_named(yard, name))
   tab = open_page(saved: Bookmark { level: level.id, thefts }, has_touch: true)
   settle(tab)
-  last_theft = level.yard().stripes[thefts[thefts.size - 1]].name()
   for size in sizes {
     tab.resize(size.0, size.1)
 
@@ -82,7 +88,7 @@ test "any card that a theft brings on is in sight, however the page was scrolled
     for scroll in [some(-2000.0), some(2000.0), none] {
       tab.set_reduced_motion(scroll is none)
       tab.press("u")
-      tab.click(css(".choice .name", text: last_theft))
+      tab.click(css(".choice .name", text: names[names.size - 1]))
       if scroll is some(down) { scroll_everything(tab, down) }
       settle(tab)
       expect tab.texts(css(".ending h3")) == [title]

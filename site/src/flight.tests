@@ -1,11 +1,9 @@
+import ./first_yard { cardigan_hem_tip, teal_chest_tip }
 import ./levels
+import ./samples { played }
 
-// These are in the first yard, where the pullover hangs between the perch and the sweater's chest.
+// In yard 1, the pullover hangs between this and the sweater's chest.
 const perch = Point { x: 420, y: 377 }
-const sweater_chest = Point { x: 711, y: 475 }
-const cardigan_hem = Point { x: 351, y: 545 }
-
-fn start() -> Game { Game(levels.all[0].yard()) }
 
 fn places(game: Game, from: Point, to: Point) -> List<Point> {
   flight = Flight(game, from, to)
@@ -20,20 +18,21 @@ fn longest_stride(way: [Point]) -> F64 {
 }
 
 test "where the way is clear, the kite flies straight" {
-  way = places(start(), cardigan_hem, Point { x: 551, y: 745 })
+  way = places(played(1, []), cardigan_hem_tip, Point { x: 551, y: 745 })
   expect way == List.filled_by(201, i => Point { x: 351 + i, y: 545 + i })
 }
 
 test "the kite can stay where it is, or fly along its own string" {
-  game = start()
-  to = each(cardigan_hem, game.yard.hand)
-  expect Flight(game, cardigan_hem, to).is_straight() and places(game, cardigan_hem, to)[200] == to
+  game = played(1, [])
+  to = each(cardigan_hem_tip, game.yard.hand)
+  expect Flight(game, cardigan_hem_tip, to).is_straight()
+    and places(game, cardigan_hem_tip, to)[200] == to
 }
 
 // The pullover's hem is 16 lengths from the hand.
 test "the kite reels in to pass under the pullover, but not all the way" {
-  game = start()
-  (from, to) = each((perch, sweater_chest), (sweater_chest, perch))
+  game = played(1, [])
+  (from, to) = each((perch, teal_chest_tip), (teal_chest_tip, perch))
   way = places(game, from, to)
   expect way[0] == from and way[200] == to and longest_stride(way) < 6.0
   expect way.any(it => is_within(game.yard.hand, it, 15))

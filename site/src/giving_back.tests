@@ -1,6 +1,8 @@
 import test_tabs { BrowserTab, css, open_tab, wait }
-import ./levels
-import ./progress { Bookmark }
+import ./first_yard {
+  cardigan_hem, mustard_hem, mustard_sleeve, navy_waist, red_hem, red_ribs, red_yoke, teal_chest,
+}
+import ./samples { after_the_win, attempt, lifted_too_high, played, stripe_in }
 import ./steps {
   enter_number, fallen, figures, go_to_yard, open_page, position, settle, steal, stolen, waiting,
   washday_stars,
@@ -8,61 +10,37 @@ import ./steps {
 
 with test_tabs
 
-fn played(yard: Int, thefts: [Int]) -> Game {
-  game = Game.replay(levels.all[yard - 1].yard(), thefts)
-  expect game.thefts == thefts
-  game
-}
-
-// These are the stripes of the first yard's pullover and sweater.
-const yoke = 12
-const ribs = 14
-const waist = 15
-const hem = 16
-const chest = 20
-const sweater_hem = 25
-
 test "the first, a middle or the last theft can go, and the others keep their order" {
-  game = played(1, [hem, chest, yoke])
-  expect give_back(game, 0) == :given(played(1, [chest, yoke]))
-  expect give_back(game, 1) == :given(played(1, [hem, yoke]))
+  game = played(1, [red_hem, teal_chest, red_yoke])
+  expect give_back(game, 0) == :given(played(1, [teal_chest, red_yoke]))
+  expect give_back(game, 1) == :given(played(1, [red_hem, red_yoke]))
   expect give_back(game, 2) == :given(game.undone())
-  expect give_back(played(1, [hem]), 0) == :given(played(1, []))
+  expect give_back(played(1, [red_hem]), 0) == :given(played(1, []))
 }
 
 test "a stripe stays if a later theft needed its length, or needed it out of the way" {
-  expect give_back(played(1, [ribs, sweater_hem]), 0) == :out_of_reach(sweater_hem, :too_far(2))
-  expect give_back(played(1, [hem, waist]), 0) == :out_of_reach(waist, :behind("Navy pullover"))
+  expect give_back(played(1, [red_ribs, mustard_hem]), 0)
+    == :out_of_reach(stripe_in(1, mustard_hem), :too_far(2))
+  expect give_back(played(1, [red_hem, navy_waist]), 0)
+    == :out_of_reach(stripe_in(1, navy_waist), :behind("Navy pullover"))
 }
 
 // The yoke makes up the length, but only after the sweater's hem has been stolen.
 test "a later theft is judged at its own turn" {
-  expect give_back(played(1, [ribs, sweater_hem, yoke]), 0) is :out_of_reach(_, _)
-  expect give_back(played(1, [ribs, yoke, sweater_hem]), 0)
-    == :given(played(1, [yoke, sweater_hem]))
+  expect give_back(played(1, [red_ribs, mustard_hem, red_yoke]), 0) is :out_of_reach(_, _)
+  expect give_back(played(1, [red_ribs, red_yoke, mustard_hem]), 0)
+    == :given(played(1, [red_yoke, mustard_hem]))
 }
-
-// In yard 6, the eighth of these thefts lifts a line into the way to the cloud.
-pub const lifted_too_high: List<Int> = [37, 39, 31, 30, 42, 50, 36, 7, 45]
 
 test "giving back can win a game, but not at the cost of a theft that came after" {
   game = played(6, lifted_too_high)
   expect game.outcome() == :playing
   expect give_back(game, 7) is :given(shorter) and shorter.outcome() == :won
-  expect give_back(played(6, lifted_too_high + [6]), 7) == :won_before(6)
+  expect give_back(played(6, lifted_too_high + [after_the_win]), 7)
+    == :won_before(stripe_in(6, after_the_win))
 }
-
-const red_yoke = "Navy pullover, red yoke"
-const red_ribs = "Navy pullover, red ribs"
-const red_hem = "Navy pullover, red hem"
-const teal_chest = "Teal sweater, chest"
-const mustard_sleeve = "Teal sweater, mustard sleeve"
 
 fn button(name: Str) -> Text { css(".loot", showing: name) }
-
-fn attempt(yard: Int, thefts: [Int]) -> Bookmark {
-  Bookmark { level: levels.all[yard - 1].id, thefts }
-}
 
 fn bookmarks(tab: BrowserTab) -> (Text?, Text?) {
   (tab.stored(:local, "bookmark"), tab.stored(:session, "own-bookmark"))
@@ -128,12 +106,12 @@ test "a double click gives back one stripe, and the shorter attempt is remembere
 
 test "the cardigan stays ruined until its own stripe is given back" {
   tab = open_tab("/")
-  steal(tab, [red_yoke, "Grandmother’s cardigan, hem"])
+  steal(tab, [red_yoke, cardigan_hem])
   expect figures(tab) == "60 69 2 3" and tab.is_visible("Oh, the cardigan!")
   tab.click(button(red_yoke))
   expect figures(tab) == "47 69 1 3" and tab.is_visible("Oh, the cardigan!")
   wait(1s)
-  tab.click(button("Grandmother’s cardigan, hem"))
+  tab.click(button(cardigan_hem))
   expect figures(tab) == "40 69 0 3" and tab.count(css(".ending, .stolen")) == 0
   tab.press("u")
   expect tab.is_disabled("Undo") and figures(tab) == "40 69 0 3"
@@ -166,15 +144,11 @@ test "giving back while the line still bounces is just as if the theft had never
 }
 
 test "a stripe that a later theft needed stays, as does the hint, and the page says why" {
-  (thefts, name, reason) = each(
-    (
-      [ribs, sweater_hem],
-      red_ribs,
-      "“Teal sweater, mustard hem” would have been 2 lengths out of reach",
-    ),
-    ([hem, waist], red_hem, "“Navy pullover, waist” would have been behind the navy pullover"),
+  (name, later, reason) = each(
+    (red_ribs, mustard_hem, "“Teal sweater, mustard hem” would have been 2 lengths out of reach"),
+    (red_hem, navy_waist, "“Navy pullover, waist” would have been behind the navy pullover"),
   )
-  tab = open_page(saved: attempt(1, thefts))
+  tab = open_page(saved: attempt(1, [name, later]))
   tab.click("Hint")
   settle(tab)
   before = (position(tab), bookmarks(tab))
@@ -184,7 +158,7 @@ test "a stripe that a later theft needed stays, as does the hint, and the page s
 }
 
 test "a game that's won by giving back is scored, once no theft would come after the win" {
-  tab = open_page(saved: attempt(6, lifted_too_high + [6]))
+  tab = open_page(saved: attempt(6, lifted_too_high + [after_the_win]))
   tab.click(button("Red shawl, edge"))
   expect tab.has_text(
     css(".toast"),
@@ -198,7 +172,7 @@ test "a game that's won by giving back is scored, once no theft would come after
 }
 
 test "giving back in one tab leaves another's game alone" {
-  one = open_page(saved: attempt(1, [hem, chest, yoke]))
+  one = open_page(saved: attempt(1, [red_hem, teal_chest, red_yoke]))
   other = open_tab("/")
   one.click(button(red_hem))
   other.click(button(teal_chest))
@@ -231,7 +205,7 @@ test "the keyboard alone gives back a stripe in a fresh yard, and no other yard 
 }
 
 test "the focus goes to the next theft, then to the one before, and then on to the threads" {
-  tab = open_page(saved: attempt(1, [hem, chest, yoke]))
+  tab = open_page(saved: attempt(1, [red_hem, teal_chest, red_yoke]))
   tab.press_in(button(teal_chest), "enter")
   expect tab.is_focused(button(red_yoke))
   tab.press("space")
@@ -243,14 +217,14 @@ test "the focus goes to the next theft, then to the one before, and then on to t
 }
 
 test "a refusal leaves the focus where it was, and is said once for a double click" {
-  tab = open_page(saved: attempt(1, [hem, waist]))
+  tab = open_page(saved: attempt(1, [red_hem, navy_waist]))
   tab.double_click(button(red_hem))
   expect tab.is_focused(button(red_hem)) and tab.count(css(".toast")) == 1
 }
 
 test "a key that's held down gives back one stripe" {
   key = each("enter", "space")
-  tab = open_page(saved: attempt(1, [hem, chest, yoke]))
+  tab = open_page(saved: attempt(1, [red_hem, teal_chest, red_yoke]))
   tab.focus(button(red_hem))
   tab.key_down(key)
   for _ in 0..3 { tab.key_repeat(key) }
@@ -260,7 +234,7 @@ test "a key that's held down gives back one stripe" {
 }
 
 test "a double click on the only theft doesn't pull the thread that takes its place" {
-  tab = open_page(saved: attempt(1, [hem]))
+  tab = open_page(saved: attempt(1, [red_hem]))
   was_at = tab.bounding_box(button(red_hem))
   tab.double_click(button(red_hem))
   expect figures(tab) == "40 69 0 3"
@@ -281,7 +255,7 @@ test "a finger gives back one stripe, even with a double tap" {
 }
 
 test "a refusal replaces the one before, and goes when the game changes" {
-  tab = open_page(saved: attempt(1, [hem, waist]))
+  tab = open_page(saved: attempt(1, [red_hem, navy_waist]))
   tab.press_in(button(red_hem), "enter")
   tab.press("enter")
   wait(1s)
@@ -293,7 +267,7 @@ test "a refusal replaces the one before, and goes when the game changes" {
 
 test "a refusal can be read, and covers none of the moves" {
   (width, height) = each((390, 800), (780, 390), (1280, 800))
-  tab = open_page(saved: attempt(1, [hem, waist]), size: (width, height))
+  tab = open_page(saved: attempt(1, [red_hem, navy_waist]), size: (width, height))
   tab.click(button(red_hem))
   wait(1s)
   toast = tab.bounding_box(css(".toast"))
@@ -301,7 +275,19 @@ test "a refusal can be read, and covers none of the moves" {
   expect not toast.overlaps(tab.bounding_box(css(".moves")))
 }
 
-const ten_thefts: List<Int> = [29, 27, 44, 25, 42, 50, 30, 31, 48, 57]
+// These are in yard 9.
+const ten_thefts: List<Text> = [
+  "Blue pullover, cream hem",
+  "Blue pullover, cream ribs",
+  "Mustard pullover, red ribs",
+  "Blue pullover, cream yoke",
+  "Mustard pullover, red yoke",
+  "Teal scarf, cream end",
+  "Orange vest, strap",
+  "Orange vest, brown panel",
+  "Teal scarf, cream upper band",
+  "Brown jersey, mustard hem",
+]
 
 test "at 1280 by 800, ten thefts and a hint leave room for five threads below them" {
   tab = open_page(saved: attempt(9, ten_thefts))

@@ -1,5 +1,6 @@
 import clock { FakeClock }
 import test_tabs { open_tab, wait }
+import ./first_yard { red_yoke }
 import ./steps {
   eighth_of_january, enter_number, figures, follow_hints, go_to_fresh_washing, go_to_yard, heading,
   open_page, position, settle, steal, thefts_shown,
@@ -58,7 +59,7 @@ test "a link to a yard that has been played takes up the browser's own attempt" 
 
 test "a bad link says so, and the page opens as it would without one" {
   tab = open_page()
-  steal(tab, ["Navy pullover, red yoke"])
+  steal(tab, [red_yoke])
   for id in ["heavy-0", "heavy-1000000", "damp-8", "light-2.5", "light-", "", "hem-first", "%ff"] {
     tab.visit("/?yard={id}")
     expect tab.is_visible(refusal) and figures(tab) == "53 69 1 3" and tab.address() == "/"

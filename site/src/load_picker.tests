@@ -1,6 +1,7 @@
 import clock { FakeClock }
 import test_tabs { BrowserTab, css, wait }
 import time
+import ./first_yard { red_yoke, teal_chest }
 import ./steps {
   card_stars, choose_load, eighth_of_january, enter_number, figures, follow_hints,
   go_to_fresh_washing, go_to_yard, heading, open_page, settle, steal, thefts_shown, waiting,
@@ -89,7 +90,7 @@ test "midnight doesn't change the yard on show" {
 test "each yard keeps its own attempt and offer, and the tab its last fresh yard" {
   set_time_limit(3m)
   tab = open_page()
-  steal(tab, ["Navy pullover, red yoke", "Teal sweater, chest"])
+  steal(tab, [red_yoke, teal_chest])
   go_to_fresh_washing(tab)
   enter_number(tab, "1")
   follow_hints(tab, 2)
@@ -130,7 +131,7 @@ test "a bad number changes nothing, and a letter in the field isn't a shortcut" 
 
 test "the last choice wins, and R does nothing during the wait" {
   tab = open_page()
-  steal(tab, ["Navy pullover, red yoke"])
+  steal(tab, [red_yoke])
   go_to_fresh_washing(tab)
   follow_hints(tab, 1)
   tab.click(css(".loads span", text: "Heavy"))

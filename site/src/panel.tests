@@ -1,6 +1,7 @@
 import test_tabs { BrowserTab, css, open_tab }
+import ./first_yard { red_yoke }
 import ./levels
-import ./progress { Bookmark }
+import ./samples { attempt, out_of_wool }
 import ./steps { go_to_yard, open_page }
 
 with test_tabs
@@ -44,15 +45,9 @@ test "the keyboard can find out why a thread can't be pulled" {
   expect tags.has("Navy pullover, waist behind the navy pullover")
 }
 
-// In the last position, only the cardigan is left in reach.
 test "the keyboard gets every forecast that the mouse does" {
   set_time_limit(5m)
-  saved = each(
-    Bookmark { level: "first-thread", thefts: [12] },
-    Bookmark { level: "two-scarves" },
-    Bookmark { level: "night-flight" },
-    Bookmark { level: "hem-first", thefts: [16, 15, 21, 10] },
-  )
+  saved = each(attempt(1, [red_yoke]), attempt(5, []), attempt(9, []), attempt(2, out_of_wool))
   tab = open_page(saved: saved)
   by_keyboard = tags_by_keyboard(tab)
   :washday(index) = saved.place() else panic("it's a fresh yard")

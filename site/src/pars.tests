@@ -8,7 +8,9 @@ import ./giving_back
 import ./knitting { Cell, Stitch }
 import ./levels
 import ./maker
-import ./samples { any_of_the_nine, last_theft_in, play_by_picks }
+import ./samples {
+  after_the_win, any_of_the_nine, last_theft_in, lifted_too_high, play_by_picks, played,
+}
 
 data Model { hanging: List<Stitch>, string: Int }
 
@@ -164,7 +166,7 @@ test "giving back agrees with a plain game that never made the theft" (
 }
 
 test "the plain game agrees where a lifted line hides the cloud" {
-  give_back_each(Game.replay(levels.all[5].yard(), giving_back.lifted_too_high + [6]))
+  give_back_each(played(6, lifted_too_high + [after_the_win]))
 }
 
 // The player always drops as much as is safe, which soon leads to a dead end.

@@ -1,5 +1,6 @@
 import clock { FakeClock }
 import test_tabs { css, open_tab, role, wait }
+import ./first_yard { red_hem, red_yoke }
 import ./game { Game }
 import ./maker
 import ./steps {
@@ -27,7 +28,7 @@ test "fresh washing starts with today's light load, and a reload or a new tab co
 
 test "during the wait, the last yard can't be seen, undone, restarted or hinted at" {
   tab = open_page()
-  steal(tab, ["Navy pullover, red yoke"])
+  steal(tab, [red_yoke])
   tab.click("Fresh washing")
   expect tab.is_visible(waiting) and figures(tab) == "" and tab.count(css(".stitch, .choice")) == 0
   expect ["Undo", "Restart", "Hint"].all(it => tab.is_disabled(it))
@@ -40,9 +41,9 @@ test "during the wait, the last yard can't be seen, undone, restarted or hinted 
 
 test "a wait that's called off keeps the tab's offer, even if another tab has played there" {
   tab = open_page()
-  steal(tab, ["Navy pullover, red yoke"])
+  steal(tab, [red_yoke])
   tab.press("r")
-  steal(open_tab("/"), ["Navy pullover, red hem"])
+  steal(open_tab("/"), [red_hem])
   tab.click("Fresh washing")
   tab.press("u")
   expect tab.count(css(".offer")) == 0

@@ -1,19 +1,17 @@
+import json
 import random
 import test_tabs { css, open_tab, wait }
-import ./search
+import ./first_yard {
+  cardigan_hem, first_route, mustard_sleeve, red_hem, red_ribs, red_yoke, teal_chest,
+}
+import ./samples { names_of_thefts, shortest_win, stripe_in }
 import ./steps {
-  card_stars, fallen, figures, first_route, go_to_yard, open_page, position, settle, steal,
-  washday_stars,
+  card_stars, fallen, figures, go_to_yard, open_page, position, settle, steal, washday_stars,
 }
 
 with test_tabs
 
-const long_way: List<Text> = [
-  "Teal sweater, mustard sleeve",
-  "Navy pullover, red hem",
-  "Navy pullover, red ribs",
-  "Navy pullover, red yoke",
-]
+const long_way: List<Text> = [mustard_sleeve, red_hem, red_ribs, red_yoke]
 
 test "a shorter win earns more stars, and a longer one takes none away" {
   tab = open_tab("/")
@@ -55,9 +53,9 @@ test "a reload comes back to the same yard and the same thefts" {
 
 test "Undo and a reload each give back the position that the player had" {
   tab = open_tab("/")
-  steal(tab, ["Teal sweater, chest", "Navy pullover, red hem"])
+  steal(tab, [teal_chest, red_hem])
   earlier = (tab.screen(), position(tab))
-  steal(tab, ["Grandmother’s cardigan, hem"])
+  steal(tab, [cardigan_hem])
   spoiled = (tab.screen(), position(tab))
   tab.reload()
   expect (tab.screen(), position(tab)) == spoiled
@@ -69,10 +67,12 @@ test "Undo and a reload each give back the position that the player had" {
 
 test "a bookmark is followed only as far as the rules allow" {
   tab = open_tab("/")
-  (saved, expected) = each(
-    (`{"level": "first-thread", "thefts": [16, 16, 12]}`, "47 69 1 3"),
-    (`{"level": "elsewhere", "thefts": [16]}`, "40 69 0 3"),
+  (id, names, expected): (Text, List<Text>, Text) = each(
+    ("first-thread", [red_hem, red_hem, red_yoke], "47 69 1 3"),
+    ("elsewhere", [red_hem], "40 69 0 3"),
   )
+  saved =
+    `{"level": "` + id + `", "thefts": ` + json.encode(names.map(it => stripe_in(1, it))) + "}"
   tab.store(:local, "bookmark", saved)
   expect figures(open_tab("/")) == expected
   tab.store(:session, "own-bookmark", saved)
@@ -82,7 +82,7 @@ test "a bookmark is followed only as far as the rules allow" {
 
 test "changing yards in mid-flight leaves the flight behind" {
   tab = open_tab("/")
-  tab.click("Navy pullover, red yoke 28 fall +13")
+  tab.click("{red_yoke} 28 fall +13")
   wait(700ms)
   go_to_yard(tab, 2)
   expect figures(tab) == "37 74 0 4"
@@ -101,7 +101,7 @@ test "two tabs play their own games, and share the better score" {
 
 test "each tab reloads to its own game, and a new tab takes up the latest" {
   (one, other) = (open_tab("/"), open_tab("/"))
-  steal(one, ["Navy pullover, red yoke"])
+  steal(one, [red_yoke])
   onlooker = open_tab("/")
   go_to_yard(other, 2)
   steal(other, ["Orange shawl, brown upper band"])
@@ -113,7 +113,7 @@ test "each tab reloads to its own game, and a new tab takes up the latest" {
 
 test "an arrow key on the row of yards doesn't cost the player an attempt" {
   tab = open_tab("/")
-  steal(tab, ["Navy pullover, red yoke"])
+  steal(tab, [red_yoke])
   tab.press_in(css(`[aria-selected="true"]`), "right")
   expect figures(tab) == "37 74 0 4"
   tab.press("left")
@@ -122,7 +122,7 @@ test "an arrow key on the row of yards doesn't cost the player an attempt" {
 
 test "a key that has nothing to take back leaves another tab's attempt alone" {
   (idler, player) = (open_tab("/"), open_tab("/"))
-  steal(player, ["Navy pullover, red yoke"])
+  steal(player, [red_yoke])
   player.close()
   idler.press("u")
   idler.press("r")
@@ -131,9 +131,9 @@ test "a key that has nothing to take back leaves another tab's attempt alone" {
 
 test "a tab comes back to its own attempt at a yard, and a restarted yard stays restarted" {
   (one, other) = (open_tab("/"), open_tab("/"))
-  steal(one, ["Navy pullover, red yoke"])
+  steal(one, [red_yoke])
   go_to_yard(one, 2)
-  steal(other, ["Navy pullover, red hem"])
+  steal(other, [red_hem])
   go_to_yard(one, 1)
   expect figures(one) == "53 69 1 3"
   one.click("Restart")
@@ -156,7 +156,7 @@ test "an attempt changes only when somebody plays it" {
   go_to_yard(player, 2)
   steal(player, ["Orange shawl, brown upper band"])
   go_to_yard(player, 1)
-  steal(player, ["Navy pullover, red yoke"])
+  steal(player, [red_yoke])
   for detour in detours {
     match detour {
       :visit => go_to_yard(player, 1 + dice.below(3))
@@ -184,8 +184,7 @@ test "the whole washday can be played at par" {
   tab = open_tab("/")
   for index, level in levels.all {
     if index > 0 { tab.click("Next yard") }
-    :win(end) = search.solve(Game(level.yard())) else panic("there's no way to win")
-    steal(tab, end.thefts.map(stripe => end.yard.stripes[stripe].name()))
+    steal(tab, names_of_thefts(shortest_win(level.yard())))
   }
 
   expect tab.is_visible("Washday is over, with 27 of 27 stars.")

@@ -1,5 +1,7 @@
 import test_tabs { BrowserTab, css, open_tab, wait }
-import ./steps { figures, first_route, go_to_yard, settle, steal, washday_stars }
+import ./first_yard { cardigan_hem, first_route, red_hem, red_yoke }
+import ./samples { stripe_in }
+import ./steps { figures, go_to_yard, settle, steal, washday_stars }
 
 with test_tabs
 
@@ -48,7 +50,7 @@ test "a won game comes back won, and its stars never go" {
 
 test "a spoiled game comes back spoiled, even if it was restarted in mid-flight" {
   tab = open_tab("/")
-  tab.click("Grandmother’s cardigan, hem ruins the cardigan +7")
+  tab.click("{cardigan_hem} ruins the cardigan +7")
   wait(300ms)
   tab.press("r")
   expect undo(tab) == "47 69 1 3" and tab.is_visible("Oh, the cardigan!")
@@ -56,10 +58,10 @@ test "a spoiled game comes back spoiled, even if it was restarted in mid-flight"
 
 test "a new theft ends the offer for good" {
   tab = open_tab("/")
-  steal(tab, ["Navy pullover, red yoke"])
+  steal(tab, [red_yoke])
   tab.click("Restart")
   expect offer(tab) == "Restarted. Undo will bring back 1 theft."
-  steal(tab, ["Navy pullover, red hem"])
+  steal(tab, [red_hem])
   expect figures(tab) == "47 69 1 3" and offer(tab) is none
   expect undo(tab) == "40 69 0 3" and has_nothing_to_undo(tab)
   tab.reload()
@@ -85,7 +87,7 @@ test "an offer is its own tab's, and lasts until that tab takes up another's att
   one.press("r")
   other = open_tab("/")
   expect figures(other) == "40 69 0 3" and has_nothing_to_undo(other)
-  steal(other, ["Navy pullover, red hem"])
+  steal(other, [red_hem])
   one.reload()
   expect offer(one) == "Restarted. Undo will bring back 2 thefts."
   go_to_yard(one, 2)
@@ -111,7 +113,8 @@ test "Undo takes back a Restart even when nothing can be saved" {
 
 test "an edited offer counts only the thefts that the rules allow" {
   tab = open_tab("/")
-  edited = `{"level":"first-thread","restarted":{"first-thread":[16,16,12],"hem-first":[-1]}}`
+  thefts = json.encode([red_hem, red_hem, red_yoke].map(it => stripe_in(1, it)))
+  edited = `{"level":"first-thread","restarted":{"first-thread":` + thefts + `,"hem-first":[-1]}}`
   tab.store(:session, "own-bookmark", edited)
   tab.reload()
   expect offer(tab) == "Restarted. Undo will bring back 1 theft." and undo(tab) == "47 69 1 3"
@@ -119,6 +122,7 @@ test "an edited offer counts only the thefts that the rules allow" {
   expect has_nothing_to_undo(tab)
 }
 
+// This is spelled out as it was saved, so that it also holds the stripes' numbers fixed.
 test "games and scores that were saved before there were offers still load" {
   tab = open_tab("/")
   saved = `{"level":"hem-first","thefts":[11],"others":{"first-thread":[12,20]}}`

@@ -3,6 +3,7 @@ import ./game { Game }
 import ./geometry { Point }
 import ./levels
 import ./patterns
+import ./progress { Bookmark }
 import ./search
 import ./washing { Garment }
 import ./yard { Line, Yard }
@@ -46,3 +47,51 @@ pub fn shortest_win(yard: Yard) -> Game {
   :win(end) = search.solve(Game(yard)) else panic("there's no way to win")
   end
 }
+
+pub fn stripe_named(yard: Yard, name: Str) -> Int {
+  yard.stripes.find_where(it => it.name() == name) else panic("there's no such stripe")
+}
+
+pub fn names_of_thefts(game: Game) -> List<Text> {
+  game.thefts.map(stripe => game.yard.stripes[stripe].name())
+}
+
+// These three take a yard's number, as the page shows it, and stripes' names.
+pub fn stripe_in(number: Int, name: Str) -> Int {
+  stripe_named(levels.all[number - 1].yard(), name)
+}
+
+pub fn played(number: Int, names: [Text]) -> Game {
+  var game = Game(levels.all[number - 1].yard())
+  for name in names { game = pulled(game, stripe_named(game.yard, name)) }
+
+  game
+}
+
+pub fn attempt(number: Int, names: [Text]) -> Bookmark {
+  Bookmark { level: levels.all[number - 1].id, thefts: played(number, names).thefts }
+}
+
+// In yard 2, these leave only the cardigan in reach.
+pub const out_of_wool: List<Text> = [
+  "Green scarf, cream upper band",
+  "Green scarf, top",
+  "Mustard pullover, red yoke",
+  "Orange shawl, edge",
+]
+
+// In yard 6, the eighth of these thefts lifts a line into the way to the cloud. Without it the game
+// is won, before `after_the_win` could be stolen.
+pub const lifted_too_high: List<Text> = [
+  "Green vest, cream panel",
+  "Green vest, other cream panel",
+  "Orange sweater, brown sleeve",
+  "Orange sweater, chest",
+  "Mustard mitten, hand",
+  "Brown pullover, waist",
+  "Green vest, strap",
+  "Red shawl, edge",
+  "Brown pullover, sleeve",
+]
+
+pub const after_the_win = "Brown jersey, mustard hem"

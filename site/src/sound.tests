@@ -1,5 +1,6 @@
-import test_tabs { open_tab, wait, css, BrowserTab }
-import ./steps { first_route, steal }
+import test_tabs { BrowserTab, css, open_tab, wait }
+import ./first_yard { first_route }
+import ./steps { steal }
 
 data Listener {}
 

@@ -1,7 +1,8 @@
 import test_tabs { BrowserTab, css, open_tab, wait }
+import ./first_yard { first_route, teal_chest }
 import ./flight
-import ./levels
-import ./steps { card_stars, figures, first_route, go_to_yard }
+import ./samples { played, pulled, stripe_named }
+import ./steps { card_stars, figures, go_to_yard }
 
 with test_tabs
 
@@ -35,8 +36,7 @@ fn watch_frame(tab: BrowserTab, game: Game, earlier: Game) {
 // Pulls a thread, watches until another can be pulled, and returns how long that took.
 fn pull(tab: BrowserTab, edit game: Game, name: Str) -> Duration {
   (earlier, start) = (copy game, kite_in(tab))
-  stripe = game.yard.stripes.find_where(it => it.name() == name) else panic("no such stripe")
-  game = game.after_pulling(stripe) else panic("it was refused")
+  game = pulled(game, stripe_named(game.yard, name))
   tab.click(css(".choice .name", text: name))
   expect kite_in(tab) == start and not is_free(tab)
   var waited = 0ms
@@ -61,23 +61,23 @@ fn watch_until_at_rest(tab: BrowserTab, game: Game, waited: Duration) {
 test "the string goes around the pullover, to the sweater and back" {
   set_time_limit(3m)
   tab = open_tab("/")
-  var played = Game(levels.all[0].yard())
-  waited = pull(tab, edit played, "Teal sweater, chest")
-  watch_until_at_rest(tab, played, waited)
+  var expected = played(1, [])
+  waited = pull(tab, edit expected, teal_chest)
+  watch_until_at_rest(tab, expected, waited)
   expect figures(tab) == "51 69 1 3"
 }
 
 test "three thefts, each at the first moment, end on the cloud without a jump" {
   set_time_limit(3m)
   tab = open_tab("/")
-  var played = Game(levels.all[0].yard()), waited = 0ms
+  var expected = played(1, []), waited = 0ms
   for turn, name in first_route {
-    waited = pull(tab, edit played, name)
+    waited = pull(tab, edit expected, name)
     expect reach_in(tab) == [53, 64, 70][turn]
   }
 
-  watch_until_at_rest(tab, played, waited)
-  expect kite_in(tab) == played.yard.cloud and card_stars(tab) == 3
+  watch_until_at_rest(tab, expected, waited)
+  expect kite_in(tab) == expected.yard.cloud and card_stars(tab) == 3
 }
 
 // The kite can't get to its perch until the end of the scarf has let go.
@@ -85,19 +85,19 @@ test "a kite that's still flying goes on from where it is" {
   set_time_limit(3m)
   tab = open_tab("/")
   go_to_yard(tab, 2)
-  var played = Game(levels.all[1].yard())
-  _ = pull(tab, edit played, "Green scarf, lower band")
+  var expected = played(2, [])
+  _ = pull(tab, edit expected, "Green scarf, lower band")
   paused = kite_in(tab)
   wait(200ms)
-  expect kite_in(tab) != paused and kite_in(tab) != motion.perch(played)
-  waited = pull(tab, edit played, "Orange shawl, brown upper band")
-  watch_until_at_rest(tab, played, waited)
+  expect kite_in(tab) != paused and kite_in(tab) != motion.perch(expected)
+  waited = pull(tab, edit expected, "Orange shawl, brown upper band")
+  watch_until_at_rest(tab, expected, waited)
 }
 
 test "Undo and Restart put the kite back at once" {
   tab = open_tab("/")
   perch = kite_in(tab)
-  tab.click("Teal sweater, chest 25 fall +11")
+  tab.click("{teal_chest} 25 fall +11")
   wait(800ms)
   expect kite_in(tab) != perch
   tab.press(each("u", "r"))

@@ -3,13 +3,6 @@ import json
 import test_tabs { BrowserTab, becomes_true, css, open_blank_tab, role, wait }
 import ./progress { Bookmark }
 
-// One shortest way through the first yard gains 13, 11 and 6 lengths.
-pub const first_route: List<Text> = [
-  "Navy pullover, red yoke",
-  "Teal sweater, chest",
-  "Navy pullover, sleeve",
-]
-
 // That's noon on 8 January 2027 in London, for a FakeClock.
 pub const eighth_of_january = 1_799_409_600_000
 

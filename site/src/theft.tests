@@ -1,19 +1,19 @@
+import ./first_yard { red_yoke }
 import ./fresh { Fresh }
-import ./levels
 import ./maker
-import ./samples { any_of_the_nine, last_theft_in, play_by_picks }
+import ./samples { any_of_the_nine, last_theft_in, play_by_picks, played, stripe_in }
 
 fn from_perch(game: Game, stripe: Int) -> Theft {
   Theft.of(game, stripe, motion.perch(game)) else panic("it was refused")
 }
 
 // The pullover's yoke has 13 stitches, and 28 hang from it.
-fn yoke() -> Theft { from_perch(Game(levels.all[0].yard()), 12) }
+fn yoke() -> Theft { from_perch(played(1, []), stripe_in(1, red_yoke)) }
 
 test "the kite goes from its perch to the thread, and on to its next perch" {
   theft = yoke()
   expect theft.kite(0.0) == motion.perch(theft.before)
-  expect theft.before.thread(12) == theft.kite(theft.arrival)
+  expect theft.before.thread(stripe_in(1, red_yoke)) == theft.kite(theft.arrival)
   expect theft.kite(theft.unraveled) == motion.perch(theft.after)
 }
 
@@ -93,8 +93,8 @@ fn watch_a_game(hung: yard.Yard, picks: [(u8, u8)]) {
 }
 
 test "the kite doesn't stutter where its string all but touches a stitch" {
-  game = Game.replay(levels.all[2].yard(), [42, 37])
-  watch(from_perch(game, 28), motion.perch(game))
+  game = played(3, ["Orange pullover, brown ribs", "Navy vest, other strap"])
+  watch(from_perch(game, stripe_in(3, "Teal jersey, mustard yoke")), motion.perch(game))
 }
 
 test "where the way is clear, a theft makes no detour and takes no longer" {
