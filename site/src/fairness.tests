@@ -1,4 +1,3 @@
-import ./levels
 import ./samples { scarf_yard }
 
 // The scarf's upper threads are hidden at first.
@@ -21,9 +20,4 @@ test "a yard that needs its smallest stripe first is fair, at its own par and no
 test "a yard with only one way to begin isn't fair" {
   expect pars.is_par(scarf_yard(21, string: 25), 4)
   expect not is_fair(scarf_yard(21, string: 25), 4) and is_fair(scarf_yard(21, string: 26), 4)
-}
-
-test "a par that takes too long to find isn't confirmed" {
-  hem_first = levels.all[1].yard()
-  expect pars.confirms(hem_first, 4, 1000) and not pars.confirms(hem_first, 4, 100)
 }

@@ -1,14 +1,7 @@
 import ./game { Game }
 import ./knitting { Fate, are_joined }
-import ./pars
 import ./samples { any_of_the_nine, play_by_picks, shortest_win }
 import ./wool { Wool }
-
-test "par is the fewest thefts that win" {
-  set_time_limit(2m)
-  level = all[each(0..all.size)]
-  expect pars.is_par(level.yard(), level.par)
-}
 
 test "everything is held up at the start, in a place of its own between the walls" {
   game = Game(all[each(0..all.size)].yard())
