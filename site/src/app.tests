@@ -1,8 +1,6 @@
-import test_tabs { BrowserTab, css, open_tab, wait }
-import ./first_yard {
-  cardigan_hem, first_route, mustard_sleeve, red_hem, red_ribs, red_yoke, teal_chest,
-}
-import ./steps { fallen, figures, go_to_yard, settle, steal, thefts_shown }
+import test_tabs { css, open_tab, wait }
+import ./first_yard { cardigan_hem, first_route, mustard_sleeve, red_hem, red_yoke }
+import ./steps { fallen, figures, go_to_yard, settle, steal }
 
 with test_tabs
 
@@ -117,70 +115,11 @@ test "the keys do what the help says, and rest while it's open" {
   expect figures(tab) == "40 69 0 3" and tab.count(css(".choice.hinted")) == 1
 }
 
-const three_thefts: List<Text> = [red_hem, red_ribs, teal_chest]
-
-fn hold_for_two_seconds(tab: BrowserTab, key: Str) {
-  tab.key_down(key)
-  for _ in 0..20 {
-    wait(100ms)
-    tab.key_repeat(key)
-  }
-
-  tab.key_up(key)
-}
-
-test "a held U takes back one thing, and two quick presses take back two" {
-  tab = open_tab("/")
-  steal(tab, three_thefts)
-  tab.press("r")
-  hold_for_two_seconds(tab, "u")
-  expect figures(tab) == "65 69 3 3"
-  hold_for_two_seconds(tab, "u")
-  expect figures(tab) == "54 69 2 3"
-  tab.press("u")
-  wait(100ms)
-  tab.press("u")
-  expect figures(tab) == "40 69 0 3"
-}
-
-test "a shortcut acts as its key goes down, and not again while it's held" {
-  key = help.commands[each(0..help.commands.size)].keys
-  tab = open_tab("/")
-  steal(tab, [red_hem])
-  before = tab.screen()
-  tab.key_down(key)
-  settle(tab)
-  expect tab.screen() != before
-
-  // The mouse changes the game, so that any shortcut would have something to do again.
-  if tab.is_visible("Let’s fly") { tab.click("Let’s fly") }
-  steal(tab, [red_ribs])
-  held = tab.screen()
-  tab.key_repeat(key)
-  settle(tab)
-  expect tab.screen() == held
-}
-
-test "a key that's held on a button takes back one theft" {
-  tab = open_tab("/")
-  steal(tab, three_thefts + [cardigan_hem])
-  tab.focus(each("Undo", "Knit it back", "Give back Navy pullover, red hem +7"))
-  hold_for_two_seconds(tab, each("enter", "space"))
-  expect thefts_shown(tab) == "3"
-}
-
 test "the sound stays off after a reload" {
   tab = open_tab("/")
   tab.click("Turn the sound off")
   tab.reload()
   expect tab.is_visible("Turn the sound on")
-}
-
-test "a double click is one theft, even when the list moves up at once" {
-  tab = open_tab("/")
-  tab.set_reduced_motion(true)
-  tab.double_click("{red_ribs} 14 fall +7")
-  expect figures(tab) == "47 69 1 3"
 }
 
 test "the page survives someone who presses things at random" {

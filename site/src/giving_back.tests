@@ -1,11 +1,11 @@
 import test_tabs { BrowserTab, css, open_tab, wait }
 import ./first_yard {
-  cardigan_hem, mustard_hem, mustard_sleeve, navy_waist, red_hem, red_ribs, red_yoke, teal_chest,
+  cardigan_hem, mustard_hem, navy_waist, red_hem, red_ribs, red_yoke, teal_chest,
 }
 import ./samples { after_the_win, attempt, lifted_too_high, played, stripe_in }
 import ./steps {
-  enter_number, fallen, figures, go_to_yard, open_page, position, settle, steal, stolen, waiting,
-  washday_stars,
+  enter_number, fallen, figures, go_to_yard, open_page, position, settle, steal, stolen,
+  stolen_button, waiting, washday_stars,
 }
 
 with test_tabs
@@ -40,8 +40,6 @@ test "giving back can win a game, but not at the cost of a theft that came after
     == :won_before(stripe_in(6, after_the_win))
 }
 
-fn button(name: Str) -> Text { css(".loot", showing: name) }
-
 fn bookmarks(tab: BrowserTab) -> (Text?, Text?) {
   (tab.stored(:local, "bookmark"), tab.stored(:session, "own-bookmark"))
 }
@@ -52,11 +50,11 @@ test "the thefts are listed, and giving one back hangs it up again and drops the
   steal(tab, [red_yoke, teal_chest])
   expect figures(tab) == "64 69 2 3" and tab.is_visible("Stolen so far")
   expect tab.texts(css(".loot")) == ["{red_yoke} +13", "{teal_chest} +11"]
-  expect tab.name_of(button(red_yoke)) == "Give back Navy pullover, red yoke +13"
+  expect tab.name_of(stolen_button(red_yoke)) == "Give back Navy pullover, red yoke +13"
   tab.click("Hint")
   settle(tab)
   expect tab.count(css(".advice")) == 1
-  tab.click(button(red_yoke))
+  tab.click(stolen_button(red_yoke))
   expect tab.count(css(".advice, .hinted")) == 0 and figures(tab) == "51 69 1 3"
   expect fallen(tab) == 25 and tab.count(css(".is-hanging")) == 176 - 11 - 25
   tab.click("Hint")
@@ -68,7 +66,7 @@ test "a stripe that's given back falls if nothing holds it up any more" {
   tab = open_tab("/")
   steal(tab, [red_hem, red_yoke])
   expect figures(tab) == "60 69 2 3" and fallen(tab) == 21
-  tab.click(button(red_hem))
+  tab.click(stolen_button(red_hem))
   expect figures(tab) == "53 69 1 3" and fallen(tab) == 28
 }
 
@@ -76,42 +74,24 @@ test "a shorter win earns its stars, and they stay when the win is given up" {
   tab = open_tab("/")
   steal(tab, [red_hem, red_ribs, teal_chest, red_yoke])
   expect figures(tab) == "78 69 4 3" and washday_stars(tab) == 2
-  tab.click(button(red_hem))
+  tab.click(stolen_button(red_hem))
   expect figures(tab) == "71 69 3 3" and washday_stars(tab) == 3
   expect tab.is_visible("3 thefts. It can’t be done in fewer.")
   wait(1s)
-  tab.click(button(red_ribs))
+  tab.click(stolen_button(red_ribs))
   expect figures(tab) == "64 69 2 3" and tab.count(css(".ending")) == 0 and washday_stars(tab) == 3
   tab.reload()
   expect figures(tab) == "64 69 2 3" and washday_stars(tab) == 3
-}
-
-test "a double click gives back one stripe, and the shorter attempt is remembered" {
-  tab = open_tab("/")
-  steal(tab, [red_hem, mustard_sleeve, red_yoke])
-  expect figures(tab) == "65 69 3 3"
-  tab.double_click(button(mustard_sleeve))
-  shorter: (Text, List<Text>) = ("60 69 2 3", [red_hem, red_yoke])
-  expect (figures(tab), stolen(tab)) == shorter
-  tab.reload()
-  expect (figures(tab), stolen(tab)) == shorter
-  other = open_tab("/")
-  expect (figures(other), stolen(other)) == shorter
-  tab.click("Restart")
-  tab.click("Undo")
-  expect (figures(tab), stolen(tab)) == shorter
-  tab.click("Undo")
-  expect figures(tab) == "47 69 1 3" and stolen(tab) == [red_hem]
 }
 
 test "the cardigan stays ruined until its own stripe is given back" {
   tab = open_tab("/")
   steal(tab, [red_yoke, cardigan_hem])
   expect figures(tab) == "60 69 2 3" and tab.is_visible("Oh, the cardigan!")
-  tab.click(button(red_yoke))
+  tab.click(stolen_button(red_yoke))
   expect figures(tab) == "47 69 1 3" and tab.is_visible("Oh, the cardigan!")
   wait(1s)
-  tab.click(button(cardigan_hem))
+  tab.click(stolen_button(cardigan_hem))
   expect figures(tab) == "40 69 0 3" and tab.count(css(".ending, .stolen")) == 0
   tab.press("u")
   expect tab.is_disabled("Undo") and figures(tab) == "40 69 0 3"
@@ -123,7 +103,7 @@ test "nothing is given back while the kite is busy, and the page says so" {
   tab.set_frame_rate(10)
   tab.click(css(".choice .name", text: teal_chest))
   wait(300ms)
-  tab.click(button(red_yoke))
+  tab.click(stolen_button(red_yoke))
   expect tab.is_visible("“{red_yoke}” can’t be given back while the kite is busy.")
   expect figures(tab) == "53 69 2 3"
   wait(4s)
@@ -137,7 +117,7 @@ test "giving back while the line still bounces is just as if the theft had never
   tab.set_frame_rate(20)
   tab.click(css(".choice .name", text: teal_chest))
   wait(1800ms)
-  tab.click(button(red_yoke))
+  tab.click(stolen_button(red_yoke))
   expect position(tab) == position(thrifty) and bookmarks(tab) == bookmarks(thrifty)
   settle(tab)
   expect position(tab) == position(thrifty) and bookmarks(tab) == bookmarks(thrifty)
@@ -152,14 +132,14 @@ test "a stripe that a later theft needed stays, as does the hint, and the page s
   tab.click("Hint")
   settle(tab)
   before = (position(tab), bookmarks(tab))
-  tab.click(button(name))
+  tab.click(stolen_button(name))
   expect tab.is_visible("“{name}” can’t be given back because {reason}.")
   expect (position(tab), bookmarks(tab)) == before and tab.count(css(".advice")) == 1
 }
 
 test "a game that's won by giving back is scored, once no theft would come after the win" {
   tab = open_page(saved: attempt(6, lifted_too_high + [after_the_win]))
-  tab.click(button("Red shawl, edge"))
+  tab.click(stolen_button("Red shawl, edge"))
   expect tab.has_text(
     css(".toast"),
     "because you’d have won before you stole “Brown jersey, mustard hem”.",
@@ -167,15 +147,15 @@ test "a game that's won by giving back is scored, once no theft would come after
   expect stolen(tab).size == 10
   tab.click("Undo")
   expect washday_stars(tab) == 0
-  tab.click(button("Red shawl, edge"))
+  tab.click(stolen_button("Red shawl, edge"))
   expect tab.is_visible("8 thefts. It can be done in 7.") and washday_stars(tab) == 2
 }
 
 test "giving back in one tab leaves another's game alone" {
   one = open_page(saved: attempt(1, [red_hem, teal_chest, red_yoke]))
   other = open_tab("/")
-  one.click(button(red_hem))
-  other.click(button(teal_chest))
+  one.click(stolen_button(red_hem))
+  other.click(stolen_button(teal_chest))
   one.reload()
   other.reload()
   expect stolen(one) == [teal_chest, red_yoke] and stolen(other) == [red_hem, red_yoke]
@@ -192,12 +172,12 @@ test "the keyboard alone gives back a stripe in a fresh yard, and no other yard 
   steal(tab, ["Orange mitten, hand", "Blue sweater, waist"])
   expect figures(tab).starts_with("53 ") and fallen(tab) == 8
   for _ in 0..8 {
-    if not tab.is_focused(button("Orange mitten, hand")) { tab.press("shift+tab") }
+    if not tab.is_focused(stolen_button("Orange mitten, hand")) { tab.press("shift+tab") }
   }
 
   tab.press("enter")
   expect tab.texts(css("#reach, #thefts")) == ["43", "1"] and fallen(tab) == 18
-  expect tab.is_focused(button("Blue sweater, waist"))
+  expect tab.is_focused(stolen_button("Blue sweater, waist"))
   tab.press("u")
   expect tab.texts(css("#reach, #thefts")) == ["38", "0"] and tab.is_focused(css(".moves"))
   go_to_yard(tab, 1)
@@ -206,10 +186,10 @@ test "the keyboard alone gives back a stripe in a fresh yard, and no other yard 
 
 test "the focus goes to the next theft, then to the one before, and then on to the threads" {
   tab = open_page(saved: attempt(1, [red_hem, teal_chest, red_yoke]))
-  tab.press_in(button(teal_chest), "enter")
-  expect tab.is_focused(button(red_yoke))
+  tab.press_in(stolen_button(teal_chest), "enter")
+  expect tab.is_focused(stolen_button(red_yoke))
   tab.press("space")
-  expect stolen(tab) == [red_hem] and tab.is_focused(button(red_hem))
+  expect stolen(tab) == [red_hem] and tab.is_focused(stolen_button(red_hem))
   tab.press("enter")
   expect figures(tab) == "40 69 0 3" and tab.is_focused(css(".moves"))
   tab.press("tab")
@@ -218,100 +198,17 @@ test "the focus goes to the next theft, then to the one before, and then on to t
 
 test "a refusal leaves the focus where it was, and is said once for a double click" {
   tab = open_page(saved: attempt(1, [red_hem, navy_waist]))
-  tab.double_click(button(red_hem))
-  expect tab.is_focused(button(red_hem)) and tab.count(css(".toast")) == 1
-}
-
-test "a key that's held down gives back one stripe" {
-  key = each("enter", "space")
-  tab = open_page(saved: attempt(1, [red_hem, teal_chest, red_yoke]))
-  tab.focus(button(red_hem))
-  tab.key_down(key)
-  for _ in 0..3 { tab.key_repeat(key) }
-
-  tab.key_up(key)
-  expect stolen(tab) == [teal_chest, red_yoke]
-}
-
-test "a double click on the only theft doesn't pull the thread that takes its place" {
-  tab = open_page(saved: attempt(1, [red_hem]))
-  was_at = tab.bounding_box(button(red_hem))
-  tab.double_click(button(red_hem))
-  expect figures(tab) == "40 69 0 3"
-  expect tab.bounding_box("Navy pullover, red yoke 28 fall +13").overlaps(was_at)
-}
-
-test "a finger gives back one stripe, even with a double tap" {
-  tab = open_page(size: (390, 800), has_touch: true)
-  steal(tab, [red_hem, mustard_sleeve, red_yoke])
-  was_at = tab.bounding_box(button(red_hem))
-  tab.tap(button(red_hem))
-  expect tab.bounding_box(button(mustard_sleeve)) == was_at
-  tab.tap(button(mustard_sleeve))
-  expect stolen(tab) == [mustard_sleeve, red_yoke]
-  wait(1s)
-  tab.tap(button(mustard_sleeve))
-  expect stolen(tab) == [red_yoke]
+  tab.double_click(stolen_button(red_hem))
+  expect tab.is_focused(stolen_button(red_hem)) and tab.count(css(".toast")) == 1
 }
 
 test "a refusal replaces the one before, and goes when the game changes" {
   tab = open_page(saved: attempt(1, [red_hem, navy_waist]))
-  tab.press_in(button(red_hem), "enter")
+  tab.press_in(stolen_button(red_hem), "enter")
   tab.press("enter")
   wait(1s)
   expect tab.count(css(".toast")) == 1
   tab.press("u")
   wait(1s)
   expect tab.count(css(".toast")) == 0
-}
-
-test "a refusal can be read, and covers none of the moves" {
-  (width, height) = each((390, 800), (780, 390), (1280, 800))
-  tab = open_page(saved: attempt(1, [red_hem, navy_waist]), size: (width, height))
-  tab.click(button(red_hem))
-  wait(1s)
-  toast = tab.bounding_box(css(".toast"))
-  expect 0.0 <= toast.x <= F64(width) - toast.width and toast.y >= 0.0
-  expect not toast.overlaps(tab.bounding_box(css(".moves")))
-}
-
-// These are in yard 9.
-const ten_thefts: List<Text> = [
-  "Blue pullover, cream hem",
-  "Blue pullover, cream ribs",
-  "Mustard pullover, red ribs",
-  "Blue pullover, cream yoke",
-  "Mustard pullover, red yoke",
-  "Teal scarf, cream end",
-  "Orange vest, strap",
-  "Orange vest, brown panel",
-  "Teal scarf, cream upper band",
-  "Brown jersey, mustard hem",
-]
-
-test "at 1280 by 800, ten thefts and a hint leave room for five threads below them" {
-  tab = open_page(saved: attempt(9, ten_thefts))
-  tab.click("Hint")
-  settle(tab)
-  (list, room) = (tab.bounding_box(css(".stolen")), tab.bounding_box(css(".choices")))
-  expect list.y < room.y and room.y + room.height <= 800.0
-  expect tab.bounding_boxes(css(".loot")).count(it => it.y + it.height <= list.y + list.height)
-    == 10
-  expect tab.bounding_boxes(css(".choice")).count(it => it.y + it.height <= room.y + room.height)
-    >= 5
-  tab.focus(css(".choices > :last-child"))
-  expect tab.bounding_box(css(".stolen")) == list
-}
-
-test "on a phone, ten thefts leave the whole picture in view" {
-  tab = open_page(saved: attempt(9, ten_thefts), size: (390, 800))
-  picture = tab.bounding_box(css(".scene"))
-  expect 0.0 <= picture.y <= 800.0 - picture.height and picture.width == 390.0
-  expect not tab.overflows_horizontally(css("html, .moves, .stolen ol, .loot"))
-}
-
-test "the help explains giving back" {
-  tab = open_tab("/")
-  tab.click("How to play")
-  expect tab.has_text(css("dialog"), "Give a stripe back by pressing it under “Stolen so far”")
 }

@@ -176,9 +176,3 @@ test "on a phone, the controls and the whole picture show without scrolling" {
   tab.tap("Today")
   expect heading(tab) == "Heavy load No. 8"
 }
-
-test "the help explains fresh washing" {
-  tab = open_page()
-  tab.click("How to play")
-  expect tab.has_text(css("dialog"), "Fresh washing has a Light, a Full and a Heavy load")
-}

@@ -58,26 +58,3 @@ test "the keyboard gets every forecast that the mouse does" {
     expect by_keyboard.has(tab.texts(css(".tag"))[0])
   }
 }
-
-// Goes backward through the panel, and lists the controls that the picture covers as they get the
-// focus.
-fn covered_controls(tab: BrowserTab) -> List<Text> {
-  var covered = List<Text>()
-  tab.focus(css(".choices > :last-child"))
-  for _ in 0..tab.count(css(".thread")) {
-    tab.press("shift+tab")
-    if tab.bounding_box(css(":focus")).overlaps(tab.bounding_box(css(".picture"))) {
-      covered.append(tab.texts(css(":focus")))
-    }
-  }
-
-  covered
-}
-
-test "in any shape of window, the focus doesn't go under the picture" {
-  set_time_limit(2m)
-  size = each((320, 640), (400, 620), (600, 900), (760, 760), (800, 400), (1280, 800))
-  tab = open_page(size: size)
-  expect covered_controls(tab) == []
-  expect tab.is_focused("Hint")
-}

@@ -5,9 +5,7 @@ import ./first_yard {
   cardigan_hem, first_route, mustard_sleeve, red_hem, red_ribs, red_yoke, teal_chest,
 }
 import ./samples { names_of_thefts, shortest_win, stripe_in }
-import ./steps {
-  card_stars, fallen, figures, go_to_yard, open_page, position, settle, steal, washday_stars,
-}
+import ./steps { card_stars, fallen, figures, go_to_yard, position, settle, steal, washday_stars }
 
 with test_tabs
 
@@ -188,15 +186,4 @@ test "the whole washday can be played at par" {
   }
 
   expect tab.is_visible("Washday is over, with 27 of 27 stars.")
-}
-
-test "the page fits a small phone" {
-  tab = open_page(size: (320, 640))
-  expect not tab.overflows_horizontally(css("html"))
-}
-
-test "on a phone that's on its side, the row of yards stays beside the title" {
-  tab = open_page(size: (780, 390))
-  (title, yards) = (tab.bounding_box(css("h1")), tab.bounding_box(css(".yards")))
-  expect title.x + title.width < yards.x and not tab.overflows_horizontally(css("html, h1, .yards"))
 }

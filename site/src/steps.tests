@@ -74,6 +74,8 @@ pub fn heading(tab: BrowserTab) -> Text { tab.texts(css("hgroup h2")).join("") }
 
 pub fn thefts_shown(tab: BrowserTab) -> Text { tab.texts(css("#thefts")).join("") }
 
+pub fn stolen_button(name: Str) -> Text { css(".loot", showing: name) }
+
 pub fn stolen(tab: BrowserTab) -> List<Text> { tab.texts(css(".loot .stripe")) }
 
 pub fn fallen(tab: BrowserTab) -> Int { tab.count(css(".is-fallen")) }
