@@ -1,13 +1,46 @@
-import test_tabs { BoundingBox, BrowserTab, becomes_true, css }
+import clock { FakeClock }
+import test_tabs { BoundingBox, BrowserTab, becomes_true, css, open_tab, role }
 import ./first_yard { cardigan_hem, first_route, red_yoke }
 import ./fresh { Fresh }
 import ./levels
 import ./maker
 import ./progress { Bookmark }
 import ./samples { names_of_thefts, shortest_win, stripe_named }
-import ./steps { card_stars, figures, follow_hints, go_to_yard, open_page, settle, steal }
+import ./steps {
+  card_stars, eighth_of_january, figures, follow_hints, go_to_fresh_washing, go_to_yard, heading,
+  open_page, settle, steal,
+}
 
-with test_tabs
+with Clock = FakeClock { ms: eighth_of_january }, test_tabs
+
+test "with enough string, the kite flies to the cloud" {
+  tab = open_tab("/")
+  steal(tab, first_route)
+  expect tab.is_visible("The kite has its cloud!") and tab.count(css(".choice")) == 0
+  expect tab.attribute(css(".kite"), "transform") == "translate(380 155)"
+}
+
+test "stealing from the cardigan stops the game until it's knitted back" {
+  tab = open_tab("/")
+  steal(tab, [cardigan_hem])
+  expect tab.is_visible("Oh, the cardigan!") and tab.count(css(".choice")) == 0
+  tab.click("Knit it back")
+  expect figures(tab) == "40 69 0 3" and tab.count(css(".choice")) == 6
+}
+
+test "the last of the nine offers fresh washing, whose stars aren't washday's" {
+  set_time_limit(5m)
+  tab = open_page()
+  go_to_fresh_washing(tab)
+  follow_hints(tab, 4)
+  go_to_yard(tab, 9)
+  follow_hints(tab, 10)
+  expect tab.is_visible("Washday is over, with 3 of 27 stars.")
+  tab.click(role(:button, "Fresh washing"))
+  settle(tab)
+  expect heading(tab) == "Light load No. 8"
+    and tab.is_visible("4 thefts. It can’t be done in fewer.")
+}
 
 fn holds(outer: BoundingBox, inner: BoundingBox) -> Bool {
   outer.x <= inner.x <= outer.x + outer.width - inner.width

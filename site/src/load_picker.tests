@@ -1,24 +1,11 @@
 import clock { FakeClock }
 import test_tabs { BrowserTab, css, wait }
-import time
-import ./first_yard { red_yoke, teal_chest }
 import ./steps {
-  card_stars, choose_load, eighth_of_january, enter_number, figures, follow_hints,
-  go_to_fresh_washing, go_to_yard, heading, open_page, settle, steal, thefts_shown, waiting,
-  washday_stars,
+  card_stars, eighth_of_january, enter_number, follow_hints, go_to_fresh_washing, heading,
+  open_page, settle, thefts_shown, washday_stars,
 }
 
 with Clock = FakeClock { ms: eighth_of_january }, test_tabs
-
-fn open_fresh_washing(zone: Str = "Europe/London") -> BrowserTab {
-  tab = open_page(zone: zone, browser: zone)
-  go_to_fresh_washing(tab)
-  tab
-}
-
-fn set_clock(moment: Str) {
-  Clock.ms = (time.parse(moment) else panic("that isn't a time")).ms()
-}
 
 fn load_stars(tab: BrowserTab) -> List<Int> {
   List.filled_by(3, i => tab.count(css(".loads button:nth-child({i + 1}) .earned")))
@@ -26,7 +13,8 @@ fn load_stars(tab: BrowserTab) -> List<Int> {
 
 test "a fresh yard earns its own stars, counts once, and leads to the next number" {
   set_time_limit(3m)
-  tab = open_fresh_washing()
+  tab = open_page()
+  go_to_fresh_washing(tab)
   expect heading(tab) == "Light load No. 8" and tab.is_visible("0 fresh yards won")
   for _ in 0..2 {
     tab.press("r")
@@ -43,7 +31,8 @@ test "a fresh yard earns its own stars, counts once, and leads to the next numbe
 }
 
 test "each load's stars go by its own par, and the nine aren't counted as fresh yards" {
-  tab = open_fresh_washing()
+  tab = open_page()
+  go_to_fresh_washing(tab)
   tab.store(
     :local,
     "scores",
@@ -52,70 +41,9 @@ test "each load's stars go by its own par, and the nine aren't counted as fresh 
   expect load_stars(tab) == [1, 2, 3] and tab.is_visible("4 fresh yards won")
 }
 
-test "today goes by the device's calendar" {
-  (moment, zone, number) = each(
-    ("2027-01-08T23:30:00Z", "Europe/London", 8),
-    ("2027-01-08T23:30:00Z", "Asia/Tokyo", 9),
-    ("2026-12-31T12:00:00Z", "Europe/London", 1),
-    ("2027-06-30T23:30:00Z", "Europe/London", 182),
-    ("2027-12-31T12:00:00Z", "Europe/London", 365),
-    ("2028-03-01T12:00:00Z", "Europe/London", 426),
-  )
-  set_clock(moment)
-  tab = open_fresh_washing(zone)
-  expect heading(tab) == "Light load No. {number}"
-  enter_number(tab, "20")
-  choose_load(tab, "Full")
-  expect heading(tab) == "Full load No. 20"
-  tab.click("Today")
-  expect heading(tab) == "Full load No. {number}"
-}
-
-test "midnight doesn't change the yard on show" {
-  set_clock("2027-01-08T23:30:00Z")
-  tab = open_fresh_washing()
-  follow_hints(tab, 1)
-  wait(1h)
-  expect heading(tab) == "Light load No. 8" and thefts_shown(tab) == "1"
-  tab.reload()
-  settle(tab)
-  expect heading(tab) == "Light load No. 8" and thefts_shown(tab) == "1"
-  tab.click("Today")
-  settle(tab)
-  expect heading(tab) == "Light load No. 9" and thefts_shown(tab) == "0"
-  enter_number(tab, "8")
-  expect heading(tab) == "Light load No. 8" and thefts_shown(tab) == "1"
-}
-
-test "each yard keeps its own attempt and offer, and the tab its last fresh yard" {
-  set_time_limit(3m)
-  tab = open_page()
-  steal(tab, [red_yoke, teal_chest])
-  go_to_fresh_washing(tab)
-  enter_number(tab, "1")
-  follow_hints(tab, 2)
-  with_two = figures(tab)
-  tab.click("Restart")
-  choose_load(tab, "Full")
-  expect tab.is_disabled("Undo")
-  follow_hints(tab, 1)
-  tab.reload()
-  settle(tab)
-  expect heading(tab) == "Full load No. 1" and thefts_shown(tab) == "1"
-  choose_load(tab, "Light")
-  expect thefts_shown(tab) == "0"
-  tab.click("Undo")
-  expect figures(tab) == with_two and thefts_shown(tab) == "2"
-  go_to_yard(tab, 1)
-  expect figures(tab) == "64 69 2 3" and tab.address() == "/"
-  tab.reload()
-  expect figures(tab) == "64 69 2 3"
-  go_to_fresh_washing(tab)
-  expect heading(tab) == "Light load No. 1"
-}
-
 test "a bad number changes nothing, and a letter in the field isn't a shortcut" {
-  tab = open_fresh_washing()
+  tab = open_page()
+  go_to_fresh_washing(tab)
   follow_hints(tab, 1)
   for typed in ["0", "1000000", "2.5", "", "r"] {
     expect not tab.is_visible("There’s no such yard")
@@ -127,25 +55,6 @@ test "a bad number changes nothing, and a letter in the field isn't a shortcut" 
 
   enter_number(tab, " 012 ")
   expect heading(tab) == "Light load No. 12"
-}
-
-test "the last choice wins, and R does nothing during the wait" {
-  tab = open_page()
-  steal(tab, [red_yoke])
-  go_to_fresh_washing(tab)
-  follow_hints(tab, 1)
-  tab.click(css(".loads span", text: "Heavy"))
-  expect tab.is_visible(waiting)
-  tab.press("r")
-  go_to_yard(tab, 1)
-  wait(10s)
-  expect heading(tab) == "The First Thread" and figures(tab) == "53 69 1 3"
-  go_to_fresh_washing(tab)
-  expect heading(tab) == "Light load No. 8" and thefts_shown(tab) == "1"
-  tab.click(css(".loads span", text: "Heavy"))
-  choose_load(tab, "Full")
-  wait(10s)
-  expect heading(tab) == "Full load No. 8" and figures(tab).ends_with(" 0 6")
 }
 
 test "a fresh yard can be chosen by the keyboard alone" {

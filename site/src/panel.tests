@@ -2,9 +2,31 @@ import test_tabs { BrowserTab, css, open_tab }
 import ./first_yard { red_yoke }
 import ./levels
 import ./samples { attempt, out_of_wool }
-import ./steps { go_to_yard, open_page }
+import ./steps { figures, go_to_yard, open_page, steal }
 
 with test_tabs
+
+test "the bar shows each piece of string as its share of the way to the cloud" {
+  tab = open_tab("/")
+  steal(tab, [red_yoke])
+  one_length = tab.bounding_box(css(".bar")).width / 69.0
+  expect (tab.bounding_box(css(".bar :first-child")).width / one_length).round() == 40.0
+  expect (tab.bounding_box(css(".bar :last-child")).width / one_length).round() == 13.0
+}
+
+test "the threads in reach glow, and are listed with what they would do" {
+  tab = open_tab("/")
+  expect figures(tab) == "40 69 0 3"
+  expect tab.count(css(".thread")) == 12 and tab.count(css(".thread.ready")) == 6
+  expect tab.texts(css(".choice")) == [
+    "Navy pullover, red yoke 28 fall +13",
+    "Navy pullover, red ribs 14 fall +7",
+    "Navy pullover, red hem +7",
+    "Teal sweater, chest 25 fall +11",
+    "Teal sweater, mustard sleeve +5",
+    "Grandmother’s cardigan, hem ruins the cardigan +7",
+  ]
+}
 
 test "hidden threads are listed first, then the nearest, and the cardigan's last" {
   tab = open_tab("/")

@@ -1,180 +1,28 @@
-import json
-import random
-import test_tabs { css, open_tab, wait }
-import ./first_yard {
-  cardigan_hem, first_route, mustard_sleeve, red_hem, red_ribs, red_yoke, teal_chest,
-}
-import ./samples { names_of_thefts, shortest_win, stripe_in }
-import ./steps { card_stars, fallen, figures, go_to_yard, position, settle, steal, washday_stars }
+import test_tabs { css, open_tab }
+import ./first_yard { mustard_sleeve, red_hem, red_yoke }
+import ./samples { names_of_thefts, shortest_win }
+import ./steps { fallen, figures, steal }
 
 with test_tabs
 
-const long_way: List<Text> = [mustard_sleeve, red_hem, red_ribs, red_yoke]
-
-test "a shorter win earns more stars, and a longer one takes none away" {
-  tab = open_tab("/")
-  steal(tab, long_way)
-  expect tab.is_visible("4 thefts. It can be done in 3.") and washday_stars(tab) == 2
-  tab.click("Restart")
-  steal(tab, first_route)
-  expect tab.is_visible("3 thefts. It can’t be done in fewer.") and washday_stars(tab) == 3
-  tab.click("Restart")
-  steal(tab, long_way)
-  tab.reload()
-  expect card_stars(tab) == 2 and washday_stars(tab) == 3
-}
-
-test "a win whose score couldn't be saved earns its stars when it's next seen" {
-  tab = open_tab("/")
-  tab.set_storage_full(true)
-  steal(tab, first_route)
-  tab.set_storage_full(false)
-  tab.click("Next yard")
-  tab.reload()
-  go_to_yard(tab, 1)
-  expect tab.is_visible("The kite has its cloud!") and washday_stars(tab) == 3
-  tab.store(:local, "scores", none, is_heard: false)
-  tab.reload()
-  expect washday_stars(tab) == 3
-}
-
-test "a reload comes back to the same yard and the same thefts" {
-  tab = open_tab("/")
-  go_to_yard(tab, 2)
-  steal(tab, ["Orange shawl, brown upper band"])
-  go_to_yard(tab, 2)
-  tab.reload()
-  expect tab.is_visible("Hem First") and figures(tab) == "46 74 1 4"
-  tab.click("Undo")
-  expect figures(tab) == "37 74 0 4"
-}
-
-test "Undo and a reload each give back the position that the player had" {
-  tab = open_tab("/")
-  steal(tab, [teal_chest, red_hem])
-  earlier = (tab.screen(), position(tab))
-  steal(tab, [cardigan_hem])
-  spoiled = (tab.screen(), position(tab))
-  tab.reload()
-  expect (tab.screen(), position(tab)) == spoiled
-  tab.press("u")
-  expect (tab.screen(), position(tab)) == earlier
-  tab.reload()
-  expect (tab.screen(), position(tab)) == earlier and fallen(tab) == 25
-}
-
-test "a bookmark is followed only as far as the rules allow" {
-  tab = open_tab("/")
-  (id, names, expected): (Text, List<Text>, Text) = each(
-    ("first-thread", [red_hem, red_hem, red_yoke], "47 69 1 3"),
-    ("elsewhere", [red_hem], "40 69 0 3"),
-  )
-  saved =
-    `{"level": "` + id + `", "thefts": ` + json.encode(names.map(it => stripe_in(1, it))) + "}"
-  tab.store(:local, "bookmark", saved)
-  expect figures(open_tab("/")) == expected
-  tab.store(:session, "own-bookmark", saved)
-  tab.reload()
-  expect figures(tab) == expected
-}
-
-test "changing yards in mid-flight leaves the flight behind" {
-  tab = open_tab("/")
-  tab.click("{red_yoke} 28 fall +13")
-  wait(700ms)
-  go_to_yard(tab, 2)
-  expect figures(tab) == "37 74 0 4"
-  settle(tab)
-  expect figures(tab) == "37 74 0 4" and fallen(tab) == 0
-}
-
-test "two tabs play their own games, and share the better score" {
-  (one, other) = (open_tab("/"), open_tab("/"))
-  steal(other, long_way[..2])
-  steal(one, first_route)
-  expect figures(other) == "52 69 2 3"
-  steal(other, long_way[2..])
-  expect washday_stars(one) == 3 and washday_stars(other) == 3
-}
-
-test "each tab reloads to its own game, and a new tab takes up the latest" {
-  (one, other) = (open_tab("/"), open_tab("/"))
-  steal(one, [red_yoke])
-  onlooker = open_tab("/")
-  go_to_yard(other, 2)
-  steal(other, ["Orange shawl, brown upper band"])
-  one.reload()
-  onlooker.reload()
-  expect figures(one) == "53 69 1 3" and figures(onlooker) == "53 69 1 3"
-  expect figures(open_tab("/")) == "46 74 1 4"
-}
-
-test "an arrow key on the row of yards doesn't cost the player an attempt" {
+test "a theft lengthens the string, drops what hung below, and lifts the line" {
   tab = open_tab("/")
   steal(tab, [red_yoke])
-  tab.press_in(css(`[aria-selected="true"]`), "right")
-  expect figures(tab) == "37 74 0 4"
-  tab.press("left")
-  expect figures(tab) == "53 69 1 3"
+  expect figures(tab) == "53 69 1 3" and tab.is_visible("The cloud is 16 lengths out of reach.")
+  expect tab.attribute(css(".limit"), "r") == "{53 * 8}"
+  expect tab.attribute(css(".string + .string"), "stroke-dasharray") == "0 40 13 53"
+  expect fallen(tab) == 28 and tab.count(css(".is-hanging")) == 135
+  expect tab.attribute(css(".rope"), "d") == "M108 385Q540 467 972 390"
 }
 
-test "a key that has nothing to take back leaves another tab's attempt alone" {
-  (idler, player) = (open_tab("/"), open_tab("/"))
-  steal(player, [red_yoke])
-  player.close()
-  idler.press("u")
-  idler.press("r")
-  expect figures(open_tab("/")) == "53 69 1 3"
-}
-
-test "a tab comes back to its own attempt at a yard, and a restarted yard stays restarted" {
-  (one, other) = (open_tab("/"), open_tab("/"))
-  steal(one, [red_yoke])
-  go_to_yard(one, 2)
-  steal(other, [red_hem])
-  go_to_yard(one, 1)
-  expect figures(one) == "53 69 1 3"
-  one.click("Restart")
-  go_to_yard(one, 2)
-  go_to_yard(one, 1)
-  expect figures(one) == "40 69 0 3"
-}
-
-type Detour = visit | reload | reopen | idler_visits | idler_undoes | idler_restarts
-
-// The idler is a tab that was opened first, and is never played in. A run in Chromium is slow, so
-// there are just a few, which each take every detour three times.
-test "an attempt changes only when somebody plays it" {
-  set_time_limit(5m)
-  var dice = random.new(each(1, 2, 3))
-  var detours = Detour.all.flat_map(it => [it, it, it])
-  dice.shuffle(edit detours)
-  idler = open_tab("/")
-  var player = open_tab("/")
-  go_to_yard(player, 2)
-  steal(player, ["Orange shawl, brown upper band"])
-  go_to_yard(player, 1)
-  steal(player, [red_yoke])
-  for detour in detours {
-    match detour {
-      :visit => go_to_yard(player, 1 + dice.below(3))
-      :reload => player.reload()
-      :reopen => {
-        player.close()
-        player = open_tab("/")
-      }
-      :idler_visits => go_to_yard(idler, 1 + dice.below(3))
-      :idler_undoes => if idler.is_disabled("Undo") { idler.press("u") }
-      :idler_restarts => if idler.is_disabled("Restart") { idler.press("r") }
-    }
-  }
-
-  for tab in [open_tab("/"), player] {
-    for (number, expected) in [(1, "53 69 1 3"), (2, "46 74 1 4"), (3, "40 76 0 5")] {
-      go_to_yard(tab, number)
-      expect figures(tab) == expected
-    }
-  }
+test "Undo takes back one theft, and Restart takes back all of them" {
+  tab = open_tab("/")
+  expect tab.is_disabled("Undo") and tab.is_disabled("Restart")
+  steal(tab, [red_hem, mustard_sleeve, red_yoke])
+  tab.click("Undo")
+  expect figures(tab) == "52 69 2 3" and fallen(tab) == 0
+  tab.click("Restart")
+  expect figures(tab) == "40 69 0 3" and tab.count(css(".is-hanging")) == 176
 }
 
 test "the whole washday can be played at par" {

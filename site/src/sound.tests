@@ -59,3 +59,10 @@ test "with less motion there's only the tune, and that can be turned off too" {
   if is_off { tab.click("Turn the sound off") }
   expect notes_of_a_win(tab) == if is_off { [] } else { winning_tune }
 }
+
+test "the sound stays off after a reload" {
+  tab = open_tab("/")
+  tab.click("Turn the sound off")
+  tab.reload()
+  expect tab.is_visible("Turn the sound on")
+}

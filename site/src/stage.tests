@@ -1,8 +1,8 @@
 import test_tabs { BrowserTab, css, open_tab, wait }
-import ./first_yard { first_route, teal_chest }
+import ./first_yard { first_route, red_hem, red_yoke, teal_chest }
 import ./flight
 import ./samples { played, pulled, stripe_named }
-import ./steps { card_stars, figures, go_to_yard }
+import ./steps { card_stars, fallen, figures, go_to_yard, settle }
 
 with test_tabs
 
@@ -102,4 +102,51 @@ test "Undo and Restart put the kite back at once" {
   expect kite_in(tab) != perch
   tab.press(each("u", "r"))
   expect kite_in(tab) == perch
+}
+
+test "the string grows only once the kite has got to the thread" {
+  tab = open_tab("/")
+  tab.click("{red_yoke} 28 fall +13")
+  wait(300ms)
+  expect figures(tab) == "40 69 1 3" and tab.count(css(".crimp")) == 0
+  wait(500ms)
+  expect tab.count(css(".crimp")) == 1 and fallen(tab) == 0
+  wait(500ms)
+  expect figures(tab) == "53 69 1 3" and fallen(tab) == 28
+}
+
+test "the keyboard doesn't start a second theft in mid-flight" {
+  tab = open_tab("/")
+  tab.click("{red_hem} +7")
+  wait(800ms)
+  tab.press("tab")
+  tab.press("enter")
+  settle(tab)
+  expect figures(tab) == "47 69 1 3"
+}
+
+test "Undo in mid-flight calls the theft off" {
+  tab = open_tab("/")
+  tab.click("{red_yoke} 28 fall +13")
+  wait(800ms)
+  tab.click("Undo")
+  settle(tab)
+  expect figures(tab) == "40 69 0 3" and tab.count(css(".is-hanging")) == 176
+}
+
+test "changing yards in mid-flight leaves the flight behind" {
+  tab = open_tab("/")
+  tab.click("{red_yoke} 28 fall +13")
+  wait(700ms)
+  go_to_yard(tab, 2)
+  expect figures(tab) == "37 74 0 4"
+  settle(tab)
+  expect figures(tab) == "37 74 0 4" and fallen(tab) == 0
+}
+
+test "a theft is over at once for someone who asks for less motion" {
+  tab = open_tab("/")
+  tab.set_reduced_motion(true)
+  tab.click("{red_hem} +7")
+  expect figures(tab) == "47 69 1 3"
 }

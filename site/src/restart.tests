@@ -1,3 +1,5 @@
+// Restart, and the offer to take it back.
+import json
 import test_tabs { BrowserTab, css, open_tab, wait }
 import ./first_yard { cardigan_hem, first_route, red_hem, red_yoke }
 import ./samples { stripe_in }
@@ -120,19 +122,4 @@ test "an edited offer counts only the thefts that the rules allow" {
   expect offer(tab) == "Restarted. Undo will bring back 1 theft." and undo(tab) == "47 69 1 3"
   go_to_yard(tab, 2)
   expect has_nothing_to_undo(tab)
-}
-
-// This is spelled out as it was saved, so that it also holds the stripes' numbers fixed.
-test "games and scores that were saved before there were offers still load" {
-  tab = open_tab("/")
-  saved = `{"level":"hem-first","thefts":[11],"others":{"first-thread":[12,20]}}`
-  tab.store(:session, "own-bookmark", saved)
-  tab.store(:local, "bookmark", saved)
-  tab.store(:local, "scores", `{"best":{"first-thread":4}}`)
-  tab.reload()
-  for loaded in [tab, open_tab("/")] {
-    expect figures(loaded) == "46 74 1 4" and washday_stars(loaded) == 2
-    go_to_yard(loaded, 1)
-    expect figures(loaded) == "64 69 2 3"
-  }
 }

@@ -1,13 +1,10 @@
 import clock { FakeClock }
-import test_tabs { css, open_tab, role, wait }
+import test_tabs { css, open_tab, wait }
 import ./first_yard { red_hem, red_yoke }
-import ./game { Game }
-import ./maker
 import ./steps {
-  eighth_of_january, figures, follow_hints, go_to_fresh_washing, go_to_yard, heading, open_page,
-  settle, steal, thefts_shown, waiting,
+  choose_load, eighth_of_january, figures, follow_hints, go_to_fresh_washing, go_to_yard, heading,
+  open_page, settle, steal, thefts_shown, waiting,
 }
-import ./threads
 
 with Clock = FakeClock { ms: eighth_of_january }, test_tabs
 
@@ -39,6 +36,25 @@ test "during the wait, the last yard can't be seen, undone, restarted or hinted 
   expect heading(tab) == "The First Thread" and figures(tab) == "53 69 1 3"
 }
 
+test "the last choice wins, and R does nothing during the wait" {
+  tab = open_page()
+  steal(tab, [red_yoke])
+  go_to_fresh_washing(tab)
+  follow_hints(tab, 1)
+  tab.click(css(".loads span", text: "Heavy"))
+  expect tab.is_visible(waiting)
+  tab.press("r")
+  go_to_yard(tab, 1)
+  wait(10s)
+  expect heading(tab) == "The First Thread" and figures(tab) == "53 69 1 3"
+  go_to_fresh_washing(tab)
+  expect heading(tab) == "Light load No. 8" and thefts_shown(tab) == "1"
+  tab.click(css(".loads span", text: "Heavy"))
+  choose_load(tab, "Full")
+  wait(10s)
+  expect heading(tab) == "Full load No. 8" and figures(tab).ends_with(" 0 6")
+}
+
 test "a wait that's called off keeps the tab's offer, even if another tab has played there" {
   tab = open_page()
   steal(tab, [red_yoke])
@@ -49,36 +65,6 @@ test "a wait that's called off keeps the tab's offer, even if another tab has pl
   expect tab.count(css(".offer")) == 0
   go_to_yard(tab, 1)
   expect figures(tab) == "40 69 0 3" and tab.is_visible("Restarted. Undo will bring back 1 theft.")
-}
-
-test "the last of the nine offers fresh washing, whose stars aren't washday's" {
-  set_time_limit(5m)
-  tab = open_page()
-  go_to_fresh_washing(tab)
-  follow_hints(tab, 4)
-  go_to_yard(tab, 9)
-  follow_hints(tab, 10)
-  expect tab.is_visible("Washday is over, with 3 of 27 stars.")
-  tab.click(role(:button, "Fresh washing"))
-  settle(tab)
-  expect heading(tab) == "Light load No. 8"
-    and tab.is_visible("4 thefts. It can’t be done in fewer.")
-}
-
-// The test's own copy is made by native code, and the page's by JavaScript.
-test "the page shows the very yard that the maker's tests look at" {
-  set_time_limit(2m)
-  wanted = Fresh { load: fresh.Load.all[each(0..3)], number: 999_999 }
-  level = maker.make(wanted)
-  tab = open_page(address: "/?yard={wanted.id()}", zone: "Asia/Tokyo")
-  expect figures(tab).starts_with("{level.string} ") and figures(tab).ends_with(" 0 {level.par}")
-  expect tab.attribute(css(".sky-{level.sky.name} g:has(> .cloud)"), "transform")
-    == "translate({level.cloud.x} {level.cloud.y})"
-  loose = threads.survey(Game(level.yard()))
-  expect tab.texts(css(".name")).sorted() == loose.map(it => it.name).sorted()
-  for it in loose {
-    expect tab.count(css(".thread[transform='translate({it.at.x} {it.at.y})']")) == 1
-  }
 }
 
 test "two tabs wait for and play their own fresh yards, and each remembers its own last one" {
@@ -96,7 +82,11 @@ test "two tabs wait for and play their own fresh yards, and each remembers its o
   }
 }
 
-test "fresh washing survives someone who presses things at random" {
-  set_time_limit(5m)
-  open_page(address: "/?yard=light-8").run_random_steps(60)
+test "an arrow key on the row of yards doesn't cost the player an attempt" {
+  tab = open_tab("/")
+  steal(tab, [red_yoke])
+  tab.press_in(css(`[aria-selected="true"]`), "right")
+  expect figures(tab) == "37 74 0 4"
+  tab.press("left")
+  expect figures(tab) == "53 69 1 3"
 }

@@ -1,0 +1,24 @@
+import test_tabs { css }
+import ./fresh { Fresh, Load }
+import ./game { Game }
+import ./maker
+import ./steps { figures, open_page }
+import ./threads
+
+with test_tabs
+
+// The test's own copy is made by native code, and the page's by JavaScript.
+test "the page shows the very yard that the maker's tests look at" {
+  set_time_limit(2m)
+  wanted = Fresh { load: Load.all[each(0..3)], number: 999_999 }
+  level = maker.make(wanted)
+  tab = open_page(address: "/?yard={wanted.id()}", zone: "Asia/Tokyo")
+  expect figures(tab).starts_with("{level.string} ") and figures(tab).ends_with(" 0 {level.par}")
+  expect tab.attribute(css(".sky-{level.sky.name} g:has(> .cloud)"), "transform")
+    == "translate({level.cloud.x} {level.cloud.y})"
+  loose = threads.survey(Game(level.yard()))
+  expect tab.texts(css(".name")).sorted() == loose.map(it => it.name).sorted()
+  for it in loose {
+    expect tab.count(css(".thread[transform='translate({it.at.x} {it.at.y})']")) == 1
+  }
+}
