@@ -1,11 +1,11 @@
 import clock { FakeClock }
-import test_tabs { BoundingBox, BrowserTab, becomes_true, css, open_tab, role }
+import test_tabs { BoundingBox, BrowserTab, becomes_true, css, open_tab, role, wait }
 import ./first_yard { cardigan_hem, first_route, red_yoke }
 import ./fresh { Fresh }
 import ./levels
 import ./maker
 import ./progress { Bookmark }
-import ./samples { names_of_thefts, shortest_win, stripe_named }
+import ./samples { names_of_thefts, out_of_wool, shortest_win, stripe_named }
 import ./steps {
   card_stars, eighth_of_january, figures, follow_hints, go_to_fresh_washing, go_to_yard, heading,
   open_page, settle, steal,
@@ -28,6 +28,42 @@ test "stealing from the cardigan stops the game until it's knitted back" {
   expect figures(tab) == "40 69 0 3" and tab.count(css(".choice")) == 6
 }
 
+fn card_title(tab: BrowserTab) -> Text? { tab.texts(css(".ending h3")).first() }
+
+test "the cardigan is no way out of a dead end, and each card knits one theft back" {
+  set_time_limit(2m)
+  tab = open_page()
+  go_to_yard(tab, 2)
+  steal(tab, out_of_wool)
+  expect figures(tab) == "73 74 4 4" and tab.is_visible("The cloud is 1 length out of reach.")
+  expect card_title(tab) == "Out of wool"
+  steal(tab, ["Grandmother’s cardigan, chest"])
+  expect figures(tab) == "86 74 5 4" and tab.is_visible("My cardigan!")
+  expect card_title(tab) == "Oh, the cardigan!" and tab.count(css(".earned")) == 0
+  tab.click("Knit it back")
+  expect figures(tab) == "73 74 4 4" and card_title(tab) == "Out of wool"
+  wait(1s)
+  tab.click("Knit it back")
+  expect figures(tab) == "62 74 3 4" and card_title(tab) is none
+}
+
+test "a win that's three thefts over par earns one star" {
+  set_time_limit(2m)
+  tab = open_page()
+  go_to_yard(tab, 2)
+  steal(tab, [
+    "Orange shawl, brown upper band",
+    "Green scarf, cream upper band",
+    "Green scarf, top",
+    "Mustard pullover, red hem",
+    "Mustard pullover, red ribs",
+    "Mustard pullover, red yoke",
+    "Orange shawl, edge",
+  ])
+  expect figures(tab) == "96 74 7 4" and tab.is_visible("7 thefts. It can be done in 4.")
+  expect tab.texts(css(".ending .stars > *")) == ["★", "☆", "☆"] and card_stars(tab) == 1
+}
+
 test "the last of the nine offers fresh washing, whose stars aren't washday's" {
   set_time_limit(5m)
   tab = open_page()
@@ -42,6 +78,10 @@ test "the last of the nine offers fresh washing, whose stars aren't washday's" {
     and tab.is_visible("4 thefts. It can’t be done in fewer.")
 }
 
+fn window_of(size: (Int, Int)) -> BoundingBox {
+  BoundingBox { x: 0.0, y: 0.0, width: F64(size.0), height: F64(size.1) }
+}
+
 fn holds(outer: BoundingBox, inner: BoundingBox) -> Bool {
   outer.x <= inner.x <= outer.x + outer.width - inner.width
     and outer.y <= inner.y <= outer.y + outer.height - inner.height
@@ -49,7 +89,7 @@ fn holds(outer: BoundingBox, inner: BoundingBox) -> Bool {
 
 // The card can be cut off by the window or by the panel that scrolls, or covered by the picture.
 fn expect_card_in_sight(tab: BrowserTab, size: (Int, Int)) {
-  window = BoundingBox { x: 0.0, y: 0.0, width: F64(size.0), height: F64(size.1) }
+  window = window_of(size)
   (card, picture) = (tab.bounding_box(css(".ending")), tab.bounding_box(css(".picture")))
   expect holds(window, card)
   expect holds(tab.bounding_box(css(".moves")), card)
@@ -142,4 +182,27 @@ test "the player can scroll away from a card, and only a theft brings it back" {
   go_to_yard(tab, 2)
   go_to_yard(tab, 1)
   expect tab.bounding_box(css(".ending")) == away
+}
+
+test "a card that comes back by Undo or a reload scrolls nothing" {
+  tab = open_page(size: (844, 390))
+  steal(tab, first_route)
+  tab.scroll_by(css(".picture"), 0.0, -2000.0)
+  (top, away) = (tab.bounding_box(css("h1")), tab.bounding_box(css(".ending")))
+  expect top.y >= 0.0 and away.y + away.height > 390.0
+  for key in ["r", "u"] { tab.press(key) }
+
+  settle(tab)
+  expect (tab.bounding_box(css("h1")), tab.bounding_box(css(".ending"))) == (top, away)
+  tab.reload()
+  settle(tab)
+  expect (tab.bounding_box(css("h1")), tab.bounding_box(css(".ending"))) == (top, away)
+}
+
+test "a window that can't hold the card and the picture shows the card" {
+  tab = open_page(size: (667, 375))
+  steal(tab, first_route)
+  picture = tab.bounding_box(css(".picture"))
+  expect holds(window_of((667, 375)), tab.bounding_box(css(".ending")))
+  expect picture.y + picture.height <= 0.0
 }

@@ -1,7 +1,7 @@
 import clock { FakeClock }
 import test_tabs { BrowserTab, css, wait }
 import ./steps {
-  card_stars, eighth_of_january, enter_number, follow_hints, go_to_fresh_washing, heading,
+  card_stars, eighth_of_january, enter_number, figures, follow_hints, go_to_fresh_washing, heading,
   open_page, settle, thefts_shown, washday_stars,
 }
 
@@ -55,6 +55,16 @@ test "a bad number changes nothing, and a letter in the field isn't a shortcut" 
 
   enter_number(tab, " 012 ")
   expect heading(tab) == "Light load No. 12"
+}
+
+test "a typed number is taken on leaving the field, without Enter" {
+  tab = open_page(address: "/?yard=light-60")
+  expect heading(tab) == "Light load No. 60"
+  tab.type("No.", "8")
+  tab.press("tab")
+  settle(tab)
+  expect heading(tab) == "Light load No. 8" and figures(tab) == "38 70 0 4"
+  expect tab.address() == "/?yard=light-8"
 }
 
 test "a fresh yard can be chosen by the keyboard alone" {

@@ -1,9 +1,9 @@
 import clock { FakeClock }
 import test_tabs { css, open_tab, wait }
-import ./first_yard { red_hem, red_yoke }
+import ./first_yard { first_route, red_hem, red_yoke }
 import ./steps {
-  choose_load, eighth_of_january, figures, follow_hints, go_to_fresh_washing, go_to_yard, heading,
-  open_page, settle, steal, thefts_shown, waiting,
+  card_stars, choose_load, eighth_of_january, figures, follow_hints, go_to_fresh_washing,
+  go_to_yard, heading, open_page, settle, steal, thefts_shown, waiting, washday_stars,
 }
 
 with Clock = FakeClock { ms: eighth_of_january }, test_tabs
@@ -21,6 +21,37 @@ test "fresh washing starts with today's light load, and a reload or a new tab co
   other = open_tab("/")
   settle(other)
   expect other.screen() == before and thefts_shown(other) == "1"
+}
+
+test "during the wait, the sky is the last yard's, and the heading is the new one's" {
+  tab = open_page()
+  go_to_yard(tab, 9)
+  tab.click("Fresh washing")
+  expect tab.is_visible(waiting) and tab.count(css(".scene.sky-night")) == 1
+  expect tab.count(css(".stitch, .kite, .cloud")) == 0
+  expect heading(tab) == "Light load No. 8" and tab.address() == "/?yard=light-8"
+  settle(tab)
+  expect tab.count(css(".scene.sky-noon")) == 1 and figures(tab) == "38 70 0 4"
+}
+
+test "a link's wait has no game in it, even if the tab had won one" {
+  set_time_limit(2m)
+  tab = open_page()
+  steal(tab, first_route)
+  expect tab.is_visible("Lovely, dear.")
+  tab.visit("/?yard=heavy-8")
+  for key in ["u", "r", "h"] {
+    expect tab.is_visible(waiting) and tab.count(css(".scene.sky-morning")) == 1
+    expect tab.count(css(".ending")) == 0
+    tab.press(key)
+  }
+
+  settle(tab)
+  expect figures(tab) == "27 81 0 8" and tab.count(css(".advice, .hinted, .offer")) == 0
+  expect tab.is_visible("0 fresh yards won")
+  go_to_yard(tab, 1)
+  expect tab.is_visible("The kite has its cloud!") and figures(tab) == "70 69 3 3"
+  expect card_stars(tab) == 3 and washday_stars(tab) == 3
 }
 
 test "during the wait, the last yard can't be seen, undone, restarted or hinted at" {

@@ -14,6 +14,24 @@ test "the bar shows each piece of string as its share of the way to the cloud" {
   expect (tab.bounding_box(css(".bar :last-child")).width / one_length).round() == 13.0
 }
 
+test "a string that has outgrown a hidden cloud fills the bar, and wins nothing" {
+  set_time_limit(2m)
+  tab = open_tab("/")
+  go_to_yard(tab, 3)
+  steal(tab, [
+    "Teal jersey, mustard yoke",
+    "Navy vest, other strap",
+    "Blue sock, foot",
+    "Orange pullover, brown yoke",
+  ])
+  expect figures(tab) == "78 76 4 5" and tab.count(css(".ending")) == 0
+  expect tab.is_visible("The cloud is behind the navy vest.")
+  expect tab.texts(css(".loot b")) == ["+9", "+8", "+8", "+13"]
+  one_part = tab.bounding_box(css(".bar")).width / 78.0
+  expect tab.bounding_boxes(css(".bar > *")).map(it => (it.width / one_part).round())
+    == [40.0, 9.0, 8.0, 8.0, 13.0]
+}
+
 test "the threads in reach glow, and are listed with what they would do" {
   tab = open_tab("/")
   expect figures(tab) == "40 69 0 3"

@@ -183,3 +183,19 @@ test "a refusal replaces the one before, and goes when the game changes" {
   wait(1s)
   expect tab.count(css(".toast")) == 0
 }
+
+test "a refusal goes after 10 seconds, or at OK, which changes nothing" {
+  tab = open_tab("/")
+  steal(tab, [red_hem, navy_waist])
+  expect figures(tab) == "54 69 2 3"
+  tab.click(stolen_button(red_hem))
+  wait(9s)
+  expect tab.count(css(".toast")) == 1
+  wait(2s)
+  expect tab.count(css(".toast")) == 0
+  tab.click(stolen_button(red_hem))
+  wait(1s)
+  tab.click("OK")
+  wait(1s)
+  expect tab.count(css(".toast")) == 0 and figures(tab) == "54 69 2 3"
+}
