@@ -6,10 +6,10 @@ import ./first_yard {
   teal_chest_tip,
 }
 import ./game { Game }
-import ./levels
 import ./progress { Bookmark }
 import ./samples { stripe_named }
 import ./steps { figures, go_to_yard, open_page, settle }
+import ./washday
 
 with test_tabs
 
@@ -91,7 +91,7 @@ fn thefts_in(tab: BrowserTab) -> List<Int> {
 
 test "wherever and whenever the mouse is pressed, it pulls just the thread that's forecast" {
   set_time_limit(5m)
-  yard = levels.all[0].yard()
+  yard = washday.plans[0].yard()
   tips = threads.survey(Game(yard)).map(it => it.at)
   var dice = random.new(1), pulls = 0
   tab = open_tab("/")
@@ -152,7 +152,7 @@ fn shows_whole_tag(tab: BrowserTab, loose: Thread) -> Bool {
 }
 
 test "on a small phone, the tag of a thread near the top isn't cut off" {
-  brim = threads.survey(Game(levels.all[6].yard()))
+  brim = threads.survey(Game(washday.plans[6].yard()))
       .first_where(it => it.name == "Green hat, cream brim")
     else panic("there's no such thread")
   tab = open_page(size: (320, 640), has_touch: true)
@@ -165,9 +165,9 @@ test "on a small phone, every thread's tag is inside the picture" {
   set_time_limit(5m)
   tab = open_page(size: (320, 640), has_touch: true)
   tab.set_reduced_motion(true)
-  for index, level in levels.all {
+  for index, plan in washday.plans {
     go_to_yard(tab, index + 1)
-    cut_off = threads.survey(Game(level.yard())).filter(it => not shows_whole_tag(tab, it))
+    cut_off = threads.survey(Game(plan.yard())).filter(it => not shows_whole_tag(tab, it))
     expect cut_off.map(it => it.name) == []
   }
 }

@@ -5,13 +5,13 @@ import widgets/toasts
 import widgets/tooltips
 import ./endings { Stars }
 import ./help { Help, Shortcut }
-import ./levels
 import ./links { BrowserClipboard, Copier }
 import ./load_picker { LoadPicker }
 import ./panel { Choices, Controls, Gauge }
 import ./play
 import ./scene { BareScene, Scene }
 import ./sound { Speaker, WebAudio }
+import ./washday
 
 with Speaker = WebAudio {}, Copier = BrowserClipboard {}
 
@@ -38,7 +38,7 @@ view Page() {
     <header>
       <h1>"The Kite That " <em>"Unravels"</em></h1>
       <Tools/>
-      <LevelPicker/>
+      <YardPicker/>
     </header>
     <tabs.Panel id="yards" class="board">
       if play.chosen is :fresh(fresh) {
@@ -50,10 +50,10 @@ view Page() {
           <LoadPicker fresh={fresh}/>
         </div>
       } else {
-        <hgroup><h2>{play.level.title}</h2><p>{play.level.note}</p></hgroup>
+        <hgroup><h2>{play.plan.title}</h2><p>{play.plan.note}</p></hgroup>
       }
       <div id="picture" class="picture">
-        if play.is_ready { <Scene key={play.level.id}/> } else { <BareScene/> }
+        if play.is_ready { <Scene key={play.plan.id}/> } else { <BareScene/> }
         <div role="status">
           if not play.is_ready { <p class="waiting">"Hanging out the washing…"</p> }
         </div>
@@ -92,15 +92,15 @@ view Tools() {
 }
 
 // The tab after the nine is for all the fresh yards.
-view LevelPicker() {
+view YardPicker() {
   <tabs.Tabs
     id="yards"
     class="yards"
     aria-label="Yards"
-    items={List.filled_by(levels.all.size + 1, i => i)}
-    selected={if play.chosen is :washday(index) { index } else { levels.all.size }}
+    items={List.filled_by(washday.plans.size + 1, i => i)}
+    selected={if play.chosen is :washday(index) { index } else { washday.plans.size }}
     on.select={
-      if value < levels.all.size {
+      if value < washday.plans.size {
         play.choose(:washday(value))
       } else {
         play.choose_fresh_washing()
@@ -108,9 +108,9 @@ view LevelPicker() {
     }
   >
     view label(index) {
-      if levels.all.get(index) is some(level) {
-        <span class="ball" data-tip={level.title}>"{index + 1}"</span>
-        <Stars count={play.scores.stars(level)}/>
+      if washday.plans.get(index) is some(plan) {
+        <span class="ball" data-tip={plan.title}>"{index + 1}"</span>
+        <Stars count={play.scores.stars(plan)}/>
       } else {
         <span class="basket">"Fresh washing"</span>
       }

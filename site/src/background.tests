@@ -11,12 +11,12 @@ with test_tabs
 test "the page shows the very yard that the maker's tests look at" {
   set_time_limit(2m)
   wanted = Fresh { load: Load.all[each(0..3)], number: 999_999 }
-  level = maker.make(wanted)
+  plan = maker.make(wanted)
   tab = open_page(address: "/?yard={wanted.id()}", zone: "Asia/Tokyo")
-  expect figures(tab).starts_with("{level.string} ") and figures(tab).ends_with(" 0 {level.par}")
-  expect tab.attribute(css(".sky-{level.sky.name} g:has(> .cloud)"), "transform")
-    == "translate({level.cloud.x} {level.cloud.y})"
-  loose = threads.survey(Game(level.yard()))
+  expect figures(tab).starts_with("{plan.string} ") and figures(tab).ends_with(" 0 {plan.par}")
+  expect tab.attribute(css(".sky-{plan.sky.name} g:has(> .cloud)"), "transform")
+    == "translate({plan.cloud.x} {plan.cloud.y})"
+  loose = threads.survey(Game(plan.yard()))
   expect tab.texts(css(".name")).sorted() == loose.map(it => it.name).sorted()
   for it in loose {
     expect tab.count(css(".thread[transform='translate({it.at.x} {it.at.y})']")) == 1

@@ -3,9 +3,9 @@ import random { Rng }
 import ./basket { Basket, Bundle, between, one_of }
 import ./fresh { Fresh }
 import ./geometry { Point }
-import ./levels { Level, Sky }
 import ./washing { Garment }
 import ./yard { Line, columns }
+import ./yard_plan { YardPlan, Sky }
 
 // Where the child stands, and the columns that are then left for the washing.
 pub table Stand | first: Int | room: Int {
@@ -26,7 +26,7 @@ pub fn Setting.new(edit dice: Rng, fresh: Fresh) -> Setting {
 }
 
 // Its cloud is out of all reach, and it has no string yet.
-pub fn draft(edit dice: Rng, fresh: Fresh, setting: Setting) -> Level {
+pub fn draft(edit dice: Rng, fresh: Fresh, setting: Setting) -> YardPlan {
   claim result.id == fresh.id() and result.par == fresh.par()
 
   lines = strung(edit dice, pegged(edit dice, setting))
@@ -44,7 +44,7 @@ pub fn draft(edit dice: Rng, fresh: Fresh, setting: Setting) -> Level {
     }
   }
 
-  Level {
+  YardPlan {
     id: fresh.id(),
     title: fresh.title(),
     note: "",

@@ -1,8 +1,8 @@
 // The cards that say how a game has ended.
-import ./levels
 import ./play
 import ./progress { most_stars }
 import ./stage
+import ./washday
 
 // The card is scrolled to last, since it matters more in a window that can't show both.
 view Card(children: view()) {
@@ -27,18 +27,18 @@ pub view Victory() {
   live thefts = play.game.thefts.size
 
   <Card>
-    <div class="prize"><Stars count={progress.stars_for(@thefts, play.level.par)}/></div>
+    <div class="prize"><Stars count={progress.stars_for(@thefts, play.plan.par)}/></div>
     <h3>"The kite has its cloud!"</h3>
-    if @thefts == play.level.par {
+    if @thefts == play.plan.par {
       <p>"{@thefts} thefts. It can’t be done in fewer."</p>
     } else {
-      <p>"{@thefts} thefts. It can be done in {play.level.par}."</p>
+      <p>"{@thefts} thefts. It can be done in {play.plan.par}."</p>
     }
     if play.chosen.next() is some(next) {
       <button class="primary" on.click={play.choose(next)}>"Next yard"</button>
     } else {
-      total = levels.all.sum(level => play.scores.stars(level))
-      <p><b>"Washday is over, with {total} of {levels.all.size * most_stars} stars."</b></p>
+      total = washday.plans.sum(plan => play.scores.stars(plan))
+      <p><b>"Washday is over, with {total} of {washday.plans.size * most_stars} stars."</b></p>
       <button class="primary" on.click={play.choose_fresh_washing()}>"Fresh washing"</button>
     }
   </Card>

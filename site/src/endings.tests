@@ -2,7 +2,6 @@ import clock { FakeClock }
 import test_tabs { BoundingBox, BrowserTab, becomes_true, css, open_tab, role, wait }
 import ./first_yard { cardigan_hem, first_route, red_yoke }
 import ./fresh { Fresh }
-import ./levels
 import ./maker
 import ./progress { Bookmark }
 import ./samples { names_of_thefts, out_of_wool, shortest_win, stripe_named }
@@ -10,6 +9,7 @@ import ./steps {
   card_stars, eighth_of_january, figures, follow_hints, go_to_fresh_washing, go_to_yard, heading,
   open_page, settle, steal,
 }
+import ./washday
 
 with Clock = FakeClock { ms: eighth_of_january }, test_tabs
 
@@ -143,16 +143,16 @@ const dead_end: List<Text> = [
 // card here takes the place of another. A touch screen makes every button taller.
 test "any card that a theft brings on is in sight, however the page was scrolled" {
   set_time_limit(5m)
-  (ninth, heavy) = (levels.all[8], maker.make(Fresh { load: :heavy, number: 6 }))
-  (level, names, title) = each(
+  (ninth, heavy) = (washday.plans[8], maker.make(Fresh { load: :heavy, number: 6 }))
+  (plan, names, title) = each(
     (ninth, names_of_thefts(shortest_win(ninth.yard())), "The kite has its cloud!"),
     (heavy, names_of_thefts(shortest_win(heavy.yard())), "The kite has its cloud!"),
     (heavy, dead_end, "Out of wool"),
     (heavy, dead_end + [cardigan_hem], "Oh, the cardigan!"),
   )
-  yard = level.yard()
+  yard = plan.yard()
   thefts = names.map(name => stripe_named(yard, name))
-  tab = open_page(saved: Bookmark { level: level.id, thefts }, has_touch: true)
+  tab = open_page(saved: Bookmark { level: plan.id, thefts }, has_touch: true)
   settle(tab)
   for size in sizes {
     tab.resize(size.0, size.1)

@@ -1,6 +1,6 @@
 import ./first_yard { cardigan_hem_tip, teal_chest_tip }
-import ./levels
 import ./samples { played }
+import ./washday
 
 // In yard 1, the pullover hangs between this and the sweater's chest.
 const perch = Point { x: 420, y: 377 }
@@ -42,7 +42,7 @@ test "the kite reels in to pass under the pullover, but not all the way" {
 // A course that ran behind a stitch would make the kite wait, and then leap past it.
 test "between any two threads in sight, the kite never leaps" {
   set_time_limit(2m)
-  game = Game(yard.Yard { ..levels.all[each(0..levels.all.size)].yard(), string: 200 })
+  game = Game(yard.Yard { ..washday.plans[each(0..washday.plans.size)].yard(), string: 200 })
   tips = List
     .filled_by(game.yard.stripes.size, i => i)
     .filter_map(stripe => game.thread(stripe))

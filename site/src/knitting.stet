@@ -28,7 +28,7 @@ fn are_next(a: Int, b: Int) -> Bool {
   (a < b and a + 1 == b) or (b < a and b + 1 == a)
 }
 
-// All the stitches of a level. A stitch is known by its position in `stitches`.
+// All the stitches of a yard. A stitch is known by its position in `stitches`.
 pub type Knitting { pub readonly stitches: List<Stitch>, neighbors: List<List<Int>> }
   claim are_neighbors(@stitches, @neighbors)
   claim has_whole_stripes(@stitches) and is_all_held(@stitches)

@@ -1,4 +1,4 @@
-import ./levels
+import ./washday
 
 // Reads the outline back as four-sided shapes, and asks whether any of them covers the point.
 fn is_shaded(outline: Str, at: Point) -> Bool {
@@ -14,7 +14,7 @@ fn is_shaded(outline: Str, at: Point) -> Bool {
 
 test "a thread is drawn in shadow just when the rules say that it's blocked" {
   set_time_limit(2m)
-  start = Game(levels.all[each(0..levels.all.size)].yard())
+  start = Game(washday.plans[each(0..washday.plans.size)].yard())
   game = Game.replay(start.yard, start.moves()[1..each(1, 2, 3)])
   outline = shadow_outline(game)
   for thread in threads.survey(game) {

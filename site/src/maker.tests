@@ -3,16 +3,17 @@ import sha256
 import ./fresh { Load }
 import ./geometry { Point }
 import ./knitting { Fate }
-import ./levels { Sky }
 import ./patterns
+import ./washday
 import ./washing { Garment }
 import ./yard { Line }
+import ./yard_plan { Sky }
 
-fn first_thirty(load: Load) -> List<Level> {
+fn first_thirty(load: Load) -> List<YardPlan> {
   List.filled_by(30, i => make(Fresh { load, number: i + 1 }))
 }
 
-fn garments_in(level: Level) -> List<Garment> { level.lines.flat_map(line => line.1) }
+fn garments_in(plan: YardPlan) -> List<Garment> { plan.lines.flat_map(line => line.1) }
 
 // Whether a stitch would overlap a box that has this middle, width and height.
 fn overlaps(stitch: Point, middle: Point, width: Int, height: Int) -> Bool {
@@ -46,11 +47,11 @@ fn expect_room(hung: Yard) {
 test "the first thirty of each load have their lines, one cardigan, and room for everything" {
   set_time_limit(5m)
   (load, fewest, most) = each((Load.light, 1, 1), (Load.full, 2, 2), (Load.heavy, 2, 3))
-  for level in first_thirty(load) {
-    hung = level.yard()
+  for plan in first_thirty(load) {
+    hung = plan.yard()
     expect fewest <= hung.lines.size <= most
     expect hung.knitting.stitches.count(it => hung.is_in_cardigan(it)) == 72
-    expect Set.of(hung.stripes.map(it => it.garment)).size == garments_in(level).size
+    expect Set.of(hung.stripes.map(it => it.garment)).size == garments_in(plan).size
     expect_room(hung)
   }
 }
@@ -74,11 +75,11 @@ test "the first thirty of each load are all different, and show a bit of everyth
   expect garments.any(it => it.pattern == patterns.cardigan and it.row > 0)
 }
 
-fn fingerprint(made: [Level]) -> Text {
+fn fingerprint(made: [YardPlan]) -> Text {
   var text = ""
-  for level in made {
-    Yard { hand, cloud, string, lines, stripes, knitting } = level.yard()
-    text.add("{level.sky.name} {level.par} {hand.x} {hand.y} {cloud.x} {cloud.y} {string};")
+  for plan in made {
+    Yard { hand, cloud, string, lines, stripes, knitting } = plan.yard()
+    text.add("{plan.sky.name} {plan.par} {hand.x} {hand.y} {cloud.x} {cloud.y} {string};")
     for it in lines { text.add("{it.left_y} {it.right_y} {it.give};") }
 
     for it in stripes { text.add("{it.name()} {it.wool.name};") }
@@ -117,21 +118,21 @@ test "a number that had no luck would borrow a yard of its own par, under its ow
   )
   unlucky = Fresh { load, number }
   expect spare(unlucky, () => {})
-    == Level { ..make(Fresh { load, number: lender }), id: unlucky.id(), title: unlucky.title() }
+    == YardPlan { ..make(Fresh { load, number: lender }), id: unlucky.id(), title: unlucky.title() }
 }
 
-fn level_of(garments: List<Garment>) -> Level {
-  Level { ..levels.all[0], lines: [(Line { left_y: 300, right_y: 300, give: 2 }, garments)] }
+fn plan_of(garments: List<Garment>) -> YardPlan {
+  YardPlan { ..washday.plans[0], lines: [(Line { left_y: 300, right_y: 300, give: 2 }, garments)] }
 }
 
 test "two garments can't share a name, and two stripes that touch can't share a color" {
   pullover = Garment(patterns.pullover, :mustard, :red, column: 9)
-  expect has_distinct_names(level_of([pullover, Garment { ..pullover, column: 30, main: :navy }]))
-  expect not has_distinct_names(level_of([
+  expect has_distinct_names(plan_of([pullover, Garment { ..pullover, column: 30, main: :navy }]))
+  expect not has_distinct_names(plan_of([
     pullover,
     Garment { ..pullover, column: 30, trim: :navy },
   ]))
   sock = Garment(patterns.sock, :red, :cream, column: 9, row: 6)
-  expect not has_distinct_stripes(level_of([pullover, sock]).yard())
-  expect has_distinct_stripes(level_of([pullover, Garment { ..sock, main: :blue }]).yard())
+  expect not has_distinct_stripes(plan_of([pullover, sock]).yard())
+  expect has_distinct_stripes(plan_of([pullover, Garment { ..sock, main: :blue }]).yard())
 }

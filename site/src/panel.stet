@@ -12,15 +12,15 @@ import ./threads { Thread }
 
 // The bar is as long as the way to the cloud, unless the string has outgrown that.
 pub view Gauge() {
-  live distance = geometry.lengths_between(play.level.hand, play.level.cloud)
-  live obstacle = threads.obstacle_to(stage.game, play.level.cloud)
+  live distance = geometry.lengths_between(play.plan.hand, play.plan.cloud)
+  live obstacle = threads.obstacle_to(stage.game, play.plan.cloud)
 
   <div class="gauge" class.unready={not play.is_ready}>
     <dl>
       <div><dt>"String"</dt><dd id="reach">"{stage.reach}"</dd></div>
       <div><dt>"Cloud"</dt><dd id="distance">"{@distance}"</dd></div>
       <div><dt>"Thefts"</dt><dd id="thefts">"{play.game.thefts.size}"</dd></div>
-      <div><dt>"Par"</dt><dd id="par">"{play.level.par}"</dd></div>
+      <div><dt>"Par"</dt><dd id="par">"{play.plan.par}"</dd></div>
     </dl>
     <div class="bar" aria-hidden="true">
       for piece in stage.pieces key piece.start {

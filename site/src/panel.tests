@@ -1,8 +1,8 @@
 import test_tabs { BrowserTab, css, open_tab }
 import ./first_yard { red_yoke }
-import ./levels
 import ./samples { attempt, out_of_wool }
 import ./steps { figures, go_to_yard, open_page, steal }
+import ./washday
 
 with test_tabs
 
@@ -91,7 +91,7 @@ test "the keyboard gets every forecast that the mouse does" {
   tab = open_page(saved: saved)
   by_keyboard = tags_by_keyboard(tab)
   :washday(index) = saved.place() else panic("it's a fresh yard")
-  loose = threads.survey(saved.resume(levels.all[index]))
+  loose = threads.survey(saved.resume(washday.plans[index]))
   expect by_keyboard.size == loose.size > 0
   for thread in loose {
     tab.point_at(css(".scene"), F64(thread.at.x), F64(thread.at.y))

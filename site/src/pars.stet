@@ -1,5 +1,5 @@
 // What "It can't be done in fewer" means. The searches are too long for the build to make, so a
-// test asks is_par about each level.
+// test asks is_par about each yard.
 import ./game { Game }
 import ./rules
 import ./search

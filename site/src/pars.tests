@@ -1,12 +1,12 @@
-import ./levels
+import ./washday
 
 test "par is the fewest thefts that win" {
   set_time_limit(2m)
-  level = levels.all[each(0..levels.all.size)]
-  expect is_par(level.yard(), level.par)
+  plan = washday.plans[each(0..washday.plans.size)]
+  expect is_par(plan.yard(), plan.par)
 }
 
 test "a par that takes too long to find isn't confirmed" {
-  hem_first = levels.all[1].yard()
+  hem_first = washday.plans[1].yard()
   expect confirms(hem_first, 4, 1000) and not confirms(hem_first, 4, 100)
 }

@@ -6,12 +6,12 @@ import ./game { Game, Outcome }
 import ./geometry { Point }
 import ./giving_back
 import ./knitting { Cell, Stitch }
-import ./levels
 import ./maker
 import ./samples {
   after_the_win, any_of_the_nine, last_theft_in, lifted_too_high, play_by_picks, played,
 }
 import ./search
+import ./washday
 import ./yard { Yard }
 
 data Model { hanging: List<Stitch>, string: Int }
@@ -109,9 +109,9 @@ fn Model.fewest_thefts(self, yard: Yard) -> Int? {
 
 test "a plain search finds the same pars" {
   set_time_limit(5m)
-  level = levels.all[each(0..levels.all.size)]
-  yard = level.yard()
-  expect Model(yard).fewest_thefts(yard) == level.par
+  plan = washday.plans[each(0..washday.plans.size)]
+  yard = plan.yard()
+  expect Model(yard).fewest_thefts(yard) == plan.par
 }
 
 fn still_up(game: Game) -> List<Stitch> {
@@ -174,7 +174,7 @@ test "the plain game agrees where a lifted line hides the cloud" {
 // The player always drops as much as is safe, which soon leads to a dead end.
 test "a wasteful player gets the plain search's hints, and is told just when it's hopeless" {
   set_time_limit(5m)
-  yard = levels.all[each(0..levels.all.size)].yard()
+  yard = washday.plans[each(0..washday.plans.size)].yard()
   var game = Game(yard), model = Model(yard)
   loop {
     safe =
@@ -199,12 +199,12 @@ test "the first thirty of each load have a true par, two ways to begin, and no g
   set_time_limit(10m)
   load = Load.all[each(0..3)]
   for number in 1..=30 {
-    level = maker.make(Fresh { load, number })
-    yard = level.yard()
-    expect Model(yard).fewest_thefts(yard) == level.par
+    plan = maker.make(Fresh { load, number })
+    yard = plan.yard()
+    expect Model(yard).fewest_thefts(yard) == plan.par
     expect Model(yard).after_safe_thefts(yard).size >= 2
     var greedy: List<Model> = [Model(yard)]
-    for _ in 0..level.par {
+    for _ in 0..plan.par {
       greedy = greedy.flat_map(position => {
         choices = position.after_safe_thefts(yard)
         choices.filter(it => choices.all(other => other.string <= it.string))

@@ -8,13 +8,14 @@ import ./fresh { Fresh, Number }
 import ./game { Game }
 import ./giving_back
 import ./hint
-import ./levels { Level }
 import ./links
 import ./maker
 import ./place { Place }
 import ./progress { Bookmark, Scores }
 import ./stage
 import ./theft { Theft }
+import ./washday
+import ./yard_plan { YardPlan }
 
 live saved_scores = storage.slot("scores", Scores {})
 
@@ -27,11 +28,11 @@ live bookmark = @own_bookmark.found else @latest_bookmark.value
 // This is the id of the fresh yard that the tab showed last.
 live last_fresh = storage.slot<Text>("last-fresh", "", area: :session)
 
-// Until the chosen yard is ready, `level` and `game` are another's, and aren't shown or played.
+// Until the chosen yard is ready, `plan` and `game` are another's, and aren't shown or played.
 pub var chosen = linked_place() else @bookmark.place()
 pub var is_ready = @chosen is :washday(_)
-pub var level = levels.all[if @chosen is :washday(index) { index } else { 0 }]
-pub var game = if @is_ready { @bookmark.resume(@level) } else { Game(@level.yard()) }
+pub var plan = washday.plans[if @chosen is :washday(index) { index } else { 0 }]
+pub var game = if @is_ready { @bookmark.resume(@plan) } else { Game(@plan.yard()) }
 
 pub live scores = @saved_scores.value
 
@@ -40,7 +41,7 @@ pub live offer: Int? = if @game.thefts.is_empty() { after_undo()?.thefts.size } 
 
 // However the player comes to a won game, it's in the scores.
 tested claim if @game.outcome() == :won {
-  @scores.best.get(@level.id) is some(best) and best <= @game.thefts.size
+  @scores.best.get(@plan.id) is some(best) and best <= @game.thefts.size
 }
 
 // This keeps the tab's place even if another tab moves first.
@@ -65,7 +66,7 @@ pub fn undo() {
 }
 
 fn after_undo() -> Game? {
-  if @is_ready { @own_bookmark.value.after_undo(@level.id, @game) } else { none }
+  if @is_ready { @own_bookmark.value.after_undo(@plan.id, @game) } else { none }
 }
 
 pub fn give_back(stripe: Int) {
@@ -95,7 +96,7 @@ pub fn ask_for_hint() {
 }
 
 pub fn start_over() {
-  (id, attempt) = (@level.id, @game.thefts)
+  (id, attempt) = (@plan.id, @game.thefts)
   if attempt.is_empty() or not @is_ready { return }
   @own_bookmark.change(it => it.restart(id, attempt))
   go_to(Game(@game.yard))
@@ -108,7 +109,7 @@ pub fn choose(place: Place) {
   match place {
     :washday(index) => {
       hang_out.stop()
-      open(levels.all[index])
+      open(washday.plans[index])
     }
     :fresh(wanted) => hang_out(wanted)
   }
@@ -138,7 +139,7 @@ action hang_out(wanted: Fresh) {
 }
 
 // The page makes the yard itself if there's no worker to be had.
-fn make(wanted: Fresh) -> Level {
+fn make(wanted: Fresh) -> YardPlan {
   if await has_worker() and await worker.run(() => maker.make(wanted)) is some(made) { return made }
   await maker.make_with_pauses(wanted, () => await sleep(1ms))
 }
@@ -155,8 +156,8 @@ fn has_worker() -> Bool {
   )
 }
 
-fn open(next: Level) {
-  (@level, @is_ready) = (next, true)
+fn open(next: YardPlan) {
+  (@plan, @is_ready) = (next, true)
   (id, own) = (next.id, @own_bookmark.value)
 
   // After a reload, or a wait that was called off, the tab hasn't been anywhere else.
@@ -169,7 +170,7 @@ fn open(next: Level) {
 // Only a move replaces the attempt that other tabs would take up.
 fn go_to(next: Game) {
   show(next)
-  id = @level.id
+  id = @plan.id
   @latest_bookmark.change(it => it.record(id, next.thefts))
 }
 
@@ -187,7 +188,7 @@ fn clear_stage() {
 }
 
 fn save_place_and_score() {
-  (id, thefts) = (@level.id, @game.thefts)
+  (id, thefts) = (@plan.id, @game.thefts)
   @own_bookmark.change(it => it.record(id, thefts))
   if @game.outcome() == :won { @saved_scores.change(it => it.record(id, thefts.size)) }
 }

@@ -28,9 +28,9 @@ test "Undo takes back one theft, and Restart takes back all of them" {
 test "the whole washday can be played at par" {
   set_time_limit(5m)
   tab = open_tab("/")
-  for index, level in levels.all {
+  for index, plan in washday.plans {
     if index > 0 { tab.click("Next yard") }
-    steal(tab, names_of_thefts(shortest_win(level.yard())))
+    steal(tab, names_of_thefts(shortest_win(plan.yard())))
   }
 
   expect tab.is_visible("Washday is over, with 27 of 27 stars.")

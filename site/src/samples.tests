@@ -1,10 +1,10 @@
 // Yards and games that the tests share.
 import ./game { Game }
 import ./geometry { Point }
-import ./levels
 import ./patterns
 import ./progress { Bookmark }
 import ./search
+import ./washday
 import ./washing { Garment }
 import ./yard { Line, Yard }
 
@@ -21,7 +21,7 @@ pub fn scarf_yard(lengths_short: Int, string: Size = 50) -> Yard {
   Yard { hand, cloud, string, lines, stripes, knitting }
 }
 
-pub fn any_of_the_nine(pick: u8) -> Yard { levels.all[pick % levels.all.size].yard() }
+pub fn any_of_the_nine(pick: u8) -> Yard { washday.plans[pick % washday.plans.size].yard() }
 
 // The new game, and then the game after each theft. Each pick chooses among the moves that are
 // left.
@@ -58,18 +58,18 @@ pub fn names_of_thefts(game: Game) -> List<Text> {
 
 // These three take a yard's number, as the page shows it, and stripes' names.
 pub fn stripe_in(number: Int, name: Str) -> Int {
-  stripe_named(levels.all[number - 1].yard(), name)
+  stripe_named(washday.plans[number - 1].yard(), name)
 }
 
 pub fn played(number: Int, names: [Text]) -> Game {
-  var game = Game(levels.all[number - 1].yard())
+  var game = Game(washday.plans[number - 1].yard())
   for name in names { game = pulled(game, stripe_named(game.yard, name)) }
 
   game
 }
 
 pub fn attempt(number: Int, names: [Text]) -> Bookmark {
-  Bookmark { level: levels.all[number - 1].id, thefts: played(number, names).thefts }
+  Bookmark { level: washday.plans[number - 1].id, thefts: played(number, names).thefts }
 }
 
 // In yard 2, these leave only the cardigan in reach.

@@ -1,6 +1,6 @@
 // The sky, the houses and the lawn. None of it takes part in the rules.
-import ./levels { Sky }
 import ./yard { ground, left_wall, right_wall }
+import ./yard_plan { Sky }
 
 pub const width: Int = right_wall + left_wall
 pub const height = 800

@@ -1,8 +1,8 @@
-import ./levels
 import ./pars
+import ./washday
 
 fn cloudless(index: Int) -> Yard {
-  Yard { ..levels.all[index].yard(), cloud: Point { x: 0, y: -10_000 } }
+  Yard { ..washday.plans[index].yard(), cloud: Point { x: 0, y: -10_000 } }
 }
 
 test "the string reaches two threads that aren't the cardigan's" (seed: u8) {

@@ -1,8 +1,8 @@
 import test_tabs { css, open_tab }
-import ./levels
 import ./patterns
 import ./scenery
 import ./steps { go_to_yard }
+import ./washday
 import ./washing { Garment }
 import ./yard { Line }
 
@@ -48,12 +48,12 @@ test "the people and the cloud are drawn inside their patches" with test_tabs {
   tab = open_tab("/")
   for number in [1, 4, 7] {
     go_to_yard(tab, number)
-    (level, scene) = (levels.all[number - 1], tab.bounding_box(css(".scene")))
+    (plan, scene) = (washday.plans[number - 1], tab.bounding_box(css(".scene")))
     scale = F64(scenery.width) / scene.width
     for (drawing, patch) in [
-      (css("g:has(> .coat)"), child(level.hand)),
+      (css("g:has(> .coat)"), child(plan.hand)),
       (css(".rocker"), grandmother),
-      (css(".cloud"), cloud(level.cloud)),
+      (css(".cloud"), cloud(plan.cloud)),
     ] {
       box = tab.bounding_box(drawing)
       (left, top) = ((box.x - scene.x) * scale, (box.y - scene.y) * scale)

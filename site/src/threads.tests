@@ -1,6 +1,6 @@
 import ./first_yard { cardigan_hem, red_hem, red_yoke }
-import ./levels
 import ./samples { any_of_the_nine, play_by_picks, played }
+import ./washday
 import ./yard
 
 fn prospect(name: Str) -> Prospect? {
@@ -54,7 +54,7 @@ test "in any yard, both lists are in order, ties and all" (yard_pick: u8, picks:
 
 test "a thread that would only drop the cardigan is listed last too" {
   hung = yard.Yard {
-    ..levels.all[7].yard(),
+    ..washday.plans[7].yard(),
     hand: Point { x: 450, y: 250 },
     cloud: Point { x: 0, y: -5000 },
   }

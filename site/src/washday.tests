@@ -2,9 +2,10 @@ import ./game { Game }
 import ./knitting { Fate, are_joined }
 import ./samples { any_of_the_nine, play_by_picks, shortest_win }
 import ./wool { Wool }
+import ./yard { Yard }
 
 test "everything is held up at the start, in a place of its own between the walls" {
-  game = Game(all[each(0..all.size)].yard())
+  game = Game(plans[each(0..plans.size)].yard())
   no_stripe = -1
   expect game.yard.knitting.unravel(game.fates, no_stripe).all(fate => fate == Fate.hanging)
 
@@ -16,27 +17,27 @@ test "everything is held up at the start, in a place of its own between the wall
 
 // In a yard with no cardigan, every claim about sparing it would hold.
 test "each yard has one whole cardigan to spare" {
-  hung = all[each(0..all.size)].yard()
+  hung = plans[each(0..plans.size)].yard()
   expect hung.knitting.stitches.count(it => hung.is_in_cardigan(it)) == 72
 }
 
 test "no two stripes in a yard share a name" {
-  names = all[each(0..all.size)].yard().stripes.map(it => it.name())
+  names = plans[each(0..plans.size)].yard().stripes.map(it => it.name())
   expect Set.of(names).size == names.size
 }
 
 test "the last color in a stripe's name is its own, and the cardigan's have none" {
-  for stripe in all[each(0..all.size)].yard().stripes {
+  for stripe in plans[each(0..plans.size)].yard().stripes {
     colors = stripe.name().lower_ascii().split(' ').list().filter_map(word => Wool.from_name(word))
     expect colors.last() == if stripe.is_cardigan { none } else { some(stripe.wool) }
     expect Set.of(colors).size == colors.size
   }
 }
 
-expect Set.of(all.map(level => level.id)).size == all.size
+expect Set.of(plans.map(plan => plan.id)).size == plans.size
 
 test "stripes that touch can be told apart by their color" {
-  Yard { stripes, knitting, .. } = all[each(0..all.size)].yard()
+  Yard { stripes, knitting, .. } = plans[each(0..plans.size)].yard()
   for a in knitting.stitches {
     for b in knitting.stitches {
       if a.stripe != b.stripe and are_joined(a.cell, b.cell) {

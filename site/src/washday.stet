@@ -2,30 +2,10 @@
 import ./geometry { Point }
 import ./patterns { cardigan, hat, jersey, mitten, pullover, scarf, shawl, sock, sweater, vest }
 import ./washing { Garment }
-import ./yard { Line, Yard }
+import ./yard { Line }
+import ./yard_plan { YardPlan }
 
-pub type Sky = morning | noon | afternoon | sunset | night
-
-// `par` is the fewest thefts that win. Scores are saved under `id`, so change it with the layout.
-pub data Level {
-  key id: Text,
-  title: Text,
-  note: Text,
-  sky: Sky,
-  par: Int,
-  hand: Point,
-  cloud: Point,
-  string: Size,
-  lines: List<(Line, List<Garment>)>,
-}
-
-pub fn Level.yard(self) -> Yard {
-  (stripes, knitting) = washing.hang_out(@lines.map(line => line.1))
-  lines = @lines.map(line => line.0)
-  Yard { hand: @hand, cloud: @cloud, string: @string, lines, stripes, knitting }
-}
-
-pub const all: List<Level> = [
+pub const plans: List<YardPlan> = [
   first_thread,
   hem_first,
   in_the_way,
@@ -37,7 +17,7 @@ pub const all: List<Level> = [
   night_flight,
 ]
 
-const first_thread = Level {
+const first_thread = YardPlan {
   id: "first-thread",
   title: "The First Thread",
   note: "Pull a glowing thread, and each stitch in its stripe becomes string. Reach the cloud, but spare Grandmother’s pink cardigan.",
@@ -58,7 +38,7 @@ const first_thread = Level {
   ],
 }
 
-const hem_first = Level {
+const hem_first = YardPlan {
   id: "hem-first",
   title: "Hem First",
   note: "Whatever hangs from a stolen stripe falls, and fallen wool is lost. Mind the order.",
@@ -80,7 +60,7 @@ const hem_first = Level {
   ],
 }
 
-const in_the_way = Level {
+const in_the_way = YardPlan {
   id: "in-the-way",
   title: "In the Way",
   note: "The string runs straight, and can’t pass through knitting. Length alone won’t do here.",
@@ -110,7 +90,7 @@ const in_the_way = Level {
   ],
 }
 
-const spring_cleaning = Level {
+const spring_cleaning = YardPlan {
   id: "spring-cleaning",
   title: "Spring Cleaning",
   note: "The best wool sags out of reach. Lighten the line, and it will spring up to you.",
@@ -139,7 +119,7 @@ const spring_cleaning = Level {
   ],
 }
 
-const two_scarves = Level {
+const two_scarves = YardPlan {
   id: "two-scarves",
   title: "Two Scarves",
   note: "The cardigan has no pins of its own today. It needs at least one scarf to hang from.",
@@ -164,7 +144,7 @@ const two_scarves = Level {
   ],
 }
 
-const mitten_trick = Level {
+const mitten_trick = YardPlan {
   id: "mitten-trick",
   title: "The Mitten Trick",
   note: "Wool that falls is wasted, but it’s also out of your way.",
@@ -197,7 +177,7 @@ const mitten_trick = Level {
   ],
 }
 
-const across_the_yard = Level {
+const across_the_yard = YardPlan {
   id: "across-the-yard",
   title: "Across the Yard",
   note: "From this balcony, one line springs toward you and the other springs away.",
@@ -229,7 +209,7 @@ const across_the_yard = Level {
   ],
 }
 
-const last_light = Level {
+const last_light = YardPlan {
   id: "last-light",
   title: "Last Light",
   note: "The cardigan is tacked to a pullover. Look before you pull.",
@@ -259,7 +239,7 @@ const last_light = Level {
   ],
 }
 
-const night_flight = Level {
+const night_flight = YardPlan {
   id: "night-flight",
   title: "Night Flight",
   note: "Three lines, hardly any string, and one cloud left in the sky.",
