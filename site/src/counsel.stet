@@ -1,6 +1,6 @@
 // What Grandmother says, and what it takes for that to be true.
 import ./game { Game }
-import ./search { Answer, is_shortest_win, is_win }
+import ./search { Finding, is_shortest_win, is_win }
 
 // `remaining` counts the suggested theft too.
 pub type Advice = thinking | steal(stripe: Int, remaining: Int) | hopeless
@@ -16,12 +16,12 @@ pub spec fn Advice.is_true_of(self, game: Game) -> Bool {
   }
 }
 
-pub fn Advice.of(game: Game, answer: Answer) -> Advice {
-  proved require answer.is_right_for(game)
+pub fn Advice.of(game: Game, finding: Finding) -> Advice {
+  proved require finding.is_right_for(game)
   claim result.is_true_of(game)
 
   made = game.thefts.size
-  match answer {
+  match finding {
     :win(end) => :steal(end.thefts[made], end.thefts.size - made)
     :hopeless => :hopeless
   }

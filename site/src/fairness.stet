@@ -50,7 +50,7 @@ pub fn is_fair(yard: Yard, par: Int) -> Bool {
   firsts = safe_thefts(start)
   if firsts.size < 2 { return false }
   prove is_safe(yard, [], last_theft(firsts[0])) and is_safe(yard, [], last_theft(firsts[1]))
-  not greed_wins(start, par) and pars.confirms(yard, par, most_positions)
+  not greed_wins(start, par) and pars.confirms_par(yard, par, most_positions)
 }
 
 // The position after each theft that spares the cardigan.

@@ -41,7 +41,7 @@ pub spec fn gain_at(game: Game, turn: Int) -> Int {
 }
 
 // A refusal names the first later theft that couldn't have been made without the stripe.
-pub type Answer =
+pub type Verdict =
   | given(Game)
   | out_of_reach(later: Int, obstacle: Obstacle)
   | won_before(later: Int)
@@ -65,7 +65,7 @@ pub spec fn stops_at(game: Game, turn: Int, at: Int, later: Int, is_won: Bool) -
 }
 
 // The other thefts are made again by the rules, so none can keep a reach that it no longer has.
-pub fn give_back(game: Game, turn: Int) -> Answer {
+pub fn give_back(game: Game, turn: Int) -> Verdict {
   require 0 <= turn < game.thefts.size
   claim (result is :given(_)) == rules.is_legal(game.yard, other_thefts(game, turn))
   claim if result is :given(shorter) {
@@ -101,10 +101,10 @@ pub fn give_back(game: Game, turn: Int) -> Answer {
 }
 
 // If the same game could have been played without the theft, giving it back leads to that very one.
-pub proof fn as_if_never_stolen(game: Game, turn: Int, answer: Answer, thrifty: Game) {
-  require 0 <= turn < game.thefts.size and identical(give_back(game, turn), answer)
+pub proof fn as_if_never_stolen(game: Game, turn: Int, verdict: Verdict, thrifty: Game) {
+  require 0 <= turn < game.thefts.size and identical(give_back(game, turn), verdict)
   require identical(thrifty.yard, game.yard) and thrifty.thefts == other_thefts(game, turn)
-  claim answer is :given(shorter) and identical(shorter, thrifty)
+  claim verdict is :given(shorter) and identical(shorter, thrifty)
 }
 
 // Giving back takes down nothing that was hanging, so it can't harm the cardigan.

@@ -23,7 +23,7 @@ fn think(game: Game) -> Advice {
   var looking = Search(game)
   loop {
     for _ in 0..batch {
-      if looking.step() is some(answer) { return Advice.of(game, answer) }
+      if looking.step() is some(finding) { return Advice.of(game, finding) }
     }
 
     await sleep(1ms)

@@ -2,14 +2,14 @@
 import browser
 import router
 import widgets/toasts
-import ./place { Place }
+import ./yard_choice { YardChoice }
 
 // What the address asks for, which may be no yard at all.
 pub fn asked_for() -> Text? { router.query("yard") }
 
 // Yards aren't steps in the history, so Back leaves the page from any of them.
-pub fn point_to(place: Place) {
-  match place {
+pub fn point_to(choice: YardChoice) {
+  match choice {
     :fresh(fresh) => router.replace("/?yard={fresh.id()}")
     :washday(_) => if asked_for() is not none { router.replace("/") }
   }

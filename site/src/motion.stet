@@ -32,7 +32,7 @@ pub fn perch(game: Game) -> Point {
   if game.outcome() == :won { return cloud }
   for spot in spots_around(game)
       .sorted_by(it => (it.x - cloud.x).pow(2) + (it.y - cloud.y).pow(2)) {
-    if game.access(spot) == :in_reach and has_room(game, spot) { return spot }
+    if game.access(spot) == :in_reach and is_good_perch(game, spot) { return spot }
   }
 
   game.yard.hand
@@ -57,7 +57,7 @@ fn spots_around(game: Game) -> List<Point> {
 }
 
 // A kite that hasn't won stays off the cloud's drawing too, or a near miss would look like a win.
-fn has_room(game: Game, spot: Point) -> Bool {
+fn is_good_perch(game: Game, spot: Point) -> Bool {
   cloud = game.yard.cloud
   if (spot.x - cloud.x).abs() < 115 and (spot.y - cloud.y).abs() < 68 { return false }
   for i, fate in game.fates {

@@ -90,7 +90,7 @@ test "the keyboard gets every forecast that the mouse does" {
   saved = each(attempt(1, [red_yoke]), attempt(5, []), attempt(9, []), attempt(2, out_of_wool))
   tab = open_page(saved: saved)
   by_keyboard = tags_by_keyboard(tab)
-  :washday(index) = saved.place() else panic("it's a fresh yard")
+  :washday(index) = saved.chosen_yard() else panic("it's a fresh yard")
   loose = threads.survey(saved.resume(washday.plans[index]))
   expect by_keyboard.size == loose.size > 0
   for thread in loose {

@@ -26,14 +26,14 @@ pub fn is_par(yard: Yard, thefts: Int) -> Bool {
 }
 
 // Like is_par, but it gives up and says no once it has looked at this many positions.
-pub fn confirms(yard: Yard, thefts: Int, positions: Int) -> Bool {
+pub fn confirms_par(yard: Yard, thefts: Int, positions: Int) -> Bool {
   claim if result { is_fewest(yard, thefts) }
 
   start = Game(yard)
   prove every route: List<Int> { search.is_win(start, route) == is_won_by(yard, route) }
   var looking = search.Search(start)
   for _ in 0..positions {
-    if looking.step() is some(answer) { return answer is :win(end) and end.thefts.size == thefts }
+    if looking.step() is some(finding) { return finding is :win(end) and end.thefts.size == thefts }
     if looking.is_beyond(thefts) { break }
   }
 

@@ -8,5 +8,5 @@ test "par is the fewest thefts that win" {
 
 test "a par that takes too long to find isn't confirmed" {
   hem_first = washday.plans[1].yard()
-  expect confirms(hem_first, 4, 1000) and not confirms(hem_first, 4, 100)
+  expect confirms_par(hem_first, 4, 1000) and not confirms_par(hem_first, 4, 100)
 }

@@ -10,7 +10,7 @@ import ./giving_back
 import ./hint
 import ./links
 import ./maker
-import ./place { Place }
+import ./yard_choice { YardChoice }
 import ./progress { Bookmark, Scores }
 import ./stage
 import ./theft { Theft }
@@ -29,7 +29,7 @@ live bookmark = @own_bookmark.found else @latest_bookmark.value
 live last_fresh = storage.slot<Text>("last-fresh", "", area: :session)
 
 // Until the chosen yard is ready, `plan` and `game` are another's, and aren't shown or played.
-pub var chosen = linked_place() else @bookmark.place()
+pub var chosen = linked_yard() else @bookmark.chosen_yard()
 pub var is_ready = @chosen is :washday(_)
 pub var plan = washday.plans[if @chosen is :washday(index) { index } else { 0 }]
 pub var game = if @is_ready { @bookmark.resume(@plan) } else { Game(@plan.yard()) }
@@ -46,12 +46,12 @@ tested claim if @game.outcome() == :won {
 
 // This keeps the tab's place even if another tab moves first.
 task keep_place {
-  if links.asked_for() is not none and linked_place() is none { refuse() }
+  if links.asked_for() is not none and linked_yard() is none { refuse() }
   links.point_to(@chosen)
   if @chosen is :fresh(wanted) { hang_out(wanted) } else { save_place_and_score() }
 }
 
-fn linked_place() -> Place? { :fresh(try Fresh.from_id(try links.asked_for())) }
+fn linked_yard() -> YardChoice? { :fresh(try Fresh.from_id(try links.asked_for())) }
 
 // A press while the kite is busy does nothing.
 pub fn pull(stripe: Int) {
@@ -102,11 +102,11 @@ pub fn start_over() {
   go_to(Game(@game.yard))
 }
 
-pub fn choose(place: Place) {
-  if place == @chosen { return }
-  @chosen = place
-  links.point_to(place)
-  match place {
+pub fn choose(choice: YardChoice) {
+  if choice == @chosen { return }
+  @chosen = choice
+  links.point_to(choice)
+  match choice {
     :washday(index) => {
       hang_out.stop()
       open(washday.plans[index])

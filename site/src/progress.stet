@@ -2,7 +2,7 @@
 import json { Json }
 import ./fresh { Fresh }
 import ./game { Game }
-import ./place { Place }
+import ./yard_choice { YardChoice }
 import ./rules
 import ./washday
 import ./yard_plan { YardPlan }
@@ -88,7 +88,7 @@ pub proof fn undo_takes_back_a_restart(saved: Bookmark, yard_id: Str, left: Game
 }
 
 // A bookmark for a yard that doesn't exist opens the first.
-pub fn Bookmark.place(self) -> Place { Place.from_id(@level) else :washday(0) }
+pub fn Bookmark.chosen_yard(self) -> YardChoice { YardChoice.from_id(@level) else :washday(0) }
 
 pub fn Bookmark.resume(self, plan: YardPlan) -> Game {
   Game.replay(plan.yard(), @thefts_in(plan.id))
@@ -101,12 +101,12 @@ pub proof fn a_bookmark_reads_back(saved: Bookmark) {
 
 pub proof fn a_bookmark_finds_its_yard(saved: Bookmark, index: Int) {
   require 0 <= index < washday.plans.size and saved.level == washday.plans[index].id
-  claim saved.place() == :washday(index)
+  claim saved.chosen_yard() == :washday(index)
 }
 
 pub proof fn a_bookmark_finds_its_fresh_yard(saved: Bookmark, fresh: Fresh) {
   require saved.level == fresh.id()
-  claim saved.place() == :fresh(fresh)
+  claim saved.chosen_yard() == :fresh(fresh)
 }
 
 pub proof fn a_bookmark_restores_its_game(

@@ -29,7 +29,7 @@ pub view Scenery(sky: Sky) {
     </pattern>
   </defs>
   <rect width={width} height={height} fill="url(#sky)"/>
-  if sky == :night { <Stars/> }
+  if sky == :night { <NightStars/> }
   <path class="far-hill" d="M0 640Q170 560 380 625T760 610T1080 600V740H0Z"/>
   <Sun sky={sky}/>
   <Village/>
@@ -53,7 +53,7 @@ view Sun(sky: Sky) {
   </g>
 }
 
-view Stars() {
+view NightStars() {
   for i in 1..=60 {
     <circle class="star" cx={i * i * 137 % width} cy={i * 211 % 560} r={F64(2 + i % 3) * 0.45}/>
   }

@@ -6,10 +6,10 @@ import ./rules
 part search_proofs
 
 // `win` has the finished game, whose thefts begin with those that had been made already.
-pub type Answer = win(Game) | hopeless
+pub type Finding = win(Game) | hopeless
 
 // No win has fewer thefts than one that's reported, and a hopeless game has no win at all.
-pub spec fn Answer.is_right_for(self, start: Game) -> Bool {
+pub spec fn Finding.is_right_for(self, start: Game) -> Bool {
   match self {
     :win(end) => identical(end.yard, start.yard) and is_shortest_win(start, end.thefts)
     :hopeless => every route: List<Int> { not is_win(start, route) }
@@ -48,9 +48,9 @@ pub fn Search.new(take start: Game) -> Search {
 }
 
 // Looks at one more position, and returns none if there's more to do.
-pub fn Search.step(edit self) -> Answer? {
+pub fn Search.step(edit self) -> Finding? {
   claim if result is some(:win(end)) { end.outcome() == :won }
-  claim if result is some(answer) { answer.is_right_for(@start) }
+  claim if result is some(finding) { finding.is_right_for(@start) }
   claim identical(@start, old @start)
   claim terminates
 
@@ -86,11 +86,11 @@ fn add_moves(game: Game, edit waiting: Deque<Game>, edit seen: Set<List<Int>>) {
   }
 }
 
-pub fn solve(take start: Game) -> Answer {
+pub fn solve(take start: Game) -> Finding {
   claim result.is_right_for(start)
 
   var search = Search(start)
   loop {
-    if search.step() is some(answer) { return answer }
+    if search.step() is some(finding) { return finding }
   }
 }
