@@ -1,12 +1,14 @@
 // The controls that choose another fresh yard.
+import ./calendar
 import ./endings { Stars }
 import ./fresh { Fresh, Load, read_number }
 import ./links
 import ./play
+import ./refusals
 
 pub view LoadPicker(fresh: Fresh) {
   fn enter(typed: Str) {
-    number = read_number(typed.trim()) else return play.refuse()
+    number = read_number(typed.trim()) else return refusals.say_no_such_yard()
     play.choose(:fresh(Fresh { ..fresh, number }))
   }
 
@@ -33,7 +35,7 @@ pub view LoadPicker(fresh: Fresh) {
           on.change={enter(value)}
         />
       </label>
-      <button on.click={play.choose(:fresh(Fresh { ..fresh, number: play.today() }))}>
+      <button on.click={play.choose(:fresh(Fresh { ..fresh, number: calendar.today() }))}>
         "Today"
       </button>
       <button on.click={links.copy_link()}>"Copy link"</button>

@@ -1,17 +1,16 @@
 // The game that's being played, and the player's scores.
-import locale
 import storage
-import worker
-import widgets/toasts
 import ./aim
-import ./fresh { Fresh, Number }
+import ./background
+import ./calendar
+import ./fresh { Fresh }
 import ./game { Game }
 import ./giving_back
 import ./hint
 import ./links
-import ./maker
 import ./yard_choice { YardChoice }
 import ./progress { Bookmark, Scores }
+import ./refusals
 import ./stage
 import ./theft { Theft }
 import ./washday
@@ -46,7 +45,7 @@ tested claim if @game.outcome() == :won {
 
 // This keeps the tab's place even if another tab moves first.
 task keep_place {
-  if links.asked_for() is not none and linked_yard() is none { refuse() }
+  if links.asked_for() is not none and linked_yard() is none { refusals.say_no_such_yard() }
   links.point_to(@chosen)
   if @chosen is :fresh(wanted) { hang_out(wanted) } else { save_place_and_score() }
 }
@@ -72,24 +71,16 @@ fn after_undo() -> Game? {
 pub fn give_back(stripe: Int) {
   if not @is_ready { return }
   turn = @game.thefts.find(stripe) else return
-  if stage.is_busy { return explain(stripe, "while the kite is busy") }
+  stripes = @game.yard.stripes
+  if stage.is_busy { return refusals.say_kite_is_busy(stripes[stripe]) }
 
   match giving_back.give_back(@game, turn) {
     :given(shorter) => go_to(shorter)
     :out_of_reach(later, obstacle) =>
-      explain(stripe, "because {quoted(later)} would have been {obstacle.words()}")
-    :won_before(later) => explain(stripe, "because you’d have won before you stole {quoted(later)}")
+      refusals.say_out_of_reach(stripes[stripe], stripes[later], obstacle)
+    :won_before(later) => refusals.say_won_before(stripes[stripe], stripes[later])
   }
 }
-
-// The toast goes when this is stopped, so it never outlasts the position that it's about.
-action explain(stripe: Int, reason: Text) {
-  restart if running
-
-  _ = await toasts.show_with_button("{quoted(stripe)} can’t be given back {reason}.", "OK")
-}
-
-fn quoted(stripe: Int) -> Text { "“{@game.yard.stripes[stripe].name()}”" }
 
 pub fn ask_for_hint() {
   if @is_ready { hint.ask(@game) }
@@ -117,15 +108,8 @@ pub fn choose(choice: YardChoice) {
 
 pub fn choose_fresh_washing() {
   if @chosen is :fresh(_) { return }
-  choose(:fresh(Fresh.from_id(@last_fresh.value) else Fresh { load: :light, number: today() }))
-}
-
-pub fn refuse() {
-  toasts.show("There’s no such yard", kind: :error, duration: 10s)
-}
-
-pub fn today() -> Number {
-  fresh.number_on(locale.local_date(Clock.now()) else panic("the device has no time zone"))
+  choose(:fresh(Fresh.from_id(@last_fresh.value)
+    else Fresh { load: :light, number: calendar.today() }))
 }
 
 action hang_out(wanted: Fresh) {
@@ -133,27 +117,9 @@ action hang_out(wanted: Fresh) {
 
   @is_ready = false
   clear_stage()
-  made = await make(wanted)
+  made = await background.make(wanted)
   @last_fresh.set(made.id)
   open(made)
-}
-
-// The page makes the yard itself if there's no worker to be had.
-fn make(wanted: Fresh) -> YardPlan {
-  if await has_worker() and await worker.run(() => maker.make(wanted)) is some(made) { return made }
-  await maker.make_with_pauses(wanted, () => await sleep(1ms))
-}
-
-// A new worker needs its script, and the request for that may fail or hang. An empty job tells that
-// from a yard that's slow to make, and leaves its worker idle for the next.
-fn has_worker() -> Bool {
-  await race(
-    () => await worker.run(() => true) else false,
-    () => {
-      await sleep(500ms)
-      false
-    },
-  )
 }
 
 fn open(next: YardPlan) {
@@ -184,7 +150,7 @@ fn clear_stage() {
   stage.interrupt()
   aim.consider(none)
   hint.forget()
-  explain.stop()
+  refusals.withdraw()
 }
 
 fn save_place_and_score() {
