@@ -9,6 +9,7 @@ import ./links { BrowserClipboard, Copier }
 import ./load_picker { LoadPicker }
 import ./panel { Choices, Controls, Gauge }
 import ./play
+import ./saves
 import ./scene { BareScene, Scene }
 import ./sound { Speaker, WebAudio }
 import ./washday
@@ -45,7 +46,7 @@ view Page() {
         <div>
           <hgroup>
             <h2>{fresh.title()}</h2>
-            <p>"{play.scores.fresh_wins().with_noun("fresh yard", "fresh yards")} won"</p>
+            <p>"{saves.scores.fresh_wins().with_noun("fresh yard", "fresh yards")} won"</p>
           </hgroup>
           <LoadPicker fresh={fresh}/>
         </div>
@@ -110,7 +111,7 @@ view YardPicker() {
     view label(index) {
       if washday.plans.get(index) is some(plan) {
         <span class="ball" data-tip={plan.title}>"{index + 1}"</span>
-        <Stars count={play.scores.stars(plan)}/>
+        <Stars count={saves.scores.stars(plan)}/>
       } else {
         <span class="basket">"Fresh washing"</span>
       }

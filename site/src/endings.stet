@@ -1,6 +1,7 @@
 // The cards that say how a game has ended.
 import ./play
 import ./progress { most_stars }
+import ./saves
 import ./stage
 import ./washday
 
@@ -37,7 +38,7 @@ pub view Victory() {
     if play.chosen.next() is some(next) {
       <button class="primary" on.click={play.choose(next)}>"Next yard"</button>
     } else {
-      total = washday.plans.sum(plan => play.scores.stars(plan))
+      total = washday.plans.sum(plan => saves.scores.stars(plan))
       <p><b>"Washday is over, with {total} of {washday.plans.size * most_stars} stars."</b></p>
       <button class="primary" on.click={play.choose_fresh_washing()}>"Fresh washing"</button>
     }

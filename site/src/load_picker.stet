@@ -5,6 +5,7 @@ import ./fresh { Fresh, Load, read_number }
 import ./links
 import ./play
 import ./refusals
+import ./saves
 
 pub view LoadPicker(fresh: Fresh) {
   fn enter(typed: Str) {
@@ -20,7 +21,7 @@ pub view LoadPicker(fresh: Fresh) {
           on.click={play.choose(:fresh(Fresh { ..fresh, load }))}
         >
           <span>{load.title}</span>
-          <Stars count={play.scores.fresh_stars(Fresh { ..fresh, load })}/>
+          <Stars count={saves.scores.fresh_stars(Fresh { ..fresh, load })}/>
         </button>
       }
     </div>

@@ -1,5 +1,4 @@
 // The game that's being played, and the player's scores.
-import storage
 import ./aim
 import ./background
 import ./calendar
@@ -8,46 +7,33 @@ import ./game { Game }
 import ./giving_back
 import ./hint
 import ./links
-import ./yard_choice { YardChoice }
-import ./progress { Bookmark, Scores }
 import ./refusals
+import ./saves
 import ./stage
 import ./theft { Theft }
 import ./washday
+import ./yard_choice { YardChoice }
 import ./yard_plan { YardPlan }
 
-live saved_scores = storage.slot("scores", Scores {})
-
-// A tab comes back to its own attempt at a yard, or else takes up the one that was played last.
-// Only its own bookmark has the attempts that it restarted.
-live latest_bookmark = storage.slot("bookmark", Bookmark {})
-live own_bookmark = storage.slot("own-bookmark", Bookmark {}, area: :session)
-live bookmark = @own_bookmark.found else @latest_bookmark.value
-
-// This is the id of the fresh yard that the tab showed last.
-live last_fresh = storage.slot<Text>("last-fresh", "", area: :session)
-
 // Until the chosen yard is ready, `plan` and `game` are another's, and aren't shown or played.
-pub var chosen = linked_yard() else @bookmark.chosen_yard()
+pub var chosen = linked_yard() else saves.yard_at_load()
 pub var is_ready = @chosen is :washday(_)
 pub var plan = washday.plans[if @chosen is :washday(index) { index } else { 0 }]
-pub var game = if @is_ready { @bookmark.resume(@plan) } else { Game(@plan.yard()) }
-
-pub live scores = @saved_scores.value
+pub var game = if @is_ready { saves.game_at_load(@plan) } else { Game(@plan.yard()) }
 
 // How many thefts Undo would bring back, if it would take back a Restart.
 pub live offer: Int? = if @game.thefts.is_empty() { after_undo()?.thefts.size } else { none }
 
 // However the player comes to a won game, it's in the scores.
 tested claim if @game.outcome() == :won {
-  @scores.best.get(@plan.id) is some(best) and best <= @game.thefts.size
+  saves.scores.best.get(@plan.id) is some(best) and best <= @game.thefts.size
 }
 
 // This keeps the tab's place even if another tab moves first.
 task keep_place {
   if links.asked_for() is not none and linked_yard() is none { refusals.say_no_such_yard() }
   links.point_to(@chosen)
-  if @chosen is :fresh(wanted) { hang_out(wanted) } else { save_place_and_score() }
+  if @chosen is :fresh(wanted) { hang_out(wanted) } else { saves.record_shown(@plan.id, @game) }
 }
 
 fn linked_yard() -> YardChoice? { :fresh(try Fresh.from_id(try links.asked_for())) }
@@ -56,16 +42,16 @@ fn linked_yard() -> YardChoice? { :fresh(try Fresh.from_id(try links.asked_for()
 pub fn pull(stripe: Int) {
   if stage.is_busy or not @is_ready { return }
   theft = Theft.of(@game, stripe, stage.kite) else return
-  go_to(theft.after)
+  move_to(theft.after)
   stage.perform(theft)
 }
 
 pub fn undo() {
-  if after_undo() is some(earlier) { go_to(earlier) }
+  if after_undo() is some(earlier) { move_to(earlier) }
 }
 
 fn after_undo() -> Game? {
-  if @is_ready { @own_bookmark.value.after_undo(@plan.id, @game) } else { none }
+  if @is_ready { saves.after_undo(@plan.id, @game) } else { none }
 }
 
 pub fn give_back(stripe: Int) {
@@ -75,7 +61,7 @@ pub fn give_back(stripe: Int) {
   if stage.is_busy { return refusals.say_kite_is_busy(stripes[stripe]) }
 
   match giving_back.give_back(@game, turn) {
-    :given(shorter) => go_to(shorter)
+    :given(shorter) => move_to(shorter)
     :out_of_reach(later, obstacle) =>
       refusals.say_out_of_reach(stripes[stripe], stripes[later], obstacle)
     :won_before(later) => refusals.say_won_before(stripes[stripe], stripes[later])
@@ -87,10 +73,9 @@ pub fn ask_for_hint() {
 }
 
 pub fn start_over() {
-  (id, attempt) = (@plan.id, @game.thefts)
-  if attempt.is_empty() or not @is_ready { return }
-  @own_bookmark.change(it => it.restart(id, attempt))
-  go_to(Game(@game.yard))
+  if @game.thefts.is_empty() or not @is_ready { return }
+  saves.record_offer(@plan.id, @game)
+  move_to(Game(@game.yard))
 }
 
 pub fn choose(choice: YardChoice) {
@@ -100,7 +85,7 @@ pub fn choose(choice: YardChoice) {
   match choice {
     :washday(index) => {
       hang_out.stop()
-      open(washday.plans[index])
+      arrive_at(washday.plans[index])
     }
     :fresh(wanted) => hang_out(wanted)
   }
@@ -108,8 +93,7 @@ pub fn choose(choice: YardChoice) {
 
 pub fn choose_fresh_washing() {
   if @chosen is :fresh(_) { return }
-  choose(:fresh(Fresh.from_id(@last_fresh.value)
-    else Fresh { load: :light, number: calendar.today() }))
+  choose(:fresh(saves.last_fresh_yard() else Fresh { load: :light, number: calendar.today() }))
 }
 
 action hang_out(wanted: Fresh) {
@@ -118,32 +102,24 @@ action hang_out(wanted: Fresh) {
   @is_ready = false
   clear_stage()
   made = await background.make(wanted)
-  @last_fresh.set(made.id)
-  open(made)
+  saves.record_fresh_yard(made.id)
+  arrive_at(made)
 }
 
-fn open(next: YardPlan) {
+fn arrive_at(next: YardPlan) {
   (@plan, @is_ready) = (next, true)
-  (id, own) = (next.id, @own_bookmark.value)
-
-  // After a reload, or a wait that was called off, the tab hasn't been anywhere else.
-  if own.level == id { return show(own.resume(next)) }
-  saved = if own.thefts_in(id).is_empty() { @latest_bookmark.value } else { own }
-  show(saved.resume(next))
-  @latest_bookmark.change(it => it.turn_to(id))
+  show(saves.game_on_arrival(next))
+  saves.record_arrival(next.id, @game)
 }
 
-// Only a move replaces the attempt that other tabs would take up.
-fn go_to(next: Game) {
+fn move_to(next: Game) {
   show(next)
-  id = @plan.id
-  @latest_bookmark.change(it => it.record(id, next.thefts))
+  saves.record_move(@plan.id, next)
 }
 
 fn show(next: Game) {
   clear_stage()
   @game = next
-  save_place_and_score()
 }
 
 fn clear_stage() {
@@ -151,10 +127,4 @@ fn clear_stage() {
   aim.consider(none)
   hint.forget()
   refusals.withdraw()
-}
-
-fn save_place_and_score() {
-  (id, thefts) = (@plan.id, @game.thefts)
-  @own_bookmark.change(it => it.record(id, thefts))
-  if @game.outcome() == :won { @saved_scores.change(it => it.record(id, thefts.size)) }
 }
