@@ -7,6 +7,7 @@ import ./endings { Stars }
 import ./help { Help, Shortcut }
 import ./links { BrowserClipboard, Copier }
 import ./load_picker { LoadPicker }
+import ./navigation
 import ./panel { Choices, Controls, Gauge }
 import ./play
 import ./saves
@@ -42,7 +43,7 @@ view Page() {
       <YardPicker/>
     </header>
     <tabs.Panel id="yards" class="board">
-      if play.chosen is :fresh(fresh) {
+      if navigation.chosen is :fresh(fresh) {
         <div>
           <hgroup>
             <h2>{fresh.title()}</h2>
@@ -99,12 +100,12 @@ view YardPicker() {
     class="yards"
     aria-label="Yards"
     items={List.filled_by(washday.plans.size + 1, i => i)}
-    selected={if play.chosen is :washday(index) { index } else { washday.plans.size }}
+    selected={if navigation.chosen is :washday(index) { index } else { washday.plans.size }}
     on.select={
       if value < washday.plans.size {
-        play.choose(:washday(value))
+        navigation.choose(:washday(value))
       } else {
-        play.choose_fresh_washing()
+        navigation.choose_fresh_washing()
       }
     }
   >

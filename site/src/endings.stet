@@ -1,4 +1,5 @@
 // The cards that say how a game has ended.
+import ./navigation
 import ./play
 import ./progress { most_stars }
 import ./saves
@@ -35,12 +36,12 @@ pub view Victory() {
     } else {
       <p>"{@thefts} thefts. It can be done in {play.plan.par}."</p>
     }
-    if play.chosen.next() is some(next) {
-      <button class="primary" on.click={play.choose(next)}>"Next yard"</button>
+    if navigation.chosen.next() is some(next) {
+      <button class="primary" on.click={navigation.choose(next)}>"Next yard"</button>
     } else {
       total = washday.plans.sum(plan => saves.scores.stars(plan))
       <p><b>"Washday is over, with {total} of {washday.plans.size * most_stars} stars."</b></p>
-      <button class="primary" on.click={play.choose_fresh_washing()}>"Fresh washing"</button>
+      <button class="primary" on.click={navigation.choose_fresh_washing()}>"Fresh washing"</button>
     }
   </Card>
 }

@@ -2,10 +2,13 @@
 import browser
 import router
 import widgets/toasts
+import ./fresh { Fresh }
 import ./yard_choice { YardChoice }
 
 // What the address asks for, which may be no yard at all.
 pub fn asked_for() -> Text? { router.query("yard") }
+
+pub fn linked_yard() -> YardChoice? { :fresh(try Fresh.from_id(try asked_for())) }
 
 // Yards aren't steps in the history, so Back leaves the page from any of them.
 pub fn point_to(choice: YardChoice) {

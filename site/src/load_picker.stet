@@ -3,14 +3,14 @@ import ./calendar
 import ./endings { Stars }
 import ./fresh { Fresh, Load, read_number }
 import ./links
-import ./play
+import ./navigation
 import ./refusals
 import ./saves
 
 pub view LoadPicker(fresh: Fresh) {
   fn enter(typed: Str) {
     number = read_number(typed.trim()) else return refusals.say_no_such_yard()
-    play.choose(:fresh(Fresh { ..fresh, number }))
+    navigation.choose(:fresh(Fresh { ..fresh, number }))
   }
 
   <div class="picker">
@@ -18,7 +18,7 @@ pub view LoadPicker(fresh: Fresh) {
       for load in Load.all {
         <button
           aria-pressed={load == fresh.load}
-          on.click={play.choose(:fresh(Fresh { ..fresh, load }))}
+          on.click={navigation.choose(:fresh(Fresh { ..fresh, load }))}
         >
           <span>{load.title}</span>
           <Stars count={saves.scores.fresh_stars(Fresh { ..fresh, load })}/>
@@ -36,7 +36,7 @@ pub view LoadPicker(fresh: Fresh) {
           on.change={enter(value)}
         />
       </label>
-      <button on.click={play.choose(:fresh(Fresh { ..fresh, number: calendar.today() }))}>
+      <button on.click={navigation.choose(:fresh(Fresh { ..fresh, number: calendar.today() }))}>
         "Today"
       </button>
       <button on.click={links.copy_link()}>"Copy link"</button>

@@ -1,24 +1,18 @@
-// The game that's being played, and the player's scores.
+// The game that's being played, and the player's moves in it.
 import ./aim
-import ./background
-import ./calendar
-import ./fresh { Fresh }
 import ./game { Game }
 import ./giving_back
 import ./hint
-import ./links
 import ./refusals
 import ./saves
 import ./stage
 import ./theft { Theft }
 import ./washday
-import ./yard_choice { YardChoice }
 import ./yard_plan { YardPlan }
 
 // Until the chosen yard is ready, `plan` and `game` are another's, and aren't shown or played.
-pub var chosen = linked_yard() else saves.yard_at_load()
-pub var is_ready = @chosen is :washday(_)
-pub var plan = washday.plans[if @chosen is :washday(index) { index } else { 0 }]
+pub var is_ready = saves.yard_at_load() is :washday(_)
+pub var plan = washday.plans[if saves.yard_at_load() is :washday(index) { index } else { 0 }]
 pub var game = if @is_ready { saves.game_at_load(@plan) } else { Game(@plan.yard()) }
 
 // How many thefts Undo would bring back, if it would take back a Restart.
@@ -28,15 +22,6 @@ pub live offer: Int? = if @game.thefts.is_empty() { after_undo()?.thefts.size } 
 tested claim if @game.outcome() == :won {
   saves.scores.best.get(@plan.id) is some(best) and best <= @game.thefts.size
 }
-
-// This keeps the tab's place even if another tab moves first.
-task keep_place {
-  if links.asked_for() is not none and linked_yard() is none { refusals.say_no_such_yard() }
-  links.point_to(@chosen)
-  if @chosen is :fresh(wanted) { hang_out(wanted) } else { saves.record_shown(@plan.id, @game) }
-}
-
-fn linked_yard() -> YardChoice? { :fresh(try Fresh.from_id(try links.asked_for())) }
 
 // A press while the kite is busy does nothing.
 pub fn pull(stripe: Int) {
@@ -78,35 +63,12 @@ pub fn start_over() {
   move_to(Game(@game.yard))
 }
 
-pub fn choose(choice: YardChoice) {
-  if choice == @chosen { return }
-  @chosen = choice
-  links.point_to(choice)
-  match choice {
-    :washday(index) => {
-      hang_out.stop()
-      arrive_at(washday.plans[index])
-    }
-    :fresh(wanted) => hang_out(wanted)
-  }
-}
-
-pub fn choose_fresh_washing() {
-  if @chosen is :fresh(_) { return }
-  choose(:fresh(saves.last_fresh_yard() else Fresh { load: :light, number: calendar.today() }))
-}
-
-action hang_out(wanted: Fresh) {
-  restart if running
-
+pub fn leave_yard() {
   @is_ready = false
   clear_stage()
-  made = await background.make(wanted)
-  saves.record_fresh_yard(made.id)
-  arrive_at(made)
 }
 
-fn arrive_at(next: YardPlan) {
+pub fn arrive_at(next: YardPlan) {
   (@plan, @is_ready) = (next, true)
   show(saves.game_on_arrival(next))
   saves.record_arrival(next.id, @game)

@@ -2,6 +2,7 @@ import test_tabs { css, open_tab }
 import ./first_yard { mustard_sleeve, red_hem, red_yoke }
 import ./samples { names_of_thefts, shortest_win }
 import ./steps { fallen, figures, steal }
+import ./washday
 
 with test_tabs
 

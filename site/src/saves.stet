@@ -2,6 +2,7 @@
 import storage
 import ./fresh { Fresh }
 import ./game { Game }
+import ./links
 import ./progress { Bookmark, Scores }
 import ./yard_choice { YardChoice }
 import ./yard_plan { YardPlan }
@@ -20,7 +21,8 @@ pub live scores = @saved_scores.value
 // A tab reloads to its own game, and a new one takes up the game that was played last.
 live opening_bookmark = @own_bookmark.found else @latest_bookmark.value
 
-pub fn yard_at_load() -> YardChoice { @opening_bookmark.chosen_yard() }
+// A link outranks that.
+pub fn yard_at_load() -> YardChoice { links.linked_yard() else @opening_bookmark.chosen_yard() }
 
 pub fn game_at_load(plan: YardPlan) -> Game { @opening_bookmark.resume(plan) }
 
