@@ -26,8 +26,6 @@ pub live thread: Thread? = match @target {
   :mouse(at) => thread_near(at, mouse_slack)
 }
 
-pub live marks = threads.marks(stage.game, @thread)
-
 pub fn consider(stripe: Int?) {
   @target = if stripe is some(it) { :listed(it) } else { :nothing }
 }
@@ -65,6 +63,8 @@ fn place_of(event: PointerEvent) -> Point? {
 }
 
 fn thread_near(at: Point, slack: Int) -> Thread? {
-  nearest = try stage.loose_threads.min_by(it => geometry.lengths_between(at, stage.tip_of(it)))
-  if geometry.is_within(at, stage.tip_of(nearest), slack) { nearest } else { none }
+  game = try play.round?.game
+  (yard, sags) = (game.yard, stage.sags(game))
+  nearest = try stage.loose_threads.min_by(it => geometry.lengths_between(at, it.tip(yard, sags)))
+  if geometry.is_within(at, nearest.tip(yard, sags), slack) { nearest } else { none }
 }

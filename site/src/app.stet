@@ -8,7 +8,7 @@ import ./help { Help, Shortcut }
 import ./links { BrowserClipboard, Copier }
 import ./load_picker { LoadPicker }
 import ./navigation
-import ./panel { Choices, Controls, Gauge }
+import ./panel { BareGauge, Choices, Controls, Gauge }
 import ./play
 import ./saves
 import ./scene { BareScene, Scene }
@@ -43,24 +43,30 @@ view Page() {
       <YardPicker/>
     </header>
     <tabs.Panel id="yards" class="board">
-      if navigation.chosen is :fresh(fresh) {
-        <div>
+      match navigation.chosen {
+        :fresh(fresh) => <div>
           <hgroup>
             <h2>{fresh.title()}</h2>
             <p>"{saves.scores.fresh_wins().with_noun("fresh yard", "fresh yards")} won"</p>
           </hgroup>
           <LoadPicker fresh={fresh}/>
         </div>
-      } else {
-        <hgroup><h2>{play.plan.title}</h2><p>{play.plan.note}</p></hgroup>
+        :washday(index) => {
+          plan = washday.plans[index]
+          <hgroup><h2>{plan.title}</h2><p>{plan.note}</p></hgroup>
+        }
       }
       <div id="picture" class="picture">
-        if play.is_ready { <Scene key={play.plan.id}/> } else { <BareScene/> }
+        if play.round is some(round) {
+          <Scene key={round.plan.id} round={round}/>
+        } else {
+          <BareScene sky={navigation.waiting_sky}/>
+        }
         <div role="status">
-          if not play.is_ready { <p class="waiting">"Hanging out the washing…"</p> }
+          if play.round is none { <p class="waiting">"Hanging out the washing…"</p> }
         </div>
       </div>
-      <Gauge/>
+      if play.round is some(round) { <Gauge round={round}/> } else { <BareGauge/> }
       <Controls/>
       <Choices/>
     </tabs.Panel>

@@ -26,3 +26,14 @@ pub fn Advice.of(game: Game, finding: Finding) -> Advice {
     :hopeless => :hopeless
   }
 }
+
+pub fn Advice.words(self, game: Game) -> Text {
+  match self {
+    :thinking => "Let me count my stitches…"
+    :hopeless => "You can’t get there from here, dear. Undo a little."
+    :steal(stripe, remaining) => {
+      name = game.yard.stripes[stripe].name().lower_ascii()
+      "Try the {name}. The cloud is {remaining.with_noun("theft", "thefts")} away."
+    }
+  }
+}

@@ -1,6 +1,6 @@
 // The cards that say how a game has ended.
 import ./navigation
-import ./play
+import ./play { Round }
 import ./progress { most_stars }
 import ./saves
 import ./stage
@@ -25,16 +25,16 @@ pub view Setback(title: Str, detail: Str) {
   </Card>
 }
 
-pub view Victory() {
-  live thefts = play.game.thefts.size
+pub view Victory(round: Round) {
+  (thefts, par) = (round.game.thefts.size, round.plan.par)
 
   <Card>
-    <div class="prize"><Stars count={progress.stars_for(@thefts, play.plan.par)}/></div>
+    <div class="prize"><Stars count={progress.stars_for(thefts, par)}/></div>
     <h3>"The kite has its cloud!"</h3>
-    if @thefts == play.plan.par {
-      <p>"{@thefts} thefts. It can’t be done in fewer."</p>
+    if thefts == par {
+      <p>"{thefts} thefts. It can’t be done in fewer."</p>
     } else {
-      <p>"{@thefts} thefts. It can be done in {play.plan.par}."</p>
+      <p>"{thefts} thefts. It can be done in {par}."</p>
     }
     if navigation.chosen.next() is some(next) {
       <button class="primary" on.click={navigation.choose(next)}>"Next yard"</button>

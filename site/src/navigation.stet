@@ -8,18 +8,19 @@ import ./refusals
 import ./saves
 import ./washday
 import ./yard_choice { YardChoice }
+import ./yard_plan { Sky }
 
 pub var chosen = saves.yard_at_load()
+
+// The picture keeps the last yard's sky during a wait, so as not to flash.
+pub var waiting_sky = Sky.morning
 
 // Saving the first game at once keeps it for this tab, even if another tab moves first.
 task open_first_yard {
   if links.asked_for() is not none and links.linked_yard() is none { refusals.say_no_such_yard() }
   links.point_to(@chosen)
-  if @chosen is :fresh(wanted) {
-    wait_for(wanted)
-  } else {
-    saves.record_shown(play.plan.id, play.game)
-  }
+  if play.round is some(round) { saves.record_shown(round.plan.id, round.game) }
+  if @chosen is :fresh(wanted) { wait_for(wanted) }
 }
 
 pub fn choose(choice: YardChoice) {
@@ -43,6 +44,7 @@ pub fn choose_fresh_washing() {
 action wait_for(wanted: Fresh) {
   restart if running
 
+  if play.round is some(round) { @waiting_sky = round.plan.sky }
   play.leave_yard()
   made = await background.make(wanted)
   saves.record_fresh_yard(made.id)

@@ -1,31 +1,32 @@
 // The figures and controls beside the picture.
 import icons { Icon }
 import ./aim
-import ./counsel { Advice }
 import ./endings { Setback, Victory }
 import ./geometry
 import ./giving_back { Loot }
 import ./hint
-import ./play
+import ./play { Round }
 import ./stage
 import ./threads { Thread }
 
 // The bar is as long as the way to the cloud, unless the string has outgrown that.
-pub view Gauge() {
-  live distance = geometry.lengths_between(play.plan.hand, play.plan.cloud)
-  live obstacle = threads.obstacle_to(stage.game, play.plan.cloud)
+pub view Gauge(round: Round) {
+  live shown = stage.position_of(round.game)
+  live reach = stage.reach(round.game)
+  live distance = geometry.lengths_between(round.plan.hand, round.plan.cloud)
+  live obstacle = threads.obstacle_to(@shown, round.plan.cloud)
 
-  <div class="gauge" class.unready={not play.is_ready}>
+  <div class="gauge">
     <dl>
-      <div><dt>"String"</dt><dd id="reach">"{stage.reach}"</dd></div>
+      <div><dt>"String"</dt><dd id="reach">"{@reach}"</dd></div>
       <div><dt>"Cloud"</dt><dd id="distance">"{@distance}"</dd></div>
-      <div><dt>"Thefts"</dt><dd id="thefts">"{play.game.thefts.size}"</dd></div>
-      <div><dt>"Par"</dt><dd id="par">"{play.plan.par}"</dd></div>
+      <div><dt>"Thefts"</dt><dd id="thefts">"{round.game.thefts.size}"</dd></div>
+      <div><dt>"Par"</dt><dd id="par">"{round.plan.par}"</dd></div>
     </dl>
     <div class="bar" aria-hidden="true">
-      for piece in stage.pieces key piece.start {
+      for piece in threads.pieces(round.game, @reach) key piece.start {
         <span
-          style.width="{F64(piece.lengths) * 100.0 / F64(max(@distance, stage.reach))}%"
+          style.width="{F64(piece.lengths) * 100.0 / F64(max(@distance, @reach))}%"
           style.background-color={piece.wool.color}
         ></span>
       }
@@ -34,9 +35,18 @@ pub view Gauge() {
   </div>
 }
 
+// It can't be seen, but keeps the gauge's room during a wait, so that the controls don't jump.
+pub view BareGauge() {
+  <div class="gauge unready">
+    <dl><div><dt>"–"</dt><dd>"–"</dd></div></dl>
+    <div class="bar"></div>
+    <p>"–"</p>
+  </div>
+}
+
 pub view Controls() {
-  live has_thefts = play.is_ready and not play.game.thefts.is_empty()
-  live is_playing = play.is_ready and play.game.outcome() == :playing
+  live has_thefts = not play.thefts().is_empty()
+  live is_playing = play.round?.game.outcome() == :playing
 
   <div class="controls">
     <button disabled={not @has_thefts and play.offer is none} on.click={play.undo()}>
@@ -54,28 +64,19 @@ pub view Controls() {
           "Restarted. Undo will bring back {thefts.with_noun("theft", "thefts")}."
         </p>
       }
-      if hint.advice is some(advice) { <p class="advice">"“{words_for(advice)}”"</p> }
+      if hint.advice is some(advice) and play.round is some(round) {
+        <p class="advice">"“{advice.words(round.game)}”"</p>
+      }
     </div>
   </div>
-}
-
-fn words_for(advice: Advice) -> Text {
-  match advice {
-    :thinking => "Let me count my stitches…"
-    :hopeless => "You can’t get there from here, dear. Undo a little."
-    :steal(stripe, remaining) => {
-      name = play.game.yard.stripes[stripe].name().lower_ascii()
-      "Try the {name}. The cloud is {remaining.with_noun("theft", "thefts")} away."
-    }
-  }
 }
 
 // How the game has ended, if it has, the thefts so far, and the loose threads.
 pub view Choices() {
   <section class="moves" aria-label="Moves" tabindex="-1">
-    if play.is_ready {
-      match stage.game.outcome() {
-        :won => <Victory/>
+    if play.round is some(round) {
+      match stage.position_of(round.game).outcome() {
+        :won => <Victory round={round}/>
         :spoiled => <Setback
           title="Oh, the cardigan!"
           detail="Grandmother saw that. Put it back, quickly."
@@ -86,7 +87,7 @@ pub view Choices() {
         />
         :playing => {}
       }
-      if not play.game.thefts.is_empty() { <StolenList listed={giving_back.loot(play.game)}/> }
+      if not round.game.thefts.is_empty() { <StolenList listed={giving_back.loot(round.game)}/> }
       if not stage.loose_threads.is_empty() {
         <section class="choices" aria-label="Loose threads" tabindex="-1">
           <ThreadList title="Threads in reach" listed={threads.in_reach(stage.loose_threads)}/>
@@ -100,9 +101,9 @@ pub view Choices() {
 view StolenList(listed: [Loot]) {
   // The focus passes to a neighbor. If there's none, the list goes, and the panel around it has it.
   fn give_back(stripe: Int) {
-    turn = play.game.thefts.find(stripe) else return
+    turn = play.thefts().find(stripe) else return
     play.give_back(stripe)
-    if (play.game.thefts.get(turn) else play.game.thefts.last()) is some(heir) {
+    if (play.thefts().get(turn) else play.thefts().last()) is some(heir) {
       Window.focus("loot-{heir}")
     }
   }

@@ -10,23 +10,33 @@ import ./theft { Theft }
 import ./washday
 import ./yard_plan { YardPlan }
 
-// Until the chosen yard is ready, `plan` and `game` are another's, and aren't shown or played.
-pub var is_ready = saves.yard_at_load() is :washday(_)
-pub var plan = washday.plans[if saves.yard_at_load() is :washday(index) { index } else { 0 }]
-pub var game = if @is_ready { saves.game_at_load(@plan) } else { Game(@plan.yard()) }
+// The yard that's on show, and the player's game in it.
+pub data Round { plan: YardPlan, game: Game }
+
+// There's none while a fresh yard is being made, so nothing can be played or shown by mistake.
+pub var round: Round? = round_at_load()
 
 // How many thefts Undo would bring back, if it would take back a Restart.
-pub live offer: Int? = if @game.thefts.is_empty() { after_undo()?.thefts.size } else { none }
+pub live offer: Int? = if thefts().is_empty() { after_undo()?.thefts.size } else { none }
 
 // However the player comes to a won game, it's in the scores.
-tested claim if @game.outcome() == :won {
-  saves.scores.best.get(@plan.id) is some(best) and best <= @game.thefts.size
+tested claim if @round is some(it) and it.game.outcome() == :won {
+  saves.scores.best.get(it.plan.id) is some(best) and best <= it.game.thefts.size
 }
+
+fn round_at_load() -> Round? {
+  :washday(index) = saves.yard_at_load() else return none
+  plan = washday.plans[index]
+  Round { plan, game: saves.game_at_load(plan) }
+}
+
+pub fn thefts() -> List<Int> { @round?.game.thefts else [] }
 
 // A press while the kite is busy does nothing.
 pub fn pull(stripe: Int) {
-  if stage.is_busy or not @is_ready { return }
-  theft = Theft.of(@game, stripe, stage.kite) else return
+  (some(game), some(kite)) = (@round?.game, stage.kite) else return
+  if stage.is_busy { return }
+  theft = Theft.of(game, stripe, kite) else return
   move_to(theft.after)
   stage.perform(theft)
 }
@@ -36,16 +46,17 @@ pub fn undo() {
 }
 
 fn after_undo() -> Game? {
-  if @is_ready { saves.after_undo(@plan.id, @game) } else { none }
+  Round { plan, game } = try @round
+  saves.after_undo(plan.id, game)
 }
 
 pub fn give_back(stripe: Int) {
-  if not @is_ready { return }
-  turn = @game.thefts.find(stripe) else return
-  stripes = @game.yard.stripes
+  game = @round?.game else return
+  turn = game.thefts.find(stripe) else return
+  stripes = game.yard.stripes
   if stage.is_busy { return refusals.say_kite_is_busy(stripes[stripe]) }
 
-  match giving_back.give_back(@game, turn) {
+  match giving_back.give_back(game, turn) {
     :given(shorter) => move_to(shorter)
     :out_of_reach(later, obstacle) =>
       refusals.say_out_of_reach(stripes[stripe], stripes[later], obstacle)
@@ -54,39 +65,35 @@ pub fn give_back(stripe: Int) {
 }
 
 pub fn ask_for_hint() {
-  if @is_ready { hint.ask(@game) }
+  if @round is some(it) { hint.ask(it.game) }
 }
 
 pub fn start_over() {
-  if @game.thefts.is_empty() or not @is_ready { return }
-  saves.record_offer(@plan.id, @game)
-  move_to(Game(@game.yard))
+  Round { plan, game } = @round else return
+  if game.thefts.is_empty() { return }
+  saves.record_offer(plan.id, game)
+  move_to(Game(game.yard))
 }
 
-pub fn leave_yard() {
-  @is_ready = false
-  clear_stage()
+pub fn leave_yard() { show(none) }
+
+pub fn arrive_at(plan: YardPlan) {
+  game = saves.game_on_arrival(plan)
+  show(Round { plan, game })
+  saves.record_arrival(plan.id, game)
 }
 
-pub fn arrive_at(next: YardPlan) {
-  (@plan, @is_ready) = (next, true)
-  show(saves.game_on_arrival(next))
-  saves.record_arrival(next.id, @game)
+fn move_to(game: Game) {
+  plan = @round?.plan else panic("a move was made with no yard")
+  show(Round { plan, game })
+  saves.record_move(plan.id, game)
 }
 
-fn move_to(next: Game) {
-  show(next)
-  saves.record_move(@plan.id, next)
-}
-
-fn show(next: Game) {
-  clear_stage()
-  @game = next
-}
-
-fn clear_stage() {
+// Nothing that was about the last position is left on the page.
+fn show(next: Round?) {
   stage.interrupt()
   aim.consider(none)
   hint.forget()
   refusals.withdraw()
+  @round = next
 }

@@ -1,7 +1,7 @@
 // What's on show at this moment. A move takes effect at once, and the picture then catches up.
 import ./game { Game }
 import ./geometry { Point }
-import ./motion
+import ./motion { Pose }
 import ./play
 import ./sound
 import ./theft { Theft }
@@ -16,19 +16,24 @@ pub var follows_theft = false
 // The kite is busy until it has drawn out the whole stripe.
 pub live is_busy = @current is some(it) and @time < it.unraveled
 
-pub live game: Game = if @is_busy and @current is some(it) { it.before } else { play.game }
-pub live loose_threads = threads.survey(@game)
-
 pub live stolen_stripe = @current?.stripe
-pub live reach = @current?.reach(@time) else play.game.reach
-pub live kite = @current?.kite(@time) else motion.perch(play.game)
 pub live running_stitch = @current?.running_stitch(@time)
-pub live sags = @current?.sags(@time) else play.game.sags
-pub live poses = @current?.poses(@time) else motion.poses(play.game, play.game.sags)
-pub live pieces = threads.pieces(play.game, @reach)
 
-// A thread bounces with its line.
-pub fn tip_of(thread: Thread) -> Point { play.game.yard.place(thread.cell, @sags) }
+// These take a search to work out, so their answers are shared. During a wait there are none.
+live position: Game? = play.round.map(it => position_of(it.game))
+pub live loose_threads: List<Thread> = if @position is some(it) { threads.survey(it) } else { [] }
+pub live kite: Point? = @current?.kite(@time) else play.round.map(it => motion.perch(it.game))
+
+// The rest take the player's game, and say how far the picture has caught up with it.
+pub fn position_of(game: Game) -> Game {
+  if @is_busy and @current is some(it) { it.before } else { game }
+}
+
+pub fn reach(game: Game) -> Int { @current?.reach(@time) else game.reach }
+
+pub fn sags(game: Game) -> List<Int> { @current?.sags(@time) else game.sags }
+
+pub fn poses(game: Game) -> List<Pose> { @current?.poses(@time) else motion.poses(game, game.sags) }
 
 pub action perform(theft: Theft) {
   restart if running

@@ -4,6 +4,7 @@ import ./geometry { Point, is_within, offset }
 import ./knitting { Cell, Fate }
 import ./rules
 import ./wool { Wool }
+import ./yard { Yard }
 
 // What a theft would do. `gain` and `falling` count stitches.
 pub data Haul { gain: Int, falling: Int, harms_cardigan: Bool }
@@ -22,6 +23,9 @@ pub data Thread {
 }
 
 pub fn Thread.is_safe(self) -> Bool { @prospect is :ready(haul) and not haul.harms_cardigan }
+
+// Where it's drawn, which isn't `at` while its line bounces.
+pub fn Thread.tip(self, yard: Yard, sags: [Int]) -> Point { yard.place(@cell, sags) }
 
 // All the loose threads, in reach or not. There are none once the game is over.
 pub fn survey(game: Game) -> List<Thread> {
