@@ -3,42 +3,6 @@ import ./game { Game }
 import ./knitting
 import ./rules
 import ./threads { Obstacle }
-import ./wool { Wool }
-
-// A theft as the player sees it listed.
-pub data Loot { key stripe: Int, name: Text, wool: Wool, gain: Int }
-
-pub fn loot(game: Game) -> List<Loot> {
-  claim result.size == game.thefts.size
-  claim every turn, listed in result {
-    listed.stripe == game.thefts[turn]
-      and game.yard.stripes.get(listed.stripe) is some(details)
-      and listed.name == "{details.garment}, {details.part}"
-      and listed.wool == details.wool
-  }
-
-  claim every turn, listed in result { listed.gain == gain_at(game, turn) }
-
-  prove every turn, stripe in game.thefts {
-    gain_at(game, turn) == game.yard.knitting.stitches.count(it => it.stripe == stripe)
-  } by {
-    rules.a_theft_gains_its_whole_stripe(game.yard, game.thefts, turn)
-  }
-
-  game.thefts.map(stripe => Loot {
-    stripe,
-    name: game.yard.stripes[stripe].name(),
-    wool: game.yard.stripes[stripe].wool,
-    gain: game.yard.knitting.stitches.count(it => it.stripe == stripe),
-  })
-}
-
-pub spec fn gain_at(game: Game, turn: Int) -> Int {
-  require 0 <= turn < game.thefts.size
-
-  rules.reach_after(game.yard, game.thefts[..turn + 1])
-    - rules.reach_after(game.yard, game.thefts[..turn])
-}
 
 // A refusal names the first later theft that couldn't have been made without the stripe.
 pub type Verdict =

@@ -1,7 +1,7 @@
 // The kite, and the cloud that it longs for.
 import math
 import ./geometry { Point }
-import ./threads { Piece }
+import ./loot { Piece }
 import ./wool { Wool }
 
 pub view Cloud(at: Point, is_reached: Bool) {

@@ -3,8 +3,8 @@ import icons { Icon }
 import ./aim
 import ./endings { Setback, Victory }
 import ./geometry
-import ./giving_back { Loot }
 import ./hint
+import ./loot { Loot }
 import ./play { Round }
 import ./stage
 import ./threads { Thread }
@@ -24,7 +24,7 @@ pub view Gauge(round: Round) {
       <div><dt>"Par"</dt><dd id="par">"{round.plan.par}"</dd></div>
     </dl>
     <div class="bar" aria-hidden="true">
-      for piece in threads.pieces(round.game, @reach) key piece.start {
+      for piece in loot.pieces(round.game, @reach) key piece.start {
         <span
           style.width="{F64(piece.lengths) * 100.0 / F64(max(@distance, @reach))}%"
           style.background-color={piece.wool.color}
@@ -87,7 +87,7 @@ pub view Choices() {
         />
         :playing => {}
       }
-      if not round.game.thefts.is_empty() { <StolenList listed={giving_back.loot(round.game)}/> }
+      if not round.game.thefts.is_empty() { <StolenList listed={loot.list(round.game)}/> }
       if not stage.loose_threads.is_empty() {
         <section class="choices" aria-label="Loose threads" tabindex="-1">
           <ThreadList title="Threads in reach" listed={threads.in_reach(stage.loose_threads)}/>
@@ -113,19 +113,19 @@ view StolenList(listed: [Loot]) {
     <ol>
       // Stet drops a double click's second half for half a second, and click_count catches a slower
       // one.
-      for loot in listed {
+      for stolen in listed {
         <li>
           <button
-            id="loot-{loot.stripe}"
+            id="loot-{stolen.stripe}"
             class="plain loot"
-            aria-label="Give back {loot.name} +{loot.gain}"
-            on.click={if event.click_count <= 1 { give_back(loot.stripe) }}
+            aria-label="Give back {stolen.name} +{stolen.gain}"
+            on.click={if event.click_count <= 1 { give_back(stolen.stripe) }}
           >
             <span class="turn">
-              <span class="swatch" style.background-color={loot.wool.color}></span>
+              <span class="swatch" style.background-color={stolen.wool.color}></span>
             </span>
-            <span class="stripe">{loot.name}</span>
-            <b>" +{loot.gain}"<Icon name={icons.undo_2}/></b>
+            <span class="stripe">{stolen.name}</span>
+            <b>" +{stolen.gain}"<Icon name={icons.undo_2}/></b>
           </button>
         </li>
       }

@@ -7,11 +7,12 @@ import ./hint
 import ./kite { Cloud, Crimp, Kite, KiteString }
 import ./laundry { Laundry }
 import ./loose_ends { LooseEnd, Reach }
+import ./loot { Piece }
 import ./people { Child, Grandmother }
 import ./play { Round }
 import ./scenery { Scenery }
 import ./stage
-import ./threads { Piece }
+import ./threads
 import ./yard_plan { Sky, YardPlan }
 
 // The pointer is a shortcut here. The list of threads offers the same moves as buttons.
@@ -42,7 +43,7 @@ view Picture(plan: YardPlan, game: Game) {
   live shown = stage.position_of(game)
   live outcome = @shown.outcome()
   live reach = stage.reach(game)
-  live pieces = threads.pieces(game, @reach)
+  live pieces = loot.pieces(game, @reach)
   live sags = stage.sags(game)
   live poses = stage.poses(game)
   live marks = threads.marks(@shown, aim.thread)

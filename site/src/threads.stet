@@ -1,4 +1,4 @@
-// What the player is told about each loose thread, the cloud and the string.
+// What the player is told about each loose thread.
 import ./game { Game }
 import ./geometry { Point, is_within, offset }
 import ./knitting { Cell, Fate }
@@ -180,44 +180,4 @@ pub fn marks(game: Game, considered: Thread?) -> List<Mark> {
       else => Mark.plain
     }
   })
-}
-
-// One stretch of the string, which begins `start` lengths from the hand.
-pub data Piece { start: Int, lengths: Int, wool: Wool }
-
-// The first `reach` lengths of the string, which is less than all of it while wool is running out.
-pub fn pieces(game: Game, reach: Int) -> List<Piece> {
-  claim result.size == game.thefts.size + 1
-  claim result[0] == Piece { start: 0, lengths: game.yard.string, wool: :twine }
-  claim every turn in 0..game.thefts.size { is_gained_at(game, turn, reach, result[turn + 1]) }
-
-  var found: List<Piece> = [Piece { start: 0, lengths: game.yard.string, wool: :twine }]
-  var start: Int = game.yard.string
-  for turn, stripe in game.thefts {
-    invariant start == rules.reach_after(game.yard, game.thefts[..turn])
-    invariant found.size == turn + 1
-    invariant every earlier in 0..turn { is_gained_at(game, earlier, reach, found[earlier + 1]) }
-
-    proof rules.a_theft_gains_its_whole_stripe(game.yard, game.thefts, turn)
-    lengths = game.yard.knitting.stitches.count(stitch => stitch.stripe == stripe)
-    found.push(Piece {
-      start,
-      lengths: min(lengths, reach - start),
-      wool: game.yard.stripes[stripe].wool,
-    })
-
-    start += lengths
-  }
-
-  found
-}
-
-// The piece has a theft's color, and runs from the reach before that theft to the reach after it.
-pub spec fn is_gained_at(game: Game, turn: Int, reach: Int, piece: Piece) -> Bool {
-  require 0 <= turn < game.thefts.size
-
-  game.yard.stripes.get(game.thefts[turn])?.wool == piece.wool
-    and piece.start == rules.reach_after(game.yard, game.thefts[..turn])
-    and piece.start + piece.lengths
-      == min(rules.reach_after(game.yard, game.thefts[..turn + 1]), reach)
 }

@@ -25,11 +25,6 @@ test "an obstacle says how far, or behind what" {
   expect obstacle_to(game, Point { x: 480, y: 600 }) is none
 }
 
-test "the newest piece of string is only as long as the wool that has run out" {
-  game = played(1, [red_hem, red_yoke])
-  expect pieces(game, 50).map(it => (it.start, it.lengths)) == [(0, 40), (40, 7), (47, 3)]
-}
-
 // A thread's place in its list, by README.md's rule 35. Stripes are numbered as they're hung out.
 fn rank(thread: Thread) -> (Int, Int) {
   last_of_all = if thread.name.starts_with("Grandmother") { 1000 } else { 0 }
