@@ -1,8 +1,8 @@
 // Giving back one stolen stripe, and keeping the other thefts.
 import ./game { Game }
 import ./knitting
+import ./obstacles { Obstacle }
 import ./rules
-import ./threads { Obstacle }
 
 // A refusal names the first later theft that couldn't have been made without the stripe.
 pub type Verdict =
@@ -60,7 +60,7 @@ pub fn give_back(game: Game, turn: Int) -> Verdict {
   // With one theft fewer, the later stripe and the cardigan are still up, so only its way can be
   // barred.
   thread = shorter.thread(later) else panic("fewer thefts dropped more")
-  obstacle = threads.obstacle_to(shorter, thread) else panic("a thread in reach was refused")
+  obstacle = obstacles.obstacle_to(shorter, thread) else panic("a thread in reach was refused")
   :out_of_reach(later, obstacle)
 }
 

@@ -13,7 +13,7 @@ test "a stripe stays if a later theft needed its length, or needed it out of the
   expect give_back(played(1, [red_ribs, mustard_hem]), 0)
     == :out_of_reach(stripe_in(1, mustard_hem), :too_far(2))
   expect give_back(played(1, [red_hem, navy_waist]), 0)
-    == :out_of_reach(stripe_in(1, navy_waist), :behind("Navy pullover"))
+    == :out_of_reach(stripe_in(1, navy_waist), :behind("Navy pullover", false))
 }
 
 // The yoke makes up the length, but only after the sweater's hem has been stolen.

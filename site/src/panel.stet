@@ -5,6 +5,7 @@ import ./endings { Setback, Victory }
 import ./geometry
 import ./hint
 import ./loot { Loot }
+import ./obstacles
 import ./play { Round }
 import ./stage
 import ./threads { Thread }
@@ -14,7 +15,7 @@ pub view Gauge(round: Round) {
   live shown = stage.position_of(round.game)
   live reach = stage.reach(round.game)
   live distance = geometry.lengths_between(round.plan.hand, round.plan.cloud)
-  live obstacle = threads.obstacle_to(@shown, round.plan.cloud)
+  live obstacle = obstacles.obstacle_to(@shown, round.plan.cloud)
 
   <div class="gauge">
     <dl>

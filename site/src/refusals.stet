@@ -1,6 +1,6 @@
 // What the page says when it won't do as it's asked.
 import widgets/toasts
-import ./threads { Obstacle }
+import ./obstacles { Obstacle }
 import ./yard { Stripe }
 
 pub fn say_no_such_yard() {

@@ -1,7 +1,8 @@
 // What the player is told about each loose thread.
 import ./game { Game }
-import ./geometry { Point, is_within, offset }
+import ./geometry { Point, offset }
 import ./knitting { Cell, Fate }
+import ./obstacles { Obstacle, obstacle_to }
 import ./rules
 import ./wool { Wool }
 import ./yard { Yard }
@@ -9,7 +10,6 @@ import ./yard { Yard }
 // What a theft would do. `gain` and `falling` count stitches.
 pub data Haul { gain: Int, falling: Int, harms_cardigan: Bool }
 
-pub type Obstacle = too_far(lengths: Int) | behind(garment: Text)
 pub type Prospect = ready(Haul) | barred(Obstacle)
 
 pub data Thread {
@@ -132,37 +132,6 @@ pub fn haul_between(before: Game, after: Game) -> Haul {
   }
 }
 
-pub fn obstacle_to(game: Game, target: Point) -> Obstacle? {
-  claim (result is none) == rules.can_fly_to(game.yard, game.fates, offset(game.yard.hand, target))
-  claim (result is some(:too_far(_))) == not is_within(game.yard.hand, target, game.reach)
-
-  // That many more lengths would be enough, and one fewer wouldn't.
-  claim if result is some(:too_far(lengths)) {
-    game.reach + lengths == geometry.lengths_between(game.yard.hand, target)
-  }
-
-  match game.access(target) {
-    :in_reach => none
-    :too_far => :too_far(geometry.lengths_between(game.yard.hand, target) - game.reach)
-    :blocked => :behind(first_in_the_way(game, target))
-  }
-}
-
-fn first_in_the_way(game: Game, target: Point) -> Text {
-  blockers = List.filled_by(game.fates.size, i => i).filter(i => game.is_in_the_way(i, target))
-  nearest = blockers.min_by(i => geometry.lengths_between(game.yard.hand, game.place(i)))
-    else panic("nothing is in the way")
-  game.yard.stripes[game.yard.knitting.stitches[nearest].stripe].garment
-}
-
-pub fn Obstacle.words(self) -> Text {
-  match self {
-    :too_far(lengths) => "{lengths.with_noun("length", "lengths")} out of reach"
-    :behind(garment) if garment.starts_with("Grandmother") => "behind {garment}"
-    :behind(garment) => "behind the {garment.lower_ascii()}"
-  }
-}
-
 pub type Mark = plain | chosen | falling | blocking
 
 // The part that each stitch would play if the kite went for this thread.
@@ -170,7 +139,7 @@ pub fn marks(game: Game, considered: Thread?) -> List<Mark> {
   thread = considered else return List.filled(game.fates.size, Mark.plain)
   fates_after = game.yard.knitting.unravel(game.fates, thread.stripe)
   List.filled_by(game.fates.size, i => {
-    if thread.prospect is :barred(:behind(_)) and game.is_in_the_way(i, thread.at) {
+    if thread.prospect is :barred(:behind(_, _)) and game.is_in_the_way(i, thread.at) {
       return Mark.blocking
     }
 

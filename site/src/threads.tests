@@ -16,21 +16,12 @@ test "the cardigan's own threads carry a warning" {
   expect prospect(cardigan_hem) == :ready(Haul { gain: 7, falling: 0, harms_cardigan: true })
 }
 
-// The cloud is 100 across and 535 up, which is just over 68 lengths, and the string has 40.
-test "an obstacle says how far, or behind what" {
-  game = played(1, [])
-  expect obstacle_to(game, game.yard.cloud)?.words() == "29 lengths out of reach"
-  expect obstacle_to(game, Point { x: 540, y: 400 })?.words() == "behind the navy pullover"
-  expect obstacle_to(game, Point { x: 330, y: 415 })?.words() == "behind Grandmother’s cardigan"
-  expect obstacle_to(game, Point { x: 480, y: 600 }) is none
-}
-
 // A thread's place in its list, by README.md's rule 35. Stripes are numbered as they're hung out.
 fn rank(thread: Thread) -> (Int, Int) {
   last_of_all = if thread.name.starts_with("Grandmother") { 1000 } else { 0 }
   place = match thread.prospect {
     :ready(haul) => Int(haul.harms_cardigan)
-    :barred(:behind(_)) => last_of_all - 1
+    :barred(:behind(_, _)) => last_of_all - 1
     :barred(:too_far(lengths)) => last_of_all + lengths
   }
 
