@@ -3,16 +3,16 @@ import widgets/shortcuts
 import widgets/tabs
 import widgets/toasts
 import widgets/tooltips
-import ./endings { Stars }
 import ./help { Help, Shortcut }
 import ./links { BrowserClipboard, Copier }
 import ./load_picker { LoadPicker }
 import ./navigation
-import ./panel { BareGauge, Choices, Controls, Gauge }
+import ./panel { BareGauge, Controls, Gauge, Moves }
 import ./play
 import ./saves
 import ./scene { BareScene, Scene }
 import ./sound { Speaker, WebAudio }
+import ./stars { Stars }
 import ./washday
 
 with Speaker = WebAudio {}, Copier = BrowserClipboard {}
@@ -68,7 +68,7 @@ view Page() {
       </div>
       if play.round is some(round) { <Gauge round={round}/> } else { <BareGauge/> }
       <Controls/>
-      <Choices/>
+      <Moves/>
     </tabs.Panel>
     if @is_help_open { <Help on.close={@is_help_open = false}/> }
     <toasts.ToastList/>

@@ -16,13 +16,6 @@ h3, p { margin: 0 }
 .ending h3 { font: 700 1.35rem/1.2 var(--font-heading) }
 
 .prize { font-size: 2.4rem }
-.stars { line-height: 1; color: var(--muted-foreground); white-space: nowrap }
-.earned { color: #eda817 }
-
-/* A chosen tab or button picks its own colors, and its stars have to show against them. */
-@media (forced-colors: active) {
-  .stars, .earned { color: inherit }
-}
 
 @media (prefers-reduced-motion: no-preference) {
   .prize { animation: arrive 0.6s cubic-bezier(0.3, 1.8, 0.6, 1) }

@@ -4,7 +4,24 @@ import ./play { Round }
 import ./progress { most_stars }
 import ./saves
 import ./stage
+import ./stars { Stars }
 import ./washday
+
+// It waits for the picture, so there's no new card while the kite is busy.
+pub view Ending(round: Round) {
+  match stage.position_of(round.game).outcome() {
+    :won => <Victory round={round}/>
+    :spoiled => <Setback
+      title="Oh, the cardigan!"
+      detail="Grandmother saw that. Put it back, quickly."
+    />
+    :playing if not stage.loose_threads.any(it => it.is_safe()) => <Setback
+      title="Out of wool"
+      detail="Nothing that’s safe to steal is left in reach."
+    />
+    :playing => {}
+  }
+}
 
 // The card is scrolled to last, since it matters more in a window that can't show both.
 view Card(children: view()) {
@@ -17,7 +34,7 @@ view Card(children: view()) {
   <div id="ending" class="ending" role="alert">children()</div>
 }
 
-pub view Setback(title: Str, detail: Str) {
+view Setback(title: Str, detail: Str) {
   <Card>
     <h3>{title}</h3>
     <p>{detail}</p>
@@ -25,7 +42,7 @@ pub view Setback(title: Str, detail: Str) {
   </Card>
 }
 
-pub view Victory(round: Round) {
+view Victory(round: Round) {
   (thefts, par) = (round.game.thefts.size, round.plan.par)
 
   <Card>
@@ -44,14 +61,4 @@ pub view Victory(round: Round) {
       <button class="primary" on.click={navigation.choose_fresh_washing()}>"Fresh washing"</button>
     }
   </Card>
-}
-
-pub view Stars(count: Int) {
-  <span class="stars" role="img" aria-label="{count} of {most_stars} stars">
-    for star in 1..=most_stars {
-      <span class.earned={star <= count}>
-        if star <= count { "★" } else { "☆" }
-      </span>
-    }
-  </span>
 }

@@ -1,11 +1,11 @@
 // The controls that choose another fresh yard.
 import ./calendar
-import ./endings { Stars }
 import ./fresh { Fresh, Load, read_number }
 import ./links
 import ./navigation
 import ./refusals
 import ./saves
+import ./stars { Stars }
 
 pub view LoadPicker(fresh: Fresh) {
   fn enter(typed: Str) {

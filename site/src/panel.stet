@@ -1,7 +1,7 @@
 // The figures and controls beside the picture.
 import icons { Icon }
 import ./aim
-import ./endings { Setback, Victory }
+import ./endings { Ending }
 import ./geometry
 import ./hint
 import ./loot { Loot }
@@ -73,28 +73,12 @@ pub view Controls() {
 }
 
 // How the game has ended, if it has, the thefts so far, and the loose threads.
-pub view Choices() {
+pub view Moves() {
   <section class="moves" aria-label="Moves" tabindex="-1">
     if play.round is some(round) {
-      match stage.position_of(round.game).outcome() {
-        :won => <Victory round={round}/>
-        :spoiled => <Setback
-          title="Oh, the cardigan!"
-          detail="Grandmother saw that. Put it back, quickly."
-        />
-        :playing if not stage.loose_threads.any(it => it.is_safe()) => <Setback
-          title="Out of wool"
-          detail="Nothing that’s safe to steal is left in reach."
-        />
-        :playing => {}
-      }
+      <Ending round={round}/>
       if not round.game.thefts.is_empty() { <StolenList listed={loot.list(round.game)}/> }
-      if not stage.loose_threads.is_empty() {
-        <section class="choices" aria-label="Loose threads" tabindex="-1">
-          <ThreadList title="Threads in reach" listed={threads.in_reach(stage.loose_threads)}/>
-          <ThreadList title="Too far, or hidden" listed={threads.barred(stage.loose_threads)}/>
-        </section>
-      }
+      if not stage.loose_threads.is_empty() { <Choices loose={stage.loose_threads}/> }
     }
   </section>
 }
@@ -131,6 +115,13 @@ view StolenList(listed: [Loot]) {
         </li>
       }
     </ol>
+  </section>
+}
+
+view Choices(loose: [Thread]) {
+  <section class="choices" aria-label="Loose threads" tabindex="-1">
+    <ThreadList title="Threads in reach" listed={threads.in_reach(loose)}/>
+    <ThreadList title="Too far, or hidden" listed={threads.barred(loose)}/>
   </section>
 }
 
