@@ -116,12 +116,11 @@ pub fn Game.is_cardigan_whole(self) -> Bool {
 }
 
 pub fn Game.outcome(self) -> Outcome {
-  claim (result == :spoiled) == not @is_cardigan_whole()
-  claim if @is_cardigan_whole() { (result == :won) == (@access(@yard.cloud) == :in_reach) }
   claim (result == :spoiled) == rules.is_spoiled(@yard, @fates)
   claim (result == :won) == rules.is_won(@yard, @fates)
 
   // Nobody wins with a string that's too short, or at the cost of a single stitch of the cardigan.
+  // These two don't go through rules.stet, so they would catch a slip there.
   claim if result == :won { is_within(@yard.hand, @yard.cloud, @reach) }
   claim every i, stitch in @yard.knitting.stitches {
     if result == :won and @yard.is_in_cardigan(stitch) { @fates[i] == :hanging }

@@ -348,13 +348,11 @@ pub fn Knitting.unravel(self, fates: [Fate], stripe: Int) -> List<Fate> {
 
   held = find_held(@stitches, @neighbors, @left_without(fates, stripe))
   proof a_stripe_is_held_as_one(@stitches, @left_without(fates, stripe), held)
-  after = List.filled_by(fates.size, i => {
+  List.filled_by(fates.size, i => {
     if fates[i] != :hanging { return fates[i] }
     if @stitches[i].stripe == stripe { return Fate.unraveled }
     if held[i] { Fate.hanging } else { Fate.fallen }
   })
-
-  after
 }
 
 pub spec fn count_unraveled(fates: [Fate]) -> Int { fates.count(fate => fate == :unraveled) }

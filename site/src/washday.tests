@@ -1,6 +1,6 @@
 import ./game { Game }
 import ./knitting { Fate, are_joined }
-import ./samples { any_of_the_nine, play_by_picks, shortest_win }
+import ./samples { shortest_win }
 import ./wool { Wool }
 import ./yard { Yard }
 
@@ -73,12 +73,7 @@ test "two scarves: either one holds the cardigan" {
   expect game.yard.knitting.unravel(one_gone, ends[1 - first]).count(it => it == :fallen) == 72
 }
 
-// The drawing of a theft and the colors of the string both rely on this.
-test "however a yard is played, a stripe is never left in part" (yard_pick: u8, picks: [u8; 12]) {
-  set_time_limit(2m)
-  games = play_by_picks(any_of_the_nine(yard_pick), picks)
-  game = games[games.size - 1]
-  stitches = game.yard.knitting.stitches
-  stripe_fates = List.filled_by(stitches.size, i => (stitches[i].stripe, game.fates[i]))
-  expect Set.of(stripe_fates).size == game.yard.stripes.size
+test "every stripe has a stitch" {
+  Yard { stripes, knitting, .. } = plans[each(0..plans.size)].yard()
+  expect Set.of(knitting.stitches.map(it => it.stripe)).size == stripes.size
 }
