@@ -1,4 +1,9 @@
+/* That's the picture's width over its height, as in scenery.stet. */
+:global(html) { --picture-shape: calc(1080 / 800) }
+
 main {
+  --refusal-inset: 0.75rem auto auto 0.75rem;
+
   display: grid;
   grid-template-columns: minmax(0, 1fr);
   gap: 0.75rem;
@@ -100,15 +105,16 @@ hgroup p { margin: 0.2rem 0 0; font-size: 0.9rem; line-height: 1.4 }
   font: italic 1.15rem/1.25 var(--font-heading);
 }
 
-/* A refusal to give a stripe back would cover the list of thefts, if it were in the usual corner. */
-:global(.toasts:has([data-kind="info"])) { --toasts-inset: 0.75rem auto auto 0.75rem }
+/* A refusal to give a stripe back would cover the list of thefts, if it were in the usual corner.
+   A toast takes no class, so refusals.stet keeps the kind "info" for that one alone. */
+:global(.toasts:has([data-kind="info"])) { --toasts-inset: var(--refusal-inset) }
 
 /* On a phone, the picture stays in view while the list of threads scrolls. */
 @media (max-aspect-ratio: 2 / 3) {
   .picture { position: sticky; top: 0; z-index: 1 }
 
   /* That's the picture's height, so that a control with the focus is scrolled clear of it. */
-  :global(html) { scroll-padding-top: calc(100vw / 1.35 + 0.5rem) }
+  :global(html) { scroll-padding-top: calc(100vw / var(--picture-shape) + 0.5rem) }
 }
 
 /* With room for the panel beside it, the picture is as large as the window's height allows. */
@@ -116,8 +122,9 @@ hgroup p { margin: 0.2rem 0 0; font-size: 0.9rem; line-height: 1.4 }
   main {
     --panel: clamp(17rem, 27vw, 21rem);
     --room: max(100dvh - 5.75rem, 23rem);
+    --refusal-inset: auto 45vw 1rem auto;
 
-    max-width: calc(var(--room) * 1.35 + var(--panel) + 3.75rem);
+    max-width: calc(var(--room) * var(--picture-shape) + var(--panel) + 3.75rem);
     padding-inline: 1.25rem;
   }
 
@@ -139,8 +146,6 @@ hgroup p { margin: 0.2rem 0 0; font-size: 0.9rem; line-height: 1.4 }
     border-radius: 16px;
     box-shadow: 0 6px 24px #2a142030;
   }
-
-  :global(.toasts:has([data-kind="info"])) { --toasts-inset: auto 45vw 1rem auto }
 }
 
 @media (forced-colors: active) {

@@ -9,6 +9,12 @@ import ./yard
 // A waiting kite keeps this many lengths clear of the washing, so as not to hide it.
 const clearance = 6
 
+// A waiting kite's middle keeps this far from the cloud's, either across or up and down. That
+// allows for the kite's sail, so it's more than the box in spacing.stet, which holds only the
+// cloud.
+const cloud_gap_x = 115
+const cloud_gap_y = 68
+
 // No point of a string from the hand to the kite touches a hanging stitch.
 pub spec fn is_in_the_clear(game: Game, kite: Point) -> Bool {
   opaque
@@ -59,7 +65,10 @@ fn spots_around(game: Game) -> List<Point> {
 // A kite that hasn't won stays off the cloud's drawing too, or a near miss would look like a win.
 fn is_good_perch(game: Game, spot: Point) -> Bool {
   cloud = game.yard.cloud
-  if (spot.x - cloud.x).abs() < 115 and (spot.y - cloud.y).abs() < 68 { return false }
+  if (spot.x - cloud.x).abs() < cloud_gap_x and (spot.y - cloud.y).abs() < cloud_gap_y {
+    return false
+  }
+
   for i, fate in game.fates {
     if fate == :hanging and is_within(spot, game.place(i), clearance) { return false }
   }

@@ -21,10 +21,12 @@ pub fn say_won_before(stripe: Stripe, later: Stripe) {
 // Takes that reason away, so that it never outlasts the position that it's about.
 pub fn withdraw() { explain.stop() }
 
+// No other toast may be of this kind, since app.css finds it by that, to move it off the list.
 action explain(stripe: Stripe, reason: Text) {
   restart if running
 
-  _ = await toasts.show_with_button("{quoted(stripe)} can’t be given back {reason}.", "OK")
+  words = "{quoted(stripe)} can’t be given back {reason}."
+  _ = await toasts.show_with_button(words, "OK", kind: :info)
 }
 
 fn quoted(stripe: Stripe) -> Text { "“{stripe.name()}”" }

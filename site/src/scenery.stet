@@ -2,6 +2,7 @@
 import ./yard { ground, left_wall, right_wall }
 import ./yard_plan { Sky }
 
+// app.css has the same shape, as --picture-shape.
 pub const width: Int = right_wall + left_wall
 pub const height = 800
 

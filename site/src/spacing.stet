@@ -20,6 +20,8 @@ fn child(hand: Point) -> Patch {
   Patch { left: hand.x - 54, top: hand.y - 18, right: hand.x + 54, bottom: hand.y + 102 }
 }
 
+// A waiting kite keeps farther off, in motion.stet. This can't grow to match, since it decides
+// which drafts become fresh yards.
 fn cloud(at: Point) -> Patch {
   Patch { left: at.x - 98, top: at.y - 52, right: at.x + 90, bottom: at.y + 36 }
 }
