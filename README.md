@@ -1,18 +1,29 @@
 # The Kite That Unravels
 
-A puzzle in nine back yards, with fresh washing every day. A kite wants to reach a cloud, and steals the string that it lacks from the washing, one stripe at a time. Get there in as few thefts as you can, and spare Grandmother's pink cardigan.
+This is a puzzle for the browser. A kite wants to reach a cloud, and steals the string that it lacks from the washing, one stripe at a time. You try to get it there in as few thefts as you can, and to spare Grandmother's pink cardigan. There are nine yards, and **Fresh washing** makes more, each with a *load* (Light, Full or Heavy), a number and a link to send to a friend.
 
-Point at a loose thread to see what it would gain and what would fall, and click to pull it. With a finger, tap once to look and again to pull. The threads are also listed as buttons, for the keyboard, with the reason why any can't be pulled yet. **U** undoes a theft or a restart, **R** restarts, **H** asks Grandmother for a hint, and **?** shows the rules. The letter shortcuts need a Latin keyboard layout.
+## Start it, and win the first yard
 
-To be rid of one wasted theft and keep the rest, press it under **Stolen so far**.
+You need Stet, and Node 22.15 or later. Run this in the project's folder:
 
-**Fresh washing,** beside the nine, makes a yard for any load and number. Type a number and press Enter, or press Today, and use Copy link to send the same yard to a friend.
+    stet run
 
-    stet run --watch               # serves the page, and prints its address
-    stet prove --thorough          # proves the claims
-    stet test --thorough --scripts # runs the tests, which need Node 22.15, Chromium and Python 3
+It prints `Open http://127.0.0.1:8080`. That page opens on yard 1, where the string has 40 lengths and the cloud is 69 away. Press these under **Threads in reach**, and let the kite finish each one:
 
-It's HTML and SVG, written in Stet. Stet's pages are experimental, and this one has been tried only in Chromium.
+1. "Navy pullover, red yoke" makes the string 53 lengths.
+2. "Teal sweater, chest" makes it 64.
+3. "Navy pullover, sleeve" makes it 70.
+
+A card says "The kite has its cloud!" and shows three stars, since three thefts is this yard's *par*, the fewest that can win.
+
+You can also play in the picture. Point at a loose thread to see what it would gain and what would fall, and click to pull it. With a finger, tap once to look and again to pull. **U** undoes a theft or a restart, **R** restarts, **H** asks Grandmother for a hint, and **?** shows the help. To be rid of one wasted theft and keep the rest, press it under **Stolen so far**.
+
+## Limits that you could meet
+
+- Stet's pages are experimental, and this one has been tried only in Chromium.
+- The letter shortcuts need a Latin keyboard layout.
+- A very slow device can take more than 10 seconds to make a fresh yard. If the connection fails or hangs, the page makes the yard without a worker, and may pause for up to a second at a time.
+- A move in an old tab replaces the attempt that a new tab takes up, even if that was a longer one.
 
 ## The rules
 
@@ -27,7 +38,7 @@ The first three are from [SPEC.md](SPEC.md).
 5. Restart and then Undo gives back the very position that there was, with the same thefts in the same order.
 6. Giving a stripe back leaves the game just as if that theft had never been made. It never costs another theft or a best score.
 7. One press of any key takes back one thing at most, and a double click gives back one stripe at most. A shortcut acts once for each press, however long it's held and however quickly the presses come.
-8. Nothing done in one yard changes another's attempt, offer or score.
+8. Nothing done in one yard changes another's attempt, offer or score, which rule 20 describes.
 9. Every fresh yard can be won with the cardigan whole, and its par is the fewest thefts that do it.
 10. Every load and number gives a fresh yard, and always the same one: on any device, on any day, whatever was played before, and whether the page's requests are answered, fail or hang.
 11. The page is silent while the sound is off. A tune or a ringing note stops within a tenth of a second, even if another tab turns the sound off, and doesn't come back when it's turned on.
@@ -84,116 +95,63 @@ The first three are from [SPEC.md](SPEC.md).
 
 ## What's proved
 
-These hold for any yard, and not just the nine. The claims have their own definitions of "joined", "in the way" and "allowed", which call none of the game's code. Most of those are in rules.stet.
+These hold for any yard, and not just the nine. The claims have their own definitions of "joined", "in the way" and "allowed", mostly in rules.stet, which call none of the game's code. They cover what the game works out, and not what the page then does with it. They don't rule out a panic, or work that never ends. A theft, the list of threads, each step of a hint's search and the making of a fresh yard are proved to end, but a hint's whole search isn't.
 
-The proofs share two gaps:
+**Thefts.** A thread can be pulled just when the game isn't over, its stripe is still up, it's within the reach that the kite has before the move, and no point of the string would touch a hanging stitch. The string gains one length for each stitch of the stripe. Any other hanging stitch falls just when no chain of stitches joins it to a pin, no stripe goes in part, and nothing that has gone comes back. The same thefts leave the same washing and string in any order. Each line sags in proportion to what hangs from it, rounded down. A theft lowers no part of any line, and leaves the other lines and their washing alone.
 
-- They cover what the game works out. That a press asks for the right thing, and that the page then shows the answer and saves it in the browser, is only tested.
-- They don't rule out a panic, or work that never ends. A theft, the list of threads and each step of a hint's search are proved to end, but the whole search isn't.
+**Wins and hints.** A game is won just when the whole cardigan is up, and the cloud is in reach and in the clear. A hint names the next theft of a shortest win from your position, and how many thefts that takes. Grandmother finds a game hopeless only when no further thefts win.
 
-**A theft**
+**Going back.** Undo gives back the very position that there was before the last theft, or before a Restart while its offer stands. Once the kite is free, a stripe can be given back just when the other thefts could all have been made without it, in their order. The game is then the very one that those thefts lead to, and nothing that was hanging has come down. A refusal names the first theft that couldn't have been made, and is right about whether you'd have won before it.
 
-- A thread can be pulled just when the game isn't over, its stripe is still up, it's within the reach that the kite has before the move, and no point of the string would touch a hanging stitch.
-- A theft adds one length for each stitch of its stripe, and the string is always its first length plus the stitches unraveled so far.
-- After a theft, each other stitch that was hanging falls if no chain of stitches that share a side joins it to a pin, and stays up if one does. Nothing that has gone comes back.
-- A stripe is never unraveled or dropped in part.
-- The same thefts leave the same washing and string, in whatever order they can be made.
-- Each line sags in proportion to what still hangs from it, rounded down. A theft lowers no part of any line, and leaves the other lines where they were, with all their washing.
+**Saves.** Recording a win never makes a best score worse, and changes no other yard's. Leaving a yard keeps its attempt and its offer, and saving a move or a Restart changes only that yard's. Saving a game ends its yard's offer just when it has a theft. A saved game loads as the same yard, in the very position that was saved. One that's been edited is followed up to the first theft that the rules refuse.
 
-**Winning, and hints**
+**Fresh yards.** Each has just one name for links and saves, which leads back to it and to no other yard. Its par is in its load's range, and its load's next number is as rule 29 says. Making it uses nothing but its load and number.
 
-- A game is won just when the whole cardigan is up, and the cloud is in reach and in the clear.
-- A hint names the next theft of a shortest win from the player's position, and how many thefts that takes. Grandmother says "You can’t get there from here" only when no further thefts win.
-- Recording a win never makes a best score worse, and changes no other yard's.
+**The lists and figures.** "Threads in reach" has just the threads that can be pulled, each with its true gain and fall, and a warning just if it would harm the cardigan. Those with a warning come last, as do the cardigan's own in "Too far, or hidden", and sorting loses and repeats none. Each thread has its own stripe's name, color and place. A thread or the cloud is said to be out of reach just when it is, and by the right number of lengths. "Stolen so far" has every theft in order, with its stripe's name, color and gain.
 
-**Going back**
-
-- Undo gives back the very position that there was before the last theft.
-- After a Restart, and while its offer stands (rule 20), Undo gives back the very position that there was, with the same thefts in the same order.
-- Once the kite is free, a stripe can be given back just when the other thefts could all have been made without it, in their order. The game is then the very one that those thefts lead to, and nothing that was hanging has come down.
-- A refusal names the first theft that couldn't have been made, and is right about whether you'd have won before it. Any other reason that it gives, too far or hidden, is only tested.
-
-**Saved games**
-
-- Leaving a yard keeps its saved attempt, and any offer to take back a Restart. Saving a move or a Restart changes only that yard's.
-- Saving a game that has a theft ends its yard's offer, and saving one that has none keeps it.
-- A saved game loads as the same yard, fresh or one of the nine, in the very position that was saved. One that's been edited is followed up to the first theft that the rules refuse. Which tab's save is loaded (rule 20) is only tested.
-
-**Fresh yards**
-
-- Each has just one name for links and saves, such as `heavy-8`, which leads back to it and to no other yard. So no two yards share a score or an attempt.
-- Its par is in its load's range, and its load's next number is one more, or 1 after 999999.
-- Making one comes to an end, and uses nothing but its load and number. The yard is checked as it's made, as the next section says.
-
-**What's worked out for the page to show**
-
-- "Threads in reach" has just the threads that can be pulled. Each has its true gain, the number of stitches that would fall, and a warning just if it would harm the cardigan.
-- Each thread has its own stripe's name, color and place.
-- Those that would harm the cardigan come last in "Threads in reach", and the cardigan's own come last in "Too far, or hidden". Sorting loses and repeats no thread. The rest of the order is only tested.
-- A thread or the cloud is said to be out of reach just when it is, and by the right number of lengths.
-- "Stolen so far" has every theft in order, each with its own stripe's name and color, and the lengths that it gained.
-- Each stolen piece of the string has its stripe's color, and runs from the reach before that theft to the reach after it, or as far as has run out.
-- The stitches that are chosen to run out on screen are just those that the theft unravels, one for each length gained.
-- The kite is never farther away than the string that's shown, even in mid-flight, since it's reeled in until that's so. How long that string is at each moment is only tested.
-- A waiting kite's string touches no hanging stitch, unless the kite is in the child's hand.
+**The picture.** Each stolen piece of the string has its stripe's color, and runs from the reach before that theft to the reach after it, or as far as has run out. The stitches that are chosen to run out are just those that the theft unravels. The kite is never farther away than the string that's shown, even in mid-flight. A waiting kite's string touches no hanging stitch, unless the kite is in the child's hand.
 
 ## What's checked as it runs
 
-Each time that a yard is hung out, the game checks that every stripe is in one piece, and that nothing starts in mid-air. It panics if not, so "any yard" above means any that passes. The check is proved to accept just those, and the tests hang out all nine.
+Each time that a yard is hung out, the game checks that every stripe is in one piece and that nothing starts in mid-air, and panics if not. The check is proved to accept just those yards, and "any yard" above means one of them.
 
-Each time that a fresh yard is made, the game checks its drafts, and throws away those that fail. It's proved that any yard which comes out:
+Each time that a fresh yard is made, the game throws away the drafts that fail its checks. It's proved that a yard which comes out has the name and par that were asked for, keeps rules 9 and 25, has two first thefts that spare the cardigan, and isn't won at par by always taking a biggest safe gain. The proof of rule 25 takes a box for each person and the cloud, and only a test sees that those hold the drawings. The checks that no two garments share a name, and that no touching stripes share a color, are only tested.
 
-- has the id and the par of the load and number that were asked for;
-- can be won in that many thefts with the cardigan whole, and not in fewer;
-- has two different first thefts that spare the cardigan;
-- isn't won at par by any run of thefts that each take a biggest safe gain;
-- keeps every stitch, whichever others have gone, between the walls, above the lawn, off the other stitches, and out of a box around each person and the cloud. A test sees that those boxes hold the drawings.
-
-It also checks that no two garments share a name, and that no two stripes which touch share a color. Those two checks are only tested.
-
-In each frame of a flight, the game checks the string against the washing. If it touches, the kite moves a unit aside or back along its course, and the game panics if none of those places is clear. At any place that passes, the string is proved to miss every stitch that's shown as hanging, or in a bounce, where that stitch comes to rest. A theft also panics if the kite has nowhere to wait, which takes a line that springs up over the child's hand. None of the nine yards has one, and a fresh yard keeps its washing off the child.
+In each frame of a flight, the game checks the string against the washing, and moves the kite aside or back if it touches. At a place that passes, the string is proved to keep clear as rule 4 says. The game panics if there's no such place, or if the kite has nowhere to wait, which would take a line that springs up over the child's hand. None of the nine has such a line, and a fresh yard keeps its washing off the child.
 
 ## What's only tested
 
-- That each of the nine pars is the least possible, as in "It can’t be done in fewer". The function that checks a par is proved, but it's a test that runs it on the nine yards. A second, plain version of the game, in pars.tests, finds the same pars by its own search, and is compared with the real one's moves, hints and giving back.
-- That every load and number gives a yard, and not a panic. The tests hang out every bundle of garments that a draft can have, and make the seven yards that can be borrowed, Nos. 1 to 30 of each load, and some at random. The plain version checks the pars, first thefts and greedy play of those 90.
-- A fresh yard's number of lines, its one cardigan, the variety of Nos. 1 to 30, and that JavaScript makes the same yards as native code.
-- Today's number, links and the address, the wait, and the stars and count of fresh yards.
-- That a fresh yard needs no answer from the server. A script opens three yards on each of six kinds of connection, allows each 10 seconds, and compares their pictures.
-- How a chart becomes stitches, pins, names and loose threads, and which stripes are the cardigan's.
-- That the page hands the right game to the proved functions, drops a hint once the game has changed, scores every win, and keeps its saved games and offers in the browser, with several tabs open too.
-- That a press gives back its own stripe, that none does while the kite is busy, and that the shorter attempt is saved and scored.
-- A double click in the list of thefts, where the focus goes, and the room that the list leaves.
-- Which stitches a forecast marks, which garment it says is in the way, and that the threads that can't be pulled are all listed.
-- That the kite gets to a thread on the string that it had before, and is never shown more than it gains.
-- That the kite flies smoothly, flies straight where the way is clear, gets to its perch, and goes on from where it is when thefts overlap.
-- The timing of a theft, and the drawing of what falls and springs. The drawn shadows are compared with the rules.
-- That each ending card and the picture are in sight, at 1366 by 640, 844 by 390, 390 by 800 and 1280 by 800.
-- The stars' shapes, the wools and what's highlighted. A script reads their pixels in light and dark, with and without Chromium's emulation of forced colors.
-- The page's figures, lists and stars, the mouse, touch, keys and held keys, and interrupted moves. One test plays all nine yards through the page.
-- Which notes are played, and that there are none while the sound is off. A script listens to Web Audio's output, and hears it stop when this tab or another turns the sound off.
+- **The nine pars** are the least possible. The function that checks a par is proved, but it's a test that runs it on the nine. A second, plain version of the game finds the same pars by its own search, and is compared with the real one's moves, hints and giving back.
+- **Every load and number gives a yard,** and not a panic. The tests hang out every bundle of garments that a draft can have, and make Nos. 1 to 30 of each load and some at random. They also check a yard's lines and its one cardigan, the variety of rule 27, and that JavaScript makes the same yards as native code.
+- **The washing** is only tested where a chart becomes stitches, pins, names, loose threads and the cardigan's stripes.
+- **The page** asks for the right thing at each press, shows the answer, drops a stale hint, scores every win, and loads the right tab's save. Its tests use the mouse, touch, held keys, double clicks and several tabs, and one plays all nine yards. They also cover today's number, links, the wait, the focus, the layout and the cards' coming into sight.
+- **The rest of the lists and forecasts** is only tested. That's the remaining order of the threads, that those out of reach are all listed, which stitches are marked, which garment is in the way, and why a later theft would have been too far or hidden.
+- **The kite** gets to a thread on the string that it had before, and flies smoothly and on time. How much string is shown at each moment is only tested too, as is the drawing of falls, springs and shadows.
+- **Stalled connections, themes and silence** (rules 10, 11, 32, 37 and 38) are tried by scripts that play the built site in Chromium. Forced colors are emulated there.
 
-Notes are checked at the `Speaker` port, so no test hears their pitch. A test sees that cream threads are marked for a dark halo, but none sees its color.
-
-Other yards were timed only by hand. On the built site in Chromium, half of Heavy Nos. 1 to 30 were ready in 0.4 seconds, and all in 2. The slowest of the 59,000 that were tried took 4.2. A yard is made in a worker, whose script comes from the server. If no worker has answered in half a second, the page makes the yard between frames, a little more slowly and with pauses of up to a second. With requests hanging, half of those 30 were ready in 0.8 seconds, and the slowest that were tried of Heavy's first 6,500 took 5.
+The tests see which notes are asked for, but none hears their pitch. None sees the color of a cream thread's dark halo.
 
 ## The code
 
-It's all in site/src, with each file's tests and styles beside it. The scripts in test/ play the built site in Chromium, for what a page test can't set up or observe.
+These two commands prove the claims and run the tests. The tests need Chromium and Python 3.
+
+    stet prove --thorough
+    stet test --thorough --scripts
+
+The page is HTML and SVG, written in Stet. Its code is in site/src, with each file's tests and styles beside it, and the scripts are in test/.
 
 | For | Files |
 |-|-|
 | The rules | knitting, geometry, yard, game |
 | The rules as the claims state them, and the longer proofs | rules, knitting_proofs, geometry_proofs, search_proofs |
-| The yards | wool, patterns, washing, levels |
+| The yards | wool, patterns, washing, yard_plan, washday, yard_choice |
 | Fresh yards, and their checks | fresh, basket, drafts, scout, maker, spacing, fairness |
-| What follows from the rules | search, counsel, pars, giving_back, threads, motion, flight, theft, progress |
-| The page's state | place, play, links, stage, aim, hint, sound |
+| What follows from the rules | search, counsel, pars, giving_back, obstacles, threads, loot, motion, flight, theft, progress |
+| The page's state | navigation, play, stage, aim, hint, refusals |
+| What it uses of the browser | saves, links, background, calendar, sound |
 | The picture | scene, scenery, laundry, loose_ends, kite, people, forecast |
-| Everything around it | app, panel, load_picker, endings, help |
+| Everything around it | app, panel, load_picker, endings, stars, help |
+| Tests that span several files | plain_game, restart, stolen_list, presses, layout |
+| What the tests share | steps, samples, first_yard |
 
-The page uses Stet's look, icons, tabs, dialog, tooltips, shortcuts and toasts. It leaves these where they might have fitted:
-
-- **extra/undo,** because Undo replays the list of thefts, which also works after a reload.
-- **extra/zoomable,** because it zooms on a double click, and here a second tap pulls a thread.
-- **widgets/toasts, for a hint or an ending,** because that has to stay for as long as it's true.
+The page uses Stet's look, icons, tabs, dialog, tooltips, shortcuts and toasts. It leaves extra/undo, because Undo replays the list of thefts, which also works after a reload. It leaves extra/zoomable, because that zooms on a double click, and here a second tap pulls a thread. A hint or an ending isn't a toast, because it has to stay for as long as it's true.

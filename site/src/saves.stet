@@ -21,7 +21,7 @@ pub live scores = @saved_scores.value
 // A tab reloads to its own game, and a new one takes up the game that was played last.
 live opening_bookmark = @own_bookmark.found else @latest_bookmark.value
 
-// A link outranks that.
+// A link to a fresh yard comes before any bookmark.
 pub fn yard_at_load() -> YardChoice { links.linked_yard() else @opening_bookmark.chosen_yard() }
 
 pub fn game_at_load(plan: YardPlan) -> Game { @opening_bookmark.resume(plan) }
